@@ -1,0 +1,50 @@
+// What a scanner reads: any Source, such as the simulated file here.
+
+pub module
+
+// A file that keeps its size and its contents for as long as it's being scanned.
+pub trait Source: Owned {
+  type Failure
+
+  // In bytes.
+  size(self) -> Size
+
+  // Fills the whole buffer with the bytes at this offset, or fails. A scanner never asks for bytes
+  // past the end.
+  read(edit self, offset: Size, edit buffer: [u8]) fails Self.Failure
+}
+
+// A file of any size that takes no space. Its bytes look random, but depend only on their offset.
+pub type SimulatedFile { byte_count: Size }
+
+pub fn SimulatedFile.new(size: Size) -> SimulatedFile { SimulatedFile { byte_count: size } }
+
+// The byte that every simulated file has at this offset, for checking what a job was given.
+pub fn SimulatedFile.byte_at(offset: Size) -> u8 {
+  u8.wrap(word_at(offset / 8) >> (8 * (offset % 8)))
+}
+
+pub SimulatedFile is Source {
+  fn size(self) -> Size { @byte_count }
+
+  fn read(edit self, offset: Size, edit buffer: [u8]) {
+    if offset + buffer.size > @byte_count { panic("read past the end of a simulated file") }
+
+    // Only the ragged edges go a byte at a time.
+    words_start = min(offset.round_up(8) - offset, buffer.size)
+    words_end = buffer.size - (buffer.size - words_start) % 8
+    for at in 0..words_start { buffer[at] = SimulatedFile.byte_at(offset + at) }
+    fill_words(edit buffer[words_start..words_end], (offset + words_start) / 8)
+    for at in words_end..buffer.size { buffer[at] = SimulatedFile.byte_at(offset + at) }
+  }
+}
+
+simd fn fill_words(edit buffer: [u8], first_word: Size) {
+  for i in 0..buffer.size / 8 { buffer.store_le64(8 * i, word_at(first_word + i)) }
+}
+
+// Both steps can be undone, so no two words of a file are alike.
+fn word_at(index: Int) -> u64 {
+  mixed = u64(index + 1) *% 0x9e37_79b9_7f4a_7c15
+  mixed ^ (mixed >> 32)
+}

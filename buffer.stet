@@ -1,0 +1,42 @@
+// The memory that blocks are read into, and the read-only blocks that jobs get from it.
+
+import ./file { Source }
+
+// One block of the file. It shares its bytes with every other job that was given it, and they stay
+// the same for as long as it's kept.
+pub type Block { pub readonly number: Size, pub readonly offset: Size, contents: Frozen<List<u8>> }
+
+// Only the file's last block can be shorter than the block size.
+pub fn Block.bytes(self) -> [u8] { @contents.value }
+
+// Holds at most one block. It takes no memory for bytes until the first is loaded.
+pub type Buffer { number: Size?, contents: Frozen<List<u8>> }
+
+pub fn Buffer.new() -> Buffer { Buffer { number: none, contents: Frozen.of(List<u8>()) } }
+
+pub fn Buffer.holds(self, number: Size) -> Bool { @number == number }
+
+// Returns the block, and reads it from the file only if the buffer doesn't hold it already.
+pub fn Buffer.fetch<F: Source>(edit self, edit file: F, number: Size, block_size: Size) -> Block
+    fails F.Failure {
+  claim if succeeds {
+    result.number == number and result.offset == number * block_size
+  }
+
+  offset: Size = number * block_size
+  if not @holds(number) {
+    size = min(block_size, file.size() - offset)
+    @number = none  // A read that fails may leave half of one block and half of another.
+
+    // This reuses the memory, unless a job has kept the old block. Then that job keeps the memory.
+    @contents.edit_value(bytes => {
+      bytes.grow_to(size, 0)
+      bytes.truncate(size)
+      file.read(offset, edit bytes)
+    })
+
+    @number = number
+  }
+
+  Block { number, offset, contents: @contents }
+}

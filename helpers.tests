@@ -1,0 +1,25 @@
+import ./file { SimulatedFile, Source }
+
+pub data ReadError { offset: Size }
+
+// A simulated file that lists the offsets that were read, and can be made to fail.
+pub data WatchedFile { byte_count: Size, reads: List<Int> = [], is_broken: Bool = false }
+
+pub WatchedFile is Source {
+  fn size(self) -> Size { @byte_count }
+
+  fn read(edit self, offset: Size, edit buffer: [u8]) fails ReadError {
+    if @is_broken {
+      buffer.fill(0xee)
+      fail ReadError { offset }
+    }
+
+    var file = SimulatedFile.new(@byte_count)
+    file.read(offset, edit buffer)
+    @reads.push(offset)
+  }
+}
+
+pub fn file_bytes(offset: Size, size: Size) -> List<u8> {
+  List.filled_by(size, at => SimulatedFile.byte_at(offset + at))
+}

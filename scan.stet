@@ -1,0 +1,70 @@
+// A circular scan: a position that goes around the file, and a ring of buffers for the blocks just
+// behind it. It knows where blocks are, and nothing about jobs.
+//
+//     left behind |<------- reach ------->| position
+//     ... 11   12 | 13   14   15   16   17 | 18   19   20 ...     block
+//                 | -5   -4   -3   -2   -1 |  0    1    2 ...     its lead
+//
+// Those blocks are the window. One that the scan skipped is read only if a job then asks for it.
+
+import ./buffer { Block, Buffer }
+import ./file { Source }
+
+pub type RingSize = Size where it >= 2
+
+pub type Scan {
+  block_count: Size,
+  reach: Size,
+  pub readonly position: Size,
+  ring: List<Buffer>,
+  position_slot: Size,  // Where in the ring the block at `position` will go.
+}
+
+pub fn Scan.new(block_count: Size, ring_size: RingSize) -> Scan {
+  // The window is one short of the ring, since the slowest job is probably still working on the
+  // block before the one that it needs next.
+  Scan {
+    block_count,
+    reach: ring_size - 1,
+    position: 0,
+    ring: List.filled_by(min(ring_size, block_count), _ => Buffer.new()),
+    position_slot: 0,
+  }
+}
+
+// How far the block is ahead of the position, which is negative for one in the window. A block that
+// was left behind is almost a whole lap ahead.
+pub fn Scan.lead(self, block: Size) -> Int {
+  ahead = @distance_to(block)
+  if ahead > 0 and @block_count - ahead <= @reach { ahead - @block_count } else { ahead }
+}
+
+fn Scan.distance_to(self, block: Size) -> Size {
+  if block >= @position { block - @position } else { block + (@block_count - @position) }
+}
+
+pub fn Scan.covers(self, block: Size) -> Bool { @lead(block) < 0 }
+
+// Whether fetching `block` would leave `other` behind the window.
+pub fn Scan.would_strand(self, block: Size, other: Size) -> Bool {
+  @lead(block) - @lead(other) >= @reach and not @covers(block)
+}
+
+// Goes straight to a block, and reads nothing on the way.
+pub fn Scan.skip_to(edit self, block: Size) {
+  @position_slot = (@position_slot + @distance_to(block)) % @ring.size
+  @position = block
+}
+
+// Returns a block from the window, or else moves the scan just past it.
+pub fn Scan.fetch<F: Source>(edit self, edit file: F, block: Size, block_size: Size) -> Block
+    fails F.Failure {
+  if not @covers(block) {
+    if block != @position { @skip_to(block) }
+    @position = if block + 1 == @block_count { 0 } else { block + 1 }
+    @position_slot = if @position_slot + 1 == @ring.size { 0 } else { @position_slot + 1 }
+  }
+
+  slot = @position_slot + @lead(block)
+  @ring[if slot < 0 { slot + @ring.size } else { slot }].fetch(edit file, block, block_size)
+}

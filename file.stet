@@ -11,7 +11,7 @@ pub trait Source: Owned {
 
   // Fills the whole buffer with the bytes at this offset, or fails. A scanner never asks for bytes
   // past the end.
-  read(edit self, offset: Size, edit buffer: [u8]) fails Self.Failure
+  nonblocking read(edit self, offset: Size, edit buffer: [u8]) fails Self.Failure
 }
 
 // A file of any size that takes no space. Its bytes look random, but depend only on their offset.

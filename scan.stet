@@ -7,8 +7,7 @@
 //
 // Those blocks are the window. One that the scan skipped is read only if a job then asks for it.
 
-import ./buffer { Block, Buffer }
-import ./file { Source }
+import ./buffer { Buffer }
 
 pub type RingSize = Size where it >= 2
 
@@ -56,9 +55,8 @@ pub fn Scan.skip_to(edit self, block: Size) {
   @position = block
 }
 
-// Returns a block from the window, or else moves the scan just past it.
-pub fn Scan.fetch<F: Source>(edit self, edit file: F, block: Size, block_size: Size) -> Block
-    fails F.Failure {
+// Returns the block's place in the ring. If it isn't in the window, the scan moves just past it.
+pub fn Scan.buffer_for(edit self, block: Size) -> edit Buffer {
   if not @covers(block) {
     if block != @position { @skip_to(block) }
     @position = if block + 1 == @block_count { 0 } else { block + 1 }
@@ -66,5 +64,5 @@ pub fn Scan.fetch<F: Source>(edit self, edit file: F, block: Size, block_size: S
   }
 
   slot = @position_slot + @lead(block)
-  @ring[if slot < 0 { slot + @ring.size } else { slot }].fetch(edit file, block, block_size)
+  @ring[if slot < 0 { slot + @ring.size } else { slot }]
 }

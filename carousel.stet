@@ -4,6 +4,7 @@
 pub module
 
 import idmap { Id }
+import ./budget
 import ./buffer
 import ./file { Source }
 import ./scan
@@ -13,6 +14,7 @@ pub type Block = buffer.Block
 pub type SimulatedFile = file.SimulatedFile
 pub type BlockSize = Size where it >= 1
 pub type RingSize = scan.RingSize
+pub type TimeLimit = budget.Limit
 
 pub data Settings {
   block_size: BlockSize = 64 << 10,  // In bytes.
@@ -21,6 +23,7 @@ pub data Settings {
 
 // What a job asks for: the blocks from first_block up to but not including end_block.
 pub data Request {
+  allowance: TimeLimit,  // The longest that it may be held back for other jobs, in all.
   first_block: Int = 0,
   end_block: Int? = none,  // With none, the range goes to the end of the file.
 }
@@ -30,10 +33,12 @@ pub type Job { id: Id<Rider> }
 
 Job is Equal
 
-pub type Step = block(Block) | done(Report)
+// A job that's told to wait should ask again when another job has moved, and at the latest when
+// that time is up. Its allowance is charged until it does ask.
+pub type Step = block(Block) | wait(Duration) | done(Report)
 
 // What one job got.
-pub data Report { blocks: Size }
+pub data Report { blocks: Size, held_back: Duration }
 
 // What all the jobs so far have got, and what that cost.
 pub data Summary { jobs: Size = 0, blocks_delivered: Size = 0, disk_reads: Size = 0 }
@@ -94,17 +99,23 @@ pub fn Scanner.join(edit self, request: Request) -> Job fails BadRange {
   }
 
   @summary.jobs += 1
-  Job { id: @traffic.join(first_block, end_block) }
+  Job { id: @traffic.join(first_block, end_block, request.allowance) }
 }
 
-// Returns the job's next block, or its report once it has had them all, and then forgets the job.
+// Returns the job's next block, or a time to wait. Once the job has had all its blocks, this
+// returns its report and forgets it.
+//
 // If the read fails, the job stays where it was, and can ask again or leave.
-pub fn Scanner.next(edit self, job: Job) -> Step fails UnknownJob | F.Failure {
+pub fn Scanner.next(edit self, job: Job, now: MonotonicTime) -> Step fails UnknownJob | F.Failure {
   pass = (@traffic.riders.get(job.id) else fail UnknownJob {}).pass
-  if pass.is_done() { return :done(@leave(job)) }
+  if pass.is_done() { return :done(@leave(job, now)) }
+
+  route = match @traffic.decide(job.id, now) {
+    :go(route) => route
+    :wait(time) => return :wait(time)
+  }
 
   number = pass.next()
-  route = @traffic.route(job.id)
   edit place = @traffic.buffer_for(job.id, route, number)
   is_shared = place.holds(number)
   block = place.fetch(edit @file, number, @block_size)
@@ -116,7 +127,7 @@ pub fn Scanner.next(edit self, job: Job) -> Step fails UnknownJob | F.Failure {
 }
 
 // Ends a job early. The blocks that it hasn't had are no longer read for it.
-pub fn Scanner.leave(edit self, job: Job) -> Report fails UnknownJob {
-  rider = @traffic.leave(job.id) else fail UnknownJob {}
-  Report { blocks: rider.pass.seen }
+pub fn Scanner.leave(edit self, job: Job, now: MonotonicTime) -> Report fails UnknownJob {
+  rider = @traffic.leave(job.id, now) else fail UnknownJob {}
+  Report { blocks: rider.pass.seen, held_back: rider.allowance.spent }
 }

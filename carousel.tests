@@ -1,6 +1,8 @@
-import ./helpers { ReadError, WatchedFile, file_bytes }
+import ./helpers { ReadError, WatchedFile, at, file_bytes }
 
 type Tested = Scanner<WatchedFile>
+
+const patient = Request { allowance: 1h }
 
 // Its blocks are one byte long, so the offsets that were read are also block numbers.
 fn scanner_of(block_count: Size) -> Tested {
@@ -8,15 +10,18 @@ fn scanner_of(block_count: Size) -> Tested {
 }
 
 // Asks for up to `count` blocks, and returns the numbers of those that came without a wait.
-fn Scanner.take_blocks(edit self, job: Job, count: Size) -> List<Int> {
+fn Scanner.take_blocks(edit self, job: Job, count: Size, time: Duration = 0s) -> List<Int> {
   var numbers = List<Int>()
-  while numbers.size < count and @next(job) is :block(block) { numbers.push(block.number) }
+  while numbers.size < count and @next(job, at(time)) is :block(block) {
+    numbers.push(block.number)
+  }
+
   numbers
 }
 
 test "ten jobs cost one pass" {
   var scanner = scanner_of(100)
-  jobs = List.filled_by(10, _ => scanner.join(Request {}))
+  jobs = List.filled_by(10, _ => scanner.join(patient))
   for number in 0..100 {
     for job in jobs { expect scanner.take_blocks(job, 1) == [number] }
   }
@@ -32,70 +37,127 @@ test "ten jobs cost one pass" {
 
 test "a late job joins where the scan is, and wraps around for the rest" {
   var scanner = scanner_of(10)
-  early = scanner.join(Request {})
+  early = scanner.join(patient)
   _ = scanner.take_blocks(early, 7)
-  late = scanner.join(Request {})
+  late = scanner.join(patient)
   expect scanner.take_blocks(early, 9) == [7, 8, 9]
   expect scanner.take_blocks(late, 10) == [7, 8, 9, 0, 1, 2, 3, 4, 5, 6]
-  expect scanner.next(late) is :done(Report { blocks: 10, .. })
+  expect scanner.next(late, at(0s)) is :done(Report { blocks: 10, .. })
   expect scanner.summary.reads_saved() == 3
 }
 
 test "blocks that nobody needs are skipped" {
   var scanner = scanner_of(1 << 56)
-  near = scanner.join(Request { first_block: 10, end_block: 12 })
-  far = scanner.join(Request { first_block: (1 << 56) - 1 })
+  near = scanner.join(Request { allowance: 1h, first_block: 10, end_block: 12 })
+  far = scanner.join(Request { allowance: 1h, first_block: (1 << 56) - 1 })
   for job in [near, far] { _ = scanner.take_blocks(job, 2) }
   expect scanner.file.reads == [10, 11, (1 << 56) - 1]
 }
 
 test "a job that leaves causes no more reads, and is forgotten" {
   var scanner = scanner_of(100)
-  quitter = scanner.join(Request {})
-  stayer = scanner.join(Request { first_block: 50, end_block: 52 })
+  quitter = scanner.join(patient)
+  stayer = scanner.join(Request { allowance: 1h, first_block: 50, end_block: 52 })
   _ = scanner.take_blocks(quitter, 2)
-  expect scanner.leave(quitter).blocks == 2
+  expect scanner.leave(quitter, at(0s)).blocks == 2
   _ = scanner.take_blocks(stayer, 2)
   expect scanner.file.reads == [0, 1, 50, 51]
 
-  _ = scanner.join(Request {})
-  expect scanner.next(quitter) fails UnknownJob {}
-  expect scanner.leave(quitter) fails UnknownJob {}
+  _ = scanner.join(patient)
+  expect scanner.next(quitter, at(0s)) fails UnknownJob {}
+  expect scanner.leave(quitter, at(0s)) fails UnknownJob {}
 }
 
 test "blocks have the file's bytes, and the last may be short" {
   var scanner = Scanner.new(SimulatedFile.new(250), Settings { block_size: 100 })
-  job = scanner.join(Request {})
+  job = scanner.join(patient)
   for (offset, size) in [(0, 100), (100, 100), (200, 50)] {
-    expect scanner.next(job) is :block(block)
+    expect scanner.next(job, at(0s)) is :block(block)
       and block.offset == offset
       and block.bytes() == file_bytes(offset, size)
   }
 
-  expect scanner.next(job) is :done(_)
+  expect scanner.next(job, at(0s)) is :done(_)
 }
 
 test "an empty range or file is done at once" {
   block_count = each(0, 9)
   var scanner = scanner_of(block_count)
-  job = scanner.join(Request { first_block: block_count })
-  expect scanner.next(job) is :done(Report { blocks: 0, .. }) and scanner.file.reads == []
+  job = scanner.join(Request { allowance: 1h, first_block: block_count })
+  expect scanner.next(job, at(0s)) is :done(Report { blocks: 0, .. }) and scanner.file.reads == []
 }
 
 test "a range that isn't in the file is refused" {
   var scanner = scanner_of(10)
   (first_block, end_block) = each((-1, 5), (6, 5), (0, 11), (11, 11))
-  expect scanner.join(Request { first_block, end_block }) fails BadRange { block_count: 10, .. }
+  expect scanner.join(Request { allowance: 1h, first_block, end_block }) fails BadRange {
+    block_count: 10,
+    ..,
+  }
+
   expect scanner.summary.jobs == 0
 }
 
 test "a job loses nothing to a failed read" {
   var scanner = scanner_of(3)
-  job = scanner.join(Request {})
+  job = scanner.join(patient)
   _ = scanner.take_blocks(job, 1)
   scanner.file.is_broken = true
-  expect scanner.next(job) fails ReadError { offset: 1 }
+  expect scanner.next(job, at(0s)) fails ReadError { offset: 1 }
   scanner.file.is_broken = false
   expect scanner.take_blocks(job, 3) == [1, 2]
   expect scanner.summary == Summary { jobs: 1, blocks_delivered: 3, disk_reads: 3 }
+}
+
+test "a leader waits for a laggard, and goes on as soon as that moves" {
+  var scanner = scanner_of(100)
+  leader = scanner.join(Request { allowance: 50ms })
+  laggard = scanner.join(patient)
+  expect scanner.take_blocks(leader, 9) == [0, 1, 2, 3]
+  expect scanner.next(leader, at(10ms)) is :wait(time) and time == 40ms
+  expect scanner.take_blocks(laggard, 2, 20ms) == [0, 1]
+  expect scanner.take_blocks(leader, 9, 20ms) == [4, 5]
+  expect scanner.leave(leader, at(25ms)) == Report { blocks: 6, held_back: 25ms }
+  expect scanner.summary.disk_reads == 6
+}
+
+test "an allowance is for all of a job's waits together" {
+  var scanner = scanner_of(100)
+  leader = scanner.join(Request { allowance: 50ms })
+  laggard = scanner.join(patient)
+  _ = scanner.take_blocks(leader, 9)
+  _ = scanner.take_blocks(laggard, 1, 30ms)
+  expect scanner.take_blocks(leader, 1, 30ms) == [4]
+  expect scanner.next(leader, at(40ms)) is :wait(time) and time == 20ms
+  expect scanner.take_blocks(leader, 95, 60ms).size == 95
+  expect scanner.next(leader, at(1s)) is :done(report) and report.held_back == 50ms
+}
+
+test "a job with no allowance never waits" {
+  var scanner = scanner_of(100)
+  _ = scanner.join(patient)
+  expect scanner.take_blocks(scanner.join(Request { allowance: 0s }), 100).size == 100
+}
+
+test "nobody waits for a job that has finished or left" {
+  var scanner = scanner_of(100)
+  leader = scanner.join(patient)
+  short = scanner.join(Request { allowance: 1h, end_block: 1 })
+  quitter = scanner.join(patient)
+  _ = scanner.take_blocks(leader, 9)
+  _ = scanner.take_blocks(short, 1)
+  _ = scanner.leave(quitter, at(0s))
+  expect scanner.take_blocks(leader, 100).size == 96
+}
+
+test "a job waits for the scan to reach its range only if that would save reads" {
+  var scanner = scanner_of(100)
+  first_half = scanner.join(Request { allowance: 1h, end_block: 50 })
+  inside = scanner.join(Request { allowance: 1h, first_block: 40, end_block: 42 })
+  outside = scanner.join(Request { allowance: 1h, first_block: 80, end_block: 82 })
+  expect scanner.take_blocks(inside, 2) == []
+  expect scanner.take_blocks(outside, 2) == [80, 81]
+  _ = scanner.take_blocks(first_half, 42)
+  expect scanner.take_blocks(inside, 2) == [40, 41]
+  expect scanner.summary.reads_saved() == 2
 }

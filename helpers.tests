@@ -23,3 +23,6 @@ pub WatchedFile is Source {
 pub fn file_bytes(offset: Size, size: Size) -> List<u8> {
   List.filled_by(size, at => SimulatedFile.byte_at(offset + at))
 }
+
+// The time that's this long after a test began.
+pub fn at(elapsed: Duration) -> MonotonicTime { MonotonicTime.distant_past() + elapsed }

@@ -1,12 +1,14 @@
-// Decides which jobs ride the scan, and which read alone.
+// Decides which jobs ride the scan, which wait for it, and which read alone.
 
 import idmap { Id, IdMap }
+import ./budget { Budget, Limit }
 import ./buffer { Buffer }
 import ./pass { Pass }
 import ./scan { RingSize, Scan }
 
 pub type Rider {
   pub readonly pass: Pass,
+  pub readonly allowance: Budget,     // It runs while the job is held back.
   own_buffer: Buffer = Buffer.new(),  // For the blocks that it reads alone.
   is_aboard: Bool = false,
 }
@@ -14,18 +16,24 @@ pub type Rider {
 // Where a job is to get its next block.
 pub type Route = scan | alone
 
+pub type Decision = go(Route) | wait(Duration)
+
 pub type Traffic { scan: Scan, pub readonly riders: IdMap<Rider> }
 
 pub fn Traffic.new(block_count: Size, ring_size: RingSize) -> Traffic {
   Traffic { scan: Scan.new(block_count, ring_size), riders: IdMap.new() }
 }
 
-pub fn Traffic.join(edit self, first: Size, end: Size) -> Id<Rider> {
+pub fn Traffic.join(edit self, first: Size, end: Size, allowance: Limit) -> Id<Rider> {
   pass = Pass.new(first, end, @scan.position)
-  @riders.add(Rider { pass, is_aboard: not pass.is_done() })
+  @riders.add(Rider { pass, allowance: Budget.new(allowance), is_aboard: not pass.is_done() })
 }
 
-pub fn Traffic.leave(edit self, id: Id<Rider>) -> Rider? { @riders.remove(id) }
+pub fn Traffic.leave(edit self, id: Id<Rider>, now: MonotonicTime) -> Rider? {
+  var rider = try @riders.remove(id)
+  rider.allowance.stop(now)
+  rider
+}
 
 // Records that a job has been given its next block. After the last, the scan goes on without it.
 pub fn Traffic.advance(edit self, id: Id<Rider>) {
@@ -41,11 +49,31 @@ pub fn Traffic.buffer_for(edit self, id: Id<Rider>, route: Route, block: Size) -
   }
 }
 
-pub fn Traffic.route(edit self, id: Id<Rider>) -> Route {
-  block = @riders.at(id).pass.next()
-  fits = @scan.covers(block) or not @riders.values.any(other => @is_stranded(other, block))
-  @riders.at(id).is_aboard = fits
-  if fits { :scan } else { :alone }
+// Says where a job gets its next block, or how long it should wait for the others.
+pub fn Traffic.decide(edit self, id: Id<Rider>, now: MonotonicTime) -> Decision {
+  edit rider = @riders.at(id)
+  rider.allowance.stop(now)
+  block = rider.pass.next()
+  allowance_left = rider.allowance.left(now)
+  was_aboard = rider.is_aboard
+
+  if @scan.covers(block) or not @riders.values.any(other => @is_stranded(other, block)) {
+    @riders.at(id).is_aboard = true
+    return :go(:scan)
+  }
+
+  if was_aboard and allowance_left > 0s and @is_worth_waiting_for(block) {
+    @riders.at(id).allowance.start(now)
+    return :wait(allowance_left)
+  }
+
+  @riders.at(id).is_aboard = false
+  :go(:alone)
+}
+
+// Waiting saves a read only if one of the jobs that it waits for needs the same block.
+fn Traffic.is_worth_waiting_for(self, block: Size) -> Bool {
+  @riders.values.any(other => @is_stranded(other, block) and other.pass.needs(block))
 }
 
 // Whether this rider would be left behind if the scan fetched the block.

@@ -17,6 +17,8 @@ pub fn Budget.stop(edit self, now: MonotonicTime) {
   @since = none
 }
 
+pub fn Budget.reset(edit self) { self = Budget.new(@limit) }
+
 // This is negative if a spell ran over.
 pub fn Budget.left(self, now: MonotonicTime) -> Duration { @limit - @spent_by(now) }
 

@@ -14,11 +14,16 @@ pub type Block = buffer.Block
 pub type SimulatedFile = file.SimulatedFile
 pub type BlockSize = Size where it >= 1
 pub type RingSize = scan.RingSize
+pub type Lane = traffic.Lane
 pub type TimeLimit = budget.Limit
 
 pub data Settings {
   block_size: BlockSize = 64 << 10,  // In bytes.
   ring_size: RingSize = 16,          // How many buffers a scan has.
+
+  // How long a job may hold up the leaders without catching up, before it's moved to the other
+  // scan.
+  patience: TimeLimit = 1s,
 }
 
 // What a job asks for: the blocks from first_block up to but not including end_block.
@@ -41,7 +46,12 @@ pub type Step = block(Block) | wait(Duration) | done(Report)
 pub data Report { blocks: Size, held_back: Duration }
 
 // What all the jobs so far have got, and what that cost.
-pub data Summary { jobs: Size = 0, blocks_delivered: Size = 0, disk_reads: Size = 0 }
+pub data Summary {
+  jobs: Size = 0,
+  laggards_moved: Size = 0,
+  blocks_delivered: Size = 0,
+  disk_reads: Size = 0,
+}
 
 // Without sharing, each block that was delivered would have been a read.
 pub fn Summary.reads_saved(self) -> Int { @blocks_delivered - @disk_reads }
@@ -50,6 +60,7 @@ Summary is Shown {
   fn text(self) -> Text {
     """
       jobs              {@jobs.with_commas()}
+      laggards moved    {@laggards_moved.with_commas()}
       blocks delivered  {@blocks_delivered.with_commas()}
       disk reads        {@disk_reads.with_commas()}
       reads saved       {@reads_saved().with_commas()}
@@ -86,7 +97,7 @@ pub fn Scanner.new(take source: F, settings: Settings = Settings {}) -> Scanner<
     block_count,
     summary: Summary {},
     block_size: settings.block_size,
-    traffic: Traffic.new(block_count, settings.ring_size),
+    traffic: Traffic.new(block_count, settings.ring_size, settings.patience),
   }
 }
 
@@ -115,6 +126,7 @@ pub fn Scanner.next(edit self, job: Job, now: MonotonicTime) -> Step fails Unkno
     :wait(time) => return :wait(time)
   }
 
+  @summary.laggards_moved = @traffic.laggards_moved
   number = pass.next()
   edit place = @traffic.buffer_for(job.id, route, number)
   is_shared = place.holds(number)
@@ -131,3 +143,6 @@ pub fn Scanner.leave(edit self, job: Job, now: MonotonicTime) -> Report fails Un
   rider = @traffic.leave(job.id, now) else fail UnknownJob {}
   Report { blocks: rider.pass.seen, held_back: rider.allowance.spent }
 }
+
+// Returns the scan that a job is riding, or none if it's reading alone or has had all its blocks.
+pub fn Scanner.lane_of(self, job: Job) -> Lane? { (try @traffic.riders.get(job.id)).lane }

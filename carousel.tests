@@ -29,6 +29,7 @@ test "ten jobs cost one pass" {
   expect scanner.file.reads == List.filled_by(100, number => number)
   expect "{scanner.summary}" == """
     jobs              10
+    laggards moved    0
     blocks delivered  1,000
     disk reads        100
     reads saved       900
@@ -160,4 +161,82 @@ test "a job waits for the scan to reach its range only if that would save reads"
   _ = scanner.take_blocks(first_half, 42)
   expect scanner.take_blocks(inside, 2) == [40, 41]
   expect scanner.summary.reads_saved() == 2
+}
+
+test "a persistent laggard is moved to the second scan, and carries on where it was" {
+  var scanner = scanner_of(100)
+  leader = scanner.join(patient)
+  laggard = scanner.join(patient)
+  _ = scanner.take_blocks(leader, 9)
+  _ = scanner.take_blocks(laggard, 1, 600ms)
+  expect scanner.take_blocks(leader, 1, 600ms) == [4]
+  expect scanner.next(leader, at(600ms)) is :wait(time) and time == 400ms
+  expect scanner.take_blocks(leader, 20, 1s).size == 20
+  expect scanner.lane_of(leader) == :first_scan and scanner.lane_of(laggard) == :second_scan
+  expect scanner.take_blocks(laggard, 3, 1s) == [1, 2, 3]
+  expect scanner.summary.laggards_moved == 1
+}
+
+test "a job that stumbles but catches up is never moved" {
+  var scanner = scanner_of(100)
+  leader = scanner.join(patient)
+  stumbler = scanner.join(patient)
+  for round in 0..20 {
+    expect scanner.take_blocks(leader, 9, round * 900ms).size == 4
+    expect scanner.take_blocks(stumbler, 4, (round + 1) * 900ms).size == 4
+  }
+
+  expect scanner.summary.laggards_moved == 0 and scanner.summary.disk_reads == 80
+}
+
+test "laggards share the second scan" {
+  var scanner = scanner_of(100)
+  laggards = List.filled_by(3, _ => scanner.join(patient))
+  _ = scanner.take_blocks(scanner.join(Request { allowance: 0s }), 50)
+  for number in 0..10 {
+    for job in laggards { expect scanner.take_blocks(job, 1) == [number] }
+  }
+
+  expect scanner.summary.laggards_moved == 3 and scanner.summary.disk_reads == 60
+}
+
+test "a job that catches up with the other scan merges with it" {
+  var scanner = scanner_of(100)
+  laggard = scanner.join(patient)
+  leader = scanner.join(Request { allowance: 0s })
+  _ = scanner.take_blocks(leader, 20)
+  _ = scanner.take_blocks(laggard, 20)
+  expect scanner.lane_of(laggard) == :first_scan and scanner.summary.reads_saved() == 4
+}
+
+test "when both scans are in use, a lone leader goes instead of the group behind it" {
+  var scanner = scanner_of(100)
+  elsewhere = scanner.join(Request { allowance: 0s, first_block: 90 })
+  group = List.filled_by(3, _ => scanner.join(Request { allowance: 0s, end_block: 50 }))
+  for job in group { _ = scanner.take_blocks(job, 1) }
+  leader = scanner.join(Request { allowance: 0s, end_block: 50 })
+  expect scanner.take_blocks(leader, 20).size == 20
+  expect scanner.lane_of(leader) is none and scanner.summary.laggards_moved == 0
+
+  // It takes a scan as soon as one is free.
+  _ = scanner.leave(elsewhere, at(0s))
+  _ = scanner.take_blocks(leader, 1)
+  expect scanner.lane_of(leader) is not none
+}
+
+test "a new job joins the scan that's in its range" {
+  var scanner = scanner_of(100)
+  laggard = scanner.join(patient)
+  _ = scanner.take_blocks(scanner.join(Request { allowance: 0s }), 60)
+  _ = scanner.take_blocks(laggard, 10)
+  expect scanner.take_blocks(scanner.join(Request { allowance: 1h, end_block: 50 }), 1) == [10]
+  expect scanner.take_blocks(scanner.join(Request { allowance: 1h, first_block: 50 }), 1) == [60]
+}
+
+test "a job stops waiting for a scan that isn't moving" {
+  var scanner = scanner_of(100)
+  _ = scanner.join(patient)
+  waiter = scanner.join(Request { allowance: 1h, first_block: 40 })
+  expect scanner.next(waiter, at(0s)) is :wait(time) and time == 1s
+  expect scanner.take_blocks(waiter, 2, 1s) == [40, 41]
 }

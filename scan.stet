@@ -44,6 +44,12 @@ fn Scan.distance_to(self, block: Size) -> Size {
 
 pub fn Scan.covers(self, block: Size) -> Bool { @lead(block) < 0 }
 
+// Whether the block is in the older half of the window.
+pub fn Scan.is_near_back(self, block: Size) -> Bool { -2 * @lead(block) > @reach }
+
+// Whether the block is less than a window's length ahead.
+pub fn Scan.is_near(self, block: Size) -> Bool { @lead(block) < @reach }
+
 // Whether fetching `block` would leave `other` behind the window.
 pub fn Scan.would_strand(self, block: Size, other: Size) -> Bool {
   @lead(block) - @lead(other) >= @reach and not @covers(block)

@@ -3,13 +3,20 @@ import ./file { SimulatedFile, Source }
 pub data ReadError { offset: Size }
 
 // A simulated file that lists the offsets that were read, and can be made to fail.
-pub data WatchedFile { byte_count: Size, reads: List<Int> = [], is_broken: Bool = false }
+pub data WatchedFile {
+  byte_count: Size,
+  reads: List<Int> = [],
+  is_broken: Bool = false,
+  fails_every: Size? = none,  // With 3, every third attempt fails.
+  attempts: Size = 0,
+}
 
 pub WatchedFile is Source {
   fn size(self) -> Size { @byte_count }
 
   fn read(edit self, offset: Size, edit buffer: [u8]) fails ReadError {
-    if @is_broken {
+    @attempts += 1
+    if @is_broken or (@fails_every is some(n) and @attempts % n == 0) {
       buffer.fill(0xee)
       fail ReadError { offset }
     }

@@ -1,0 +1,130 @@
+// Drives a scanner at random, and checks the rules in NOTES.md after every call. The checks keep
+// their own account of each job, and use only what the package's users can see.
+
+import carousel { Block, Job, Request, Scanner, Settings }
+import random
+import ../helpers { ReadError, WatchedFile, at, file_bytes }
+
+const block_size = 3
+
+type Account {
+  job: Job,
+  unseen: Set<Int>,
+  range_size: Size,
+  allowance: Duration,
+  held_back: Duration = 0s,
+  waiting_since: Duration? = none,
+}
+
+type World {
+  scanner: Scanner<WatchedFile>,
+  accounts: List<Account> = [],
+  kept: List<Block> = [],
+  now: Duration = 0s,
+  blocks_delivered: Size = 0,
+}
+
+fn World.join(edit self, first: Size, end: Size, allowance: Duration) {
+  job = @scanner.join(Request { allowance, first_block: first, end_block: end })
+  unseen = Set.of(List.filled_by(end - first, i => first + i))
+  @accounts.push(Account { job, unseen, range_size: end - first, allowance })
+}
+
+fn Account.stop_waiting(edit self, now: Duration) {
+  if @waiting_since.take() is some(since) { @held_back += now - since }
+}
+
+fn World.leave(edit self, index: Size) {
+  var account = @accounts.remove(index)
+  account.stop_waiting(@now)
+  report = @scanner.leave(account.job, at(@now))
+  expect report.blocks == account.range_size - account.unseen.size
+  expect report.held_back == account.held_back
+}
+
+// Asks for one job's next block, and returns false if the job was told to wait.
+fn World.ask(edit self, index: Size) -> Bool {
+  edit account = @accounts[index]
+  account.stop_waiting(@now)
+  reads_before = @scanner.file.reads.size
+  step = @scanner.next(account.job, at(@now)) catch ReadError(_) { return true }
+
+  reads = @scanner.file.reads[reads_before..]
+  match step {
+    :block(block) => {
+      expect account.unseen.has(block.number)
+      _ = account.unseen.swap_remove(block.number)
+      expect reads == [] or reads == [block.number * block_size]
+      @blocks_delivered += 1
+      @kept.push(block)
+    }
+    :wait(time) => {
+      expect reads == [] and time > 0s and account.held_back + time <= account.allowance
+      account.waiting_since = @now
+    }
+    :done(report) => {
+      expect reads == [] and account.unseen.is_empty()
+      expect report.blocks == account.range_size and report.held_back == account.held_back
+      _ = @accounts.remove(index)
+    }
+  }
+
+  expect @scanner.summary.disk_reads == @scanner.file.reads.size
+  expect @scanner.summary.blocks_delivered == @blocks_delivered
+  step is not :wait(_)
+}
+
+// The clock stands still here, so jobs that were waiting for each other would never finish.
+fn World.finish(edit self) {
+  while not @accounts.is_empty() {
+    var has_moved = false
+    for index in reverse 0..@accounts.size {
+      if @ask(index) { has_moved = true }
+    }
+
+    expect has_moved
+  }
+
+  for block in @kept {
+    offset = block.number * block_size
+    size = min(block_size, @scanner.file.byte_count - offset)
+    expect block.offset == offset and block.bytes() == file_bytes(offset, size)
+  }
+}
+
+fn play(seed: u64, max_blocks: Size, steps: Size) {
+  var rng = random.new(seed)
+  limits = [0s, 1ms, 5ms, 40ms, 1h]
+  byte_count = rng.below(max_blocks * block_size + 1)
+  settings = Settings { block_size, ring_size: 2 + rng.below(7), patience: limits[rng.below(5)] }
+  file = WatchedFile { byte_count, fails_every: 2 + rng.below(50) }
+  var world = World { scanner: Scanner.new(file, settings) }
+  block_count = (byte_count + block_size - 1) / block_size
+  max_jobs = 1 + rng.below(8)
+
+  for _ in 0..steps {
+    choice = rng.below(100)
+    job_count = world.accounts.size
+    if job_count == 0 or (choice < 10 and job_count < max_jobs) {
+      a = rng.below(block_count + 1)
+      b = rng.below(block_count + 1)
+      (first, end) = if rng.below(2) == 0 { (0, block_count) } else { (min(a, b), max(a, b)) }
+      world.join(first, end, limits[rng.below(5)])
+    } else if choice == 10 {
+      world.leave(rng.below(job_count))
+    } else if 10 < choice < 25 {
+      world.now += rng.below(4) * 1ms
+    } else {
+      // Older jobs are asked more often, so that some lead and some lag.
+      _ = world.ask(min(rng.below(job_count), rng.below(job_count)))
+    }
+  }
+
+  world.finish()
+}
+
+test "the rules hold on a file about the size of the ring" (seed: u64) { play(seed, 12, 300) }
+
+test "the rules hold on a file many times the size of the ring" (seed: u64) {
+  play(seed, 120, 1500)
+}

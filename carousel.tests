@@ -42,9 +42,15 @@ test "a late job joins where the scan is, and wraps around for the rest" {
   _ = scanner.take_blocks(early, 7)
   late = scanner.join(patient)
   expect scanner.take_blocks(early, 9) == [7, 8, 9]
-  expect scanner.take_blocks(late, 10) == [7, 8, 9, 0, 1, 2, 3, 4, 5, 6]
+  expect scanner.take_blocks(late, 10) == [6, 7, 8, 9, 0, 1, 2, 3, 4, 5]
   expect scanner.next(late, at(0s)) is :done(Report { blocks: 10, .. })
-  expect scanner.summary.reads_saved() == 3
+  expect scanner.summary.reads_saved() == 4
+}
+
+test "jobs that each take a block as they join stay together" {
+  var scanner = scanner_of(100)
+  for _ in 0..10 { expect scanner.take_blocks(scanner.join(patient), 1) == [0] }
+  expect scanner.file.reads == [0]
 }
 
 test "blocks that nobody needs are skipped" {
@@ -229,8 +235,8 @@ test "a new job joins the scan that's in its range" {
   laggard = scanner.join(patient)
   _ = scanner.take_blocks(scanner.join(Request { allowance: 0s }), 60)
   _ = scanner.take_blocks(laggard, 10)
-  expect scanner.take_blocks(scanner.join(Request { allowance: 1h, end_block: 50 }), 1) == [10]
-  expect scanner.take_blocks(scanner.join(Request { allowance: 1h, first_block: 50 }), 1) == [60]
+  expect scanner.take_blocks(scanner.join(Request { allowance: 1h, end_block: 50 }), 1) == [9]
+  expect scanner.take_blocks(scanner.join(Request { allowance: 1h, first_block: 50 }), 1) == [59]
 }
 
 test "a job stops waiting for a scan that isn't moving" {

@@ -61,6 +61,13 @@ pub fn Scan.skip_to(edit self, block: Size) {
   @position = block
 }
 
+// Returns the block just behind the position, if the ring has it.
+pub fn Scan.latest_block(self) -> Size? {
+  if @block_count == 0 { return none }
+  block = (@position - 1).floor_mod(@block_count)
+  if @ring[@slot_of(block)].holds(block) { block } else { none }
+}
+
 // Returns the block's place in the ring. If it isn't in the window, the scan moves just past it.
 pub fn Scan.buffer_for(edit self, block: Size) -> edit Buffer {
   if not @covers(block) {
@@ -69,6 +76,11 @@ pub fn Scan.buffer_for(edit self, block: Size) -> edit Buffer {
     @position_slot = if @position_slot + 1 == @ring.size { 0 } else { @position_slot + 1 }
   }
 
+  @ring[@slot_of(block)]
+}
+
+// For a block that's in the window.
+fn Scan.slot_of(self, block: Size) -> Int {
   slot = @position_slot + @lead(block)
-  @ring[if slot < 0 { slot + @ring.size } else { slot }]
+  if slot < 0 { slot + @ring.size } else { slot }
 }

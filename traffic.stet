@@ -51,7 +51,7 @@ fn Traffic.group(self, lane: Lane) -> edit Group { @groups[Int(lane)] }
 pub fn Traffic.join(edit self, first: Size, end: Size, allowance: Limit) -> Id<Rider> {
   lane = @lane_to_join(first, end)
   id = @riders.add(Rider {
-    pass: Pass.new(first, end, @group(lane).scan.position),
+    pass: Pass.new(first, end, @group(lane).boarding_point()),
     allowance: Budget.new(allowance),
     lane: none,
     patience: Budget.new(@patience),
@@ -72,7 +72,13 @@ fn Traffic.lane_to_join(self, first: Size, end: Size) -> Lane {
 }
 
 fn Group.appeal(self, first: Size, end: Size) -> (Bool, Size) {
-  (@size > 0 and first <= @scan.position < end, @size)
+  (@size > 0 and first <= @boarding_point() < end, @size)
+}
+
+// A new job starts with the block that was read last. If it started with the one after, jobs that
+// join together would each push the scan on, and be spread over the whole ring from the outset.
+fn Group.boarding_point(self) -> Size {
+  if @size > 0 and @scan.latest_block() is some(block) { block } else { @scan.position }
 }
 
 pub fn Traffic.leave(edit self, id: Id<Rider>, now: MonotonicTime) -> Rider? {

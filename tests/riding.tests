@@ -1,0 +1,145 @@
+import carousel { Report, Request, Scanner, Settings, SimulatedFile }
+import cores
+import sim
+import tasks
+import ../helpers { ReadError, WatchedFile, file_bytes }
+import ../riding { Canceled, SharedScanner, ride, share }
+
+shared port Scans = SharedScanner<WatchedFile>
+locked port CoreScans = SharedScanner<SimulatedFile>
+
+const settings = Settings { block_size: 4, ring_size: 8, patience: 100ms }
+const patient = Request { allowance: 1h }
+
+data Broken {}
+
+fn scans_of(block_count: Size) -> SharedScanner<WatchedFile> {
+  share(Scanner.new(WatchedFile { byte_count: 4 * block_count }, settings))
+}
+
+// Runs a job that takes `pace` for each block, and checks that it got exactly its range.
+fn run(request: Request, block_count: Size, pace: Duration) -> Report {
+  var seen = List<Int>()
+  report = ride(Scans, request, block => {
+    expect block.bytes() == file_bytes(4 * block.number, 4)
+    seen.push(block.number)
+    _ = tasks.sleep(pace)
+  })
+
+  first = request.first_block
+  expect seen.sorted()
+    == List.filled_by((request.end_block else block_count) - first, i => first + i)
+  report
+}
+
+test "jobs that start at different times share all that's left of the pass" {
+  sim.set_max_delay(0ms)
+  with Scans = scans_of(200) {
+    tasks.each_index(10, i => {
+      _ = tasks.sleep(i * 10ms)
+      _ = run(patient, 200, 1ms)
+    })
+
+    // The last job joins just as block 90 is due, so it has missed 89 blocks or 90.
+    expect Scans.summary().blocks_delivered == 2000 and 289 <= Scans.summary().disk_reads <= 290
+  }
+}
+
+test "two speeds cost two passes, and the fast jobs lose only the scanner's patience" {
+  sim.set_max_delay(0ms)
+  fast_count = each(1, 5, 9)
+  with Scans = scans_of(200) {
+    reports = tasks.map_index(10, i => run(patient, 200, if i < fast_count { 1ms } else { 10ms }))
+    expect reports.all(report => report.held_back <= 100ms)
+    expect Scans.summary().laggards_moved == 10 - fast_count and Scans.summary().disk_reads <= 400
+  }
+}
+
+test "each job's time is its own work and at most its allowance" {
+  sim.set_max_delay(0ms)
+  allowance = each(0s, 7ms, 150ms)
+  with Scans = scans_of(100) {
+    tasks.each_index(6, i => {
+      start = Clock.monotonic()
+      pace = (1 + i * i) * 1ms
+      report = run(Request { allowance, first_block: 10 * (i % 3) }, 100, pace)
+      expect Clock.monotonic() - start == report.blocks * pace + report.held_back
+      expect report.held_back <= allowance
+    })
+  }
+}
+
+test "every job gets its range, in whatever order the tasks run" {
+  simulate(only: [], () => {
+    with Scans = scans_of(30) {
+      tasks.each_index(4, i => {
+        _ = run(Request { allowance: i * 20ms, first_block: 5 * i }, 30, Sim.below(9) * 1ms)
+      })
+    }
+  })
+}
+
+test "jobs on several cores get their ranges" {
+  simulate(only: [], () => {
+    with CoreScans = share(Scanner.new(SimulatedFile.new(80), settings)) {
+      trips = cores.map([0, 1, 2], _ => {
+        var seen = List<Int>()
+        _ = ride(CoreScans, patient, block => seen.push(block.number))
+        seen.sorted()
+      })
+
+      expect trips.all(seen => seen == List.filled_by(20, number => number))
+    }
+  })
+}
+
+test "a job that fails leaves, and holds nobody up" {
+  sim.set_max_delay(0ms)
+  with Scans = scans_of(50) {
+    _ = tasks.all(
+      () => {
+        expect ride(Scans, patient, _ => {
+          _ = tasks.sleep(20ms)
+          fail Broken {}
+        }) fails Broken {}
+      },
+      () => { expect run(patient, 50, 0ms).held_back == 20ms },
+    )
+  }
+}
+
+test "a failed read fails the job that made it" {
+  with Scans = share(Scanner.new(WatchedFile { byte_count: 40, fails_every: 3 }, settings)) {
+    expect ride(Scans, patient, _ => {}) fails ReadError { offset: 8 }
+    expect run(Request { allowance: 1h, end_block: 2 }, 10, 0ms).held_back == 0s
+  }
+}
+
+test "a job that's canceled fails, and holds nobody up" {
+  sim.set_max_delay(0ms)
+  with Scans = scans_of(50) {
+    _ = tasks.within(5ms, () => {
+      expect ride(Scans, patient, _ => { _ = tasks.sleep(1ms) }) fails Canceled {}
+    })
+
+    expect run(patient, 50, 0ms).held_back == 0s
+  }
+}
+
+test "a job whose task panicked is removed" {
+  sim.set_max_delay(0ms)
+  sim.allow_panics(1)
+  with Scans = scans_of(50) {
+    _ = tasks.all(
+      () => {
+        expect tasks.isolated(() => ride(Scans, patient, _ => {
+          _ = tasks.sleep(20ms)
+          panic("a bug in a report")
+        })) fails tasks.StopReport { .. }
+      },
+      () => { expect run(patient, 50, 1ms).held_back <= 100ms },
+    )
+
+    expect Scans.summary().laggards_moved == 0
+  }
+}

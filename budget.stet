@@ -12,6 +12,8 @@ pub fn Budget.start(edit self, now: MonotonicTime) {
   if @since is none { @since = now }
 }
 
+pub fn Budget.is_running(self) -> Bool { @since is not none }
+
 pub fn Budget.stop(edit self, now: MonotonicTime) {
   @spent = @spent_by(now)
   @since = none

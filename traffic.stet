@@ -32,6 +32,10 @@ type Group {
   scan: Scan,
   size: Size,        // How many riders the scan has.
   patience: Budget,  // It runs while the scan stands still, and a job is waiting for it to arrive.
+
+  // The rider that was last found in someone's way. Many jobs may be waiting for it, and trying it
+  // first saves each of them a search through all the riders.
+  suspect: Id<Rider>? = none,
 }
 
 pub type Traffic {
@@ -166,12 +170,21 @@ fn Traffic.find_scan(edit self, id: Id<Rider>, block: Size) -> Decision {
 // Charges the riders at the very back for holding up a leader. Returns how long it will be until
 // all of them count as persistent.
 fn Traffic.blame_laggards(edit self, lane: Lane, now: MonotonicTime) -> Duration {
-  scan = @groups[Int(lane)].scan
+  block = @group(lane).scan.position
+  if @stranded_suspect(lane, block) is some(rider) and rider.patience.is_running() {
+    left = rider.patience.left(now)
+    if left > 0s { return left }
+  }
+
+  edit group = @groups[Int(lane)]
   var longest = 0s
-  @riders.each((_, edit rider) => {
-    if not rider.is_stranded(lane, scan, scan.position) { return }
+  @riders.each((id, edit rider) => {
+    if not rider.is_stranded(lane, group.scan, block) { return }
     rider.patience.start(now)
-    longest = max(longest, rider.patience.left(now))
+    if rider.patience.left(now) >= longest {
+      longest = rider.patience.left(now)
+      group.suspect = id
+    }
   })
 
   longest
@@ -180,12 +193,16 @@ fn Traffic.blame_laggards(edit self, lane: Lane, now: MonotonicTime) -> Duration
 // Returns how long a job whose block is further on should wait for the scan to get there. That
 // saves a read only if the scan is moving, and one of the riders on their way needs the same block.
 fn Traffic.await_scan(edit self, lane: Lane, block: Size, now: MonotonicTime) -> Duration {
+  is_shared = @stranded_suspect(lane, block) is some(suspect) and suspect.pass.needs(block)
   edit group = @groups[Int(lane)]
-  is_shared = @riders.values.any(rider => {
-    rider.is_stranded(lane, group.scan, block) and rider.pass.needs(block)
-  })
+  if not is_shared {
+    found = @riders.values.find_where(rider => {
+      rider.is_stranded(lane, group.scan, block) and rider.pass.needs(block)
+    })
 
-  if not is_shared { return 0s }
+    group.suspect = @riders.id_at(found else return 0s)
+  }
+
   group.patience.start(now)
   group.patience.left(now)
 }
@@ -228,7 +245,14 @@ fn Traffic.move(edit self, id: Id<Rider>, to: Lane?) {
 
 fn Traffic.would_strand_any(self, lane: Lane, block: Size) -> Bool {
   scan = @group(lane).scan
-  @riders.values.any(rider => rider.is_stranded(lane, scan, block))
+  @stranded_suspect(lane, block) is not none
+    or @riders.values.any(rider => rider.is_stranded(lane, scan, block))
+}
+
+fn Traffic.stranded_suspect(self, lane: Lane, block: Size) -> read Rider? {
+  group = @group(lane)
+  rider = try @riders.get(try group.suspect)
+  if rider.is_stranded(lane, group.scan, block) { rider } else { none }
 }
 
 // Whether this job rides that scan, and would be left behind if the scan went on to the block.

@@ -50,6 +50,9 @@ fn visit_all<F: Source, E>(
   job: Job,
   visit: fn(Block) fails E,
 ) -> Report fails Canceled | F.Failure | E {
+  // Jobs that were started together all get to join before the first of them reads.
+  _ = tasks.sleep(0s)
+
   moved = scans.moved_key()
   loop {
     if not tasks.may_wait() { fail Canceled {} }

@@ -45,6 +45,17 @@ test "jobs that start at different times share all that's left of the pass" {
   }
 }
 
+test "jobs that start together share every read, even if they never wait for anything else" {
+  sim.set_max_delay(0ms)
+  with Scans = scans_of(50) {
+    tasks.each_index(10, _ => {
+      _ = ride(Scans, patient, _ => {})
+    })
+
+    expect Scans.summary().blocks_delivered == 500 and Scans.summary().disk_reads == 50
+  }
+}
+
 test "two speeds cost two passes, and the fast jobs lose only the scanner's patience" {
   sim.set_max_delay(0ms)
   fast_count = each(1, 5, 9)

@@ -7,6 +7,7 @@ import idmap { Id }
 import ./budget
 import ./buffer
 import ./file { Source }
+import ./pass { Pass }
 import ./scan
 import ./traffic { Rider, Traffic }
 
@@ -103,6 +104,18 @@ pub fn Scanner.new(take source: F, settings: Settings = Settings {}) -> Scanner<
 
 // Adds a job at the scan's position, or at the start of its range if the scan is outside that.
 pub fn Scanner.join(edit self, request: Request) -> Job fails BadRange {
+  spec end = request.end_block else old @block_count
+
+  claim succeeds == (0 <= request.first_block <= end <= @block_count)
+  claim if succeeds {
+    every block: Int { @owes(result, block) == (request.first_block <= block < end) }
+  }
+
+  claim every other: Job {
+    (succeeds and other == result and (old self).pass_of(other) is none)
+      or @pass_of(other) == (old self).pass_of(other)
+  }
+
   first_block = request.first_block
   end_block = request.end_block else @block_count
   if not 0 <= first_block <= end_block <= @block_count {
@@ -118,6 +131,20 @@ pub fn Scanner.join(edit self, request: Request) -> Job fails BadRange {
 //
 // If the read fails, the job stays where it was, and can ask again or leave.
 pub fn Scanner.next(edit self, job: Job, now: MonotonicTime) -> Step fails UnknownJob | F.Failure {
+  // A job gets only a block that it's owed, and is then no longer owed it. It's done only when it's
+  // owed nothing. Nothing else changes what any job is owed.
+  claim if succeeds and result is :block(given) {
+    (old self).owes(job, given.number) and every block: Int {
+      @owes(job, block) == ((old self).owes(job, block) and block != given.number)
+    }
+  } else if succeeds and result is :done(_) {
+    @pass_of(job) is none and every block: Int { not (old self).owes(job, block) }
+  } else {
+    @pass_of(job) == (old self).pass_of(job)
+  }
+
+  claim every other: Job { other == job or @pass_of(other) == (old self).pass_of(other) }
+
   pass = (@traffic.riders.get(job.id) else fail UnknownJob {}).pass
   if pass.is_done() { return :done(@leave(job, now)) }
 
@@ -140,9 +167,21 @@ pub fn Scanner.next(edit self, job: Job, now: MonotonicTime) -> Step fails Unkno
 
 // Ends a job early. The blocks that it hasn't had are no longer read for it.
 pub fn Scanner.leave(edit self, job: Job, now: MonotonicTime) -> Report fails UnknownJob {
+  claim @pass_of(job) is none
+  claim every other: Job { other == job or @pass_of(other) == (old self).pass_of(other) }
+
   rider = @traffic.leave(job.id, now) else fail UnknownJob {}
   Report { blocks: rider.pass.seen, held_back: rider.allowance.spent }
 }
 
 // Returns the scan that a job is riding, or none if it's reading alone or has had all its blocks.
 pub fn Scanner.lane_of(self, job: Job) -> Lane? { (try @traffic.riders.get(job.id)).lane }
+
+// The claims above are written in these terms.
+
+// Whether the job is a current one, and has yet to get this block.
+pub spec fn Scanner.owes(self, job: Job, block: Int) -> Bool {
+  @pass_of(job) is some(pass) and pass.needs(block)
+}
+
+spec fn Scanner.pass_of(self, job: Job) -> Pass? { @traffic.pass_of(job.id) }

@@ -108,6 +108,8 @@ pub fn Traffic.buffer_for(edit self, id: Id<Rider>, route: Route, block: Size) -
 
 // Says where a job gets its next block, or how long it should wait for the others.
 pub fn Traffic.decide(edit self, id: Id<Rider>, now: MonotonicTime) -> Decision {
+  claim @has_passes_of(old self)
+
   edit rider = @riders.at(id)
   rider.allowance.stop(now)
   rider.patience.stop(now)
@@ -258,4 +260,10 @@ fn Traffic.stranded_suspect(self, lane: Lane, block: Size) -> read Rider? {
 // Whether this job rides that scan, and would be left behind if the scan went on to the block.
 fn Rider.is_stranded(self, lane: Lane, scan: Scan, block: Size) -> Bool {
   @lane == lane and scan.would_strand(block, @pass.next())
+}
+
+pub spec fn Traffic.pass_of(self, id: Id<Rider>) -> Pass? { (try @riders.get(id)).pass }
+
+pub spec fn Traffic.has_passes_of(self, before: Traffic) -> Bool {
+  every id: Id<Rider> { @pass_of(id) == before.pass_of(id) }
 }

@@ -3,7 +3,11 @@
 pub type Limit = Duration where it >= 0s
 
 // `spent` leaves out the spell that's under way, which began at `since`.
-pub type Budget { limit: Limit, pub readonly spent: Duration, since: MonotonicTime? }
+pub type Budget {
+  pub readonly limit: Limit,
+  pub readonly spent: Duration,
+  pub readonly since: MonotonicTime?,
+}
 
 pub fn Budget.new(limit: Limit) -> Budget { Budget { limit, spent: 0s, since: none } }
 

@@ -4,7 +4,7 @@
 pub module
 
 import idmap { Id }
-import ./budget
+import ./budget { Budget }
 import ./buffer
 import ./file { Source }
 import ./pass { Pass }
@@ -87,7 +87,7 @@ pub type Scanner<F: Source> {
   pub readonly file: F,
   pub readonly block_count: Size,
   pub readonly summary: Summary,
-  block_size: BlockSize,
+  pub readonly block_size: BlockSize,
   traffic: Traffic,
 }
 
@@ -113,7 +113,14 @@ pub fn Scanner.join(edit self, request: Request) -> Job fails BadRange {
 
   claim every other: Job {
     (succeeds and other == result and (old self).pass_of(other) is none)
-      or @pass_of(other) == (old self).pass_of(other)
+      or @is_unchanged(other, old self)
+  }
+
+  claim if succeeds {
+    @allowance_of(result) is some(allowance)
+      and allowance.limit == request.allowance
+      and allowance.spent == 0s
+      and allowance.since is none
   }
 
   first_block = request.first_block
@@ -143,7 +150,18 @@ pub fn Scanner.next(edit self, job: Job, now: MonotonicTime) -> Step fails Unkno
     @pass_of(job) == (old self).pass_of(job)
   }
 
-  claim every other: Job { other == job or @pass_of(other) == (old self).pass_of(other) }
+  // A wait is charged from now until the job next asks, and has to fit in what's left.
+  claim if (old self).allowance_of(job) is some(before) and @allowance_of(job) is some(after) {
+    after.limit == before.limit
+      and after.spent == spent_by(before, now)
+      and if succeeds and result is :wait(time) {
+        after.since == now and 0s < time <= after.limit - after.spent
+      } else {
+        after.since is none
+      }
+  }
+
+  claim every other: Job { other == job or @is_unchanged(other, old self) }
 
   pass = (@traffic.riders.get(job.id) else fail UnknownJob {}).pass
   if pass.is_done() { return :done(@leave(job, now)) }
@@ -168,7 +186,7 @@ pub fn Scanner.next(edit self, job: Job, now: MonotonicTime) -> Step fails Unkno
 // Ends a job early. The blocks that it hasn't had are no longer read for it.
 pub fn Scanner.leave(edit self, job: Job, now: MonotonicTime) -> Report fails UnknownJob {
   claim @pass_of(job) is none
-  claim every other: Job { other == job or @pass_of(other) == (old self).pass_of(other) }
+  claim every other: Job { other == job or @is_unchanged(other, old self) }
 
   rider = @traffic.leave(job.id, now) else fail UnknownJob {}
   Report { blocks: rider.pass.seen, held_back: rider.allowance.spent }
@@ -185,3 +203,13 @@ pub spec fn Scanner.owes(self, job: Job, block: Int) -> Bool {
 }
 
 spec fn Scanner.pass_of(self, job: Job) -> Pass? { @traffic.pass_of(job.id) }
+
+spec fn Scanner.allowance_of(self, job: Job) -> Budget? { @traffic.allowance_of(job.id) }
+
+spec fn Scanner.is_unchanged(self, job: Job, before: Scanner<F>) -> Bool {
+  @traffic.is_unchanged(job.id, before.traffic)
+}
+
+spec fn spent_by(allowance: Budget, now: MonotonicTime) -> Duration {
+  allowance.spent + max(now - (allowance.since else now), 0s)
+}

@@ -108,7 +108,8 @@ pub fn Traffic.buffer_for(edit self, id: Id<Rider>, route: Route, block: Size) -
 
 // Says where a job gets its next block, or how long it should wait for the others.
 pub fn Traffic.decide(edit self, id: Id<Rider>, now: MonotonicTime) -> Decision {
-  claim @has_passes_of(old self)
+  claim @pass_of(id) == (old self).pass_of(id)
+  claim every other: Id<Rider> { other == id or @is_unchanged(other, old self) }
 
   edit rider = @riders.at(id)
   rider.allowance.stop(now)
@@ -172,6 +173,8 @@ fn Traffic.find_scan(edit self, id: Id<Rider>, block: Size) -> Decision {
 // Charges the riders at the very back for holding up a leader. Returns how long it will be until
 // all of them count as persistent.
 fn Traffic.blame_laggards(edit self, lane: Lane, now: MonotonicTime) -> Duration {
+  claim every id: Id<Rider> { @is_unchanged(id, old self) }
+
   block = @group(lane).scan.position
   if @stranded_suspect(lane, block) is some(rider) and rider.patience.is_running() {
     left = rider.patience.left(now)
@@ -212,6 +215,8 @@ fn Traffic.await_scan(edit self, lane: Lane, block: Size, now: MonotonicTime) ->
 // Moves the riders near the back of a scan to the other scan. But if that's in use, they may well
 // end up reading alone. Then this does nothing and returns false if they outnumber the rest.
 fn Traffic.move_laggards(edit self, lane: Lane) -> Bool {
+  claim every id: Id<Rider> { @is_unchanged(id, old self) }
+
   scan = @group(lane).scan
   var laggards = List<(Int, Id<Rider>)>()
   for at, rider in @riders.values {
@@ -264,6 +269,9 @@ fn Rider.is_stranded(self, lane: Lane, scan: Scan, block: Size) -> Bool {
 
 pub spec fn Traffic.pass_of(self, id: Id<Rider>) -> Pass? { (try @riders.get(id)).pass }
 
-pub spec fn Traffic.has_passes_of(self, before: Traffic) -> Bool {
-  every id: Id<Rider> { @pass_of(id) == before.pass_of(id) }
+pub spec fn Traffic.allowance_of(self, id: Id<Rider>) -> Budget? { (try @riders.get(id)).allowance }
+
+// Whether a job has the blocks and the allowance left that it had before, whichever scan it's on.
+pub spec fn Traffic.is_unchanged(self, id: Id<Rider>, before: Traffic) -> Bool {
+  @pass_of(id) == before.pass_of(id) and @allowance_of(id) == before.allowance_of(id)
 }

@@ -11,3 +11,14 @@
 4. A block has the file's own bytes, and they don't change while I hold it, whatever other jobs do.
 5. Sharing never costs more reads than reading alone would, and the summary's counts are true.
 6. Memory depends on the ring and the number of jobs, and never on the size of the file.
+
+## Other rules
+- A new job prefers a scan that's under way inside its range, and then the one with more riders. It starts with the block that the scan read last. If the scan is outside its range, it starts at the range's beginning.
+- A job whose next block is far from its scan waits for the scan to come around, and that's charged to its allowance. It gives up when no other rider needs that block, or when the scan has stood still for the scanner's patience. Then it takes a free scan, or reads alone.
+- A laggard is forgiven once it's back in the newer half of the ring.
+- A group splits when its laggards have used up the scanner's patience, or a leader has used up its allowance. The jobs in the older half of the ring move to the other scan. If that scan is in use and they're the majority, the leader leaves instead.
+- The two scans are alike, so a laggard on the second is moved to the first.
+- Scans that meet merge. So a laggard that's lapped rides with the leaders again, may slow them again, and counts in the summary each time that it's moved.
+- A block is read only when a job asks for it. Nothing is read ahead, and there's one read at a time.
+- A read that fails isn't counted in the summary. Only the job that made it is told, and the next job that asks for that block tries again.
+- Memory is two rings, one more buffer for each job that has read alone, and any blocks that jobs keep.

@@ -18,11 +18,11 @@ pub port type SharedScanner<F: Source> {
   moved: tasks.Notify,  // Woken whenever a job gets a block or leaves.
 }
 
-// The job's task was canceled, or passed its deadline, before the job had all its blocks.
+// The job's task was canceled, or passed its deadline, before the job finished.
 pub data Canceled {}
 
 Canceled is Shown {
-  fn text(self) -> LogLine { "the job was canceled before it had all its blocks" }
+  fn text(self) -> LogLine { "the job was canceled before it finished" }
 }
 
 pub fn share<F: Source>(take scanner: Scanner<F>) -> SharedScanner<F> uses tasks {

@@ -170,8 +170,8 @@ fn Traffic.find_scan(edit self, id: Id<Rider>, block: Size) -> Decision {
   :go(:alone)
 }
 
-// Charges the riders at the very back for holding up a leader. Returns how long it will be until
-// all of them count as persistent.
+// Charges the riders at the very back for holding up a leader. Returns how much longer one of them
+// may do so, which is 0s once all of them count as persistent.
 fn Traffic.blame_laggards(edit self, lane: Lane, now: MonotonicTime) -> Duration {
   claim every id: Id<Rider> { @is_unchanged(id, old self) }
 

@@ -2,6 +2,10 @@
 
 pub module
 
+import cpu/simd512
+
+const multiplier: u64 = 0x9e37_79b9_7f4a_7c15
+
 // A file that keeps its size and its contents for as long as it's being scanned.
 pub trait Source: Owned {
   type Failure
@@ -39,12 +43,20 @@ pub SimulatedFile is Source {
   }
 }
 
+// Stores `word_at` of each index in turn. Each product is the one before it plus the multiplier,
+// and vectors add much faster than they multiply.
 simd fn fill_words(edit buffer: [u8], first_word: Size) {
-  for i in 0..buffer.size / 8 { buffer.store_le64(8 * i, word_at(first_word + i)) }
+  simd512.enable()
+  var product = product_at(first_word)
+  for i in 0..buffer.size / 8 {
+    buffer.store_le64(8 * i, mix(product))
+    product = product +% multiplier
+  }
 }
 
 // Both steps can be undone, so no two words of a file are alike.
-fn word_at(index: Int) -> u64 {
-  mixed = u64(index + 1) *% 0x9e37_79b9_7f4a_7c15
-  mixed ^ (mixed >> 32)
-}
+fn word_at(index: Int) -> u64 { mix(product_at(index)) }
+
+fn product_at(index: Int) -> u64 { u64(index + 1) *% multiplier }
+
+fn mix(product: u64) -> u64 { product ^ (product >> 32) }

@@ -1,5 +1,6 @@
 // The memory that blocks are read into, and the read-only blocks that jobs get from it.
 
+import cpu/simd512
 import ./file { Source }
 
 // One block of the file. It shares its bytes with every other job that was given it, and they stay
@@ -7,7 +8,12 @@ import ./file { Source }
 pub type Block { pub readonly number: Size, pub readonly offset: Size, contents: Frozen<List<u8>> }
 
 // Only the file's last block can be shorter than the block size.
-pub fn Block.bytes(self) -> [u8] { @contents.value }
+pub inline fn Block.bytes(self) -> [u8] {
+  // Most of a job's time goes in its own loop over these bytes. Once this is inlined, that loop
+  // gets a version for AVX-512 too.
+  simd512.enable()
+  @contents.value
+}
 
 // Holds at most one block. It takes no memory for bytes until the first is loaded.
 pub type Buffer { number: Size?, contents: Frozen<List<u8>> }

@@ -1,0 +1,130 @@
+// Makes the same calls on a scanner and on the plain version, and compares every block, wait,
+// report, lane and read.
+
+import carousel { Job, Report, Request, Scanner, Settings, Step }
+import idmap { Id }
+import random
+import ../helpers { ReadError, WatchedFile, at }
+import ./plain_traffic { Rider, Traffic }
+
+const block_size = 2
+
+type PlainScanner { file: WatchedFile, traffic: Traffic }
+
+fn PlainScanner.next(edit self, id: Id<Rider>, now: MonotonicTime) -> Step {
+  pass = @traffic.riders.at(id).pass
+  if pass.is_done() { return :done(@leave(id, now)) }
+  route = match @traffic.decide(id, now) {
+    :go(route) => route
+    :wait(time) => return :wait(time)
+  }
+
+  block = @traffic.buffer_for(id, route, pass.next()).fetch(edit @file, pass.next(), block_size)
+  @traffic.advance(id)
+  :block(block)
+}
+
+fn PlainScanner.leave(edit self, id: Id<Rider>, now: MonotonicTime) -> Report {
+  rider = @traffic.leave(id, now) else panic("a job leaves only once")
+  Report { blocks: rider.pass.seen, held_back: rider.allowance.spent }
+}
+
+type Twins {
+  tuned: Scanner<WatchedFile>,
+  plain: PlainScanner,
+  jobs: List<(Job, Id<Rider>)> = [],
+  now: MonotonicTime = at(0s),
+}
+
+fn Twins.new(file: WatchedFile, settings: Settings) -> Twins {
+  traffic = Traffic.new(file.byte_count.ceil_div(block_size), settings.ring_size, settings.patience)
+  Twins { tuned: Scanner.new(file, settings), plain: PlainScanner { file, traffic } }
+}
+
+fn Twins.join(edit self, first: Size, end: Size, allowance: Duration) {
+  job = @tuned.join(Request { allowance, first_block: first, end_block: end })
+  @jobs.push((job, @plain.traffic.join(first, end, allowance)))
+}
+
+fn Twins.leave(edit self, index: Size) {
+  (job, id) = @jobs.remove(index)
+  expect @tuned.leave(job, @now) == @plain.leave(id, @now)
+}
+
+fn Twins.ask(edit self, index: Size) {
+  (job, id) = @jobs[index]
+  step: Step? = @tuned.next(job, @now) catch ReadError(_) { none }
+  expected: Step? = @plain.next(id, @now) catch _ { none }
+  match expected {
+    :block(plain) => {
+      expect step is :block(block)
+        and block.number == plain.number
+        and block.bytes() == plain.bytes()
+    }
+    :wait(plain) => { expect step is :wait(time) and time == plain }
+    :done(plain) => {
+      expect step is :done(report) and report == plain
+      _ = @jobs.remove(index)
+    }
+    none => { expect step is none }
+  }
+}
+
+fn Twins.compare(self) {
+  expect @tuned.file.attempts == @plain.file.attempts
+  expect @tuned.summary.laggards_moved == @plain.traffic.laggards_moved
+  expect @jobs.all(((job, id)) => @tuned.lane_of(job) == @plain.traffic.riders.at(id).lane)
+}
+
+fn play(seed: u64, max_blocks: Size, max_jobs: Size, steps: Size) {
+  var rng = random.new(seed)
+  limits = [0s, 1ms, 5ms, 40ms, 1h]
+  var twins = Twins.new(
+    WatchedFile { byte_count: rng.below(max_blocks * block_size), fails_every: 2 + rng.below(50) },
+    Settings { block_size, ring_size: 2 + rng.below(15), patience: limits[rng.below(5)] },
+  )
+
+  block_count = twins.tuned.block_count
+  job_limit = 1 + rng.below(max_jobs)
+  for _ in 0..steps {
+    choice = rng.below(100)
+    job_count = twins.jobs.size
+    if job_count == 0 or (choice < 20 and job_count < job_limit) {
+      (a, b) = (rng.below(block_count + 1), rng.below(block_count + 1))
+      (first, end) = if rng.below(4) == 0 { (0, block_count) } else { (min(a, b), max(a, b)) }
+      twins.join(first, end, limits[rng.below(5)])
+    } else if choice == 20 {
+      twins.leave(rng.below(job_count))
+    } else if 20 < choice < 30 {
+      twins.now += rng.below(4) * 1ms
+    } else {
+      twins.ask(min(rng.below(job_count), rng.below(job_count)))
+    }
+
+    twins.compare()
+  }
+}
+
+test "they agree on a file about the size of the ring" (seed: u64) { play(seed, 20, 8, 300) }
+
+test "they agree on a larger file, with many jobs" (seed: u64) { play(seed, 150, 80, 1500) }
+
+test "they agree on a night's small reports, with 200 under way at a time" {
+  var rng = random.new(1), started = 0, round = 0
+  var twins = Twins.new(WatchedFile { byte_count: block_size << 20 }, Settings { block_size })
+  while started < 400 or not twins.jobs.is_empty() {
+    while started < 400 and twins.jobs.size < 200 {
+      end = (1 << 20) - rng.below(900)
+      twins.join(end - 8 - rng.below(120), end, 1m)
+      started += 1
+    }
+
+    for index in reverse 0..twins.jobs.size {
+      if round % (1 + index % 4) == 0 { twins.ask(index) }
+    }
+
+    twins.compare()
+    twins.now += 50ms
+    round += 1
+  }
+}

@@ -22,6 +22,9 @@ pub fn Buffer.new() -> Buffer { Buffer { number: none, contents: Frozen.of(List<
 
 pub fn Buffer.holds(self, number: Size) -> Bool { @number == number }
 
+// Makes the next fetch read its block, into the same memory.
+pub fn Buffer.forget(edit self) { @number = none }
+
 // Returns the block, and reads it from the file only if the buffer doesn't hold it already.
 pub fn Buffer.fetch<F: Source>(edit self, edit file: F, number: Size, block_size: Size) -> Block
     fails F.Failure {

@@ -195,6 +195,10 @@ pub fn Scanner.leave(edit self, job: Job, now: MonotonicTime) -> Report fails Un
 // Returns the scan that a job is riding, or none if it's reading alone or has had all its blocks.
 pub fn Scanner.lane_of(self, job: Job) -> Lane? { (try @traffic.riders.get(job.id)).lane }
 
+// For a job that may run at the same time as others. If they took turns with one buffer when they
+// read alone, each would find that another still held it, and have to make a new one.
+internal fn Scanner.give_own_buffer(edit self, job: Job) { @traffic.give_own_buffer(job.id) }
+
 // The claims above are written in these terms.
 
 // Whether the job is a current one, and has yet to get this block.

@@ -1,3 +1,4 @@
+import sim
 import ./helpers { ReadError, WatchedFile, at, file_bytes }
 
 type Tested = Scanner<WatchedFile>
@@ -245,4 +246,16 @@ test "a job stops waiting for a scan that isn't moving" {
   waiter = scanner.join(Request { allowance: 1h, first_block: 40 })
   expect scanner.next(waiter, at(0s)) is :wait(time) and time == 1s
   expect scanner.take_blocks(waiter, 2, 1s) == [40, 41]
+}
+
+test "jobs that read alone don't each take a buffer" {
+  block_size = 16 << 10
+  var scanner = Scanner.new(SimulatedFile.new(10_000 * block_size), Settings { block_size })
+  jobs = List.filled_by(20, i => scanner.join(Request { allowance: 0s, first_block: 100 * i }))
+  allocated = sim.bytes_allocated(() => {
+    for job in jobs { _ = scanner.take_blocks(job, 1) }
+  })
+
+  expect allocated < 4 * block_size
+  expect jobs.count(job => scanner.lane_of(job) is none) == 18
 }

@@ -15,6 +15,7 @@ import ./file { Source }
 pub port type SharedScanner<F: Source> {
   scanner: Scanner<F>,
   owners: Map<Job, tasks.UnitId>,
+  home: tasks.UnitId,   // The jobs of this unit are all on one core, so they run one at a time.
   moved: tasks.Notify,  // Woken whenever a job gets a block or leaves.
 }
 
@@ -26,7 +27,7 @@ Canceled is Shown {
 }
 
 pub fn share<F: Source>(take scanner: Scanner<F>) -> SharedScanner<F> uses tasks {
-  SharedScanner { scanner, owners: Map(), moved: tasks.Notify.new() }
+  SharedScanner { scanner, owners: Map(), home: tasks.current_unit(), moved: tasks.Notify.new() }
 }
 
 pub fn SharedScanner.summary(self) -> Summary { @scanner.summary }
@@ -70,7 +71,9 @@ internal fn SharedScanner.join(edit self, request: Request) -> Job fails BadRang
     uses Clock, tasks {
   @remove_stopped_jobs()
   job = @scanner.join(request)
-  @owners[job] = tasks.current_unit()
+  owner = tasks.current_unit()
+  @owners[job] = owner
+  if owner != @home { @scanner.give_own_buffer(job) }
   job
 }
 

@@ -20,7 +20,7 @@ pub type Rider {
   pub readonly allowance: Budget,  // It runs while the job is held back.
   pub readonly lane: Lane?,        // With none, the job reads alone.
   patience: Budget,                // It runs while the job holds a leader back.
-  own_buffer: Buffer,              // For the blocks that it reads alone.
+  own_buffer: Buffer? = none,      // With none, it uses the spare when it reads alone.
 }
 
 // Where a job is to get its next block.
@@ -43,11 +43,20 @@ pub type Traffic {
   pub readonly laggards_moved: Size,
   groups: [Group; 2],
   patience: Limit,
+
+  // Jobs that read alone take turns with this, so it stays in the processor's cache.
+  spare: Buffer,
 }
 
 pub fn Traffic.new(block_count: Size, ring_size: RingSize, patience: Limit) -> Traffic {
   group = Group { scan: Scan.new(block_count, ring_size), size: 0, patience: Budget.new(patience) }
-  Traffic { riders: IdMap.new(), laggards_moved: 0, groups: [group, group], patience }
+  Traffic {
+    riders: IdMap.new(),
+    laggards_moved: 0,
+    groups: [group, group],
+    patience,
+    spare: Buffer.new(),
+  }
 }
 
 fn Traffic.group(self, lane: Lane) -> edit Group { @groups[Int(lane)] }
@@ -59,7 +68,6 @@ pub fn Traffic.join(edit self, first: Size, end: Size, allowance: Limit) -> Id<R
     allowance: Budget.new(allowance),
     lane: none,
     patience: Budget.new(@patience),
-    own_buffer: Buffer.new(),
   })
 
   if first < end { @move(id, lane) }
@@ -99,10 +107,18 @@ pub fn Traffic.advance(edit self, id: Id<Rider>) {
   if pass.is_done() { @move(id, none) }
 }
 
+pub fn Traffic.give_own_buffer(edit self, id: Id<Rider>) {
+  @riders.at(id).own_buffer = Buffer.new()
+}
+
 pub fn Traffic.buffer_for(edit self, id: Id<Rider>, route: Route, block: Size) -> edit Buffer {
   match route {
     :scan(lane) => @group(lane).scan.buffer_for(block)
-    :alone => @riders.at(id).own_buffer
+    :alone => {
+      if edit @riders.at(id).own_buffer is some(buffer) { return buffer }
+      @spare.forget()  // Only scans share reads, so the counts don't depend on who has a buffer.
+      @spare
+    }
   }
 }
 

@@ -8,12 +8,13 @@
 // Those blocks are the window. One that the scan skipped is read only if a job then asks for it.
 
 import ./buffer { Buffer }
+import ./stretch { Stretch }
 
 pub type RingSize = Size where it >= 2
 
 pub type Scan {
   block_count: Size,
-  reach: Size,
+  pub readonly reach: Size,
   pub readonly position: Size,
   ring: List<Buffer>,
   position_slot: Size,  // Where in the ring the block at `position` will go.
@@ -50,9 +51,12 @@ pub fn Scan.is_near_back(self, block: Size) -> Bool { -2 * @lead(block) > @reach
 // Whether the block is less than a window's length ahead.
 pub fn Scan.is_near(self, block: Size) -> Bool { @lead(block) < @reach }
 
-// Whether fetching `block` would leave `other` behind the window.
-pub fn Scan.would_strand(self, block: Size, other: Size) -> Bool {
-  @lead(block) - @lead(other) >= @reach and not @covers(block)
+// Returns the blocks that fetching this one would leave behind the window.
+pub fn Scan.stranded_by(self, block: Size) -> Stretch {
+  lead = @lead(block)
+  window = min(@reach, @block_count - 1)
+  oldest = if @position >= window { @position - window } else { @position - window + @block_count }
+  Stretch.new(oldest, if lead < 0 { 0 } else { max(lead + window + 1 - @reach, 0) }, @block_count)
 }
 
 // Goes straight to a block, and reads nothing on the way.

@@ -26,6 +26,8 @@ test "a file that fits in the ring is read once" {
   expect reads_for(3, each(3, 4, 16), [0, 1, 2, 0, 2, 1, 0, 1, 2]) == [0, 1, 2]
 }
 
+fn Scan.would_strand(self, block: Size, other: Size) -> Bool { @stranded_by(block).has(other) }
+
 test "a block is stranded when the scan gets a whole window past it" {
   var scan = Scan.new(100, 4)
   scan.skip_to(1)

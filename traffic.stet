@@ -8,6 +8,7 @@ import ./budget { Budget, Limit }
 import ./buffer { Buffer }
 import ./pass { Pass }
 import ./scan { RingSize, Scan }
+import ./stretch { Stretch, no_block }
 
 pub type Lane = first_scan | second_scan
 
@@ -32,6 +33,10 @@ type Group {
   scan: Scan,
   size: Size,        // How many riders the scan has.
   patience: Budget,  // It runs while the scan stands still, and a job is waiting for it to arrive.
+
+  // The block that each job needs next, in the order of `riders.values`, or no_block if the job
+  // isn't on this scan. Searching these is many times faster than searching the riders.
+  next_blocks: List<Int> = [],
 
   // The rider that was last found in someone's way. Many jobs may be waiting for it, and trying it
   // first saves each of them a search through all the riders.
@@ -70,6 +75,7 @@ pub fn Traffic.join(edit self, first: Size, end: Size, allowance: Limit) -> Id<R
     patience: Budget.new(@patience),
   })
 
+  for edit group in @groups { group.next_blocks.push(no_block) }
   if first < end { @move(id, lane) }
   id
 }
@@ -94,6 +100,11 @@ fn Group.boarding_point(self) -> Size {
 }
 
 pub fn Traffic.leave(edit self, id: Id<Rider>, now: MonotonicTime) -> Rider? {
+  if not @riders.has(id) { return none }
+
+  // An IdMap fills the gap with its last value too.
+  at = @riders.position_of(id)
+  for edit group in @groups { _ = group.next_blocks.swap_remove(at) }
   var rider = try @riders.remove(id)
   if rider.lane is some(lane) { @group(lane).size -= 1 }
   rider.allowance.stop(now)
@@ -102,9 +113,14 @@ pub fn Traffic.leave(edit self, id: Id<Rider>, now: MonotonicTime) -> Rider? {
 
 // Records that a job has been given its next block. After the last, the scan goes on without it.
 pub fn Traffic.advance(edit self, id: Id<Rider>) {
-  edit pass = @riders.at(id).pass
-  pass.advance()
-  if pass.is_done() { @move(id, none) }
+  at = @riders.position_of(id)
+  edit rider = @riders.at(id)
+  rider.pass.advance()
+  if rider.pass.is_done() {
+    @move(id, none)
+  } else if rider.lane is some(lane) {
+    @groups[Int(lane)].next_blocks[at] = rider.pass.next()
+  }
 }
 
 pub fn Traffic.give_own_buffer(edit self, id: Id<Rider>) {
@@ -145,10 +161,16 @@ pub fn Traffic.decide(edit self, id: Id<Rider>, now: MonotonicTime) -> Decision 
   }
 
   lane = own else return @find_scan(id, block)
-  if not @would_strand_any(lane, block) { return @ride(id, lane, block) }
+  stranded = @group(lane).scan.stranded_by(block)
+  if not @has_rider_in(lane, stranded) { return @ride(id, lane, block) }
 
   is_leader = block == @group(lane).scan.position
-  patience_left = if is_leader { @blame_laggards(lane, now) } else { @await_scan(lane, block, now) }
+  patience_left = if is_leader {
+    @blame_laggards(lane, stranded, now)
+  } else {
+    @await_scan(lane, stranded, block, now)
+  }
+
   time = min(allowance_left, patience_left)
   if time > 0s {
     @riders.at(id).allowance.start(now)
@@ -174,7 +196,9 @@ fn Traffic.find_scan(edit self, id: Id<Rider>, block: Size) -> Decision {
   @move(id, none)
   for lane in Lane.all {
     group = @group(lane)
-    if group.size > 0 and group.scan.is_near(block) and not @would_strand_any(lane, block) {
+    if group.size > 0
+        and group.scan.is_near(block)
+        and not @has_rider_in(lane, group.scan.stranded_by(block)) {
       return @ride(id, lane, block)
     }
   }
@@ -188,19 +212,24 @@ fn Traffic.find_scan(edit self, id: Id<Rider>, block: Size) -> Decision {
 
 // Charges the riders at the very back for holding up a leader. Returns how much longer one of them
 // may do so, which is 0s once all of them count as persistent.
-fn Traffic.blame_laggards(edit self, lane: Lane, now: MonotonicTime) -> Duration {
+fn Traffic.blame_laggards(
+  edit self,
+  lane: Lane,
+  stranded: Stretch,
+  now: MonotonicTime,
+) -> Duration {
   claim every id: Id<Rider> { @is_unchanged(id, old self) }
 
-  block = @group(lane).scan.position
-  if @stranded_suspect(lane, block) is some(rider) and rider.patience.is_running() {
+  if @suspect_in(lane, stranded) is some(rider) and rider.patience.is_running() {
     left = rider.patience.left(now)
     if left > 0s { return left }
   }
 
   edit group = @groups[Int(lane)]
   var longest = 0s
-  @riders.each((id, edit rider) => {
-    if not rider.is_stranded(lane, group.scan, block) { return }
+  stranded.each(group.next_blocks, at => {
+    id = @riders.id_at(at)
+    edit rider = @riders.at(id)
     rider.patience.start(now)
     if rider.patience.left(now) >= longest {
       longest = rider.patience.left(now)
@@ -213,14 +242,17 @@ fn Traffic.blame_laggards(edit self, lane: Lane, now: MonotonicTime) -> Duration
 
 // Returns how long a job whose block is further on should wait for the scan to get there. That
 // saves a read only if the scan is moving, and one of the riders on their way needs the same block.
-fn Traffic.await_scan(edit self, lane: Lane, block: Size, now: MonotonicTime) -> Duration {
-  is_shared = @stranded_suspect(lane, block) is some(suspect) and suspect.pass.needs(block)
+fn Traffic.await_scan(
+  edit self,
+  lane: Lane,
+  stranded: Stretch,
+  block: Size,
+  now: MonotonicTime,
+) -> Duration {
+  is_shared = @suspect_in(lane, stranded) is some(suspect) and suspect.pass.needs(block)
   edit group = @groups[Int(lane)]
   if not is_shared {
-    found = @riders.values.find_where(rider => {
-      rider.is_stranded(lane, group.scan, block) and rider.pass.needs(block)
-    })
-
+    found = stranded.find(group.next_blocks, at => @riders.values[at].pass.needs(block))
     group.suspect = @riders.id_at(found else return 0s)
   }
 
@@ -252,8 +284,13 @@ fn Traffic.move_laggards(edit self, lane: Lane) -> Bool {
 
 // Puts a job on a scan, or on neither. A scan that had no riders goes straight to the job.
 fn Traffic.move(edit self, id: Id<Rider>, to: Lane?) {
+  at = @riders.position_of(id)
   edit rider = @riders.at(id)
-  if rider.lane is some(lane) { @groups[Int(lane)].size -= 1 }
+  if rider.lane is some(lane) {
+    @groups[Int(lane)].size -= 1
+    @groups[Int(lane)].next_blocks[at] = no_block
+  }
+
   rider.lane = to
   rider.patience.reset()
 
@@ -264,23 +301,18 @@ fn Traffic.move(edit self, id: Id<Rider>, to: Lane?) {
   }
 
   group.size += 1
+  group.next_blocks[at] = rider.pass.next()
 }
 
-fn Traffic.would_strand_any(self, lane: Lane, block: Size) -> Bool {
-  scan = @group(lane).scan
-  @stranded_suspect(lane, block) is not none
-    or @riders.values.any(rider => rider.is_stranded(lane, scan, block))
+// Whether the next block of any of a scan's riders is in the stretch.
+fn Traffic.has_rider_in(self, lane: Lane, blocks: Stretch) -> Bool {
+  @suspect_in(lane, blocks) is not none
+    or blocks.find(@group(lane).next_blocks, _ => true) is not none
 }
 
-fn Traffic.stranded_suspect(self, lane: Lane, block: Size) -> read Rider? {
-  group = @group(lane)
-  rider = try @riders.get(try group.suspect)
-  if rider.is_stranded(lane, group.scan, block) { rider } else { none }
-}
-
-// Whether this job rides that scan, and would be left behind if the scan went on to the block.
-fn Rider.is_stranded(self, lane: Lane, scan: Scan, block: Size) -> Bool {
-  @lane == lane and scan.would_strand(block, @pass.next())
+fn Traffic.suspect_in(self, lane: Lane, blocks: Stretch) -> read Rider? {
+  rider = try @riders.get(try @group(lane).suspect)
+  if rider.lane == lane and blocks.has(rider.pass.next()) { rider } else { none }
 }
 
 pub spec fn Traffic.pass_of(self, id: Id<Rider>) -> Pass? { (try @riders.get(id)).pass }

@@ -254,5 +254,7 @@ fn Traffic.stranded_suspect(self, lane: Lane, block: Size) -> read Rider? {
 
 // Whether this job rides that scan, and would be left behind if the scan went on to the block.
 fn Rider.is_stranded(self, lane: Lane, scan: Scan, block: Size) -> Bool {
-  @lane == lane and scan.would_strand(block, @pass.next())
+  @lane == lane
+    and scan.lead(block) - scan.lead(@pass.next()) >= scan.reach
+    and not scan.covers(block)
 }

@@ -3,6 +3,8 @@
 import cpu/simd512
 import ./file { Source }
 
+const cache_line_size = 64
+
 // One block of the file. It shares its bytes with every other job that was given it, and they stay
 // the same for as long as it's kept.
 pub type Block { pub readonly number: Size, pub readonly offset: Size, contents: Frozen<List<u8>> }
@@ -22,8 +24,19 @@ pub fn Buffer.new() -> Buffer { Buffer { number: none, contents: Frozen.of(List<
 
 pub fn Buffer.holds(self, number: Size) -> Bool { @number == number }
 
+pub fn Buffer.is_empty(self) -> Bool { @number is none }
+
 // Makes the next fetch read its block, into the same memory.
 pub fn Buffer.forget(edit self) { @number = none }
+
+// Empties the buffer, and takes its memory out of the other cores' caches, so that this core can
+// fill it quickly. That can take twenty times as long as the filling itself.
+pub fn Buffer.warm(edit self) {
+  @forget()
+  @contents.edit_value(bytes => {
+    for at in 0..bytes.size by cache_line_size { bytes[at] = 0 }
+  })
+}
 
 // Returns the block, and reads it from the file only if the buffer doesn't hold it already.
 pub fn Buffer.fetch<F: Source>(edit self, edit file: F, number: Size, block_size: Size) -> Block

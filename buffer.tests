@@ -31,3 +31,11 @@ test "what a failed read left behind is never handed out" {
   number = each(0, 1)
   expect buffer.fetch(edit file, number, 10).bytes() == file_bytes(10 * number, 10)
 }
+
+test "warming a buffer empties it, and leaves a block that's kept alone" {
+  var file = WatchedFile { byte_count: 200 }, buffer = Buffer.new()
+  kept = buffer.fetch(edit file, 0, 200)
+  buffer.warm()
+  expect kept.bytes() == file_bytes(0, 200)
+  expect buffer.fetch(edit file, 0, 200).bytes() == file_bytes(0, 200)
+}

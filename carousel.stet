@@ -5,7 +5,7 @@ pub module
 
 import idmap { Id }
 import ./budget { Budget }
-import ./buffer
+import ./buffer { Buffer }
 import ./file { Source }
 import ./pass { Pass }
 import ./scan
@@ -163,6 +163,19 @@ pub fn Scanner.next(edit self, job: Job, now: MonotonicTime) -> Step fails Unkno
 
   claim every other: Job { other == job or @is_unchanged(other, old self) }
 
+  var no_buffer: Buffer? = none
+  @next_using(job, now, edit no_buffer)
+}
+
+// Does what `next` says, but if the job has brought an empty buffer, any read goes into that. A
+// scan keeps it, and leaves the job with the one that it replaces in the ring. A job that reads
+// alone gets its own back, empty.
+internal inline fn Scanner.next_using(
+  edit self,
+  job: Job,
+  now: MonotonicTime,
+  edit brought: Buffer?,
+) -> Step fails UnknownJob | F.Failure {
   pass = (@traffic.riders.get(job.id) else fail UnknownJob {}).pass
   if pass.is_done() { return :done(@leave(job, now)) }
 
@@ -175,7 +188,12 @@ pub fn Scanner.next(edit self, job: Job, now: MonotonicTime) -> Step fails Unkno
   number = pass.next()
   edit place = @traffic.buffer_for(job.id, route, number)
   is_shared = place.holds(number)
+  if not is_shared and edit brought is some(own) { swap(edit place, edit own) }
   block = place.fetch(edit @file, number, @block_size)
+  if route is :alone and edit brought is some(spare) {
+    place.forget()
+    swap(edit place, edit spare)
+  }
 
   @traffic.advance(job.id)
   @summary.blocks_delivered += 1
@@ -194,10 +212,6 @@ pub fn Scanner.leave(edit self, job: Job, now: MonotonicTime) -> Report fails Un
 
 // Returns the scan that a job is riding, or none if it's reading alone or has had all its blocks.
 pub fn Scanner.lane_of(self, job: Job) -> Lane? { (try @traffic.riders.get(job.id)).lane }
-
-// For a job that may run at the same time as others. If they took turns with one buffer when they
-// read alone, each would find that another still held it, and have to make a new one.
-internal fn Scanner.give_own_buffer(edit self, job: Job) { @traffic.give_own_buffer(job.id) }
 
 // The claims above are written in these terms.
 

@@ -9,14 +9,17 @@
 pub module
 
 import tasks
+import ./buffer { Buffer }
 import ./carousel { BadRange, Block, Job, Report, Request, Scanner, Step, Summary, UnknownJob }
 import ./file { Source }
+import ./shelf { Shelf }
 
 pub port type SharedScanner<F: Source> {
   scanner: Scanner<F>,
   owners: Map<Job, tasks.UnitId>,
-  home: tasks.UnitId,   // The jobs of this unit are all on one core, so they run one at a time.
-  moved: tasks.Notify,  // Woken whenever a job gets a block or leaves.
+  shelf: Shelf,
+  is_parallel: Bool = false,  // Whether jobs have been seen on several cores.
+  moved: tasks.Notify,        // Woken whenever a job gets a block or leaves.
 }
 
 // The job's task was canceled, or passed its deadline, before the job finished.
@@ -27,7 +30,7 @@ Canceled is Shown {
 }
 
 pub fn share<F: Source>(take scanner: Scanner<F>) -> SharedScanner<F> uses tasks {
-  SharedScanner { scanner, owners: Map(), home: tasks.current_unit(), moved: tasks.Notify.new() }
+  SharedScanner { scanner, owners: Map(), shelf: Shelf.new(), moved: tasks.Notify.new() }
 }
 
 pub fn SharedScanner.summary(self) -> Summary { @scanner.summary }
@@ -55,15 +58,31 @@ fn visit_all<F: Source, E>(
   _ = tasks.sleep(0s)
 
   moved = scans.moved_key()
+  var is_parallel = false, buffer: Buffer? = none
   loop {
     if not tasks.may_wait() { fail Canceled {} }
-    match scans.next(job) {
-      :block(block) => visit(block)
+    if not is_parallel { look_for_other_cores(scans) }
+    (step, left_with) = scans.next(job, buffer.take())
+    buffer = left_with
+    if buffer is not none { is_parallel = true }
+    match step {
+      :block(block) => {
+        visit(block)
+        if edit buffer is some(from_ring) and not from_ring.is_empty() { from_ring.warm() }
+      }
       :wait(time) => if moved.wait(time) is :timed_out { scans.remove_stopped_jobs() }
       :done(report) => return report
     }
   }
 }
+
+// No other task of this core can run between the two calls, so any change came from another core.
+fn look_for_other_cores<F: Source>(scans: port SharedScanner<F>) {
+  before = scans.summary().blocks_delivered
+  if scans.summary().blocks_delivered != before { scans.mark_parallel() }
+}
+
+internal fn SharedScanner.mark_parallel(edit self) { @is_parallel = true }
 
 internal fn SharedScanner.moved_key(self) -> tasks.Notify { @moved }
 
@@ -71,24 +90,27 @@ internal fn SharedScanner.join(edit self, request: Request) -> Job fails BadRang
     uses Clock, tasks {
   @remove_stopped_jobs()
   job = @scanner.join(request)
-  owner = tasks.current_unit()
-  @owners[job] = owner
-  if owner != @home { @scanner.give_own_buffer(job) }
+  @owners[job] = tasks.current_unit()
   job
 }
 
-internal fn SharedScanner.next(edit self, job: Job) -> Step fails F.Failure uses Clock, tasks {
-  step = @scanner.next(job, Clock.monotonic()) catch UnknownJob(_) {
+// Reads are made under the lock, and one is slow if other cores have the buffer in their caches. So
+// a job that runs in parallel with others reads into a buffer that it warmed outside the lock, and
+// is left with the ring's old one to warm for next time.
+internal fn SharedScanner.next(edit self, job: Job, take buffer: Buffer?) -> (Step, Buffer?)
+    fails F.Failure uses Clock, tasks {
+  if @is_parallel and buffer is none { buffer = @shelf.take_for(tasks.current_unit()) }
+  step = @scanner.next_using(job, Clock.monotonic(), edit buffer) catch UnknownJob(_) {
     panic("only its ride ends a job")
   }
 
   match step {
     :block(_) => @moved.wake_all()
-    :wait(_) => {}
+    :wait(_) => if buffer.take() is some(idle) { @shelf.put(tasks.current_unit(), idle) }
     :done(_) => _ = @owners.swap_remove(job)
   }
 
-  step
+  (step, buffer)
 }
 
 internal fn SharedScanner.leave(edit self, job: Job) uses Clock, tasks {

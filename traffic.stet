@@ -21,7 +21,6 @@ pub type Rider {
   pub readonly allowance: Budget,  // It runs while the job is held back.
   pub readonly lane: Lane?,        // With none, the job reads alone.
   patience: Budget,                // It runs while the job holds a leader back.
-  own_buffer: Buffer? = none,      // With none, it uses the spare when it reads alone.
 }
 
 // Where a job is to get its next block.
@@ -123,16 +122,11 @@ pub fn Traffic.advance(edit self, id: Id<Rider>) {
   }
 }
 
-pub fn Traffic.give_own_buffer(edit self, id: Id<Rider>) {
-  @riders.at(id).own_buffer = Buffer.new()
-}
-
 pub fn Traffic.buffer_for(edit self, id: Id<Rider>, route: Route, block: Size) -> edit Buffer {
   match route {
     :scan(lane) => @group(lane).scan.buffer_for(block)
     :alone => {
-      if edit @riders.at(id).own_buffer is some(buffer) { return buffer }
-      @spare.forget()  // Only scans share reads, so the counts don't depend on who has a buffer.
+      @spare.forget()  // Only scans share reads.
       @spare
     }
   }

@@ -1,4 +1,4 @@
-import carousel { Report, Request, Scanner, Settings, SimulatedFile }
+import carousel { Block, Report, Request, Scanner, Settings, SimulatedFile }
 import cores
 import sim
 import tasks
@@ -100,6 +100,24 @@ test "jobs on several cores get their ranges" {
       })
 
       expect trips.all(seen => seen == List.filled_by(20, number => number))
+    }
+  })
+}
+
+test "blocks that jobs keep have the file's bytes, though their cores trade buffers with the ring" {
+  simulate(only: [], () => {
+    with CoreScans = share(Scanner.new(SimulatedFile.new(4 * 80), settings)) {
+      _ = cores.map([1h, 1h, 0s, 0s], allowance => {
+        var kept = List<Block>()
+        _ = ride(CoreScans, Request { allowance }, block => {
+          expect block.bytes() == file_bytes(block.offset, 4)
+          if block.number % 3 == 0 { kept.push(block) }
+        })
+
+        expect kept.all(block => block.bytes() == file_bytes(block.offset, 4))
+      })
+
+      expect CoreScans.summary().blocks_delivered == 4 * 80
     }
   })
 }

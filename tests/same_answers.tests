@@ -1,9 +1,10 @@
 // Makes the same calls on a scanner and on the plain version, and compares every block, wait,
 // report, lane and read.
 
-import carousel { Job, Report, Request, Scanner, Settings, Step }
 import idmap { Id }
 import random
+import ../buffer { Buffer }
+import ../carousel { Job, Report, Request, Scanner, Settings, Step }
 import ../helpers { ReadError, WatchedFile, at }
 import ./plain_traffic { Rider, Traffic }
 
@@ -34,11 +35,16 @@ type Twins {
   plain: PlainScanner,
   jobs: List<(Job, Id<Rider>)> = [],
   now: MonotonicTime = at(0s),
+  buffer: Buffer?,  // For the calls that bring one, as jobs on several cores do.
 }
 
 fn Twins.new(file: WatchedFile, settings: Settings) -> Twins {
   traffic = Traffic.new(file.byte_count.ceil_div(block_size), settings.ring_size, settings.patience)
-  Twins { tuned: Scanner.new(file, settings), plain: PlainScanner { file, traffic } }
+  Twins {
+    tuned: Scanner.new(file, settings),
+    plain: PlainScanner { file, traffic },
+    buffer: Buffer.new(),
+  }
 }
 
 fn Twins.join(edit self, first: Size, end: Size, allowance: Duration) {
@@ -51,9 +57,15 @@ fn Twins.leave(edit self, index: Size) {
   expect @tuned.leave(job, @now) == @plain.leave(id, @now)
 }
 
-fn Twins.ask(edit self, index: Size) {
+fn Twins.tuned_next(edit self, job: Job, brings_buffer: Bool) -> Step {
+  if not brings_buffer { return @tuned.next(job, @now) }
+  if edit @buffer is some(buffer) and not buffer.is_empty() { buffer.warm() }
+  @tuned.next_using(job, @now, edit @buffer)
+}
+
+fn Twins.ask(edit self, index: Size, brings_buffer: Bool = false) {
   (job, id) = @jobs[index]
-  step: Step? = @tuned.next(job, @now) catch ReadError(_) { none }
+  step: Step? = @tuned_next(job, brings_buffer) catch ReadError(_) { none }
   expected: Step? = @plain.next(id, @now) catch _ { none }
   match expected {
     :block(plain) => {
@@ -98,7 +110,7 @@ fn play(seed: u64, max_blocks: Size, max_jobs: Size, steps: Size) {
     } else if 20 < choice < 30 {
       twins.now += rng.below(4) * 1ms
     } else {
-      twins.ask(min(rng.below(job_count), rng.below(job_count)))
+      twins.ask(min(rng.below(job_count), rng.below(job_count)), brings_buffer: choice % 3 == 0)
     }
 
     twins.compare()

@@ -164,7 +164,7 @@ pub fn Scanner.next(edit self, job: Job, now: MonotonicTime) -> Step fails Unkno
   claim every other: Job { other == job or @is_unchanged(other, old self) }
 
   var no_buffer: Buffer? = none
-  @next_using(job, now, edit no_buffer)
+  @next_using(job, () => now, edit no_buffer)
 }
 
 // Does what `next` says, but if the job has brought an empty buffer, any read goes into that. A
@@ -173,13 +173,13 @@ pub fn Scanner.next(edit self, job: Job, now: MonotonicTime) -> Step fails Unkno
 internal inline fn Scanner.next_using(
   edit self,
   job: Job,
-  now: MonotonicTime,
+  now: nonblocking fn() -> MonotonicTime,
   edit brought: Buffer?,
 ) -> Step fails UnknownJob | F.Failure {
   pass = (@traffic.riders.get(job.id) else fail UnknownJob {}).pass
-  if pass.is_done() { return :done(@leave(job, now)) }
+  if pass.is_done() { return :done(@leave(job, now())) }
 
-  route = match @traffic.decide(job.id, now) {
+  route = @traffic.follow(job.id) else match @traffic.decide(job.id, now()) {
     :go(route) => route
     :wait(time) => return :wait(time)
   }

@@ -20,6 +20,7 @@ pub port type SharedScanner<F: Source> {
   shelf: Shelf,
   is_parallel: Bool = false,  // Whether jobs have been seen on several cores.
   moved: tasks.Notify,        // Woken whenever a job gets a block or leaves.
+  has_waiters: Bool = false,  // Whether a job has been told to wait since the last wake.
 }
 
 // The job's task was canceled, or passed its deadline, before the job finished.
@@ -100,13 +101,16 @@ internal fn SharedScanner.join(edit self, request: Request) -> Job fails BadRang
 internal fn SharedScanner.next(edit self, job: Job, take buffer: Buffer?) -> (Step, Buffer?)
     fails F.Failure uses Clock, tasks {
   if @is_parallel and buffer is none { buffer = @shelf.take_for(tasks.current_unit()) }
-  step = @scanner.next_using(job, Clock.monotonic(), edit buffer) catch UnknownJob(_) {
+  step = @scanner.next_using(job, () => Clock.monotonic(), edit buffer) catch UnknownJob(_) {
     panic("only its ride ends a job")
   }
 
   match step {
-    :block(_) => @moved.wake_all()
-    :wait(_) => if buffer.take() is some(idle) { @shelf.put(tasks.current_unit(), idle) }
+    :block(_) => @wake_waiters()
+    :wait(_) => {
+      @has_waiters = true
+      if buffer.take() is some(idle) { @shelf.put(tasks.current_unit(), idle) }
+    }
     :done(_) => _ = @owners.swap_remove(job)
   }
 
@@ -116,6 +120,12 @@ internal fn SharedScanner.next(edit self, job: Job, take buffer: Buffer?) -> (St
 internal fn SharedScanner.leave(edit self, job: Job) uses Clock, tasks {
   _ = @owners.swap_remove(job)
   _ = @scanner.leave(job, Clock.monotonic()) catch _ { panic("only its ride ends a job") }
+  @wake_waiters()
+}
+
+fn SharedScanner.wake_waiters(edit self) uses tasks {
+  if not @has_waiters { return }
+  @has_waiters = false
   @moved.wake_all()
 }
 

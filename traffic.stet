@@ -132,6 +132,17 @@ pub fn Traffic.buffer_for(edit self, id: Id<Rider>, route: Route, block: Size) -
   }
 }
 
+// Does what `decide` would in its commonest case, which needs no clock: no time is being charged to
+// the job, and its block is in its scan's window. Otherwise this does nothing and returns none.
+pub fn Traffic.follow(edit self, id: Id<Rider>) -> Route? {
+  rider = @riders.at(id)
+  if rider.allowance.is_running() or rider.patience.is_running() { return none }
+  (lane, block) = (try rider.lane, rider.pass.next())
+  if not @group(lane).scan.covers(block) { return none }
+  _ = @ride(id, lane, block)
+  :scan(lane)
+}
+
 // Says where a job gets its next block, or how long it should wait for the others.
 pub fn Traffic.decide(edit self, id: Id<Rider>, now: MonotonicTime) -> Decision {
   claim @pass_of(id) == (old self).pass_of(id)

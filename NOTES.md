@@ -21,4 +21,4 @@
 - Scans that meet merge. So a laggard that's lapped rides with the leaders again, may slow them again, and counts in the summary each time that it's moved.
 - A block is read only when a job asks for it. Nothing is read ahead, and there's one read at a time.
 - A read that fails isn't counted in the summary. Only the job that made it is told, and the next job that asks for that block tries again.
-- Memory is two rings, one buffer that the jobs which read alone take turns with, and any blocks that jobs keep. When `ride` runs jobs on several cores, each one that isn't waiting has one more buffer, and up to 16 are kept for those that are.
+- Memory is two rings, one buffer that the jobs which read alone take turns with, and any blocks that jobs keep. When `ride` runs jobs on several cores, each one that isn't waiting has one more buffer, and up to 16 are kept for those that are. If some of those jobs run in `isolated` calls or requests and others in the unit that called `share`, a job's limit on memory needs room for that buffer.

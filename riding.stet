@@ -21,6 +21,12 @@ pub port type SharedScanner<F: Source> {
   is_parallel: Bool = false,  // Whether jobs have been seen on several cores.
   moved: tasks.Notify,        // Woken whenever a job gets a block or leaves.
   has_waiters: Bool = false,  // Whether a job has been told to wait since the last wake.
+
+  // In a request or an `isolated` call, warming a buffer copies it, which counts toward that unit's
+  // limit on memory. A package can't tell those units from a core's. So jobs warm buffers only once
+  // one of them has run outside any, in the unit that shared the scanner.
+  home: tasks.UnitId,
+  may_warm: Bool = false,
 }
 
 // The job's task was canceled, or passed its deadline, before the job finished.
@@ -31,7 +37,13 @@ Canceled is Shown {
 }
 
 pub fn share<F: Source>(take scanner: Scanner<F>) -> SharedScanner<F> uses tasks {
-  SharedScanner { scanner, owners: Map(), shelf: Shelf.new(), moved: tasks.Notify.new() }
+  SharedScanner {
+    scanner,
+    owners: Map(),
+    shelf: Shelf.new(),
+    moved: tasks.Notify.new(),
+    home: tasks.current_unit(),
+  }
 }
 
 pub fn SharedScanner.summary(self) -> Summary { @scanner.summary }
@@ -91,7 +103,9 @@ internal fn SharedScanner.join(edit self, request: Request) -> Job fails BadRang
     uses Clock, tasks {
   @remove_stopped_jobs()
   job = @scanner.join(request)
-  @owners[job] = tasks.current_unit()
+  owner = tasks.current_unit()
+  @owners[job] = owner
+  if owner == @home { @may_warm = true }
   job
 }
 
@@ -114,6 +128,7 @@ internal fn SharedScanner.next(edit self, job: Job, take buffer: Buffer?) -> (St
     :done(_) => _ = @owners.swap_remove(job)
   }
 
+  if not @may_warm and edit buffer is some(cold) { cold.forget() }
   (step, buffer)
 }
 

@@ -186,7 +186,7 @@ internal inline fn Scanner.next_using(
 
   @summary.laggards_moved = @traffic.laggards_moved
   number = pass.next()
-  edit place = @traffic.buffer_for(job.id, route, number)
+  edit place = @traffic.buffer_for(route, number)
   is_shared = place.holds(number)
   if not is_shared and edit brought is some(own) { swap(edit place, edit own) }
   block = place.fetch(edit @file, number, @block_size)

@@ -122,7 +122,7 @@ pub fn Traffic.advance(edit self, id: Id<Rider>) {
   }
 }
 
-pub fn Traffic.buffer_for(edit self, id: Id<Rider>, route: Route, block: Size) -> edit Buffer {
+pub fn Traffic.buffer_for(edit self, route: Route, block: Size) -> edit Buffer {
   match route {
     :scan(lane) => @group(lane).scan.buffer_for(block)
     :alone => {
@@ -135,6 +135,11 @@ pub fn Traffic.buffer_for(edit self, id: Id<Rider>, route: Route, block: Size) -
 // Does what `decide` would in its commonest case, which needs no clock: no time is being charged to
 // the job, and its block is in its scan's window. Otherwise this does nothing and returns none.
 pub fn Traffic.follow(edit self, id: Id<Rider>) -> Route? {
+  claim every other: Id<Rider> { @is_unchanged(other, old self) }
+  claim if result is not none {
+    @allowance_of(id) is some(allowance) and allowance.since is none
+  }
+
   rider = @riders.at(id)
   if rider.allowance.is_running() or rider.patience.is_running() { return none }
   (lane, block) = (try rider.lane, rider.pass.next())
@@ -147,6 +152,16 @@ pub fn Traffic.follow(edit self, id: Id<Rider>) -> Route? {
 pub fn Traffic.decide(edit self, id: Id<Rider>, now: MonotonicTime) -> Decision {
   claim @pass_of(id) == (old self).pass_of(id)
   claim every other: Id<Rider> { other == id or @is_unchanged(other, old self) }
+  claim if (old self).allowance_of(id) is some(before) {
+    @allowance_of(id) is some(after)
+      and after.limit == before.limit
+      and after.spent == before.spent + max(now - (before.since else now), 0s)
+      and if result is :wait(time) {
+        after.since == now and 0s < time <= after.limit - after.spent
+      } else {
+        after.since is none
+      }
+  }
 
   edit rider = @riders.at(id)
   rider.allowance.stop(now)

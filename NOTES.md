@@ -3,6 +3,7 @@
 ## Open questions
 - **What is an allowance?** The spec gives no unit. Here it's a length of time, and it's the total for the job's whole life, not for each wait. It covers every wait that the scanner asks for. It doesn't cover the time that the disk takes, even on a read for another job.
 - **What if two scans aren't enough?** Three jobs at three speeds, with no allowance left, can't share two scans. The allowance wins: a job that fits neither scan reads alone, and shares again when it can.
+- **Should many small, scattered jobs share more?** A job stops waiting for a scan as soon as no rider on the way needs its first block. With 200 such jobs at a time most read alone, so only about a third of the reads are saved, though their ranges overlap many times over. Waiting longer should save more reads, and would use more of each allowance.
 
 ## Rules that must always hold
 1. My job sees each block of the range that it asked for exactly once, and no other block.

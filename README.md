@@ -80,10 +80,23 @@ These hold for each call of a `Scanner` that returns or fails.
 ## What's only tested
 - That a block has the file's bytes, and that they don't change while it's kept.
 - The numbers in a job's `Report`, and the summary's other counts.
-- How much is shared: who waits, who is moved and where, and that jobs never wait for each other in a circle.
-- All of `riding`: that it sleeps no longer than it's told to, and that a job leaves if it fails, is canceled or panics.
+- How much is shared: who waits, who is moved and where, and that jobs never wait for each other in a circle. Each of those decisions is compared with a plain version's (tests/same_answers.tests).
+- All of `riding`: that it sleeps no longer than it's told to, and that a job leaves if it fails, is canceled or panics. It shares the code of `next`, but on several cores it has that read into a job's own buffer, which the proofs leave out.
 
 Indexes and arithmetic that the compiler couldn't prove safe are checked at run time.
 
 ## Speed
-`stet build bench/main.stet -o tmp/bench && tmp/bench` takes about a minute. On a four-core machine, ten jobs on a simulated file of 64 GiB took 4.4 s and 1,048,576 reads, against 43 s and ten times the reads without sharing, in under 6 MB of memory. The scanner's own work was 25 to 120 ns for each block delivered, with 10 to 10,000 jobs.
+`stet build bench/night.stet -o tmp/night && tmp/night` takes about a minute. It runs a night's reports on a simulated file of 64 GiB, each counting a byte value in its blocks. On four cores of an AMD EPYC:
+
+| Load | Time | Memory | Reads, for nearly 9 million blocks |
+|-|-|-|-|
+| Ten large reports, as tasks on one core | 12.5 s | 2.5 MB | 1.7 million |
+| The same, on four cores | 9 to 17 s | 3.3 MB | 1.7 million |
+| A thousand small ones, 200 at a time, as tasks | 17.8 s | 4.1 MB | about 5 million |
+| The same, from the caller's own loop | 18.5 s | 3.8 MB | about 6 million |
+
+On one core, four fifths of that is the reports' own counting. A loop over `block.bytes()` gets a version for AVX-512 if it's in the function that calls `bytes()`. More cores pay only if jobs work for longer than it takes to pass a block between the cores' caches, which here was 2 to 14 µs, depending on which cores the machine was given.
+
+Jobs that read alone take turns with one buffer. If one still holds its block when the next reads, that read costs a new buffer and a copy, so drop a block when you've finished with it.
+
+bench/main.stet times the scanner's own work, which was 17 to 57 ns for each block delivered, with 10 to 10,000 jobs on one core.

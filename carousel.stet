@@ -138,44 +138,25 @@ pub fn Scanner.join(edit self, request: Request) -> Job fails BadRange {
 //
 // If the read fails, the job stays where it was, and can ask again or leave.
 pub fn Scanner.next(edit self, job: Job, now: MonotonicTime) -> Step fails UnknownJob | F.Failure {
-  // A job gets only a block that it's owed, and is then no longer owed it. It's done only when it's
-  // owed nothing. Nothing else changes what any job is owed.
-  claim if succeeds and result is :block(given) {
-    (old self).owes(job, given.number) and every block: Int {
-      @owes(job, block) == ((old self).owes(job, block) and block != given.number)
-    }
-  } else if succeeds and result is :done(_) {
-    @pass_of(job) is none and every block: Int { not (old self).owes(job, block) }
-  } else {
-    @pass_of(job) == (old self).pass_of(job)
-  }
-
-  // A wait is charged from now until the job next asks, and has to fit in what's left.
-  claim if (old self).allowance_of(job) is some(before) and @allowance_of(job) is some(after) {
-    after.limit == before.limit
-      and after.spent == spent_by(before, now)
-      and if succeeds and result is :wait(time) {
-        after.since == now and 0s < time <= after.limit - after.spent
-      } else {
-        after.since is none
-      }
-  }
-
-  claim every other: Job { other == job or @is_unchanged(other, old self) }
+  claim @accounts_for(if succeeds { result } else { none }, job, old self)
+  claim @charges_for(if succeeds { result } else { none }, job, old self, now)
 
   var no_buffer: Buffer? = none
   @next_using(job, () => now, edit no_buffer)
 }
 
-// Does what `next` says, but if the job has brought an empty buffer, any read goes into that. A
-// scan keeps it, and leaves the job with the one that it replaces in the ring. A job that reads
-// alone gets its own back, empty.
+// Does what `next` says, but if the job has brought a buffer, any read goes into that. A scan keeps
+// it, and leaves the job with the one that it replaces in the ring. A job that reads alone gets its
+// own back, empty.
 internal inline fn Scanner.next_using(
   edit self,
   job: Job,
   now: nonblocking fn() -> MonotonicTime,
   edit brought: Buffer?,
 ) -> Step fails UnknownJob | F.Failure {
+  // A claim can't call a `now` that reads the clock, so `charges_for` is claimed for each caller.
+  claim @accounts_for(if succeeds { result } else { none }, job, old self)
+
   pass = (@traffic.riders.get(job.id) else fail UnknownJob {}).pass
   if pass.is_done() { return :done(@leave(job, now())) }
 
@@ -188,7 +169,11 @@ internal inline fn Scanner.next_using(
   number = pass.next()
   edit place = @traffic.buffer_for(route, number)
   is_shared = place.holds(number)
-  if not is_shared and edit brought is some(own) { swap(edit place, edit own) }
+  if not is_shared and edit brought is some(own) {
+    own.forget()  // Only its memory is wanted. Nothing is known about what it holds.
+    swap(edit place, edit own)
+  }
+
   block = place.fetch(edit @file, number, @block_size)
   if route is :alone and edit brought is some(spare) {
     place.forget()
@@ -218,6 +203,38 @@ pub fn Scanner.lane_of(self, job: Job) -> Lane? { (try @traffic.riders.get(job.i
 // Whether the job is a current one, and has yet to get this block.
 pub spec fn Scanner.owes(self, job: Job, block: Int) -> Bool {
   @pass_of(job) is some(pass) and pass.needs(block)
+}
+
+// A job gets only a block that it's owed, and is then no longer owed it. It's done only when it's
+// owed nothing. Nothing else changes what any job is owed. The step is none if the call failed.
+internal spec fn Scanner.accounts_for(self, step: Step?, job: Job, before: Scanner<F>) -> Bool {
+  leaves_others_alone = every other: Job { other == job or @is_unchanged(other, before) }
+  leaves_others_alone and match step {
+    :block(given) => before.owes(job, given.number) and every block: Int {
+      @owes(job, block) == (before.owes(job, block) and block != given.number)
+    }
+    :done(_) => @pass_of(job) is none and every block: Int { not before.owes(job, block) }
+    :wait(_) | none => @pass_of(job) == before.pass_of(job)
+  }
+}
+
+// A wait is charged from now until the job next asks, and has to fit in what's left.
+internal spec fn Scanner.charges_for(
+  self,
+  step: Step?,
+  job: Job,
+  before: Scanner<F>,
+  now: MonotonicTime,
+) -> Bool {
+  earlier = before.allowance_of(job) else return step is none
+  allowance = @allowance_of(job) else return step is :done(_)
+  allowance.limit == earlier.limit
+    and allowance.spent == spent_by(earlier, now)
+    and if step is :wait(time) {
+      allowance.since == now and 0s < time <= allowance.limit - allowance.spent
+    } else {
+      allowance.since is none
+    }
 }
 
 spec fn Scanner.pass_of(self, job: Job) -> Pass? { @traffic.pass_of(job.id) }

@@ -259,3 +259,14 @@ test "jobs that read alone don't each take a buffer" {
   expect allocated < 4 * block_size
   expect jobs.count(job => scanner.lane_of(job) is none) == 18
 }
+
+test "what's in a buffer that a job brings is never handed out" {
+  var other_file = SimulatedFile.new(100), used = Buffer.new()
+  _ = used.fetch(edit other_file, 0, 7)
+
+  var scanner = scanner_of(100), brought: Buffer? = used
+  job = scanner.join(patient)
+  expect scanner.next_using(job, () => at(0s), edit brought) is :block(block)
+    and block.bytes() == file_bytes(0, 1)
+  expect scanner.file.reads == [0] and scanner.summary.disk_reads == 1
+}

@@ -1,8 +1,10 @@
 // This file is only here for its proofs, and the package's users can't import it. It states the
 // rule about reads from the disk's side, with a file that lists every read that's asked of it.
 
-import ./carousel { Job, Request, Scanner, Settings }
+import ./buffer { Buffer }
+import ./carousel { Job, Request, Scanner, Settings, Step }
 import ./file { Source }
+import ./riding { SharedScanner }
 
 pub type LoggedFile { byte_count: Size, offsets: List<Int>, is_broken: Bool }
 
@@ -19,37 +21,56 @@ pub LoggedFile is Source {
 
 // The only read that a call makes is of the block that it then hands to a job which was owed it,
 // and the summary counts both.
-pub fn ask(edit scanner: Scanner<LoggedFile>, job: Job, now: MonotonicTime) -> Int? {
-  spec before = old scanner
+spec fn reads_only_for(
+  step: Step,
+  job: Job,
+  before: Scanner<LoggedFile>,
+  after: Scanner<LoggedFile>,
+) -> Bool {
+  reads = after.file.offsets.size - before.file.offsets.size
+  is_for_job = step is :block(block)
+    and before.owes(job, block.number)
+    and after.file.offsets == before.file.offsets + [block.number * before.block_size]
 
+  (after.file.offsets == before.file.offsets or is_for_job)
+    and after.summary.disk_reads == before.summary.disk_reads + reads
+    and after.summary.blocks_delivered == before.summary.blocks_delivered + Int(step is :block(_))
+}
+
+// A job that's owed a block is refused only if the disk fails, and that read was for the job too.
+spec fn is_fair_refusal(job: Job, before: Scanner<LoggedFile>, after: Scanner<LoggedFile>) -> Bool {
+  is_for_job = after.file.offsets.size == before.file.offsets.size + 1
+    and after.file.offsets.last() is some(offset)
+    and before.owes(job, offset / before.block_size)
+
+  (after.file.offsets == before.file.offsets or is_for_job)
+    and (before.file.is_broken or every number: Int { not before.owes(job, number) })
+}
+
+pub fn ask(edit scanner: Scanner<LoggedFile>, job: Job, now: MonotonicTime) -> Step {
+  claim if succeeds { reads_only_for(result, job, old scanner, scanner) }
+  claim if fails { is_fair_refusal(job, old scanner, scanner) }
+
+  scanner.next(job, now)
+}
+
+// This is the call that `ride` makes, with any buffer or none.
+pub fn ask_riding(edit scans: SharedScanner<LoggedFile>, job: Job, take brought: Buffer?) -> Step {
   claim if succeeds {
-    scanner.file.offsets == before.file.offsets
-      or (result is some(number)
-        and before.owes(job, number)
-        and scanner.file.offsets == before.file.offsets + [number * before.block_size])
+    reads_only_for(result, job, old scans.scanner, scans.scanner)
   }
 
-  claim if succeeds {
-    scanner.summary.disk_reads - before.summary.disk_reads
-      == scanner.file.offsets.size - before.file.offsets.size
+  claim if fails { is_fair_refusal(job, old scans.scanner, scans.scanner) }
+
+  // The allowance is charged by the clock. That's skipped only if the time makes no difference.
+  claim Clock.monotonic.calls.size <= 1
+  claim every now: MonotonicTime {
+    if every Clock.monotonic() returned time { time == now } {
+      scans.scanner.charges_for(if succeeds { result } else { none }, job, old scans.scanner, now)
+    }
   }
 
-  claim if succeeds {
-    scanner.summary.blocks_delivered == before.summary.blocks_delivered + Int(result is not none)
-  }
-
-  // A job that's owed a block is refused only if the disk fails, and that read was for the job too.
-  claim if fails and not before.file.is_broken {
-    every number: Int { not before.owes(job, number) }
-  }
-
-  claim if fails and scanner.file.offsets != before.file.offsets {
-    scanner.file.offsets.size == before.file.offsets.size + 1
-      and scanner.file.offsets.last() is some(offset)
-      and before.owes(job, offset / before.block_size)
-  }
-
-  if scanner.next(job, now) is :block(block) { block.number } else { none }
+  scans.next(job, brought).0
 }
 
 // Starting a scanner, joining it and leaving it read nothing.

@@ -15,7 +15,7 @@ import ./file { Source }
 import ./shelf { Shelf }
 
 pub port type SharedScanner<F: Source> {
-  scanner: Scanner<F>,
+  internal readonly scanner: Scanner<F>,
   owners: Map<Job, tasks.UnitId>,
   shelf: Shelf,
   is_parallel: Bool = false,  // Whether jobs have been seen on several cores.
@@ -114,6 +114,8 @@ internal fn SharedScanner.join(edit self, request: Request) -> Job fails BadRang
 // is left with the ring's old one to warm for next time.
 internal fn SharedScanner.next(edit self, job: Job, take buffer: Buffer?) -> (Step, Buffer?)
     fails F.Failure uses Clock, tasks {
+  claim @scanner.accounts_for(if succeeds { result.0 } else { none }, job, old @scanner)
+
   if @is_parallel and buffer is none { buffer = @shelf.take_for(tasks.current_unit()) }
   step = @scanner.next_using(job, () => Clock.monotonic(), edit buffer) catch UnknownJob(_) {
     panic("only its ride ends a job")

@@ -32,6 +32,8 @@ pub SimulatedFile is Source {
   fn size(self) -> Size { @byte_count }
 
   fn read(edit self, offset: Size, edit buffer: [u8]) {
+    claim every at, byte in buffer { byte == SimulatedFile.byte_at(offset + at) }
+
     if offset + buffer.size > @byte_count { panic("read past the end of a simulated file") }
 
     // Only the ragged edges go a byte at a time.
@@ -46,9 +48,17 @@ pub SimulatedFile is Source {
 // Stores `word_at` of each index in turn. Each product is the one before it plus the multiplier,
 // and vectors add much faster than they multiply.
 simd fn fill_words(edit buffer: [u8], first_word: Size) {
+  proved require 8 * first_word + buffer.size <= 1 << 56
+  claim every at in 0..buffer.size / 8 * 8 {
+    buffer[at] == SimulatedFile.byte_at(8 * first_word + at)
+  }
+
   simd512.enable()
   var product = product_at(first_word)
   for i in 0..buffer.size / 8 {
+    invariant product == product_at(first_word + i)
+    invariant every at in 0..8 * i { buffer[at] == SimulatedFile.byte_at(8 * first_word + at) }
+
     buffer.store_le64(8 * i, mix(product))
     product = product +% multiplier
   }

@@ -51,6 +51,22 @@ pub type Traffic {
   // Jobs that read alone take turns with this, so it stays in the processor's cache.
   spare: Buffer,
 }
+  claim @groups[0].lists(@riders.values, :first_scan)
+  claim @groups[1].lists(@riders.values, :second_scan)
+
+// Whether the group's size and its list of next blocks are right for the riders in its lane, none
+// of which has had all its blocks.
+spec fn Group.lists(self, riders: [Rider], lane: Lane) -> Bool {
+  @size == riders.count(rider => rider.lane == lane)
+    and @next_blocks.size == riders.size
+    and every at, rider in riders {
+      if rider.lane == lane {
+        not rider.pass.is_done() and @next_blocks[at] == rider.pass.next()
+      } else {
+        @next_blocks[at] == no_block
+      }
+    }
+}
 
 pub fn Traffic.new(block_count: Size, ring_size: RingSize, patience: Limit) -> Traffic {
   group = Group { scan: Scan.new(block_count, ring_size), size: 0, patience: Budget.new(patience) }
@@ -99,12 +115,20 @@ fn Group.boarding_point(self) -> Size {
 }
 
 pub fn Traffic.leave(edit self, id: Id<Rider>, now: MonotonicTime) -> Rider? {
+  claim (result is none) == ((old self).pass_of(id) is none), @pass_of(id) is none
+  claim every other: Id<Rider> { other == id or @is_unchanged(other, old self) }
+
   if not @riders.has(id) { return none }
 
   // An IdMap fills the gap with its last value too.
   at = @riders.position_of(id)
   for edit group in @groups { _ = group.next_blocks.swap_remove(at) }
   var rider = try @riders.remove(id)
+  prove every lane: Lane {
+    @riders.values.count(other => other.lane == lane) + Int(rider.lane == lane)
+      == (old @riders).values.count(other => other.lane == lane)
+  }
+
   if rider.lane is some(lane) { @group(lane).size -= 1 }
   rider.allowance.stop(now)
   rider
@@ -116,7 +140,7 @@ pub fn Traffic.advance(edit self, id: Id<Rider>) {
   edit rider = @riders.at(id)
   rider.pass.advance()
   if rider.pass.is_done() {
-    @move(id, none)
+    rider.get_off(edit @groups, at)
   } else if rider.lane is some(lane) {
     @groups[Int(lane)].next_blocks[at] = rider.pass.next()
   }
@@ -306,13 +330,8 @@ fn Traffic.move_laggards(edit self, lane: Lane) -> Bool {
 fn Traffic.move(edit self, id: Id<Rider>, to: Lane?) {
   at = @riders.position_of(id)
   edit rider = @riders.at(id)
-  if rider.lane is some(lane) {
-    @groups[Int(lane)].size -= 1
-    @groups[Int(lane)].next_blocks[at] = no_block
-  }
-
+  rider.get_off(edit @groups, at)
   rider.lane = to
-  rider.patience.reset()
 
   edit group = @groups[Int(to else return)]
   if group.size == 0 {
@@ -324,8 +343,21 @@ fn Traffic.move(edit self, id: Id<Rider>, to: Lane?) {
   group.next_blocks[at] = rider.pass.next()
 }
 
+// Takes a rider off its scan, if it has one. `at` is its position in `riders.values`.
+inline fn Rider.get_off(edit self, edit groups: [Group; 2], at: Size) {
+  if @lane.take() is some(lane) {
+    groups[Int(lane)].size -= 1
+    groups[Int(lane)].next_blocks[at] = no_block
+  }
+
+  @patience.reset()
+}
+
 // Whether the next block of any of a scan's riders is in the stretch.
 fn Traffic.has_rider_in(self, lane: Lane, blocks: Stretch) -> Bool {
+  claim result
+    == any rider in @riders.values { rider.lane == lane and blocks.has(rider.pass.next()) }
+
   @suspect_in(lane, blocks) is not none
     or blocks.find(@group(lane).next_blocks, _ => true) is not none
 }

@@ -90,8 +90,13 @@ pub type Scanner<F: Source> {
   pub readonly block_size: BlockSize,
   traffic: Traffic,
 }
+  // Sharing never costs more reads than reading alone would.
+  claim @summary.disk_reads <= @summary.blocks_delivered
+  claim @summary.laggards_moved == @traffic.laggards_moved
 
 pub fn Scanner.new(take source: F, settings: Settings = Settings {}) -> Scanner<F> {
+  claim result.summary == Summary { jobs: 0, laggards_moved: 0, blocks_delivered: 0, disk_reads: 0 }
+
   block_count = source.size().ceil_div(settings.block_size)
   Scanner {
     file: source,
@@ -123,6 +128,10 @@ pub fn Scanner.join(edit self, request: Request) -> Job fails BadRange {
       and allowance.since is none
   }
 
+  claim if succeeds { @blocks_given(result) == 0 }
+  claim @summary.jobs == old @summary.jobs + Int(succeeds)
+  claim @summary == Summary { ..old @summary, jobs: @summary.jobs }
+
   first_block = request.first_block
   end_block = request.end_block else @block_count
   if not 0 <= first_block <= end_block <= @block_count {
@@ -139,6 +148,7 @@ pub fn Scanner.join(edit self, request: Request) -> Job fails BadRange {
 // If the read fails, the job stays where it was, and can ask again or leave.
 pub fn Scanner.next(edit self, job: Job, now: MonotonicTime) -> Step fails UnknownJob | F.Failure {
   claim @accounts_for(if succeeds { result } else { none }, job, old self)
+  claim @counts(if succeeds { result } else { none }, job, old self)
   claim @charges_for(if succeeds { result } else { none }, job, old self, now)
 
   var no_buffer: Buffer? = none
@@ -156,6 +166,7 @@ internal inline fn Scanner.next_using(
 ) -> Step fails UnknownJob | F.Failure {
   // A claim can't call a `now` that reads the clock, so `charges_for` is claimed for each caller.
   claim @accounts_for(if succeeds { result } else { none }, job, old self)
+  claim @counts(if succeeds { result } else { none }, job, old self)
 
   pass = (@traffic.riders.get(job.id) else fail UnknownJob {}).pass
   if pass.is_done() { return :done(@leave(job, now())) }
@@ -190,6 +201,13 @@ internal inline fn Scanner.next_using(
 pub fn Scanner.leave(edit self, job: Job, now: MonotonicTime) -> Report fails UnknownJob {
   claim @pass_of(job) is none
   claim every other: Job { other == job or @is_unchanged(other, old self) }
+  claim succeeds == ((old self).pass_of(job) is not none)
+  claim @summary == old @summary
+  claim if succeeds {
+    result.blocks == (old self).blocks_given(job)
+      and (old self).allowance_of(job) is some(allowance)
+      and result.held_back == spent_by(allowance, now)
+  }
 
   rider = @traffic.leave(job.id, now) else fail UnknownJob {}
   Report { blocks: rider.pass.seen, held_back: rider.allowance.spent }
@@ -218,7 +236,8 @@ internal spec fn Scanner.accounts_for(self, step: Step?, job: Job, before: Scann
   }
 }
 
-// A wait is charged from now until the job next asks, and has to fit in what's left.
+// A wait is charged from now until the job next asks, and has to fit in what's left. The job's
+// report has the total.
 internal spec fn Scanner.charges_for(
   self,
   step: Step?,
@@ -227,7 +246,8 @@ internal spec fn Scanner.charges_for(
   now: MonotonicTime,
 ) -> Bool {
   earlier = before.allowance_of(job) else return step is none
-  allowance = @allowance_of(job) else return step is :done(_)
+  if step is :done(report) { return report.held_back == spent_by(earlier, now) }
+  allowance = @allowance_of(job) else return false
   allowance.limit == earlier.limit
     and allowance.spent == spent_by(earlier, now)
     and if step is :wait(time) {
@@ -236,6 +256,20 @@ internal spec fn Scanner.charges_for(
       allowance.since is none
     }
 }
+
+// Each block that's handed out is counted once for the summary, and once for the job's report.
+internal spec fn Scanner.counts(self, step: Step?, job: Job, before: Scanner<F>) -> Bool {
+  given = Int(step is :block(_))
+  @summary.jobs == before.summary.jobs
+    and @summary.blocks_delivered == before.summary.blocks_delivered + given
+    and if step is :done(report) {
+      report.blocks == before.blocks_given(job)
+    } else {
+      @blocks_given(job) == before.blocks_given(job) + given
+    }
+}
+
+spec fn Scanner.blocks_given(self, job: Job) -> Int { @pass_of(job)?.seen else 0 }
 
 spec fn Scanner.pass_of(self, job: Job) -> Pass? { @traffic.pass_of(job.id) }
 

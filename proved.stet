@@ -38,12 +38,14 @@ spec fn reads_only_for(
 }
 
 // A job that's owed a block is refused only if the disk fails, and that read was for the job too.
+// It isn't counted.
 spec fn is_fair_refusal(job: Job, before: Scanner<LoggedFile>, after: Scanner<LoggedFile>) -> Bool {
   is_for_job = after.file.offsets.size == before.file.offsets.size + 1
     and after.file.offsets.last() is some(offset)
     and before.owes(job, offset / before.block_size)
 
   (after.file.offsets == before.file.offsets or is_for_job)
+    and after.summary.disk_reads == before.summary.disk_reads
     and (before.file.is_broken or every number: Int { not before.owes(job, number) })
 }
 

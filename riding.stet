@@ -115,6 +115,7 @@ internal fn SharedScanner.join(edit self, request: Request) -> Job fails BadRang
 internal fn SharedScanner.next(edit self, job: Job, take buffer: Buffer?) -> (Step, Buffer?)
     fails F.Failure uses Clock, tasks {
   claim @scanner.accounts_for(if succeeds { result.0 } else { none }, job, old @scanner)
+  claim @scanner.counts(if succeeds { result.0 } else { none }, job, old @scanner)
 
   if @is_parallel and buffer is none { buffer = @shelf.take_for(tasks.current_unit()) }
   step = @scanner.next_using(job, () => Clock.monotonic(), edit buffer) catch UnknownJob(_) {

@@ -115,7 +115,7 @@ fn Group.boarding_point(self) -> Size {
 }
 
 pub fn Traffic.leave(edit self, id: Id<Rider>, now: MonotonicTime) -> Rider? {
-  claim (result is none) == ((old self).pass_of(id) is none), @pass_of(id) is none
+  claim result?.pass == (old self).pass_of(id), @pass_of(id) is none
   claim every other: Id<Rider> { other == id or @is_unchanged(other, old self) }
 
   if not @riders.has(id) { return none }
@@ -136,6 +136,9 @@ pub fn Traffic.leave(edit self, id: Id<Rider>, now: MonotonicTime) -> Rider? {
 
 // Records that a job has been given its next block. After the last, the scan goes on without it.
 pub fn Traffic.advance(edit self, id: Id<Rider>) {
+  claim every other: Id<Rider> { other == id or @is_unchanged(other, old self) }
+  claim @allowance_of(id) == (old self).allowance_of(id)
+
   at = @riders.position_of(id)
   edit rider = @riders.at(id)
   rider.pass.advance()
@@ -176,6 +179,7 @@ pub fn Traffic.follow(edit self, id: Id<Rider>) -> Route? {
 pub fn Traffic.decide(edit self, id: Id<Rider>, now: MonotonicTime) -> Decision {
   claim @pass_of(id) == (old self).pass_of(id)
   claim every other: Id<Rider> { other == id or @is_unchanged(other, old self) }
+  claim if result is :wait(_) { @laggards_moved == old @laggards_moved }
   claim if (old self).allowance_of(id) is some(before) {
     @allowance_of(id) is some(after)
       and after.limit == before.limit

@@ -62,3 +62,19 @@ pub fn Buffer.fetch<F: Source>(edit self, edit file: F, number: Size, block_size
 
   Block { number, offset, contents: @contents }
 }
+
+// Whether the buffer is empty, or really has the block that it says it has, of a file with these
+// contents.
+pub spec fn Buffer.matches(self, contents: [u8], block_size: Int) -> Bool {
+  number = @number else return true
+  is_block_of(contents, number * block_size, block_size, @contents.value)
+}
+
+pub spec fn Block.matches(self, contents: [u8], block_size: Int) -> Bool {
+  @offset == @number * block_size and is_block_of(contents, @offset, block_size, @bytes())
+}
+
+spec fn is_block_of(contents: [u8], offset: Int, block_size: Int, bytes: [u8]) -> Bool {
+  end = min(offset + block_size, contents.size)
+  0 <= offset <= end and bytes == contents[offset..end]
+}

@@ -269,6 +269,14 @@ internal spec fn Scanner.counts(self, step: Step?, job: Job, before: Scanner<F>)
     }
 }
 
+// Whether every block in the rings is right for a file with these contents. The other buffers are
+// emptied before each use, so it doesn't matter what they hold.
+internal spec fn Scanner.matches(self, contents: [u8]) -> Bool {
+  every lane: Lane {
+    every kept in @traffic.scan_of(lane).ring { kept.matches(contents, @block_size) }
+  }
+}
+
 spec fn Scanner.blocks_given(self, job: Job) -> Int { @pass_of(job)?.seen else 0 }
 
 spec fn Scanner.pass_of(self, job: Job) -> Pass? { @traffic.pass_of(job.id) }

@@ -1,22 +1,40 @@
 // This file is only here for its proofs, and the package's users can't import it. It states the
-// rule about reads from the disk's side, with a file that lists every read that's asked of it.
+// rules about reads and bytes from the disk's side, with a file that may hold anything, and that
+// lists every read that's asked of it.
 
 import ./buffer { Buffer }
 import ./carousel { Job, Request, Scanner, Settings, Step }
 import ./file { Source }
 import ./riding { SharedScanner }
 
-pub type LoggedFile { byte_count: Size, offsets: List<Int>, is_broken: Bool }
+pub type LoggedFile { contents: List<u8>, offsets: List<Int>, is_broken: Bool }
 
 pub data ReadError {}
 
 pub LoggedFile is Source {
-  fn size(self) -> Size { @byte_count }
+  fn size(self) -> Size { @contents.size }
 
-  fn read(edit self, offset: Size, edit _buffer: [u8]) fails ReadError {
+  fn read(edit self, offset: Size, edit bytes: [u8]) fails ReadError {
     @offsets.push(offset)
-    if @is_broken { fail ReadError {} }
+    if @is_broken {
+      bytes.fill(0)  // A read that fails may still have changed the buffer.
+      fail ReadError {}
+    }
+
+    for at in 0..bytes.size { bytes[at] = @contents[offset + at] }
   }
+}
+
+spec fn matches_file(scanner: Scanner<LoggedFile>) -> Bool {
+  scanner.matches(scanner.file.contents)
+}
+
+// A new scanner matches its file, and each call below claims this, so a scanner always does.
+spec fn still_matches(before: Scanner<LoggedFile>, after: Scanner<LoggedFile>) -> Bool {
+  after.file.contents == before.file.contents
+    and after.block_size == before.block_size
+    and after.block_count == before.block_count
+    and if matches_file(before) { matches_file(after) }
 }
 
 // The only read that a call makes is of the block that it then hands to a job which was owed it,
@@ -52,6 +70,10 @@ spec fn is_fair_refusal(job: Job, before: Scanner<LoggedFile>, after: Scanner<Lo
 pub fn ask(edit scanner: Scanner<LoggedFile>, job: Job, now: MonotonicTime) -> Step {
   claim if succeeds { reads_only_for(result, job, old scanner, scanner) }
   claim if fails { is_fair_refusal(job, old scanner, scanner) }
+  claim still_matches(old scanner, scanner)
+  claim if matches_file(old scanner) and succeeds and result is :block(block) {
+    block.matches(scanner.file.contents, scanner.block_size)
+  }
 
   scanner.next(job, now)
 }
@@ -63,6 +85,10 @@ pub fn ask_riding(edit scans: SharedScanner<LoggedFile>, job: Job, take brought:
   }
 
   claim if fails { is_fair_refusal(job, old scans.scanner, scans.scanner) }
+  claim still_matches(old scans.scanner, scans.scanner)
+  claim if matches_file(old scans.scanner) and succeeds and result is :block(block) {
+    block.matches(scans.scanner.file.contents, scans.scanner.block_size)
+  }
 
   // The allowance is charged by the clock. That's skipped only if the time makes no difference.
   claim Clock.monotonic.calls.size <= 1
@@ -78,18 +104,25 @@ pub fn ask_riding(edit scans: SharedScanner<LoggedFile>, job: Job, take brought:
 // Starting a scanner, joining it and leaving it read nothing.
 pub fn start(take file: LoggedFile, settings: Settings) -> Scanner<LoggedFile> {
   claim result.file.offsets == old file.offsets and result.summary.disk_reads == 0
+  claim matches_file(result)
+
+  // The blocks cover the whole file, and none is empty.
+  claim result.block_size == settings.block_size
+  claim 0 <= result.block_count * result.block_size - result.file.contents.size < result.block_size
 
   Scanner.new(file, settings)
 }
 
 pub fn join(edit scanner: Scanner<LoggedFile>, request: Request) -> Job {
   claim scanner.file.offsets == old scanner.file.offsets
+  claim still_matches(old scanner, scanner)
 
   scanner.join(request)
 }
 
 pub fn leave(edit scanner: Scanner<LoggedFile>, job: Job, now: MonotonicTime) {
   claim scanner.file.offsets == old scanner.file.offsets
+  claim still_matches(old scanner, scanner)
 
   _ = scanner.leave(job, now)
 }

@@ -16,7 +16,7 @@ pub type Scan {
   block_count: Size,
   pub readonly reach: Size,
   pub readonly position: Size,
-  ring: List<Buffer>,
+  pub readonly ring: List<Buffer>,
   position_slot: Size,  // Where in the ring the block at `position` will go.
 }
 

@@ -53,6 +53,11 @@ pub type Traffic {
 }
   claim @groups[0].lists(@riders.values, :first_scan)
   claim @groups[1].lists(@riders.values, :second_scan)
+  claim every method except [group, buffer_for] {
+    every lane: Lane {
+      identical(@scan_of(lane).ring, (old self).scan_of(lane).ring)
+    }
+  }
 
 // Whether the group's size and its list of next blocks are right for the riders in its lane, none
 // of which has had all its blocks.
@@ -379,3 +384,5 @@ pub spec fn Traffic.allowance_of(self, id: Id<Rider>) -> Budget? { (try @riders.
 pub spec fn Traffic.is_unchanged(self, id: Id<Rider>, before: Traffic) -> Bool {
   @pass_of(id) == before.pass_of(id) and @allowance_of(id) == before.allowance_of(id)
 }
+
+pub spec fn Traffic.scan_of(self, lane: Lane) -> Scan { @groups[Int(lane)].scan }

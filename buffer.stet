@@ -45,6 +45,16 @@ pub fn Buffer.fetch<F: Source>(edit self, edit file: F, number: Size, block_size
     result.number == number and result.offset == number * block_size
   }
 
+  claim if succeeds {
+    @number == number and identical(@contents, result.contents)
+  } else {
+    @is_empty()
+  }
+
+  claim if (old self).holds(number) {
+    succeeds and identical(self, old self) and identical(file, old file)
+  }
+
   offset: Size = number * block_size
   if not @holds(number) {
     size = min(block_size, file.size() - offset)
@@ -75,6 +85,7 @@ pub spec fn Block.matches(self, contents: [u8], block_size: Int) -> Bool {
 }
 
 spec fn is_block_of(contents: [u8], offset: Int, block_size: Int, bytes: [u8]) -> Bool {
+  opaque
   end = min(offset + block_size, contents.size)
   0 <= offset <= end and bytes == contents[offset..end]
 }

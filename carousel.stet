@@ -9,7 +9,7 @@ import ./buffer { Buffer }
 import ./file { Source }
 import ./pass { Pass }
 import ./scan
-import ./traffic { Rider, Traffic }
+import ./traffic { Rider, Route, Traffic }
 
 pub type Block = buffer.Block
 pub type SimulatedFile = file.SimulatedFile
@@ -93,6 +93,7 @@ pub type Scanner<F: Source> {
   // Sharing never costs more reads than reading alone would.
   claim @summary.disk_reads <= @summary.blocks_delivered
   claim @summary.laggards_moved == @traffic.laggards_moved
+  claim @block_count == @traffic.block_count()
 
 pub fn Scanner.new(take source: F, settings: Settings = Settings {}) -> Scanner<F> {
   claim result.summary == Summary { jobs: 0, laggards_moved: 0, blocks_delivered: 0, disk_reads: 0 }
@@ -149,6 +150,8 @@ pub fn Scanner.join(edit self, request: Request) -> Job fails BadRange {
 pub fn Scanner.next(edit self, job: Job, now: MonotonicTime) -> Step fails UnknownJob | F.Failure {
   claim @accounts_for(if succeeds { result } else { none }, job, old self)
   claim @counts(if succeeds { result } else { none }, job, old self)
+  claim @keeps_bytes(if succeeds { result } else { none }, old self)
+  claim if succeeds and result is :wait(_) { @waits_in_line(job, old self) }
   claim @charges_for(if succeeds { result } else { none }, job, old self, now)
 
   var no_buffer: Buffer? = none
@@ -167,6 +170,8 @@ internal inline fn Scanner.next_using(
   // A claim can't call a `now` that reads the clock, so `charges_for` is claimed for each caller.
   claim @accounts_for(if succeeds { result } else { none }, job, old self)
   claim @counts(if succeeds { result } else { none }, job, old self)
+  claim @keeps_bytes(if succeeds { result } else { none }, old self)
+  claim if succeeds and result is :wait(_) { @waits_in_line(job, old self) }
 
   pass = (@traffic.riders.get(job.id) else fail UnknownJob {}).pass
   if pass.is_done() { return :done(@leave(job, now())) }
@@ -177,7 +182,25 @@ internal inline fn Scanner.next_using(
   }
 
   @summary.laggards_moved = @traffic.laggards_moved
-  number = pass.next()
+  prove @keeps_bytes(none, old self)
+  block = @deliver(route, pass.next(), edit brought)
+  @traffic.advance(job.id)
+  :block(block)
+}
+
+// Takes a block from its buffer, reading it first if it isn't there, and counts it.
+internal inline fn Scanner.deliver(
+  edit self,
+  route: Route,
+  number: Size,
+  edit brought: Buffer?,
+) -> Block fails F.Failure {
+  claim identical(@traffic.riders, old @traffic.riders)
+  claim if succeeds { result.number == number }
+  claim @summary.blocks_delivered == old @summary.blocks_delivered + Int(succeeds)
+  claim 0 <= @summary.disk_reads - old @summary.disk_reads <= Int(succeeds)
+  claim @keeps_bytes(if succeeds { :block(result) } else { none }, old self)
+
   edit place = @traffic.buffer_for(route, number)
   is_shared = place.holds(number)
   if not is_shared and edit brought is some(own) {
@@ -191,10 +214,9 @@ internal inline fn Scanner.next_using(
     swap(edit place, edit spare)
   }
 
-  @traffic.advance(job.id)
   @summary.blocks_delivered += 1
   @summary.disk_reads += Int(not is_shared)
-  :block(block)
+  block
 }
 
 // Ends a job early. The blocks that it hasn't had are no longer read for it.
@@ -262,11 +284,36 @@ internal spec fn Scanner.counts(self, step: Step?, job: Job, before: Scanner<F>)
   given = Int(step is :block(_))
   @summary.jobs == before.summary.jobs
     and @summary.blocks_delivered == before.summary.blocks_delivered + given
+    and 0 <= @summary.disk_reads - before.summary.disk_reads <= given
     and if step is :done(report) {
       report.blocks == before.blocks_given(job)
     } else {
       @blocks_given(job) == before.blocks_given(job) + given
     }
+}
+
+// A job waits only for one that's further back, and that changes nobody's place in the line.
+internal spec fn Scanner.waits_in_line(self, job: Job, before: Scanner<F>) -> Bool {
+  before.is_ahead(job) and @traffic.has_same_order(before.traffic)
+}
+
+internal spec fn Scanner.is_ahead(self, job: Job) -> Bool { @traffic.is_ahead(job.id) }
+
+internal spec fn Scanner.hindmost(self) -> Job? { Job { id: try @traffic.hindmost() } }
+
+internal spec fn Scanner.has(self, job: Job) -> Bool { @pass_of(job) is not none }
+
+// Wrong bytes can only come from a read that succeeds, and gives wrong bytes.
+internal spec fn Scanner.keeps_bytes(self, step: Step?, before: Scanner<F>) -> Bool {
+  every contents: List<u8> {
+    if before.matches(contents) {
+      if step is :block(block) and not block.matches(contents, @block_size) {
+        @summary.disk_reads > before.summary.disk_reads
+      } else {
+        @matches(contents)
+      }
+    }
+  }
 }
 
 // Whether every block in the rings is right for a file with these contents. The other buffers are

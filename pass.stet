@@ -5,7 +5,7 @@
 // block, and from which buffer, so moving a job between them can't lose or repeat one.
 
 // The range is first..end. The trip began at `start`, and has covered `seen` blocks.
-pub type Pass { first: Size, end: Size, start: Size, pub readonly seen: Size }
+pub type Pass { first: Size, pub readonly end: Size, start: Size, pub readonly seen: Size }
   where first <= start <= end and seen <= end - first
 
 // Starts at the scan's position if that's inside the range, and otherwise at the range's beginning.
@@ -49,4 +49,10 @@ pub fn Pass.advance(edit self) {
   }
 
   @seen += 1
+}
+
+pub spec fn Pass.advanced(self) -> Pass {
+  require not @is_done()
+
+  Pass { ..self, seen: @seen + 1 }
 }

@@ -15,6 +15,10 @@ pub LoggedFile is Source {
   fn size(self) -> Size { @contents.size }
 
   fn read(edit self, offset: Size, edit bytes: [u8]) fails ReadError {
+    claim if succeeds and offset <= @contents.size {
+      offset + bytes.size <= @contents.size and bytes == @contents[offset..offset + bytes.size]
+    }
+
     @offsets.push(offset)
     if @is_broken {
       bytes.fill(0)  // A read that fails may still have changed the buffer.
@@ -75,6 +79,13 @@ pub fn ask(edit scanner: Scanner<LoggedFile>, job: Job, now: MonotonicTime) -> S
     block.matches(scanner.file.contents, scanner.block_size)
   }
 
+  proof {
+    unfold Scanner.next
+    unfold Scanner.next_using
+    unfold Scanner.deliver
+    unfold Buffer.fetch
+  }
+
   scanner.next(job, now)
 }
 
@@ -90,7 +101,23 @@ pub fn ask_riding(edit scans: SharedScanner<LoggedFile>, job: Job, take brought:
     block.matches(scans.scanner.file.contents, scans.scanner.block_size)
   }
 
-  // The allowance is charged by the clock. That's skipped only if the time makes no difference.
+  proof {
+    unfold SharedScanner.next
+    unfold Scanner.next_using
+    unfold Scanner.deliver
+    unfold Buffer.fetch
+  }
+
+  scans.next(job, brought).0
+}
+
+// That call charges the allowance by the clock, which it skips only if the time makes no
+// difference.
+pub fn ask_by_clock(
+  edit scans: SharedScanner<LoggedFile>,
+  job: Job,
+  take brought: Buffer?,
+) -> Step {
   claim Clock.monotonic.calls.size <= 1
   claim every now: MonotonicTime {
     if every Clock.monotonic() returned time { time == now } {
@@ -125,4 +152,26 @@ pub fn leave(edit scanner: Scanner<LoggedFile>, job: Job, now: MonotonicTime) {
   claim still_matches(old scanner, scanner)
 
   _ = scanner.leave(job, now)
+}
+
+// Jobs never wait for each other in a circle. If they all ask, in any order and even with the clock
+// standing still, they aren't all told to wait.
+pub fn are_all_waiting(
+  edit scanner: Scanner<LoggedFile>,
+  jobs: [Job],
+  times: [MonotonicTime],
+) -> Bool {
+  require times.size == jobs.size > 0
+  proved require every job: Job { scanner.has(job) == jobs.has(job) }
+  claim if succeeds { not result }
+
+  spec hindmost = scanner.hindmost()
+  prove scanner.has(jobs[0])
+  for turn, job in jobs {
+    invariant hindmost is some(last) and jobs[turn..].has(last) and not scanner.is_ahead(last)
+
+    if scanner.next(job, times[turn]) is not :wait(_) { return false }
+  }
+
+  true
 }

@@ -13,12 +13,14 @@ import ./stretch { Stretch }
 pub type RingSize = Size where it >= 2
 
 pub type Scan {
-  block_count: Size,
+  pub readonly block_count: Size,
   pub readonly reach: Size,
   pub readonly position: Size,
   pub readonly ring: List<Buffer>,
   position_slot: Size,  // Where in the ring the block at `position` will go.
 }
+  claim @reach >= 1 and @ring.size == min(@reach + 1, @block_count)
+  claim @position < max(@block_count, 1) and @position_slot < max(@ring.size, 1)
 
 pub fn Scan.new(block_count: Size, ring_size: RingSize) -> Scan {
   // The window is one short of the ring, since the slowest job is probably still working on the
@@ -35,6 +37,8 @@ pub fn Scan.new(block_count: Size, ring_size: RingSize) -> Scan {
 // How far the block is ahead of the position, which is negative for one in the window. A block that
 // was left behind is almost a whole lap ahead.
 pub fn Scan.lead(self, block: Size) -> Int {
+  claim never panics
+
   ahead = @distance_to(block)
   if ahead > 0 and @block_count - ahead <= @reach { ahead - @block_count } else { ahead }
 }
@@ -53,6 +57,11 @@ pub fn Scan.is_near(self, block: Size) -> Bool { @lead(block) < @reach }
 
 // Returns the blocks that fetching this one would leave behind the window.
 pub fn Scan.stranded_by(self, block: Size) -> Stretch {
+  proved require block < @block_count
+  claim every other in 0..@block_count {
+    result.has(other) == (@lead(other) <= @lead(block) - @reach)
+  }
+
   lead = @lead(block)
   window = min(@reach, @block_count - 1)
   oldest = if @position >= window { @position - window } else { @position - window + @block_count }
@@ -61,6 +70,8 @@ pub fn Scan.stranded_by(self, block: Size) -> Stretch {
 
 // Goes straight to a block, and reads nothing on the way.
 pub fn Scan.skip_to(edit self, block: Size) {
+  proved require block < @block_count
+
   @position_slot = (@position_slot + @distance_to(block)) % @ring.size
   @position = block
 }
@@ -74,13 +85,16 @@ pub fn Scan.latest_block(self) -> Size? {
 
 // Returns the block's place in the ring. If it isn't in the window, the scan moves just past it.
 pub fn Scan.buffer_for(edit self, block: Size) -> edit Buffer {
-  if not @covers(block) {
-    if block != @position { @skip_to(block) }
-    @position = if block + 1 == @block_count { 0 } else { block + 1 }
-    @position_slot = if @position_slot + 1 == @ring.size { 0 } else { @position_slot + 1 }
-  }
-
+  if not @covers(block) { @move_past(block) }
   @ring[@slot_of(block)]
+}
+
+fn Scan.move_past(edit self, block: Size) {
+  require block < @block_count
+
+  if block != @position { @skip_to(block) }
+  @position = if block + 1 == @block_count { 0 } else { block + 1 }
+  @position_slot = if @position_slot + 1 == @ring.size { 0 } else { @position_slot + 1 }
 }
 
 // For a block that's in the window.

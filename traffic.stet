@@ -53,6 +53,8 @@ pub type Traffic {
 }
   claim @groups[0].lists(@riders.values, :first_scan)
   claim @groups[1].lists(@riders.values, :second_scan)
+  claim @groups[1].scan.block_count == @block_count()
+  claim every rider in @riders.values { rider.pass.end <= @block_count() }
   claim every method except [group, buffer_for] {
     every lane: Lane {
       identical(@scan_of(lane).ring, (old self).scan_of(lane).ring)
@@ -87,6 +89,8 @@ pub fn Traffic.new(block_count: Size, ring_size: RingSize, patience: Limit) -> T
 fn Traffic.group(self, lane: Lane) -> edit Group { @groups[Int(lane)] }
 
 pub fn Traffic.join(edit self, first: Size, end: Size, allowance: Limit) -> Id<Rider> {
+  proved require end <= @block_count()
+
   lane = @lane_to_join(first, end)
   id = @riders.add(Rider {
     pass: Pass.new(first, end, @group(lane).boarding_point()),
@@ -143,6 +147,9 @@ pub fn Traffic.leave(edit self, id: Id<Rider>, now: MonotonicTime) -> Rider? {
 pub fn Traffic.advance(edit self, id: Id<Rider>) {
   claim every other: Id<Rider> { other == id or @is_unchanged(other, old self) }
   claim @allowance_of(id) == (old self).allowance_of(id)
+  claim (old self).pass_of(id) is some(pass)
+    and not pass.is_done()
+    and @pass_of(id) == pass.advanced()
 
   at = @riders.position_of(id)
   edit rider = @riders.at(id)
@@ -185,6 +192,7 @@ pub fn Traffic.decide(edit self, id: Id<Rider>, now: MonotonicTime) -> Decision 
   claim @pass_of(id) == (old self).pass_of(id)
   claim every other: Id<Rider> { other == id or @is_unchanged(other, old self) }
   claim if result is :wait(_) { @laggards_moved == old @laggards_moved }
+  claim if result is :wait(_) { (old self).is_ahead(id) and @has_same_order(old self) }
   claim if (old self).allowance_of(id) is some(before) {
     @allowance_of(id) is some(after)
       and after.limit == before.limit
@@ -246,6 +254,8 @@ fn Traffic.ride(edit self, id: Id<Rider>, lane: Lane, block: Size) -> Decision {
 // Takes a job off its scan, if it has one. It boards a scan that's about to reach its block, or
 // else takes a free one, or else reads alone.
 fn Traffic.find_scan(edit self, id: Id<Rider>, block: Size) -> Decision {
+  proved require block < @block_count()
+
   @move(id, none)
   for lane in Lane.all {
     group = @group(lane)
@@ -386,3 +396,49 @@ pub spec fn Traffic.is_unchanged(self, id: Id<Rider>, before: Traffic) -> Bool {
 }
 
 pub spec fn Traffic.scan_of(self, lane: Lane) -> Scan { @groups[Int(lane)].scan }
+
+pub spec fn Traffic.block_count(self) -> Int { @groups[0].scan.block_count }
+
+// Whether the job is on a scan, and another of its riders is further back.
+pub spec fn Traffic.is_ahead(self, id: Id<Rider>) -> Bool {
+  rider = @riders.get(id) else return false
+  lane = rider.lane else return false
+  group = @groups[Int(lane)]
+  any block in group.next_blocks {
+    block != no_block and group.scan.lead(block) < group.scan.lead(rider.pass.next())
+  }
+}
+
+// Whether the same jobs are ahead of others as before.
+pub spec fn Traffic.has_same_order(self, before: Traffic) -> Bool {
+  every id: Id<Rider> { @is_ahead(id) == before.is_ahead(id) }
+}
+
+// Though a scan is a circle, some job is always ahead of no other.
+pub spec fn Traffic.hindmost(self) -> Id<Rider>? {
+  claim if result is some(id) {
+    @pass_of(id) is not none and not @is_ahead(id)
+  } else {
+    every id: Id<Rider> { @pass_of(id) is none }
+  }
+
+  riders = @riders.values
+  if riders.is_empty() { return none }
+  var last = 0
+  for at, rider in riders {
+    invariant 0 <= last < riders.size
+    invariant every earlier in 0..at { @lead_of(riders[last]) <= @lead_of(riders[earlier]) }
+
+    if @lead_of(rider) < @lead_of(riders[last]) { last = at }
+  }
+
+  @riders.id_at(last)
+}
+
+spec fn Traffic.lead_of(self, rider: Rider) -> Int {
+  if rider.lane is some(lane) and not rider.pass.is_done() {
+    @scan_of(lane).lead(rider.pass.next())
+  } else {
+    0
+  }
+}

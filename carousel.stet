@@ -153,6 +153,7 @@ pub fn Scanner.next(edit self, job: Job, now: MonotonicTime) -> Step fails Unkno
   claim @keeps_bytes(if succeeds { result } else { none }, old self)
   claim if succeeds and result is :wait(_) { @waits_in_line(job, old self) }
   claim @charges_for(if succeeds { result } else { none }, job, old self, now)
+  claim if (old self).should_wait(job, now) { succeeds and result is :wait(_) }
 
   var no_buffer: Buffer? = none
   @next_using(job, () => now, edit no_buffer)
@@ -295,6 +296,10 @@ internal spec fn Scanner.counts(self, step: Step?, job: Job, before: Scanner<F>)
 // A job waits only for one that's further back, and that changes nobody's place in the line.
 internal spec fn Scanner.waits_in_line(self, job: Job, before: Scanner<F>) -> Bool {
   before.is_ahead(job) and @traffic.has_same_order(before.traffic)
+}
+
+internal spec fn Scanner.should_wait(self, job: Job, now: MonotonicTime) -> Bool {
+  @traffic.should_wait(job.id, now)
 }
 
 internal spec fn Scanner.is_ahead(self, job: Job) -> Bool { @traffic.is_ahead(job.id) }

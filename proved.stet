@@ -111,6 +111,10 @@ pub fn ask_riding(edit scans: SharedScanner<LoggedFile>, job: Job, take brought:
   scans.next(job, brought).0
 }
 
+spec fn is_time(now: MonotonicTime) -> Bool {
+  every Clock.monotonic() returned time { time == now }
+}
+
 // That call charges the allowance by the clock, which it skips only if the time makes no
 // difference.
 pub fn ask_by_clock(
@@ -120,8 +124,14 @@ pub fn ask_by_clock(
 ) -> Step {
   claim Clock.monotonic.calls.size <= 1
   claim every now: MonotonicTime {
-    if every Clock.monotonic() returned time { time == now } {
+    if is_time(now) {
       scans.scanner.charges_for(if succeeds { result } else { none }, job, old scans.scanner, now)
+    }
+  }
+
+  claim every now: MonotonicTime {
+    if is_time(now) and (old scans.scanner).should_wait(job, now) {
+      succeeds and result is :wait(_)
     }
   }
 

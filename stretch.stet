@@ -64,11 +64,3 @@ pub simd fn Stretch.find(self, blocks: [Int], accept: fn(Size) -> Bool) -> Size?
 
   none
 }
-
-// Calls `visit` with the position of each of these blocks that's in the stretch, in order.
-pub inline fn Stretch.each(self, blocks: [Int], visit: fn(Size)) {
-  _ = @find(blocks, at => {
-    visit(at)
-    false
-  })
-}

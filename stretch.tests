@@ -11,7 +11,11 @@ test "a search finds what a plain loop does" (first: u8, size: u8, count: u8, st
   expected = List.filled_by(count, i => i).filter(i => stretch.has(blocks[i]))
 
   var visited = List<Int>()
-  stretch.each(blocks, at => visited.push(at))
+  _ = stretch.find(blocks, at => {
+    visited.push(at)
+    false
+  })
+
   expect visited == expected
   expect stretch.find(blocks, at => at > 20) == expected.first_where(at => at > 20)
 }

@@ -179,6 +179,12 @@ pub fn Traffic.follow(edit self, id: Id<Rider>) -> Route? {
     @allowance_of(id) is some(allowance) and allowance.since is none
   }
 
+  claim if result is none {
+    identical(self, old self)
+  } else {
+    every now: MonotonicTime { not (old self).should_wait(id, now) }
+  }
+
   rider = @riders.at(id)
   if rider.allowance.is_running() or rider.patience.is_running() { return none }
   (lane, block) = (try rider.lane, rider.pass.next())
@@ -193,6 +199,7 @@ pub fn Traffic.decide(edit self, id: Id<Rider>, now: MonotonicTime) -> Decision 
   claim every other: Id<Rider> { other == id or @is_unchanged(other, old self) }
   claim if result is :wait(_) { @laggards_moved == old @laggards_moved }
   claim if result is :wait(_) { (old self).is_ahead(id) and @has_same_order(old self) }
+  claim if (old self).should_wait(id, now) { result is :wait(_) }
   claim if (old self).allowance_of(id) is some(before) {
     @allowance_of(id) is some(after)
       and after.limit == before.limit
@@ -282,6 +289,7 @@ fn Traffic.blame_laggards(
   now: MonotonicTime,
 ) -> Duration {
   claim every id: Id<Rider> { @is_unchanged(id, old self) }
+  claim if (old self).has_patience_for(lane, stranded, now) { result > 0s }
 
   if @suspect_in(lane, stranded) is some(rider) and rider.patience.is_running() {
     left = rider.patience.left(now)
@@ -289,16 +297,24 @@ fn Traffic.blame_laggards(
   }
 
   edit group = @groups[Int(lane)]
-  var longest = 0s
-  stranded.each(group.next_blocks, at => {
-    id = @riders.id_at(at)
+  var longest = 0s, searched: Size = 0
+  while stranded.find(group.next_blocks[searched..], _ => true) is some(skipped) {
+    invariant every at, rider in (old @riders).values {
+      @riders.values[at].patience.left(now) == rider.patience.left(now)
+        and if at < searched and stranded.has(group.next_blocks[at]) {
+          longest >= rider.patience.left(now)
+        }
+    }
+
+    id = @riders.id_at(searched + skipped)
+    searched += skipped + 1
     edit rider = @riders.at(id)
     rider.patience.start(now)
     if rider.patience.left(now) >= longest {
       longest = rider.patience.left(now)
       group.suspect = id
     }
-  })
+  }
 
   longest
 }
@@ -398,6 +414,28 @@ pub spec fn Traffic.is_unchanged(self, id: Id<Rider>, before: Traffic) -> Bool {
 pub spec fn Traffic.scan_of(self, lane: Lane) -> Scan { @groups[Int(lane)].scan }
 
 pub spec fn Traffic.block_count(self) -> Int { @groups[0].scan.block_count }
+
+// Whether the job leads its scan and has some allowance left, and would leave behind a rider that
+// isn't yet a persistent laggard. But it needn't wait if the other scan has come by.
+pub spec fn Traffic.should_wait(self, id: Id<Rider>, now: MonotonicTime) -> Bool {
+  rider = @riders.get(id) else return false
+  lane = rider.lane else return false
+  block = rider.pass.next()
+  block == @scan_of(lane).position
+    and rider.allowance.left(now) > 0s
+    and @has_patience_for(lane, @scan_of(lane).stranded_by(block), now)
+    and not @is_passing(lane.other(), block)
+}
+
+spec fn Traffic.has_patience_for(self, lane: Lane, stranded: Stretch, now: MonotonicTime) -> Bool {
+  any rider in @riders.values {
+    rider.lane == lane and stranded.has(rider.pass.next()) and rider.patience.left(now) > 0s
+  }
+}
+
+spec fn Traffic.is_passing(self, lane: Lane, block: Size) -> Bool {
+  @groups[Int(lane)].size > 0 and @scan_of(lane).covers(block)
+}
 
 // Whether the job is on a scan, and another of its riders is further back.
 pub spec fn Traffic.is_ahead(self, id: Id<Rider>) -> Bool {

@@ -150,6 +150,7 @@ pub fn Scanner.join(edit self, request: Request) -> Job fails BadRange {
 pub fn Scanner.next(edit self, job: Job, now: MonotonicTime) -> Step fails UnknownJob | F.Failure {
   claim @accounts_for(if succeeds { result } else { none }, job, old self)
   claim @counts(if succeeds { result } else { none }, job, old self)
+  claim @shares(if succeeds { result } else { none }, job, old self)
   claim @keeps_bytes(if succeeds { result } else { none }, old self)
   claim if succeeds and result is :wait(_) { @waits_in_line(job, old self) }
   claim @charges_for(if succeeds { result } else { none }, job, old self, now)
@@ -171,6 +172,7 @@ internal inline fn Scanner.next_using(
   // A claim can't call a `now` that reads the clock, so `charges_for` is claimed for each caller.
   claim @accounts_for(if succeeds { result } else { none }, job, old self)
   claim @counts(if succeeds { result } else { none }, job, old self)
+  claim @shares(if succeeds { result } else { none }, job, old self)
   claim @keeps_bytes(if succeeds { result } else { none }, old self)
   claim if succeeds and result is :wait(_) { @waits_in_line(job, old self) }
 
@@ -196,11 +198,19 @@ internal inline fn Scanner.deliver(
   number: Size,
   edit brought: Buffer?,
 ) -> Block fails F.Failure {
+  proved require number < @block_count
   claim identical(@traffic.riders, old @traffic.riders)
   claim if succeeds { result.number == number }
   claim @summary.blocks_delivered == old @summary.blocks_delivered + Int(succeeds)
   claim 0 <= @summary.disk_reads - old @summary.disk_reads <= Int(succeeds)
   claim @keeps_bytes(if succeeds { :block(result) } else { none }, old self)
+  claim if route is :scan(lane) and (old @traffic).scan_of(lane).has(number) {
+    succeeds and @summary.disk_reads == old @summary.disk_reads
+  }
+
+  claim if route is :scan(lane) and succeeds {
+    @traffic.scan_of(lane).has_added(number, (old @traffic).scan_of(lane))
+  }
 
   edit place = @traffic.buffer_for(route, number)
   is_shared = place.holds(number)
@@ -237,7 +247,7 @@ pub fn Scanner.leave(edit self, job: Job, now: MonotonicTime) -> Report fails Un
 }
 
 // Returns the scan that a job is riding, or none if it's reading alone or has had all its blocks.
-pub fn Scanner.lane_of(self, job: Job) -> Lane? { (try @traffic.riders.get(job.id)).lane }
+pub fn Scanner.lane_of(self, job: Job) -> Lane? { @traffic.lane_of(job.id) }
 
 // The claims above are written in these terms.
 
@@ -291,6 +301,21 @@ internal spec fn Scanner.counts(self, step: Step?, job: Job, before: Scanner<F>)
     } else {
       @blocks_given(job) == before.blocks_given(job) + given
     }
+}
+
+// A job whose way is clear doesn't wait, and nobody changes scans for it. Its block is only read if
+// the scan doesn't have it, and the scan then keeps it for the others.
+internal spec fn Scanner.shares(self, step: Step?, job: Job, before: Scanner<F>) -> Bool {
+  lane = before.traffic.clear_lane(job.id) else return true
+  pass = before.pass_of(job) else return false
+  earlier = before.traffic.scan_of(lane)
+  if step is none { return not earlier.has(pass.next()) }
+  step is :block(_)
+    and @pass_of(job) == pass.advanced()
+    and (@summary.disk_reads == before.summary.disk_reads or not earlier.has(pass.next()))
+    and @traffic.scan_of(lane).has_added(pass.next(), earlier)
+    and (@lane_of(job) == lane or pass.advanced().is_done())
+    and every other: Job { other == job or @lane_of(other) == before.lane_of(other) }
 }
 
 // A job waits only for one that's further back, and that changes nobody's place in the line.

@@ -91,6 +91,12 @@ pub fn Scan.buffer_for(edit self, block: Size) -> edit Buffer {
 
 fn Scan.move_past(edit self, block: Size) {
   require block < @block_count
+  claim @block_count == 1 or @lead(block) == -1
+  claim every other in 0..@block_count {
+    if (old self).covers(other) and not (old self).covers(block) and @covers(other) {
+      @slot_of(other) == (old self).slot_of(other)
+    }
+  }
 
   if block != @position { @skip_to(block) }
   @position = if block + 1 == @block_count { 0 } else { block + 1 }
@@ -101,4 +107,19 @@ fn Scan.move_past(edit self, block: Size) {
 fn Scan.slot_of(self, block: Size) -> Int {
   slot = @position_slot + @lead(block)
   if slot < 0 { slot + @ring.size } else { slot }
+}
+
+// Whether the block is in the window, and has been read. A file of one block has no window, but the
+// ring keeps that block.
+pub spec fn Scan.has(self, block: Int) -> Bool {
+  0 <= block < @block_count
+    and (@covers(block) or @block_count == 1)
+    and @ring[@slot_of(block)].holds(block)
+}
+
+// Whether the scan has this block, and has lost none that's still in its window.
+pub spec fn Scan.has_added(self, block: Int, before: Scan) -> Bool {
+  @has(block) and every other in 0..@block_count {
+    if before.has(other) and @covers(other) { @has(other) }
+  }
 }

@@ -88,6 +88,8 @@ pub fn Traffic.new(block_count: Size, ring_size: RingSize, patience: Limit) -> T
 
 fn Traffic.group(self, lane: Lane) -> edit Group { @groups[Int(lane)] }
 
+pub fn Traffic.lane_of(self, id: Id<Rider>) -> Lane? { (try @riders.get(id)).lane }
+
 pub fn Traffic.join(edit self, first: Size, end: Size, allowance: Limit) -> Id<Rider> {
   proved require end <= @block_count()
 
@@ -147,6 +149,16 @@ pub fn Traffic.leave(edit self, id: Id<Rider>, now: MonotonicTime) -> Rider? {
 pub fn Traffic.advance(edit self, id: Id<Rider>) {
   claim every other: Id<Rider> { other == id or @is_unchanged(other, old self) }
   claim @allowance_of(id) == (old self).allowance_of(id)
+  claim @has_same_scans(old self)
+  claim every other: Id<Rider> {
+    @lane_of(other)
+      == if other == id and @pass_of(id) is some(pass) and pass.is_done() {
+        none
+      } else {
+        (old self).lane_of(other)
+      }
+  }
+
   claim (old self).pass_of(id) is some(pass)
     and not pass.is_done()
     and @pass_of(id) == pass.advanced()
@@ -185,6 +197,13 @@ pub fn Traffic.follow(edit self, id: Id<Rider>) -> Route? {
     every now: MonotonicTime { not (old self).should_wait(id, now) }
   }
 
+  claim if result is some(route) {
+    (old self).clear_lane(id) is some(lane)
+      and route == :scan(lane)
+      and @has_same_lanes(old self)
+      and @has_same_scans(old self)
+  }
+
   rider = @riders.at(id)
   if rider.allowance.is_running() or rider.patience.is_running() { return none }
   (lane, block) = (try rider.lane, rider.pass.next())
@@ -200,6 +219,10 @@ pub fn Traffic.decide(edit self, id: Id<Rider>, now: MonotonicTime) -> Decision 
   claim if result is :wait(_) { @laggards_moved == old @laggards_moved }
   claim if result is :wait(_) { (old self).is_ahead(id) and @has_same_order(old self) }
   claim if (old self).should_wait(id, now) { result is :wait(_) }
+  claim if (old self).clear_lane(id) is some(lane) {
+    result == :go(:scan(lane)) and @has_same_lanes(old self) and @has_same_scans(old self)
+  }
+
   claim if (old self).allowance_of(id) is some(before) {
     @allowance_of(id) is some(after)
       and after.limit == before.limit
@@ -414,6 +437,31 @@ pub spec fn Traffic.is_unchanged(self, id: Id<Rider>, before: Traffic) -> Bool {
 pub spec fn Traffic.scan_of(self, lane: Lane) -> Scan { @groups[Int(lane)].scan }
 
 pub spec fn Traffic.block_count(self) -> Int { @groups[0].scan.block_count }
+
+// Returns the job's scan, if that can give it its next block without leaving anyone behind, and the
+// job has no reason to change to the other.
+pub spec fn Traffic.clear_lane(self, id: Id<Rider>) -> Lane? {
+  rider = try @riders.get(id)
+  lane = try rider.lane
+  (scan, block) = (@scan_of(lane), rider.pass.next())
+  keeps_everyone = every other in @riders.values {
+    if other.lane == lane { scan.lead(other.pass.next()) > scan.lead(block) - scan.reach }
+  }
+
+  if scan.covers(block) or (keeps_everyone and not @is_passing(lane.other(), block)) {
+    lane
+  } else {
+    none
+  }
+}
+
+pub spec fn Traffic.has_same_lanes(self, before: Traffic) -> Bool {
+  every id: Id<Rider> { @lane_of(id) == before.lane_of(id) }
+}
+
+spec fn Traffic.has_same_scans(self, before: Traffic) -> Bool {
+  every lane: Lane { identical(@scan_of(lane), before.scan_of(lane)) }
+}
 
 // Whether the job leads its scan and has some allowance left, and would leave behind a rider that
 // isn't yet a persistent laggard. But it needn't wait if the other scan has come by.

@@ -129,7 +129,16 @@ pub fn Scanner.join(edit self, request: Request) -> Job fails BadRange {
       and allowance.since is none
   }
 
-  claim if succeeds { @blocks_given(result) == 0 }
+  // Joining moves nobody, and until a scan has begun, jobs with one range start at one place.
+  claim every other: Job {
+    (succeeds and other == result) or @lane_of(other) == (old self).lane_of(other)
+  }
+
+  claim if (old self).starting_place(request) is some(pass) {
+    succeeds and @is_at(result, pass) and @starting_place(request) == pass
+  }
+
+  claim if succeeds { not (old self).has(result) and @blocks_given(result) == 0 }
   claim @summary.jobs == old @summary.jobs + Int(succeeds)
   claim @summary == Summary { ..old @summary, jobs: @summary.jobs }
 
@@ -314,7 +323,7 @@ internal spec fn Scanner.shares(self, step: Step?, job: Job, before: Scanner<F>)
     and @pass_of(job) == pass.advanced()
     and (@summary.disk_reads == before.summary.disk_reads or not earlier.has(pass.next()))
     and @traffic.scan_of(lane).has_added(pass.next(), earlier)
-    and (@lane_of(job) == lane or pass.advanced().is_done())
+    and @lane_of(job) == (if pass.advanced().is_done() { none } else { some(lane) })
     and every other: Job { other == job or @lane_of(other) == before.lane_of(other) }
 }
 
@@ -332,6 +341,40 @@ internal spec fn Scanner.is_ahead(self, job: Job) -> Bool { @traffic.is_ahead(jo
 internal spec fn Scanner.hindmost(self) -> Job? { Job { id: try @traffic.hindmost() } }
 
 internal spec fn Scanner.has(self, job: Job) -> Bool { @pass_of(job) is not none }
+
+// Whether the job has got just this far, and is on the first scan unless that's the end.
+internal spec fn Scanner.is_at(self, job: Job, pass: Pass) -> Bool {
+  @pass_of(job) == pass
+    and if pass.is_done() { @lane_of(job) is none } else { @lane_of(job) == :first_scan }
+}
+
+// Where a job with this request would start, if no scan has begun.
+internal spec fn Scanner.starting_place(self, request: Request) -> Pass? {
+  @traffic.starting_place(request.first_block, request.end_block else @block_count)
+}
+
+// Whether the first scan has the block for its riders.
+internal spec fn Scanner.has_ready(self, block: Int) -> Bool {
+  @traffic.scan_of(:first_scan).has(block)
+}
+
+internal spec fn Scanner.is_clear(self, job: Job) -> Bool {
+  @traffic.clear_lane(job.id) == :first_scan
+}
+
+// Jobs that are all at one place aren't in each other's way, and nor are any that have finished.
+internal proof fn level_jobs_are_clear<F: Source>(scanner: Scanner<F>, job: Job, pass: Pass) {
+  require scanner.is_at(job, pass), not pass.is_done()
+  require every other: Job { scanner.lane_of(other) is none or scanner.is_at(other, pass) }
+  claim scanner.is_clear(job)
+
+  riders = scanner.traffic.riders
+  prove every at, rider in riders.values {
+    rider.lane is none or (rider.lane == :first_scan and rider.pass == pass)
+  } by {
+    prove scanner.lane_of(Job { id: riders.id_at(at) }) == rider.lane
+  }
+}
 
 // Wrong bytes can only come from a read that succeeds, and gives wrong bytes.
 internal spec fn Scanner.keeps_bytes(self, step: Step?, before: Scanner<F>) -> Bool {
@@ -356,7 +399,7 @@ internal spec fn Scanner.matches(self, contents: [u8]) -> Bool {
 
 spec fn Scanner.blocks_given(self, job: Job) -> Int { @pass_of(job)?.seen else 0 }
 
-spec fn Scanner.pass_of(self, job: Job) -> Pass? { @traffic.pass_of(job.id) }
+internal spec fn Scanner.pass_of(self, job: Job) -> Pass? { @traffic.pass_of(job.id) }
 
 spec fn Scanner.allowance_of(self, job: Job) -> Budget? { @traffic.allowance_of(job.id) }
 

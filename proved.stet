@@ -185,3 +185,67 @@ pub fn are_all_waiting(
 
   true
 }
+
+// Whether these are all the scanner's jobs, each listed once, and they're all at one place.
+spec fn are_together(scanner: Scanner<LoggedFile>, jobs: [Job]) -> Bool {
+  first = jobs.first() else return false
+  pass = scanner.pass_of(first) else return false
+  jobs.all(job => scanner.is_at(job, pass))
+    and (every job: Job { jobs.has(job) or not scanner.has(job) })
+    and every turn, job in jobs {
+      every earlier in 0..turn { jobs[earlier] != job }
+    }
+}
+
+// However many jobs are together, they can each take a block for the cost of one read. None waits,
+// and they're then together again, so that goes on to the end of their range.
+pub fn take_turns(edit scanner: Scanner<LoggedFile>, jobs: [Job], now: MonotonicTime) {
+  proved require are_together(scanner, jobs)
+  proved require scanner.pass_of(jobs[0]) is some(pass) and not pass.is_done()
+  claim if succeeds {
+    are_together(scanner, jobs)
+      and scanner.summary.blocks_delivered == old scanner.summary.blocks_delivered + jobs.size
+      and scanner.summary.disk_reads <= old scanner.summary.disk_reads + 1
+  }
+
+  spec place = scanner.pass_of(jobs[0]) else never
+  for turn, job in jobs {
+    invariant every at, other in jobs {
+      scanner.is_at(other, if at < turn { place.advanced() } else { place })
+    }
+
+    invariant every other: Job { jobs.has(other) or not scanner.has(other) }
+    invariant turn == 0 or scanner.has_ready(place.next())
+    invariant scanner.summary.blocks_delivered == old scanner.summary.blocks_delivered + turn
+    invariant scanner.summary.disk_reads <= old scanner.summary.disk_reads + min(turn, 1)
+
+    proof if turn == 0 or place.advanced().is_done() {
+      carousel.level_jobs_are_clear(scanner, job, place)
+    }
+
+    prove scanner.is_clear(job)
+    _ = scanner.next(job, now)
+  }
+}
+
+// Jobs that ask a new scanner for the same range start together.
+pub fn start_together(
+  take file: LoggedFile,
+  settings: Settings,
+  request: Request,
+  other_count: Size,
+) -> (Scanner<LoggedFile>, List<Job>) {
+  claim if succeeds { are_together(result.0, result.1) }
+
+  var scanner = Scanner.new(file, settings)
+  var jobs: List<Job> = [scanner.join(request)]
+  spec place = scanner.pass_of(jobs[0]) else never
+  for _ in 0..other_count {
+    invariant are_together(scanner, jobs) and scanner.is_at(jobs[0], place)
+    invariant scanner.starting_place(request) == place
+
+    jobs.push(scanner.join(request))
+  }
+
+  (scanner, jobs)
+}

@@ -92,6 +92,15 @@ pub fn Traffic.lane_of(self, id: Id<Rider>) -> Lane? { (try @riders.get(id)).lan
 
 pub fn Traffic.join(edit self, first: Size, end: Size, allowance: Limit) -> Id<Rider> {
   proved require end <= @block_count()
+  claim every other: Id<Rider> {
+    other == result or @lane_of(other) == (old self).lane_of(other)
+  }
+
+  claim if (old self).starting_place(first, end) is some(pass) {
+    @starting_place(first, end) == pass
+      and @pass_of(result) == pass
+      and if first < end { @lane_of(result) == :first_scan } else { @lane_of(result) is none }
+  }
 
   lane = @lane_to_join(first, end)
   id = @riders.add(Rider {
@@ -437,6 +446,14 @@ pub spec fn Traffic.is_unchanged(self, id: Id<Rider>, before: Traffic) -> Bool {
 pub spec fn Traffic.scan_of(self, lane: Lane) -> Scan { @groups[Int(lane)].scan }
 
 pub spec fn Traffic.block_count(self) -> Int { @groups[0].scan.block_count }
+
+// Where a job with this range would start, or none if a scan has begun.
+pub spec fn Traffic.starting_place(self, first: Int, end: Int) -> Pass? {
+  scan = @scan_of(:first_scan)
+  has_begun = @groups[1].size > 0 or any kept in scan.ring { not kept.is_empty() }
+  if has_begun or not 0 <= first <= end <= @block_count() { return none }
+  Pass.new(first, end, scan.position)
+}
 
 // Returns the job's scan, if that can give it its next block without leaving anyone behind, and the
 // job has no reason to change to the other.

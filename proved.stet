@@ -3,7 +3,7 @@
 // lists every read that's asked of it.
 
 import ./buffer { Buffer }
-import ./carousel { Job, Request, Scanner, Settings, Step }
+import ./carousel { Block, Job, Report, Request, Scanner, Settings, Step }
 import ./file { Source }
 import ./riding { SharedScanner }
 
@@ -138,6 +138,18 @@ pub fn ask_by_clock(
   scans.next(job, brought).0
 }
 
+// That call leaves no waiters when it hands out a block, so by this claim it wakes any that there
+// were.
+pub fn ask_and_wake(
+  edit scans: SharedScanner<LoggedFile>,
+  job: Job,
+  take brought: Buffer?,
+) -> Step {
+  claim scans.remembers_waiters(old scans)
+
+  scans.next(job, brought).0
+}
+
 // Starting a scanner, joining it and leaving it read nothing.
 pub fn start(take file: LoggedFile, settings: Settings) -> Scanner<LoggedFile> {
   claim result.file.offsets == old file.offsets and result.summary.disk_reads == 0
@@ -248,4 +260,42 @@ pub fn start_together(
   }
 
   (scanner, jobs)
+}
+
+pub locked port Scans = SharedScanner<LoggedFile>
+
+fn visit(_block: Block) {}
+
+// `ride` does as the scanner says, whatever other jobs do between its calls.
+pub fn ride(request: Request) -> Report {
+  claim before Scans.join(asked) { asked == request and not Scans.join called }
+  claim before Scans.next(job, _) { Scans.join returned job }
+
+  // It visits each block that it's given, once, before it asks for another.
+  claim before visit(block) {
+    last Scans.next returned (:block(given), _) and identical(block, given)
+  }
+
+  claim before Scans.next(_, _) {
+    visit.calls.size == Scans.next.calls.count(call => call.result is some((:block(_), _)))
+  }
+
+  // It waits only when it's told to, once each time, and on the key that the scanner wakes.
+  claim before riding.wait(key, time) {
+    Scans.moved_key returned key and last Scans.next returned (:wait(told), _) and time == told
+  }
+
+  claim before Scans.next(_, _) {
+    riding.wait.calls.size == Scans.next.calls.count(call => call.result is some((:wait(_), _)))
+  }
+
+  claim if succeeds {
+    last Scans.next returned (:done(report), _) and result == report
+  }
+
+  claim if fails {
+    after Scans.join(_) returned job { Scans.leave(job) called }
+  }
+
+  riding.ride(Scans, request, block => visit(block))
 }

@@ -19,14 +19,23 @@ pub port type SharedScanner<F: Source> {
   owners: Map<Job, tasks.UnitId>,
   shelf: Shelf,
   is_parallel: Bool = false,  // Whether jobs have been seen on several cores.
-  moved: tasks.Notify,        // Woken whenever a job gets a block or leaves.
-  has_waiters: Bool = false,  // Whether a job has been told to wait since the last wake.
+
+  internal readonly moved: tasks.Notify,  // Woken whenever a job gets a block or leaves.
+  // Whether a job has been told to wait since the last wake.
+  internal readonly has_waiters: Bool = false,
 
   // In a request or an `isolated` call, warming a buffer copies it, which counts toward that unit's
   // limit on memory. A package can't tell those units from a core's. So jobs warm buffers only once
   // one of them has run outside any, in the unit that shared the scanner.
   home: tasks.UnitId,
   may_warm: Bool = false,
+}
+  // Waiters are never forgotten without being woken. That's claimed of `next` in proved.stet, since
+  // a claim about calls can't follow a Source that it doesn't know.
+  claim every method except [next] { @remembers_waiters(old self) }
+
+internal spec fn SharedScanner.remembers_waiters(self, before: SharedScanner<F>) -> Bool {
+  @moved == before.moved and (not before.has_waiters or @has_waiters or wake(before.moved) called)
 }
 
 // The job's task was canceled, or passed its deadline, before the job finished.
@@ -83,7 +92,7 @@ fn visit_all<F: Source, E>(
         visit(block)
         if edit buffer is some(from_ring) and not from_ring.is_empty() { from_ring.warm() }
       }
-      :wait(time) => if moved.wait(time) is :timed_out { scans.remove_stopped_jobs() }
+      :wait(time) => if wait(moved, time) is :timed_out { scans.remove_stopped_jobs() }
       :done(report) => return report
     }
   }
@@ -119,6 +128,8 @@ internal fn SharedScanner.next(edit self, job: Job, take buffer: Buffer?) -> (St
   claim @scanner.shares(if succeeds { result.0 } else { none }, job, old @scanner)
   claim @scanner.keeps_bytes(if succeeds { result.0 } else { none }, old @scanner)
   claim if succeeds and result.0 is :wait(_) { @scanner.waits_in_line(job, old @scanner) }
+  claim if succeeds and result.0 is :wait(_) { @has_waiters }
+  claim if succeeds and result.0 is :block(_) { not @has_waiters }
 
   if @is_parallel and buffer is none { buffer = @shelf.take_for(tasks.current_unit()) }
   step = @scanner.next_using(job, () => Clock.monotonic(), edit buffer) catch UnknownJob(_) {
@@ -139,6 +150,8 @@ internal fn SharedScanner.next(edit self, job: Job, take buffer: Buffer?) -> (St
 }
 
 internal fn SharedScanner.leave(edit self, job: Job) uses Clock, tasks {
+  claim not @scanner.has(job) and not @has_waiters
+
   _ = @owners.swap_remove(job)
   _ = @scanner.leave(job, Clock.monotonic()) catch _ { panic("only its ride ends a job") }
   @wake_waiters()
@@ -147,8 +160,13 @@ internal fn SharedScanner.leave(edit self, job: Job) uses Clock, tasks {
 fn SharedScanner.wake_waiters(edit self) uses tasks {
   if not @has_waiters { return }
   @has_waiters = false
-  @moved.wake_all()
+  wake(@moved)
 }
+
+// These two are here because a claim can't ask about the calls of a function in `tasks`.
+fn wake(moved: tasks.Notify) uses tasks { moved.wake_all() }
+
+fn wait(moved: tasks.Notify, time: Duration) -> tasks.WaitEnd uses tasks { moved.wait(time) }
 
 // A panic or a limit stops a task without letting its job leave, which would tie up a scan for
 // good.

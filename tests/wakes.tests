@@ -1,0 +1,70 @@
+// A lost wake does no harm that a count of blocks would show. But these jobs and their scanner
+// would each wait for an hour, and the work takes moments, so it shows in how long a job was held
+// back.
+
+import carousel { Request, Scanner, Settings }
+import cores
+import sim
+import tasks
+import ../helpers { WatchedFile }
+import ../riding { SharedScanner, ride, share }
+
+locked port Scans = SharedScanner<WatchedFile>
+
+const block_count = 12
+
+type Edge = Int where 0 <= it <= block_count
+type Pace = Int where 0 <= it <= 3  // In milliseconds for each block.
+type Ending = finishes | gives_up | is_canceled
+data Plan { edges: (Edge, Edge) = (0, block_count), pace: Pace = 0, ending: Ending = :finishes }
+type Plans = List<Plan> where it.size <= 4
+data GaveUp {}
+
+fn scans_of(ring_size: Size, fails_every: Size? = none) -> SharedScanner<WatchedFile> {
+  file = WatchedFile { byte_count: block_count, fails_every }
+  share(Scanner.new(file, Settings { block_size: 1, ring_size, patience: 1h }))
+}
+
+// Returns how long the job took, however it ended.
+fn time_job(plan: Plan) -> Duration {
+  (a, b) = plan.edges
+  request = Request { allowance: 1h, first_block: min(a, b), end_block: max(a, b) }
+  start = Clock.monotonic()
+  _ = tasks.within(if plan.ending is :is_canceled { 4ms } else { 24h }, () => {
+    _ = ride(Scans, request, _ => {
+      if plan.pace > 0 { _ = tasks.sleep(plan.pace * 1ms) }
+      if plan.ending is :gives_up { fail GaveUp {} }
+    }) catch _ {}
+  })
+
+  Clock.monotonic() - start
+}
+
+test "a leader is woken however the job in its way moves on" {
+  laggard = Plan { pace: 3, ending: each(Ending.all), edges: (0, each(1, block_count)) }
+  with Scans = scans_of(3) {
+    expect tasks.map([Plan {}, Plan {}, laggard], time_job).all(time => time < 1m)
+  }
+}
+
+test "no wake is lost between two cores that keep waiting for each other" {
+  simulate(only: [], () => {
+    with Scans = scans_of(2) {
+      expect cores.map([Plan {}, Plan {}], time_job).all(time => time < 1m)
+    }
+  })
+}
+
+test "no wake is lost among any jobs, even if reads fail" (
+  others: Plans,
+  on_cores: Bool,
+  has_bad_disk: Bool,
+) {
+  plans = others + [Plan {}]
+  simulate(only: [], () => {
+    with Scans = scans_of(2 + Sim.below(3), if has_bad_disk { 7 } else { none }) {
+      times = if on_cores { cores.map(plans, time_job) } else { tasks.map(plans, time_job) }
+      expect times.all(time => time < 1m)
+    }
+  })
+}

@@ -94,9 +94,11 @@ pub type Scanner<F: Source> {
   claim @summary.disk_reads <= @summary.blocks_delivered
   claim @summary.laggards_moved == @traffic.laggards_moved
   claim @block_count == @traffic.block_count()
+  claim every method { @ring_buffer_count() == (old self).ring_buffer_count() }
 
 pub fn Scanner.new(take source: F, settings: Settings = Settings {}) -> Scanner<F> {
   claim result.summary == Summary { jobs: 0, laggards_moved: 0, blocks_delivered: 0, disk_reads: 0 }
+  claim result.ring_buffer_count() <= 2 * settings.ring_size
 
   block_count = source.size().ceil_div(settings.block_size)
   Scanner {
@@ -395,6 +397,10 @@ internal spec fn Scanner.matches(self, contents: [u8]) -> Bool {
   every lane: Lane {
     every kept in @traffic.scan_of(lane).ring { kept.matches(contents, @block_size) }
   }
+}
+
+spec fn Scanner.ring_buffer_count(self) -> Int {
+  @traffic.scan_of(:first_scan).ring.size + @traffic.scan_of(:second_scan).ring.size
 }
 
 spec fn Scanner.blocks_given(self, job: Job) -> Int { @pass_of(job)?.seen else 0 }

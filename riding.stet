@@ -30,12 +30,19 @@ pub port type SharedScanner<F: Source> {
   home: tasks.UnitId,
   may_warm: Bool = false,
 }
+  claim every method {
+    if (old self).has_only_current_jobs() { @has_only_current_jobs() }
+  }
   // Waiters are never forgotten without being woken. That's claimed of `next` in proved.stet, since
   // a claim about calls can't follow a Source that it doesn't know.
   claim every method except [next] { @remembers_waiters(old self) }
 
 internal spec fn SharedScanner.remembers_waiters(self, before: SharedScanner<F>) -> Bool {
   @moved == before.moved and (not before.has_waiters or @has_waiters or wake(before.moved) called)
+}
+
+spec fn SharedScanner.has_only_current_jobs(self) -> Bool {
+  every job, _ in @owners { @scanner.has(job) }
 }
 
 // The job's task was canceled, or passed its deadline, before the job finished.
@@ -46,6 +53,8 @@ Canceled is Shown {
 }
 
 pub fn share<F: Source>(take scanner: Scanner<F>) -> SharedScanner<F> uses tasks {
+  claim result.has_only_current_jobs()
+
   SharedScanner {
     scanner,
     owners: Map(),

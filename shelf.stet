@@ -9,6 +9,7 @@ const capacity = 16
 
 // Oldest first. A package can't ask which core it's on, but a unit of work stays on one.
 pub type Shelf { buffers: List<(UnitId, Buffer)> }
+  claim @buffers.size <= capacity
 
 pub fn Shelf.new() -> Shelf { Shelf { buffers: [] } }
 

@@ -1,0 +1,68 @@
+// Counts what jobs allocate through `ride`, whether or not it's freed. The blocks are large, so
+// that what the test runner itself allocates is small beside them.
+
+import cores
+import sim
+import ./carousel { Settings }
+
+const block_size = 1 << 20
+const ring_size = 4
+
+// Its reads write nothing, which keeps large blocks quick.
+data BlankFile { block_count: Size }
+
+BlankFile is Source {
+  fn size(self) -> Size { @block_count * block_size }
+
+  fn read(edit self, _offset: Size, edit _buffer: [u8]) {}
+}
+
+locked port Scans = SharedScanner<BlankFile>
+
+type Mode = one_core | several_cores
+
+// Returns how many blocks' worth of memory the jobs asked for. Each holds its blocks for `pace`.
+fn buffers_made(block_count: Size, requests: [Request], pace: Duration, mode: Mode) -> Int {
+  with Scans = share(Scanner.new(BlankFile { block_count }, Settings { block_size, ring_size })) {
+    bytes = sim.bytes_allocated(() => match mode {
+      :one_core => _ = tasks.map(requests, request => run(request, pace))
+      :several_cores => {
+        Scans.mark_parallel()  // Otherwise it would depend on the order of the simulated cores.
+        _ = cores.map(requests, request => run(request, pace))
+      }
+    })
+
+    bytes / block_size
+  }
+}
+
+fn run(request: Request, pace: Duration) -> Report {
+  ride(Scans, request, _ => if pace > 0s { _ = tasks.sleep(pace) })
+}
+
+test "jobs that ride together use one ring, however long the file is" {
+  sim.set_max_delay(0ms)
+  (block_count, mode) = (each(20, 400), each(Mode.all))
+  requests = List.filled(4, Request { allowance: 1h })
+  brought = if mode is :several_cores { requests.size } else { 0 }
+  expect ring_size
+    <= buffers_made(block_count, requests, each(0ms, 1ms), mode)
+    <= ring_size + brought
+}
+
+// Here one job reads alone. On one core, two that held their blocks would make a buffer for each
+// read and free another, which this count can't tell from a leak. test/memory.stet has those.
+test "jobs that are far apart use two rings and a spare, however long the file is" {
+  sim.set_max_delay(0ms)
+  (range_size, mode) = (each(10, 100), each(Mode.all))
+  requests = List.filled_by(3, i => Request {
+    allowance: 0s,
+    first_block: i * range_size,
+    end_block: (i + 1) * range_size,
+  })
+
+  // It takes over a scan for its last block, whose buffer the job that had the scan is still using.
+  kept = 1
+  others = kept + if mode is :several_cores { requests.size } else { 1 }
+  expect 2 * ring_size < buffers_made(3 * range_size, requests, 1ms, mode) <= 2 * ring_size + others
+}

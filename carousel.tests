@@ -270,3 +270,16 @@ test "what's in a buffer that a job brings is never handed out" {
     and block.bytes() == file_bytes(0, 1)
   expect scanner.file.reads == [0] and scanner.summary.disk_reads == 1
 }
+
+test "an allowance and a patience can be as long as forever" {
+  settings = Settings { block_size: 1, ring_size: 5, patience: forever }
+  var scanner = Scanner.new(WatchedFile { byte_count: 100 }, settings)
+  leader = scanner.join(Request { allowance: forever })
+  laggard = scanner.join(Request { allowance: forever })
+  decade = 3650 * 24h
+  expect scanner.take_blocks(leader, 9) == [0, 1, 2, 3]
+  expect scanner.take_blocks(leader, 9, decade) == []
+  expect scanner.take_blocks(laggard, 1, decade) == [0]
+  expect scanner.take_blocks(leader, 9, decade) == [4]
+  expect scanner.leave(leader, at(decade)) == Report { blocks: 5, held_back: decade }
+}

@@ -268,7 +268,16 @@ fn visit(_block: Block) {}
 
 // `ride` does as the scanner says, whatever other jobs do between its calls.
 pub fn ride(request: Request) -> Report {
-  claim before Scans.join(asked) { asked == request and not Scans.join called }
+  claim before Scans.join(asked) {
+    asked == Request { ..request, allowance: asked.allowance } and not Scans.join called
+  }
+
+  // It leaves room in the allowance for a wait to be rounded up to a millisecond, and no more.
+  claim before Scans.join(asked) {
+    asked.allowance > request.allowance - 1ms
+      and (asked.allowance == 0s or asked.allowance + 999us <= request.allowance)
+  }
+
   claim before Scans.next(job, _) { Scans.join returned job }
 
   // It visits each block that it's given, once, before it asks for another.

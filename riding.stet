@@ -14,6 +14,10 @@ import ./carousel { BadRange, Block, Job, Report, Request, Scanner, Step, Summar
 import ./file { Source }
 import ./shelf { Shelf }
 
+// A wait's timeout is rounded up to a whole millisecond. So this much of each allowance is kept in
+// reserve, or a job's last wait would run past it.
+const timer_rounding = 1ms - 1us
+
 pub port type SharedScanner<F: Source> {
   internal readonly scanner: Scanner<F>,
   owners: Map<Job, tasks.UnitId>,
@@ -73,7 +77,7 @@ pub fn ride<F: Source, E>(
   request: Request,
   visit: fn(Block) fails E,
 ) -> Report fails BadRange | Canceled | F.Failure | E uses Clock, tasks {
-  job = scans.join(request)
+  job = scans.join(Request { ..request, allowance: max(request.allowance - timer_rounding, 0s) })
   visit_all(scans, job, visit) catch failure {
     scans.leave(job)
     fail failure

@@ -172,3 +172,26 @@ test "a job whose task panicked is removed" {
     expect Scans.summary().laggards_moved == 0
   }
 }
+
+test "a job that's stuck behind another waits only for its allowance's whole milliseconds" {
+  sim.set_max_delay(0ms)
+  (allowance, waited) = each((1us, 0ms), (999us, 0ms), (1ms, 1ms), (1999us, 1ms), (30ms, 30ms))
+  with Scans = scans_of(50) {
+    (_, leader) = tasks.all(() => run(patient, 50, 1s), () => run(Request { allowance }, 50, 0ms))
+    expect leader.held_back == waited
+  }
+}
+
+test "jobs on several cores get the file's bytes when all are isolated, so that none warms a buffer" {
+  simulate(only: [], () => {
+    with CoreScans = share(Scanner.new(SimulatedFile.new(4 * 40), settings)) {
+      reports = cores.map([1h, 1h, 0s], allowance => tasks.isolated(() => {
+        ride(CoreScans, Request { allowance }, block => {
+          expect block.bytes() == file_bytes(4 * block.number, 4)
+        })
+      }))
+
+      expect reports.all(report => report.blocks == 40)
+    }
+  })
+}

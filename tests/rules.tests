@@ -22,6 +22,7 @@ type World {
   kept: List<Block> = [],
   now: Duration = 0s,
   blocks_delivered: Size = 0,
+  laggards_moved: Size = 0,
 }
 
 fn World.join(edit self, first: Size, end: Size, allowance: Duration) {
@@ -44,6 +45,17 @@ fn World.leave(edit self, index: Size) {
 
 // Asks for one job's next block, and returns false if the job was told to wait.
 fn World.ask(edit self, index: Size) -> Bool {
+  var others = @accounts.map(account => (account.job, @scanner.lane_of(account.job)))
+  _ = others.remove(index)
+  has_moved = @check_step(index)
+
+  // Only a laggard changes scans in another job's call.
+  @laggards_moved += others.count(((job, lane)) => @scanner.lane_of(job) != lane)
+  expect @scanner.summary.laggards_moved == @laggards_moved
+  has_moved
+}
+
+fn World.check_step(edit self, index: Size) -> Bool {
   edit account = @accounts[index]
   account.stop_waiting(@now)
   reads_before = @scanner.file.reads.size

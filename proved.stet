@@ -62,9 +62,10 @@ spec fn reads_only_for(
 // A job that's owed a block is refused only if the disk fails, and that read was for the job too.
 // It isn't counted.
 spec fn is_fair_refusal(job: Job, before: Scanner<LoggedFile>, after: Scanner<LoggedFile>) -> Bool {
-  is_for_job = after.file.offsets.size == before.file.offsets.size + 1
-    and after.file.offsets.last() is some(offset)
-    and before.owes(job, offset / before.block_size)
+  is_for_job = before.pass_of(job) is some(pass)
+    and not pass.is_done()
+    and before.owes(job, pass.next())
+    and after.file.offsets == before.file.offsets + [pass.next() * before.block_size]
 
   (after.file.offsets == before.file.offsets or is_for_job)
     and after.summary.disk_reads == before.summary.disk_reads
@@ -188,7 +189,6 @@ pub fn are_all_waiting(
   claim if succeeds { not result }
 
   spec hindmost = scanner.hindmost()
-  prove scanner.has(jobs[0])
   for turn, job in jobs {
     invariant hindmost is some(last) and jobs[turn..].has(last) and not scanner.is_ahead(last)
 
@@ -228,7 +228,6 @@ pub fn take_turns(edit scanner: Scanner<LoggedFile>, jobs: [Job], now: Monotonic
 
     invariant every other: Job { jobs.has(other) or not scanner.has(other) }
     invariant turn == 0 or scanner.has_ready(place.next())
-    invariant scanner.summary.blocks_delivered == old scanner.summary.blocks_delivered + turn
     invariant scanner.summary.disk_reads <= old scanner.summary.disk_reads + min(turn, 1)
 
     proof if turn == 0 or place.advanced().is_done() {

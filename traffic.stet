@@ -264,6 +264,11 @@ pub fn Traffic.decide(edit self, id: Id<Rider>, now: MonotonicTime) -> Decision 
   stranded = @group(lane).scan.stranded_by(block)
   if not @has_rider_in(lane, stranded) { return @ride(id, lane, block) }
 
+  // A rider that would be stranded is further back than this one.
+  prove any other in @group(lane).next_blocks {
+    other != no_block and @scan_of(lane).lead(other) < @scan_of(lane).lead(block)
+  }
+
   is_leader = block == @group(lane).scan.position
   patience_left = if is_leader {
     @blame_laggards(lane, stranded, now)

@@ -72,18 +72,38 @@ fn main() {
 `leave(job, now)` ends a job early, and `lane_of(job)` says which scan it's on. A job that you stop asking for has to leave, or it ties up a scan.
 
 ## What's proved
-These hold for each call of a `Scanner` that returns or fails.
-- A new job is owed exactly the range that it asked for. It's only given a block that it's owed, is then no longer owed it, and is done only when it's owed nothing. A failed read, or another job's call, doesn't change what it's owed.
-- A job is never told to wait for longer than what's left of its allowance, and each wait is charged until the job next asks. If it asks late, as when a timer is slow, its report's `held_back` includes that too.
-- A call reads at most one block, and only one that the calling job is owed. Joining and leaving read nothing, and `next` keeps the summary's counts of reads and delivered blocks true. This is proved for a file that logs its reads (proved.stet).
+These hold for each call that returns or fails, both of `Scanner.next` and of the call that `ride` makes, whatever buffer a job brings. Those marked † are in proved.stet, for a file that may hold any bytes, may fail, and logs its reads. The rest are proved for that file and for `SimulatedFile`.
+
+**Exactly once.** A new job is owed exactly the range that it asked for. It's only given a block that it's owed, is then no longer owed it, and is done only when it's owed nothing. A failed read, or another job's call, doesn't change what it's owed.
+
+**Allowances.** A job is never told to wait for longer than what's left of its allowance, and each wait is charged until the job next asks († for `ride`'s call). If it asks late, as on a busy machine, its report's `held_back` includes that too.
+
+**Reads.** † A call reads at most one block, and only one that the calling job is owed. Joining and leaving read nothing. A job that's owed a block is refused only if the disk fails.
+
+**Bytes.** † A block has just the file's bytes at its offset, even after a failed read, and the blocks cover the file. Separately, a read of a `SimulatedFile` gives the bytes that `byte_at` does.
+
+**Counts.** The summary's jobs, delivered blocks and reads (†) are true, and so are both numbers in a job's `Report`. Reads never outnumber deliveries.
+
+**Sharing.**
+- A scan keeps a block that it has read while that's in its window, and its riders get it with no read and no wait.
+- A leader with allowance left waits for a rider that it would leave behind, until that one has used up the scanner's patience, unless the other scan has come by.
+- † Any number of jobs that ask a new scanner for one range, and then take turns with `Scanner.next`, never wait and cost at most one read for each block.
+
+**No circle of waits.** A job is only told to wait if another rider of its scan is further back. † If all the jobs ask in turn, they aren't all told to wait.
+
+**`ride`.** † It visits each block that the scanner gives it, once, and waits only when it's told to, with the timeout that it was told. It returns only when it's done, and leaves if it fails or is canceled. Once a job has been told to wait, a wake is sent as soon as any job gets a block or leaves early. This proof is about one job's calls. That those of several jobs add up to a whole trip for each is only tested.
+
+**Memory.** The rings never have more buffers than the settings say, at most 16 are kept for waiting jobs, and a job that has gone is forgotten.
+
+These rest on two more proofs: that each scan's size and list of next blocks always agree with its riders, and that the vector search of that list finds the first match.
 
 ## What's only tested
-- That a block has the file's bytes, and that they don't change while it's kept.
-- The numbers in a job's `Report`, and the summary's other counts.
-- How much is shared: who waits, who is moved and where, and that jobs never wait for each other in a circle. Each of those decisions is compared with a plain version's (tests/same_answers.tests).
-- All of `riding`: that it sleeps no longer than it's told to, and that a job leaves if it fails, is canceled or panics. It shares the code of `next`, but on several cores it has that read into a job's own buffer, which the proofs leave out.
+- That a wake which is sent arrives, on one core or several, and that a wait ends on time (tests/wakes.tests, test/wakes.stet, tests/riding.tests).
+- How many bytes are in use, and that buffers are reused, through `ride` as well (riding.tests, test/memory.stet).
+- Which scan a late job joins, how long it waits for one to arrive, who is moved and where, and the count of laggards moved. Each of those decisions is compared with a plain version's (tests/same_answers.tests).
+- That a job whose task panics is removed.
 
-Indexes and arithmetic that the compiler couldn't prove safe are checked at run time.
+That a block doesn't change while it's kept is a rule of the language, and is tested too. Nothing checks that a `Source` of your own gives the right bytes. Indexes and arithmetic that the compiler couldn't prove safe are checked at run time, and under `riding` a failure of one ends the process.
 
 ## Speed
 `stet build bench/night.stet -o tmp/night && tmp/night` takes about a minute. It runs a night's reports on a simulated file of 64 GiB, each counting a byte value in its blocks. On four cores of an AMD EPYC:

@@ -1,6 +1,6 @@
 // This file is only here for its proofs, and the package's users can't import it. It states the
 // rules about reads and bytes from the disk's side, with a file that may hold anything, and that
-// lists every read that's asked of it.
+// lists every read that's asked of it. It also has the rules that are about several calls.
 
 import ./buffer { Buffer }
 import ./carousel { Block, Job, Report, Request, Scanner, Settings, Step }

@@ -25,6 +25,7 @@ pub port type SharedScanner<F: Source> {
   is_parallel: Bool = false,  // Whether jobs have been seen on several cores.
 
   internal readonly moved: tasks.Notify,  // Woken whenever a job gets a block or leaves.
+
   // Whether a job has been told to wait since the last wake.
   internal readonly has_waiters: Bool = false,
 
@@ -34,6 +35,7 @@ pub port type SharedScanner<F: Source> {
   home: tasks.UnitId,
   may_warm: Bool = false,
 }
+  // Nothing is kept about a job that has gone.
   claim every method {
     if (old self).has_only_current_jobs() { @has_only_current_jobs() }
   }

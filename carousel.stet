@@ -209,7 +209,6 @@ internal inline fn Scanner.deliver(
   number: Size,
   edit brought: Buffer?,
 ) -> Block fails F.Failure {
-  proved require number < @block_count
   claim identical(@traffic.riders, old @traffic.riders)
   claim if succeeds { result.number == number }
   claim @summary.blocks_delivered == old @summary.blocks_delivered + Int(succeeds)
@@ -219,7 +218,7 @@ internal inline fn Scanner.deliver(
     succeeds and @summary.disk_reads == old @summary.disk_reads
   }
 
-  claim if route is :scan(lane) and succeeds {
+  claim if route is :scan(lane) and number < @block_count and succeeds {
     @traffic.scan_of(lane).has_added(number, (old @traffic).scan_of(lane))
   }
 

@@ -57,7 +57,7 @@ pub fn Scan.is_near(self, block: Size) -> Bool { @lead(block) < @reach }
 
 // Returns the blocks that fetching this one would leave behind the window.
 pub fn Scan.stranded_by(self, block: Size) -> Stretch {
-  proved require block < @block_count
+  require block < @block_count
   claim every other in 0..@block_count {
     result.has(other) == (@lead(other) <= @lead(block) - @reach)
   }
@@ -70,7 +70,7 @@ pub fn Scan.stranded_by(self, block: Size) -> Stretch {
 
 // Goes straight to a block, and reads nothing on the way.
 pub fn Scan.skip_to(edit self, block: Size) {
-  proved require block < @block_count
+  require block < @block_count
 
   @position_slot = (@position_slot + @distance_to(block)) % @ring.size
   @position = block

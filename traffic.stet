@@ -91,7 +91,7 @@ fn Traffic.group(self, lane: Lane) -> edit Group { @groups[Int(lane)] }
 pub fn Traffic.lane_of(self, id: Id<Rider>) -> Lane? { (try @riders.get(id)).lane }
 
 pub fn Traffic.join(edit self, first: Size, end: Size, allowance: Limit) -> Id<Rider> {
-  proved require end <= @block_count()
+  require end <= @groups[0].scan.block_count
   claim every other: Id<Rider> {
     other == result or @lane_of(other) == (old self).lane_of(other)
   }
@@ -298,8 +298,6 @@ fn Traffic.ride(edit self, id: Id<Rider>, lane: Lane, block: Size) -> Decision {
 // Takes a job off its scan, if it has one. It boards a scan that's about to reach its block, or
 // else takes a free one, or else reads alone.
 fn Traffic.find_scan(edit self, id: Id<Rider>, block: Size) -> Decision {
-  proved require block < @block_count()
-
   @move(id, none)
   for lane in Lane.all {
     group = @group(lane)

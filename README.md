@@ -85,13 +85,13 @@ These hold for each call that returns or fails, both of `Scanner.next` and of th
 **Counts.** The summary's jobs, delivered blocks and reads (†) are true, and so are both numbers in a job's `Report`. Reads never outnumber deliveries.
 
 **Sharing.**
-- A scan keeps a block that it has read while that's in its window, and its riders get it with no read and no wait.
+- If a job's scan has its next block, it gets that with no read and no wait. A block that a scan reads goes in its ring, and pushes out none that's still within reach.
 - A leader with allowance left waits for a rider that it would leave behind, until that one has used up the scanner's patience, unless the other scan has come by.
 - † Any number of jobs that ask a new scanner for one range, and then take turns with `Scanner.next`, never wait and cost at most one read for each block.
 
 **No circle of waits.** A job is only told to wait if another rider of its scan is further back. † If all the jobs ask in turn, they aren't all told to wait.
 
-**`ride`.** † It visits each block that the scanner gives it, once, and waits only when it's told to, with the timeout that it was told. It returns only when it's done, and leaves if it fails or is canceled. Once a job has been told to wait, a wake is sent as soon as any job gets a block or leaves early. This proof is about one job's calls. That those of several jobs add up to a whole trip for each is only tested.
+**`ride`.** † It visits each block that the scanner gives it, once, and waits only when it's told to, with the timeout that it was told. It leaves room in the allowance for the timer to round that up to a millisecond. It returns only when it's done, and leaves if it fails or is canceled. Once a job has been told to wait, a wake is sent as soon as any job gets a block or leaves early. This proof is about one job's calls. That those of several jobs add up to a whole trip for each is only tested.
 
 **Memory.** The rings never have more buffers than the settings say, at most 16 are kept for waiting jobs, and a job that has gone is forgotten.
 

@@ -155,21 +155,29 @@ test "a job that's canceled fails, and holds nobody up" {
   }
 }
 
-test "a job whose task panicked is removed" {
-  sim.set_max_delay(0ms)
+// Runs a job whose task panics when it has held its first block for 20ms.
+fn run_and_panic() {
   sim.allow_panics(1)
-  with Scans = scans_of(50) {
-    _ = tasks.all(
-      () => {
-        expect tasks.isolated(() => ride(Scans, patient, _ => {
-          _ = tasks.sleep(20ms)
-          panic("a bug in a report")
-        })) fails tasks.StopReport { .. }
-      },
-      () => { expect run(patient, 50, 1ms).held_back <= 100ms },
-    )
+  expect tasks.isolated(() => ride(Scans, patient, _ => {
+    _ = tasks.sleep(20ms)
+    panic("a bug in a report")
+  })) fails tasks.StopReport { .. }
+}
 
-    expect Scans.summary().laggards_moved == 0
+test "a job whose task panics holds nobody up after that" {
+  sim.set_max_delay(0ms)
+  with Scans = scans_of(50) {
+    (_, survivor) = tasks.all(() => run_and_panic(), () => run(patient, 50, 0ms))
+    expect survivor.held_back == 20ms and Scans.summary().laggards_moved == 0
+  }
+}
+
+test "a job whose task panics is removed, even if nobody is waiting for it" {
+  sim.set_max_delay(0ms)
+  request = Request { allowance: each(0s, 1h) }
+  with Scans = scans_of(50) {
+    (_, survivor) = tasks.all(() => run_and_panic(), () => run(request, 50, 10ms))
+    expect survivor.held_back == 0s and Scans.summary().laggards_moved == 0
   }
 }
 

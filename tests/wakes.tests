@@ -12,10 +12,11 @@ import ../riding { SharedScanner, ride, share }
 locked port Scans = SharedScanner<WatchedFile>
 
 const block_count = 12
+const limits = tasks.Limits { memory: 256 << 10 }
 
 type Edge = Int where 0 <= it <= block_count
 type Pace = Int where 0 <= it <= 3  // In milliseconds for each block.
-type Ending = finishes | gives_up | is_canceled
+type Ending = finishes | gives_up | is_canceled | panics | runs_out_of_memory
 data Plan { edges: (Edge, Edge) = (0, block_count), pace: Pace = 0, ending: Ending = :finishes }
 type Plans = List<Plan> where it.size <= 4
 data GaveUp {}
@@ -25,22 +26,37 @@ fn scans_of(ring_size: Size, fails_every: Size? = none) -> SharedScanner<Watched
   share(Scanner.new(file, Settings { block_size: 1, ring_size, patience: 1h }))
 }
 
-// Returns how long the job took, however it ended.
-fn time_job(plan: Plan) -> Duration {
+fn run_job(plan: Plan) {
   (a, b) = plan.edges
   request = Request { allowance: 1h, first_block: min(a, b), end_block: max(a, b) }
-  start = Clock.monotonic()
+  var kept = List<u8>()
   _ = tasks.within(if plan.ending is :is_canceled { 4ms } else { 24h }, () => {
     _ = ride(Scans, request, _ => {
       if plan.pace > 0 { _ = tasks.sleep(plan.pace * 1ms) }
-      if plan.ending is :gives_up { fail GaveUp {} }
+      match plan.ending {
+        :gives_up => fail GaveUp {}
+        :panics => panic("a bug in a report")
+        :runs_out_of_memory => kept.grow_by(limits.memory, 0)
+        :finishes | :is_canceled => {}
+      }
     }) catch _ {}
   })
+}
+
+// Returns how long the job took, however it ended.
+fn time_job(plan: Plan) -> Duration {
+  start = Clock.monotonic()
+  if plan.ending is :panics | :runs_out_of_memory {
+    tasks.isolated(limits, () => run_job(plan)) catch tasks.StopReport(_) {}
+  } else {
+    run_job(plan)
+  }
 
   Clock.monotonic() - start
 }
 
 test "a leader is woken however the job in its way moves on" {
+  sim.allow_panics(1)
   laggard = Plan { pace: 3, ending: each(Ending.all), edges: (0, each(1, block_count)) }
   with Scans = scans_of(3) {
     expect tasks.map([Plan {}, Plan {}, laggard], time_job).all(time => time < 1m)
@@ -62,6 +78,7 @@ test "no wake is lost among any jobs, even if reads fail" (
 ) {
   plans = others + [Plan {}]
   simulate(only: [], () => {
+    sim.allow_panics(others.size)
     with Scans = scans_of(2 + Sim.below(3), if has_bad_disk { 7 } else { none }) {
       times = if on_cores { cores.map(plans, time_job) } else { tasks.map(plans, time_job) }
       expect times.all(time => time < 1m)

@@ -22,6 +22,6 @@
 - The two scans are alike, so a laggard on the second is moved to the first.
 - Scans that meet merge. So a laggard that's lapped rides with the leaders again, may slow them again, and counts in the summary each time that it's moved.
 - A block is read only when a job asks for it. Nothing is read ahead, and there's one read at a time.
-- A job whose task panics wakes nobody. It's removed when another job joins or a wait times out, so it can hold the others up for the scanner's patience, as a stalled job would.
+- Under `ride`, a job whose task is stopped by a panic or a limit holds nobody up after that.
 - A read that fails isn't counted in the summary. Only the job that made it is told, and the next job that asks for that block tries again.
 - Memory is two rings, one buffer that the jobs which read alone take turns with, and any blocks that jobs keep. When `ride` runs jobs on several cores, each one that isn't waiting has one more buffer, and up to 16 are kept for those that are. If some of those jobs run in `isolated` calls or requests and others in the unit that called `share`, a job's limit on memory needs room for that buffer.

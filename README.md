@@ -101,7 +101,7 @@ These rest on two more proofs: that each scan's size and list of next blocks alw
 - That a wake which is sent arrives, on one core or several, and that a wait ends on time (tests/wakes.tests, test/wakes.stet, tests/riding.tests).
 - How many bytes are in use, and that buffers are reused, through `ride` as well (riding.tests, test/memory.stet).
 - Which scan a late job joins, how long it waits for one to arrive, who is moved and where, and the count of laggards moved. Each of those decisions is compared with a plain version's (tests/same_answers.tests).
-- That a job whose task panics is removed.
+- That a job whose task is stopped by a panic or a limit is removed at once, and no other job is (tests/wakes.tests, tests/riding.tests, test/stopped.stet).
 
 That a block doesn't change while it's kept is a rule of the language, and is tested too. Nothing checks that a `Source` of your own gives the right bytes. Indexes and arithmetic that the compiler couldn't prove safe are checked at run time, and under `riding` a failure of one ends the process.
 

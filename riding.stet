@@ -18,13 +18,16 @@ import ./shelf { Shelf }
 // reserve, or a job's last wait would run past it.
 const timer_rounding = 1ms - 1us
 
+// The unit of work that's running a job, and the wake that's sent if that ends before the job does.
+type Owner { unit: tasks.UnitId, end_wake: tasks.EndWake }
+
 pub port type SharedScanner<F: Source> {
   internal readonly scanner: Scanner<F>,
-  owners: Map<Job, tasks.UnitId>,
+  owners: Map<Job, Owner>,
   shelf: Shelf,
   is_parallel: Bool = false,  // Whether jobs have been seen on several cores.
 
-  internal readonly moved: tasks.Notify,  // Woken whenever a job gets a block or leaves.
+  internal readonly moved: tasks.Notify,  // Woken whenever a job gets a block, leaves or stops.
 
   // Whether a job has been told to wait since the last wake.
   internal readonly has_waiters: Bool = false,
@@ -95,9 +98,10 @@ fn visit_all<F: Source, E>(
   _ = tasks.sleep(0s)
 
   moved = scans.moved_key()
-  var is_parallel = false, buffer: Buffer? = none
+  var is_parallel = false, buffer: Buffer? = none, end_wakes: Int? = none
   loop {
     if not tasks.may_wait() { fail Canceled {} }
+    if has_unit_ended(edit end_wakes) { scans.remove_stopped_jobs() }
     if not is_parallel { look_for_other_cores(scans) }
     (step, left_with) = scans.next(job, buffer.take())
     buffer = left_with
@@ -107,10 +111,16 @@ fn visit_all<F: Source, E>(
         visit(block)
         if edit buffer is some(from_ring) and not from_ring.is_empty() { from_ring.warm() }
       }
-      :wait(time) => if wait(moved, time) is :timed_out { scans.remove_stopped_jobs() }
+      :wait(time) => _ = wait(moved, time)
       :done(report) => return report
     }
   }
+}
+
+// Whether any job's unit may have ended since `end_wakes` was counted. It's then counted again.
+fn has_unit_ended(edit end_wakes: Int?) -> Bool uses tasks {
+  count = tasks.end_wake_count()
+  replace(edit end_wakes, count) != count
 }
 
 // No other task of this core can run between the two calls, so any change came from another core.
@@ -127,9 +137,9 @@ internal fn SharedScanner.join(edit self, request: Request) -> Job fails BadRang
     uses Clock, tasks {
   @remove_stopped_jobs()
   job = @scanner.join(request)
-  owner = tasks.current_unit()
-  @owners[job] = owner
-  if owner == @home { @may_warm = true }
+  unit = tasks.current_unit()
+  @owners[job] = Owner { unit, end_wake: @moved.wake_one_at_end() }
+  if unit == @home { @may_warm = true }
   job
 }
 
@@ -157,7 +167,7 @@ internal fn SharedScanner.next(edit self, job: Job, take buffer: Buffer?) -> (St
       @has_waiters = true
       if buffer.take() is some(idle) { @shelf.put(tasks.current_unit(), idle) }
     }
-    :done(_) => _ = @owners.swap_remove(job)
+    :done(_) => @forget_owner(job)
   }
 
   if not @may_warm and edit buffer is some(cold) { cold.forget() }
@@ -167,9 +177,13 @@ internal fn SharedScanner.next(edit self, job: Job, take buffer: Buffer?) -> (St
 internal fn SharedScanner.leave(edit self, job: Job) uses Clock, tasks {
   claim not @scanner.has(job) and not @has_waiters
 
-  _ = @owners.swap_remove(job)
+  @forget_owner(job)
   _ = @scanner.leave(job, Clock.monotonic()) catch _ { panic("only its ride ends a job") }
   @wake_waiters()
+}
+
+inline fn SharedScanner.forget_owner(edit self, job: Job) uses tasks {
+  if @owners.swap_remove(job) is some(owner) { owner.end_wake.cancel() }
 }
 
 fn SharedScanner.wake_waiters(edit self) uses tasks {
@@ -183,9 +197,9 @@ fn wake(moved: tasks.Notify) uses tasks { moved.wake_all() }
 
 fn wait(moved: tasks.Notify, time: Duration) -> tasks.WaitEnd uses tasks { moved.wait(time) }
 
-// A panic or a limit stops a task without letting its job leave, which would tie up a scan for
-// good.
+// A panic or a limit stops a task without letting its job leave. So the next job that asks does
+// that for it, and if they're all waiting, the end of its unit wakes one.
 internal fn SharedScanner.remove_stopped_jobs(edit self) uses Clock, tasks {
-  stopped = @owners.filter_map((job, owner) => if owner.has_ended() { job } else { none })
+  stopped = @owners.filter_map((job, owner) => if owner.unit.has_ended() { job } else { none })
   for job in stopped { @leave(job) }
 }

@@ -1,0 +1,62 @@
+// Runs the same jobs on 64 scanners and then all on one, and checks that they take about as long.
+// They'd take up to 64 times as long if each went through all the other jobs of its scanner.
+
+import carousel { Request, Scanner, Settings, SimulatedFile }
+import runtime
+import tasks
+import ../riding { SharedScanner }
+
+shared port Scans = SharedScanner<SimulatedFile>
+
+const settings = Settings { block_size: 1, ring_size: 4, patience: 1h }
+const job_count = 32_000
+const most_growth = 5
+
+// Holds each job at its first block until all have one, so that there are as many tasks either way.
+type Gate { arrived: Int = 0, opened: tasks.Notify }
+
+shared port Start = Gate { arrive, is_open }
+
+fn Gate.arrive(edit self) -> tasks.Notify {
+  @arrived += 1
+  if @arrived == job_count { @opened.wake_all() }
+  @opened
+}
+
+fn Gate.is_open(self) -> Bool { @arrived >= job_count }
+
+fn run_job() {
+  _ = riding.ride(Scans, Request { allowance: 1h }, _ => {
+    _ = Start.arrive().wait_until(() => Start.is_open())
+  })
+}
+
+fn run_crowd(size: Size) {
+  with Scans = riding.share(Scanner.new(SimulatedFile.new(2 * settings.ring_size), settings)) {
+    tasks.each_index(size, _ => run_job())
+  }
+}
+
+fn cpu_micros() -> Int {
+  runtime.read(:cpu_micros) else panic("a native program knows its time")
+}
+
+// The best of three tries, since a busy machine can only make one slower.
+fn time_jobs(crowd_count: Size) -> Duration {
+  times = List.filled_by(3, _ => {
+    start = cpu_micros()
+    with Start = Gate { opened: tasks.Notify.new() } {
+      tasks.each_index(crowd_count, _ => run_crowd(job_count / crowd_count))
+    }
+
+    (cpu_micros() - start) * 1us
+  })
+
+  times.min() else panic("there are tries")
+}
+
+fn main() {
+  (apart, together) = (time_jobs(64), time_jobs(1))
+  Console.print("{apart} in 64 crowds, and {together} in one")
+  if together > most_growth * apart { panic("each job costs more in a larger crowd") }
+}

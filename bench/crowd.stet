@@ -12,6 +12,11 @@ const settings = Settings { block_size: 1, ring_size: 4, patience: 1h }
 const job_count = 32_000
 const most_growth = 5
 
+// What all the jobs of a crowd do.
+type Habit = finishes | waits_for_one | gives_up | is_isolated
+
+data GaveUp {}
+
 // Holds each job at its first block until all have one, so that there are as many tasks either way.
 type Gate { arrived: Int = 0, opened: tasks.Notify }
 
@@ -25,15 +30,21 @@ fn Gate.arrive(edit self) -> tasks.Notify {
 
 fn Gate.is_open(self) -> Bool { @arrived >= job_count }
 
-fn run_job() {
+fn run_job(habit: Habit, is_first: Bool) {
   _ = riding.ride(Scans, Request { allowance: 1h }, _ => {
     _ = Start.arrive().wait_until(() => Start.is_open())
-  })
+    if habit is :waits_for_one and is_first { _ = tasks.sleep(0s) }
+    if habit is :gives_up { fail GaveUp {} }
+  }) catch GaveUp(_) {}
 }
 
-fn run_crowd(size: Size) {
+fn run_crowd(habit: Habit, size: Size) {
   with Scans = riding.share(Scanner.new(SimulatedFile.new(2 * settings.ring_size), settings)) {
-    tasks.each_index(size, _ => run_job())
+    tasks.each_index(size, i => if habit is :is_isolated {
+      tasks.isolated(() => run_job(habit, i == 0))
+    } else {
+      run_job(habit, i == 0)
+    })
   }
 }
 
@@ -42,11 +53,11 @@ fn cpu_micros() -> Int {
 }
 
 // The best of three tries, since a busy machine can only make one slower.
-fn time_jobs(crowd_count: Size) -> Duration {
+fn time_jobs(habit: Habit, crowd_count: Size) -> Duration {
   times = List.filled_by(3, _ => {
     start = cpu_micros()
     with Start = Gate { opened: tasks.Notify.new() } {
-      tasks.each_index(crowd_count, _ => run_crowd(job_count / crowd_count))
+      tasks.each_index(crowd_count, _ => run_crowd(habit, job_count / crowd_count))
     }
 
     (cpu_micros() - start) * 1us
@@ -56,7 +67,12 @@ fn time_jobs(crowd_count: Size) -> Duration {
 }
 
 fn main() {
-  (apart, together) = (time_jobs(64), time_jobs(1))
-  Console.print("{apart} in 64 crowds, and {together} in one")
-  if together > most_growth * apart { panic("each job costs more in a larger crowd") }
+  var has_grown = false
+  for habit in Habit.all {
+    (apart, together) = (time_jobs(habit, 64), time_jobs(habit, 1))
+    Console.print("{habit}: {apart} in 64 crowds, and {together} in one")
+    if together > most_growth * apart { has_grown = true }
+  }
+
+  if has_grown { panic("each job costs more in a larger crowd") }
 }

@@ -24,6 +24,7 @@ type Owner { unit: tasks.UnitId, end_wake: tasks.EndWake }
 pub port type SharedScanner<F: Source> {
   internal readonly scanner: Scanner<F>,
   owners: Map<Job, Owner>,
+  end_wakes: Int? = none,  // How many had been sent when stopped jobs were last looked for.
   shelf: Shelf,
   is_parallel: Bool = false,  // Whether jobs have been seen on several cores.
 
@@ -117,7 +118,8 @@ fn visit_all<F: Source, E>(
   }
 }
 
-// Whether any job's unit may have ended since `end_wakes` was counted. It's then counted again.
+// Whether any job's unit may have ended since `end_wakes` was counted. It's then counted again. The
+// scanner keeps a count to save a search, and each job keeps one to save taking the lock.
 fn has_unit_ended(edit end_wakes: Int?) -> Bool uses tasks {
   count = tasks.end_wake_count()
   replace(edit end_wakes, count) != count
@@ -200,6 +202,7 @@ fn wait(moved: tasks.Notify, time: Duration) -> tasks.WaitEnd uses tasks { moved
 // A panic or a limit stops a task without letting its job leave. So the next job that asks does
 // that for it, and if they're all waiting, the end of its unit wakes one.
 internal fn SharedScanner.remove_stopped_jobs(edit self) uses Clock, tasks {
+  if not has_unit_ended(edit @end_wakes) { return }
   stopped = @owners.filter_map((job, owner) => if owner.unit.has_ended() { job } else { none })
   for job in stopped { @leave(job) }
 }

@@ -203,3 +203,12 @@ test "jobs on several cores get the file's bytes when all are isolated, so that 
     }
   })
 }
+
+test "a job that was left on the scanner before it was shared holds nobody up" {
+  sim.set_max_delay(0ms)
+  var scanner = Scanner.new(WatchedFile { byte_count: 4 * 50 }, settings)
+  _ = scanner.join(patient)
+  with Scans = share(scanner) {
+    expect run(patient, 50, 0ms).held_back == 0s and Scans.summary().laggards_moved == 0
+  }
+}

@@ -39,9 +39,9 @@ pub port type SharedScanner<F: Source> {
   home: tasks.UnitId,
   may_warm: Bool = false,
 }
-  // Nothing is kept about a job that has gone.
+  // Nothing is kept about a job that has gone, and there's no job that nobody is running.
   claim every method {
-    if (old self).has_only_current_jobs() { @has_only_current_jobs() }
+    if (old self).has_owner_for_each_job() { @has_owner_for_each_job() }
   }
   // Waiters are never forgotten without being woken. That's claimed of `next` in proved.stet, since
   // a claim about calls can't follow a Source that it doesn't know.
@@ -51,8 +51,8 @@ internal spec fn SharedScanner.remembers_waiters(self, before: SharedScanner<F>)
   @moved == before.moved and (not before.has_waiters or @has_waiters or wake(before.moved) called)
 }
 
-spec fn SharedScanner.has_only_current_jobs(self) -> Bool {
-  every job, _ in @owners { @scanner.has(job) }
+spec fn SharedScanner.has_owner_for_each_job(self) -> Bool {
+  every job: Job { @owners.has(job) == @scanner.has(job) }
 }
 
 // The job's task was canceled, or passed its deadline, before the job finished.
@@ -63,7 +63,7 @@ Canceled is Shown {
 }
 
 pub fn share<F: Source>(take scanner: Scanner<F>) -> SharedScanner<F> uses tasks {
-  claim result.has_only_current_jobs()
+  claim result.has_owner_for_each_job()
 
   SharedScanner {
     scanner,
@@ -169,7 +169,7 @@ internal fn SharedScanner.next(edit self, job: Job, take buffer: Buffer?) -> (St
       @has_waiters = true
       if buffer.take() is some(idle) { @shelf.put(tasks.current_unit(), idle) }
     }
-    :done(_) => @forget_owner(job)
+    :done(_) => forget_owner(edit @owners, job)
   }
 
   if not @may_warm and edit buffer is some(cold) { cold.forget() }
@@ -179,13 +179,17 @@ internal fn SharedScanner.next(edit self, job: Job, take buffer: Buffer?) -> (St
 internal fn SharedScanner.leave(edit self, job: Job) uses Clock, tasks {
   claim not @scanner.has(job) and not @has_waiters
 
-  @forget_owner(job)
+  forget_owner(edit @owners, job)
   _ = @scanner.leave(job, Clock.monotonic()) catch _ { panic("only its ride ends a job") }
   @wake_waiters()
 }
 
-inline fn SharedScanner.forget_owner(edit self, job: Job) uses tasks {
-  if @owners.swap_remove(job) is some(owner) { owner.end_wake.cancel() }
+fn forget_owner(edit owners: Map<Job, Owner>, job: Job) uses tasks {
+  claim every other: Job {
+    owners.has(other) == ((old owners).has(other) and other != job)
+  }
+
+  if owners.swap_remove(job) is some(owner) { owner.end_wake.cancel() }
 }
 
 fn SharedScanner.wake_waiters(edit self) uses tasks {

@@ -69,7 +69,7 @@ fn main() {
   Console.print("{scanner.summary.disk_reads} reads")
 }
 ```
-`leave(job, now)` ends a job early, and `lane_of(job)` says which scan it's on. A job that you stop asking for has to leave, or it ties up a scan.
+`leave(job, now)` ends a job early, and `lane_of(job)` says which scan it's on. A job that you stop asking for has to leave, or it ties up a scan. `riding.share` removes any jobs that its scanner still has.
 
 ## What's proved
 These hold for each call that returns or fails, both of `Scanner.next` and of the call that `ride` makes, whatever buffer a job brings. Those marked † are in proved.stet, for a file that may hold any bytes, may fail, and logs its reads. The rest are proved for that file and for `SimulatedFile`.
@@ -93,7 +93,7 @@ These hold for each call that returns or fails, both of `Scanner.next` and of th
 
 **`ride`.** † It visits each block that the scanner gives it, once, and waits only when it's told to, with the timeout that it was told. It leaves room in the allowance for the timer to round that up to a millisecond. It returns only when it's done, and leaves if it fails or is canceled. Once a job has been told to wait, a wake is sent as soon as any job gets a block or leaves early. This proof is about one job's calls. That those of several jobs add up to a whole trip for each is only tested.
 
-**Memory.** The rings never have more buffers than the settings say, at most 16 are kept for waiting jobs, and a job that has gone is forgotten.
+**Memory.** The rings never have more buffers than the settings say, at most 16 are kept for waiting jobs, and a job that has gone is forgotten. A shared scanner has only the jobs that joined through `ride`.
 
 These rest on two more proofs: that each scan's size and list of next blocks always agree with its riders, and that the vector search of that list finds the first match.
 

@@ -256,6 +256,16 @@ pub fn Scanner.leave(edit self, job: Job, now: MonotonicTime) -> Report fails Un
   Report { blocks: rider.pass.seen, held_back: rider.allowance.spent }
 }
 
+// Nobody gets these jobs' reports, so it doesn't matter when they leave.
+internal fn Scanner.remove_all_jobs(edit self) {
+  claim every job: Job { not @has(job) }
+  claim @summary == old @summary
+
+  while not @traffic.riders.values.is_empty() {
+    _ = @traffic.leave(@traffic.riders.id_at(0), MonotonicTime.distant_past())
+  }
+}
+
 // Returns the scan that a job is riding, or none if it's reading alone or has had all its blocks.
 pub fn Scanner.lane_of(self, job: Job) -> Lane? { @traffic.lane_of(job.id) }
 

@@ -62,9 +62,11 @@ Canceled is Shown {
   fn text(self) -> LogLine { "the job was canceled before it finished" }
 }
 
+// Any jobs that are still on the scanner leave it, since nobody could ask for their blocks.
 pub fn share<F: Source>(take scanner: Scanner<F>) -> SharedScanner<F> uses tasks {
   claim result.has_owner_for_each_job()
 
+  scanner.remove_all_jobs()
   SharedScanner {
     scanner,
     owners: Map(),

@@ -112,23 +112,10 @@ pub fn Scanner.new(take source: F, settings: Settings = Settings {}) -> Scanner<
 
 // Adds a job at the scan's position, or at the start of its range if the scan is outside that.
 pub fn Scanner.join(edit self, request: Request) -> Job fails BadRange {
-  spec end = request.end_block else old @block_count
-
-  claim succeeds == (0 <= request.first_block <= end <= @block_count)
-  claim if succeeds {
-    every block: Int { @owes(result, block) == (request.first_block <= block < end) }
-  }
-
+  claim @admits(if succeeds { result } else { none }, request, old @summary)
   claim every other: Job {
     (succeeds and other == result and (old self).pass_of(other) is none)
       or @is_unchanged(other, old self)
-  }
-
-  claim if succeeds {
-    @allowance_of(result) is some(allowance)
-      and allowance.limit == request.allowance
-      and allowance.spent == 0s
-      and allowance.since is none
   }
 
   // Joining moves nobody, and until a scan has begun, jobs with one range start at one place.
@@ -140,9 +127,7 @@ pub fn Scanner.join(edit self, request: Request) -> Job fails BadRange {
     succeeds and @is_at(result, pass) and @starting_place(request) == pass
   }
 
-  claim if succeeds { not (old self).has(result) and @blocks_given(result) == 0 }
-  claim @summary.jobs == old @summary.jobs + Int(succeeds)
-  claim @summary == Summary { ..old @summary, jobs: @summary.jobs }
+  claim if succeeds { not (old self).has(result) }
 
   first_block = request.first_block
   end_block = request.end_block else @block_count
@@ -274,6 +259,23 @@ pub fn Scanner.lane_of(self, job: Job) -> Lane? { @traffic.lane_of(job.id) }
 // Whether the job is a current one, and has yet to get this block.
 pub spec fn Scanner.owes(self, job: Job, block: Int) -> Bool {
   @pass_of(job) is some(pass) and pass.needs(block)
+}
+
+// A request is refused only if its range isn't in the file, and the job is then none. Otherwise the
+// job is owed just that range, has all of its allowance, and is counted.
+internal spec fn Scanner.admits(self, joined: Job?, request: Request, before: Summary) -> Bool {
+  end = request.end_block else @block_count
+  is_in_file = 0 <= request.first_block <= end <= @block_count
+  job = joined else return not is_in_file and @summary == before
+  allowance = @allowance_of(job) else return false
+  is_in_file
+    and @summary.jobs == before.jobs + 1
+    and @summary == Summary { ..before, jobs: @summary.jobs }
+    and @blocks_given(job) == 0
+    and allowance.limit == request.allowance
+    and allowance.spent == 0s
+    and allowance.since is none
+    and every block: Int { @owes(job, block) == (request.first_block <= block < end) }
 }
 
 // A job gets only a block that it's owed, and is then no longer owed it. It's done only when it's
@@ -418,7 +420,7 @@ internal spec fn Scanner.pass_of(self, job: Job) -> Pass? { @traffic.pass_of(job
 
 spec fn Scanner.allowance_of(self, job: Job) -> Budget? { @traffic.allowance_of(job.id) }
 
-spec fn Scanner.is_unchanged(self, job: Job, before: Scanner<F>) -> Bool {
+internal spec fn Scanner.is_unchanged(self, job: Job, before: Scanner<F>) -> Bool {
   @traffic.is_unchanged(job.id, before.traffic)
 }
 

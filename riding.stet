@@ -139,6 +139,8 @@ internal fn SharedScanner.moved_key(self) -> tasks.Notify { @moved }
 
 internal fn SharedScanner.join(edit self, request: Request) -> Job fails BadRange
     uses Clock, tasks {
+  claim @scanner.admits(if succeeds { result } else { none }, request, old @scanner.summary)
+
   @remove_stopped_jobs()
   job = @scanner.join(request)
   unit = tasks.current_unit()
@@ -180,6 +182,8 @@ internal fn SharedScanner.next(edit self, job: Job, take buffer: Buffer?) -> (St
 
 internal fn SharedScanner.leave(edit self, job: Job) uses Clock, tasks {
   claim not @scanner.has(job) and not @has_waiters
+  claim every other: Job { other == job or @scanner.is_unchanged(other, old @scanner) }
+  claim @scanner.summary == old @scanner.summary
 
   forget_owner(edit @owners, job)
   _ = @scanner.leave(job, Clock.monotonic()) catch _ { panic("only its ride ends a job") }
@@ -208,6 +212,12 @@ fn wait(moved: tasks.Notify, time: Duration) -> tasks.WaitEnd uses tasks { moved
 // A panic or a limit stops a task without letting its job leave. So the next job that asks does
 // that for it, and if they're all waiting, the end of its unit wakes one.
 internal fn SharedScanner.remove_stopped_jobs(edit self) uses Clock, tasks {
+  claim every job: Job {
+    not @scanner.has(job) or @scanner.is_unchanged(job, old @scanner)
+  }
+
+  claim @scanner.summary == old @scanner.summary
+
   if not has_unit_ended(edit @end_wakes) { return }
   stopped = @owners.filter_map((job, owner) => if owner.unit.has_ended() { job } else { none })
   for job in stopped { @leave(job) }

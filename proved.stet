@@ -59,17 +59,20 @@ spec fn reads_only_for(
     and after.summary.blocks_delivered == before.summary.blocks_delivered + Int(step is :block(_))
 }
 
-// A job that's owed a block is refused only if the disk fails, and that read was for the job too.
-// It isn't counted.
+// A current job is refused only if the disk fails, and that read was for the job too. It isn't
+// counted.
 spec fn is_fair_refusal(job: Job, before: Scanner<LoggedFile>, after: Scanner<LoggedFile>) -> Bool {
   is_for_job = before.pass_of(job) is some(pass)
     and not pass.is_done()
     and before.owes(job, pass.next())
     and after.file.offsets == before.file.offsets + [pass.next() * before.block_size]
 
-  (after.file.offsets == before.file.offsets or is_for_job)
-    and after.summary.disk_reads == before.summary.disk_reads
-    and (before.file.is_broken or every number: Int { not before.owes(job, number) })
+  after.summary.disk_reads == before.summary.disk_reads
+    and if before.has(job) {
+      before.file.is_broken and is_for_job
+    } else {
+      after.file.offsets == before.file.offsets
+    }
 }
 
 pub fn ask(edit scanner: Scanner<LoggedFile>, job: Job, now: MonotonicTime) -> Step {
@@ -303,6 +306,11 @@ pub fn ride(request: Request) -> Report {
 
   claim if fails {
     after Scans.join(_) returned job { Scans.leave(job) called }
+  }
+
+  // It gives up only if the scanner refuses it, or its task has been canceled.
+  claim if fails {
+    Scans.join failed _ or Scans.next failed _ or riding.is_canceled returned true
   }
 
   riding.ride(Scans, request, block => visit(block))

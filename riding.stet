@@ -103,7 +103,7 @@ fn visit_all<F: Source, E>(
   moved = scans.moved_key()
   var is_parallel = false, buffer: Buffer? = none, end_wakes: Int? = none
   loop {
-    if not tasks.may_wait() { fail Canceled {} }
+    if is_canceled() { fail Canceled {} }
     if has_unit_ended(edit end_wakes) { scans.remove_stopped_jobs() }
     if not is_parallel { look_for_other_cores(scans) }
     (step, left_with) = scans.next(job, buffer.take())
@@ -204,10 +204,12 @@ fn SharedScanner.wake_waiters(edit self) uses tasks {
   wake(@moved)
 }
 
-// These two are here because a claim can't ask about the calls of a function in `tasks`.
+// These three are here because a claim can't ask about the calls of a function in `tasks`.
 fn wake(moved: tasks.Notify) uses tasks { moved.wake_all() }
 
 fn wait(moved: tasks.Notify, time: Duration) -> tasks.WaitEnd uses tasks { moved.wait(time) }
+
+fn is_canceled() -> Bool uses tasks { not tasks.may_wait() }
 
 // A panic or a limit stops a task without letting its job leave. So the next job that asks does
 // that for it, and if they're all waiting, the end of its unit wakes one.

@@ -17,7 +17,7 @@
 - A new job prefers a scan that's under way inside its range, and then the one with more riders. It starts with the block that the scan read last. If the scan is outside its range, it starts at the range's beginning.
 - A job whose next block is far from its scan waits for the scan to come around, and that's charged to its allowance. It gives up when no other rider needs that block, or when the scan has stood still for the scanner's patience. Then it takes a free scan, or reads alone.
 - The timer counts whole milliseconds, so `ride` doesn't wait once less than 1 ms of a job's allowance is left.
-- A laggard is forgiven once it's back in the newer half of the ring.
+- Once a leader is held up by a laggard, the laggard's patience runs until it next asks for a block, even if that leader has gone. It's forgiven once it's back in the newer half of the ring.
 - A group splits when its laggards have used up the scanner's patience, or a leader has used up its allowance. The jobs in the older half of the ring move to the other scan. If that scan is in use and they're the majority, the leader leaves instead.
 - The two scans are alike, so a laggard on the second is moved to the first.
 - Scans that meet merge. So a laggard that's lapped rides with the leaders again, may slow them again, and counts in the summary each time that it's moved.

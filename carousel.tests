@@ -283,3 +283,13 @@ test "an allowance and a patience can be as long as forever" {
   expect scanner.take_blocks(leader, 9, decade) == [4]
   expect scanner.leave(leader, at(decade)) == Report { blocks: 5, held_back: decade }
 }
+
+test "a laggard's patience runs until it next asks, even if the leader has gone" {
+  var scanner = scanner_of(100)
+  leader = scanner.join(patient)
+  laggard = scanner.join(patient)
+  _ = scanner.take_blocks(leader, 9)
+  expect scanner.leave(leader, at(10ms)).held_back == 10ms
+  expect scanner.take_blocks(scanner.join(patient), 9, 1s).size == 9
+  expect scanner.lane_of(laggard) == :second_scan
+}

@@ -1,9 +1,15 @@
 # Notes
 
 ## Open questions
-- **What is an allowance?** The spec gives no unit. Here it's a length of time, and it's the total for the job's whole life, not for each wait. It covers every wait that the scanner asks for. It doesn't cover the time that the disk takes, even on a read for another job.
-- **What if two scans aren't enough?** Three jobs at three speeds, with no allowance left, can't share two scans. The allowance wins: a job that fits neither scan reads alone, and shares again when it can.
+- **What is an allowance?** The spec gives no unit. Here it's a length of time, and it's the total for the job's whole life, not for each wait. It covers every wait that the scanner asks for.
+- **Should an allowance cover the disk's time?** It doesn't, even on a read for another job, and nor does `held_back`. There's one read at a time. On a disk that took 5 ms a block, a job with an allowance of 0s took 56 ms alone, and 189 ms beside three others. Covering that would mean reading outside the scanner's lock.
+- **Should an allowance hold on a busy core?** A job's wait ends on time, but it can't run until its core is free. One with 10 ms was held back for 101 ms by a job on its core that computed for 100 ms on one block. A package can't interrupt that job, so for now jobs that need the limit to hold need a core of their own, or neighbors that call `tasks.yield_now`.
+- **What if two scans aren't enough?** A job that fits neither scan reads alone, and shares again when it can. That happens when its allowance runs out, but also when the scanner's patience does. Ten reports whose speeds were 10% apart cost 8 passes of the file, though none used more than 19 s of its hour's allowance. The alternative is for a job to wait out its allowance before it reads alone, which would save reads but isn't brief.
 - **Should many small, scattered jobs share more?** A job stops waiting for a scan as soon as no rider on the way needs its first block. With 200 such jobs at a time most read alone, so only about a third of the reads are saved, though their ranges overlap many times over. Waiting longer should save more reads, and would use more of each allowance.
+- **Should a lone leader take the free scan?** The spec moves laggards, so a leader that won't wait moves all the others, however many. If thousands of jobs each do that in turn, the time grows with the square of their number: 9 s for 32,000. Moving the leader would be quick, and it would change `laggards_moved`.
+- **Should jobs on several cores have to ask for warm buffers?** Now it's automatic, and it makes them about a third quicker. But once any job has run in the unit that called `share`, a job in an `isolated` call or a request needs room for a block under its limit on memory, and is stopped if it has none. With a setting for it, no job would be stopped by surprise.
+- **Should a scanner refuse another scanner's job?** It can't tell. Two scanners' first jobs are equal, so passing the wrong one silently takes a block that the right one then misses. Refusing it would take a name from the caller, or a grant of `Random`. `ride` can't make this mistake.
+- **Should a `Source` that panics end the process?** Under `riding` it does, since it's called inside the shared scanner. Reading outside the lock would confine that to one job too.
 
 ## Rules that must always hold
 1. My job sees each block of the range that it asked for exactly once, and no other block.
@@ -21,7 +27,8 @@
 - A group splits when its laggards have used up the scanner's patience, or a leader has used up its allowance. The jobs in the older half of the ring move to the other scan. If that scan is in use and they're the majority, the leader leaves instead.
 - The two scans are alike, so a laggard on the second is moved to the first.
 - Scans that meet merge. So a laggard that's lapped rides with the leaders again, may slow them again, and counts in the summary each time that it's moved.
+- A job that calls `ride` from inside its own `visit` is a laggard to the inner job, which waits for it as for any other.
 - A block is read only when a job asks for it. Nothing is read ahead, and there's one read at a time.
 - Under `ride`, a job whose task is stopped by a panic or a limit holds nobody up after that.
 - A read that fails isn't counted in the summary. Only the job that made it is told, and the next job that asks for that block tries again.
-- Memory is two rings, one buffer that the jobs which read alone take turns with, and any blocks that jobs keep. When `ride` runs jobs on several cores, each one that isn't waiting has one more buffer, and up to 16 are kept for those that are. If some of those jobs run in `isolated` calls or requests and others in the unit that called `share`, a job's limit on memory needs room for that buffer.
+- Memory is two rings, one buffer that the jobs which read alone take turns with, and any blocks that jobs keep. When `ride` runs jobs on several cores, each one that isn't waiting has one more buffer, and up to 16 are kept for those that are.

@@ -74,11 +74,11 @@ fn main() {
 ## What's proved
 These hold for each call that returns or fails, both of `Scanner.next` and of the call that `ride` makes, whatever buffer a job brings. Those marked † are in proved.stet, for a file that may hold any bytes, may fail, and logs its reads. The rest are proved for that file and for `SimulatedFile`.
 
-**Exactly once.** A new job is owed exactly the range that it asked for. It's only given a block that it's owed, is then no longer owed it, and is done only when it's owed nothing. A failed read, or another job's call, doesn't change what it's owed.
+**Exactly once.** A new job is owed exactly the range that it asked for, and is refused only if that isn't in the file. It's only given a block that it's owed, is then no longer owed it, and is done only when it's owed nothing. A failed read, or another job's call, doesn't change what it's owed, except that `ride` removes jobs whose tasks have stopped.
 
 **Allowances.** A job is never told to wait for longer than what's left of its allowance, and each wait is charged until the job next asks († for `ride`'s call). If it asks late, as on a busy machine, its report's `held_back` includes that too.
 
-**Reads.** † A call reads at most one block, and only one that the calling job is owed. Joining and leaving read nothing. A job that's owed a block is refused only if the disk fails.
+**Reads.** † A call reads at most one block, and only one that the calling job is owed. Joining and leaving read nothing. A current job is refused a block or its report only if the disk fails.
 
 **Bytes.** † A block has just the file's bytes at its offset, even after a failed read, and the blocks cover the file. Separately, a read of a `SimulatedFile` gives the bytes that `byte_at` does.
 
@@ -91,7 +91,7 @@ These hold for each call that returns or fails, both of `Scanner.next` and of th
 
 **No circle of waits.** A job is only told to wait if another rider of its scan is further back. † If all the jobs ask in turn, they aren't all told to wait.
 
-**`ride`.** † It visits each block that the scanner gives it, once, and waits only when it's told to, with the timeout that it was told. It leaves room in the allowance for the timer to round that up to a millisecond. It returns only when it's done, and leaves if it fails or is canceled. Once a job has been told to wait, a wake is sent as soon as any job gets a block or leaves early. This proof is about one job's calls. That those of several jobs add up to a whole trip for each is only tested.
+**`ride`.** † It visits each block that the scanner gives it, once, and waits only when it's told to, with the timeout that it was told. It leaves room in the allowance for the timer to round that up to a millisecond. It returns only when it's done. Unless `visit` fails, it gives up only if the scanner refuses it or its check for a cancel says to, and it then leaves. Once a job has been told to wait, a wake is sent as soon as any job gets a block or leaves early. This proof is about one job's calls. That those of several jobs add up to a whole trip for each is only tested.
 
 **Memory.** The rings never have more buffers than the settings say, at most 16 are kept for waiting jobs, and a job that has gone is forgotten. A shared scanner has only the jobs that joined through `ride`.
 
@@ -100,6 +100,9 @@ These rest on two more proofs: that each scan's size and list of next blocks alw
 ## What's only tested
 - That a wake which is sent arrives, on one core or several, and that a wait ends on time (tests/wakes.tests, test/wakes.stet, tests/riding.tests).
 - How many bytes are in use, and that buffers are reused, through `ride` as well (riding.tests, test/memory.stet).
+- That each rider starts with the patience in the settings, and uses it up while it holds a leader back. So it's only tested that leaders are slowed at all, and only briefly.
+- That `ride`'s check for a cancel is right, and that it leaves if `visit` fails (tests/riding.tests).
+- That a job gets its blocks in order.
 - Which scan a late job joins, how long it waits for one to arrive, who is moved and where, and the count of laggards moved. Each of those decisions is compared with a plain version's (tests/same_answers.tests).
 - That a job whose task is stopped by a panic or a limit is removed at once, and no other job is (tests/wakes.tests, tests/riding.tests, test/stopped.stet).
 
@@ -120,3 +123,8 @@ On one core, four fifths of that is the reports' own counting. A loop over `bloc
 Jobs that read alone take turns with one buffer. If one still holds its block when the next reads, that read costs a new buffer and a copy, so drop a block when you've finished with it.
 
 bench/main.stet times the scanner's own work, which was 17 to 57 ns for each block delivered, with 10 to 10,000 jobs on one core.
+
+A job's cost is about the same in a crowd of 32,000 (bench/crowd.stet), with three exceptions:
+- A job that moves a scan on searches a list of all the jobs. So 100,000 small jobs that were far apart took 1.7 s.
+- Under `ride`, each block wakes every job that's waiting. That costs about 0.1 µs for each, so a thousand that wait for a scan to reach their range can slow it by 0.1 ms a block.
+- A leader that won't wait moves all the jobs behind it. See NOTES.md.

@@ -154,7 +154,7 @@ pub fn ask_and_wake(
   scans.next(job, brought).0
 }
 
-// Starting a scanner, joining it and leaving it read nothing.
+// Starting a scanner, joining it, leaving it and sharing it read nothing.
 pub fn start(take file: LoggedFile, settings: Settings) -> Scanner<LoggedFile> {
   claim result.file.offsets == old file.offsets and result.summary.disk_reads == 0
   claim matches_file(result)
@@ -178,6 +178,13 @@ pub fn leave(edit scanner: Scanner<LoggedFile>, job: Job, now: MonotonicTime) {
   claim still_matches(old scanner, scanner)
 
   _ = scanner.leave(job, now)
+}
+
+pub fn share(take scanner: Scanner<LoggedFile>) -> SharedScanner<LoggedFile> {
+  claim result.scanner.file.offsets == old scanner.file.offsets
+  claim still_matches(old scanner, result.scanner)
+
+  riding.share(scanner)
 }
 
 // Jobs never wait for each other in a circle. If they all ask, in any order and even with the clock

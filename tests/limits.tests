@@ -1,0 +1,102 @@
+// Whether a job is stopped for memory depends only on what that job asks for. These blocks are much
+// larger than the limit, so a job that was charged for any one buffer would be stopped.
+
+import carousel { Block, Request, Scanner, Settings }
+import cores
+import sim
+import tasks
+import ../file { Source }
+import ../riding { SharedScanner, ride, share }
+
+const block_count = 12
+const block_size = 1 << 20
+const limits = tasks.Limits { memory: 256 << 10 }
+
+// It writes only the two ends of a block, which keeps large blocks quick.
+data StampedFile {}
+
+StampedFile is Source {
+  fn size(self) -> Size { block_count * block_size }
+
+  fn read(edit self, offset: Size, edit buffer: [u8]) {
+    for at in [0, buffer.size - 1] { buffer[at] = u8(1 + offset / block_size) }
+  }
+}
+
+locked port Scans = SharedScanner<StampedFile>
+
+type Edge = Int where 0 <= it <= block_count
+type Pace = Int where 0 <= it <= 2  // In milliseconds for each block.
+type Kind = limited | limited_and_greedy | plain | plain_and_keeps_blocks
+
+data Plan {
+  kind: Kind,
+  edges: (Edge, Edge) = (0, block_count),
+  pace: Pace = 0,
+  is_patient: Bool = true,
+}
+
+type Plans = List<Plan> where it.size <= 3
+data Round { plans: Plans, on_cores: Bool }
+type History = List<Round> where it.size <= 2
+
+fn Plan.first(self) -> Int { min(@edges.0, @edges.1) }
+
+fn Plan.end(self) -> Int { max(@edges.0, @edges.1) }
+
+fn is_right(block: Block) -> Bool {
+  [0, block_size - 1].all(at => block.bytes()[at] == block.number + 1)
+}
+
+// Returns the numbers of the blocks that the job saw.
+fn run_job(plan: Plan) -> List<Int> {
+  allowance = if plan.is_patient { 1h } else { 0s }
+  var seen = List<Int>(), kept = List<Block>(), own = List<u8>()
+  _ = ride(
+    Scans,
+    Request { allowance, first_block: plan.first(), end_block: plan.end() },
+    block => {
+      if plan.pace > 0 { _ = tasks.sleep(plan.pace * 1ms) }
+      expect is_right(block)
+      seen.push(block.number)
+      if plan.kind is :plain_and_keeps_blocks { kept.push(block) }
+      if plan.kind is :limited_and_greedy { own.grow_by(block_size, 0) }
+    },
+  )
+
+  expect kept.all(is_right)
+  seen.sorted()
+}
+
+fn check_job(plan: Plan) {
+  range = List.filled_by(plan.end() - plan.first(), i => plan.first() + i)
+  if plan.kind is :plain | :plain_and_keeps_blocks {
+    expect run_job(plan) == range
+  } else if plan.kind is :limited_and_greedy and not range.is_empty() {
+    expect tasks.isolated(limits, () => run_job(plan)) fails tasks.StopReport {
+      reason: :memory,
+      ..,
+    }
+  } else {
+    expect tasks.isolated(limits, () => run_job(plan)) == range
+  }
+}
+
+test "a job is stopped only for its own memory, whatever other jobs have done or are doing" (
+  history: History,
+  neighbors: Plans,
+  on_cores: Bool,
+) {
+  simulate(only: [], () => {
+    sim.allow_panics(history.sum(round => round.plans.size) + neighbors.size)
+    settings = Settings { block_size, ring_size: 2 + Sim.below(3) }
+    with Scans = share(Scanner.new(StampedFile {}, settings)) {
+      for round in history { check_jobs(round.plans, round.on_cores) }
+      check_jobs(neighbors + [Plan { kind: :limited }], on_cores)
+    }
+  })
+}
+
+fn check_jobs(plans: [Plan], on_cores: Bool) {
+  _ = if on_cores { cores.map(plans, check_job) } else { tasks.map(plans, check_job) }
+}

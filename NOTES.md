@@ -7,17 +7,17 @@
 - **What if two scans aren't enough?** A job that fits neither scan reads alone, and shares again when it can. That happens when its allowance runs out, but also when the scanner's patience does. Ten reports whose speeds were 10% apart cost 8 passes of the file, though none used more than 19 s of its hour's allowance. The alternative is for a job to wait out its allowance before it reads alone, which would save reads but isn't brief.
 - **Should many small, scattered jobs share more?** A job stops waiting for a scan as soon as no rider on the way needs its first block. With 200 such jobs at a time most read alone, so only about a third of the reads are saved, though their ranges overlap many times over. Waiting longer should save more reads, and would use more of each allowance.
 - **Should a lone leader take the free scan?** The spec moves laggards, so a leader that won't wait moves all the others, however many. If thousands of jobs each do that in turn, the time grows with the square of their number: 9 s for 32,000. Moving the leader would be quick, and it would change `laggards_moved`.
-- **Should jobs on several cores have to ask for warm buffers?** Now it's automatic, and it makes them about a third quicker. But once any job has run in the unit that called `share`, a job in an `isolated` call or a request needs room for a block under its limit on memory, and is stopped if it has none. With a setting for it, no job would be stopped by surprise.
 - **Should a scanner refuse another scanner's job?** It can't tell. Two scanners' first jobs are equal, so passing the wrong one silently takes a block that the right one then misses. Refusing it would take a name from the caller, or a grant of `Random`. `ride` can't make this mistake.
 - **Should a `Source` that panics end the process?** Under `riding` it does, since it's called inside the shared scanner. Reading outside the lock would confine that to one job too.
 
 ## Rules that must always hold
-1. My job sees each block of the range that it asked for exactly once, and no other block.
+1. My job sees each block of the range that it asked for exactly once, and no other block, even if others are stopped on the way.
 2. My job is never held back for others for longer than the allowance that I stated.
 3. A block that no current job needs is never read.
 4. A block has the file's own bytes, and they don't change while I hold it, whatever other jobs do.
 5. Sharing never costs more reads than reading alone would, and the summary's counts are true.
 6. Memory depends on the ring and the number of jobs, and never on the size of the file.
+7. With the default settings, my job is never stopped for memory that it didn't ask for or keep itself, whatever other jobs have done or are doing.
 
 ## Other rules
 - A new job prefers a scan that's under way inside its range, and then the one with more riders. It starts with the block that the scan read last. If the scan is outside its range, it starts at the range's beginning.

@@ -46,6 +46,7 @@ For jobs on several cores, write `locked port` and `cores.map`. demo/main.stet h
 | `Settings.block_size` | 64 KiB | Only the file's last block can be shorter. |
 | `Settings.ring_size` | 16 | The buffers in each of the two scans, and at least 2. |
 | `Settings.patience` | 1 s | How long a job may hold up the leaders, without catching up, before it's moved. |
+| `Settings.warms_buffers` | false | Makes `ride` quicker on several cores, but each job needs room for a block under any limit on its memory. |
 
 Pass `Settings` as the second argument of `Scanner.new`. A job gets its blocks in order, apart from at most one wrap. A `Block` has a `number`, an `offset` and read-only `bytes()`, and you may keep it. To scan something other than a `SimulatedFile`, give your type the trait `Source` from file.stet.
 

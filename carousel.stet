@@ -25,6 +25,10 @@ pub data Settings {
   // How long a job may hold up the leaders without catching up, before it's moved to the other
   // scan.
   patience: TimeLimit = 1s,
+
+  // Makes `ride` quicker on several cores. But each job then needs room for a block under any limit
+  // on its memory.
+  warms_buffers: Bool = false,
 }
 
 // What a job asks for: the blocks from first_block up to but not including end_block.
@@ -88,6 +92,7 @@ pub type Scanner<F: Source> {
   pub readonly block_count: Size,
   pub readonly summary: Summary,
   pub readonly block_size: BlockSize,
+  internal readonly warms_buffers: Bool,
   traffic: Traffic,
 }
   // Sharing never costs more reads than reading alone would.
@@ -106,6 +111,7 @@ pub fn Scanner.new(take source: F, settings: Settings = Settings {}) -> Scanner<
     block_count,
     summary: Summary {},
     block_size: settings.block_size,
+    warms_buffers: settings.warms_buffers,
     traffic: Traffic.new(block_count, settings.ring_size, settings.patience),
   }
 }

@@ -32,12 +32,6 @@ pub port type SharedScanner<F: Source> {
 
   // Whether a job has been told to wait since the last wake.
   internal readonly has_waiters: Bool = false,
-
-  // In a request or an `isolated` call, warming a buffer copies it, which counts toward that unit's
-  // limit on memory. A package can't tell those units from a core's. So jobs warm buffers only once
-  // one of them has run outside any, in the unit that shared the scanner.
-  home: tasks.UnitId,
-  may_warm: Bool = false,
 }
   // Nothing is kept about a job that has gone, and there's no job that nobody is running.
   claim every method {
@@ -67,13 +61,7 @@ pub fn share<F: Source>(take scanner: Scanner<F>) -> SharedScanner<F> uses tasks
   claim result.has_owner_for_each_job()
 
   scanner.remove_all_jobs()
-  SharedScanner {
-    scanner,
-    owners: Map(),
-    shelf: Shelf.new(),
-    moved: tasks.Notify.new(),
-    home: tasks.current_unit(),
-  }
+  SharedScanner { scanner, owners: Map(), shelf: Shelf.new(), moved: tasks.Notify.new() }
 }
 
 pub fn SharedScanner.summary(self) -> Summary { @scanner.summary }
@@ -143,15 +131,13 @@ internal fn SharedScanner.join(edit self, request: Request) -> Job fails BadRang
 
   @remove_stopped_jobs()
   job = @scanner.join(request)
-  unit = tasks.current_unit()
-  @owners[job] = Owner { unit, end_wake: @moved.wake_one_at_end() }
-  if unit == @home { @may_warm = true }
+  @owners[job] = Owner { unit: tasks.current_unit(), end_wake: @moved.wake_one_at_end() }
   job
 }
 
 // Reads are made under the lock, and one is slow if other cores have the buffer in their caches. So
-// a job that runs in parallel with others reads into a buffer that it warmed outside the lock, and
-// is left with the ring's old one to warm for next time.
+// a job that runs in parallel with others reads into a buffer that it brings, and is left with the
+// ring's old one. Unless that's empty, it warms it outside the lock for next time.
 internal fn SharedScanner.next(edit self, job: Job, take buffer: Buffer?) -> (Step, Buffer?)
     fails F.Failure uses Clock, tasks {
   claim @scanner.accounts_for(if succeeds { result.0 } else { none }, job, old @scanner)
@@ -176,7 +162,9 @@ internal fn SharedScanner.next(edit self, job: Job, take buffer: Buffer?) -> (St
     :done(_) => forget_owner(edit @owners, job)
   }
 
-  if not @may_warm and edit buffer is some(cold) { cold.forget() }
+  // In an `isolated` call, warming a buffer copies it, which counts toward that call's limit on
+  // memory. A package can't tell whether it's in one, so only the caller can choose to warm them.
+  if not @scanner.warms_buffers and edit buffer is some(cold) { cold.forget() }
   (step, buffer)
 }
 

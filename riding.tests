@@ -19,14 +19,15 @@ BlankFile is Source {
 
 locked port Scans = SharedScanner<BlankFile>
 
-type Mode = one_core | several_cores
+type Mode = one_core | several_cores | warm_cores
 
 // Returns how many blocks' worth of memory the jobs asked for. Each holds its blocks for `pace`.
 fn buffers_made(block_count: Size, requests: [Request], pace: Duration, mode: Mode) -> Int {
-  with Scans = share(Scanner.new(BlankFile { block_count }, Settings { block_size, ring_size })) {
+  settings = Settings { block_size, ring_size, warms_buffers: mode is :warm_cores }
+  with Scans = share(Scanner.new(BlankFile { block_count }, settings)) {
     bytes = sim.bytes_allocated(() => match mode {
       :one_core => _ = tasks.map(requests, request => run(request, pace))
-      :several_cores => {
+      :several_cores | :warm_cores => {
         Scans.mark_parallel()  // Otherwise it would depend on the order of the simulated cores.
         _ = cores.map(requests, request => run(request, pace))
       }
@@ -44,7 +45,7 @@ test "jobs that ride together use one ring, however long the file is" {
   sim.set_max_delay(0ms)
   (block_count, mode) = (each(20, 400), each(Mode.all))
   requests = List.filled(4, Request { allowance: 1h })
-  brought = if mode is :several_cores { requests.size } else { 0 }
+  brought = if mode is :one_core { 0 } else { requests.size }
   expect ring_size
     <= buffers_made(block_count, requests, each(0ms, 1ms), mode)
     <= ring_size + brought
@@ -63,6 +64,6 @@ test "jobs that are far apart use two rings and a spare, however long the file i
 
   // It takes over a scan for its last block, whose buffer the job that had the scan is still using.
   kept = 1
-  others = kept + if mode is :several_cores { requests.size } else { 1 }
+  others = kept + if mode is :one_core { 1 } else { requests.size }
   expect 2 * ring_size < buffers_made(3 * range_size, requests, 1ms, mode) <= 2 * ring_size + others
 }

@@ -1,6 +1,6 @@
 // Runs jobs on real threads and a real clock, over a file of 1 GiB whose last block is short.
 
-import carousel { Request, Scanner, SimulatedFile }
+import carousel { Request, Scanner, Settings, SimulatedFile }
 import cores
 import ../riding { SharedScanner }
 
@@ -38,8 +38,11 @@ fn main() {
     Request { allowance: 0s, first_block: 100, end_block: 9000 },
   ]
 
-  with Scans = riding.share(Scanner.new(SimulatedFile.new(file_size))) {
-    _ = cores.map(requests, check_job)
-    Console.print("{Scans.summary()}")
+  for warms_buffers in [false, true] {
+    with Scans =
+        riding.share(Scanner.new(SimulatedFile.new(file_size), Settings { warms_buffers })) {
+      _ = cores.map(requests, check_job)
+      Console.print("{Scans.summary()}")
+    }
   }
 }

@@ -38,8 +38,9 @@ fn run_job(first_block: Int, size: Int) -> Int {
   memory
 }
 
-fn peak_memory(size: Int) -> Int {
-  with Scans = riding.share(Scanner.new(SimulatedFile.new(1 << 56), settings)) { run_load(size) }
+fn peak_memory(size: Int, warms_buffers: Bool) -> Int {
+  scanner = Scanner.new(SimulatedFile.new(1 << 56), Settings { ..settings, warms_buffers })
+  with Scans = riding.share(scanner) { run_load(size) }
 }
 
 fn run_load(size: Int) -> Int {
@@ -55,8 +56,10 @@ fn run_load(size: Int) -> Int {
 }
 
 fn main() {
-  short = peak_memory(100_000)
-  long = peak_memory(3_000_000)
-  Console.print("{short} bytes, and then {long}")
-  if long - short > most_growth { panic("memory grew with the load") }
+  for warms_buffers in [false, true] {
+    short = peak_memory(100_000, warms_buffers)
+    long = peak_memory(3_000_000, warms_buffers)
+    Console.print("{short} bytes, and then {long}")
+    if long - short > most_growth { panic("memory grew with the load") }
+  }
 }

@@ -105,8 +105,9 @@ test "jobs on several cores get their ranges" {
 }
 
 test "blocks that jobs keep have the file's bytes, though their cores trade buffers with the ring" {
+  chosen = Settings { ..settings, warms_buffers: each(false, true) }
   simulate(only: [], () => {
-    with CoreScans = share(Scanner.new(SimulatedFile.new(4 * 80), settings)) {
+    with CoreScans = share(Scanner.new(SimulatedFile.new(4 * 80), chosen)) {
       _ = cores.map([1h, 1h, 0s, 0s], allowance => {
         var kept = List<Block>()
         _ = ride(CoreScans, Request { allowance }, block => {
@@ -190,9 +191,10 @@ test "a job that's stuck behind another waits only for its allowance's whole mil
   }
 }
 
-test "jobs on several cores get the file's bytes when all are isolated, so that none warms a buffer" {
+test "jobs on several cores get the file's bytes when all are isolated" {
+  chosen = Settings { ..settings, warms_buffers: each(false, true) }
   simulate(only: [], () => {
-    with CoreScans = share(Scanner.new(SimulatedFile.new(4 * 40), settings)) {
+    with CoreScans = share(Scanner.new(SimulatedFile.new(4 * 40), chosen)) {
       reports = cores.map([1h, 1h, 0s], allowance => tasks.isolated(() => {
         ride(CoreScans, Request { allowance }, block => {
           expect block.bytes() == file_bytes(4 * block.number, 4)

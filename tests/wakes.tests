@@ -21,9 +21,13 @@ data Plan { edges: (Edge, Edge) = (0, block_count), pace: Pace = 0, ending: Endi
 type Plans = List<Plan> where it.size <= 4
 data GaveUp {}
 
-fn scans_of(ring_size: Size, fails_every: Size? = none) -> SharedScanner<WatchedFile> {
+fn scans_of(
+  ring_size: Size,
+  fails_every: Size? = none,
+  warms_buffers: Bool = false,
+) -> SharedScanner<WatchedFile> {
   file = WatchedFile { byte_count: block_count, fails_every }
-  share(Scanner.new(file, Settings { block_size: 1, ring_size, patience: 1h }))
+  share(Scanner.new(file, Settings { block_size: 1, ring_size, patience: 1h, warms_buffers }))
 }
 
 fn run_job(plan: Plan) {
@@ -75,11 +79,12 @@ test "no wake is lost among any jobs, even if reads fail" (
   others: Plans,
   on_cores: Bool,
   has_bad_disk: Bool,
+  warms_buffers: Bool,
 ) {
   plans = others + [Plan {}]
   simulate(only: [], () => {
     sim.allow_panics(others.size)
-    with Scans = scans_of(2 + Sim.below(3), if has_bad_disk { 7 } else { none }) {
+    with Scans = scans_of(2 + Sim.below(3), if has_bad_disk { 7 } else { none }, warms_buffers) {
       times = if on_cores { cores.map(plans, time_job) } else { tasks.map(plans, time_job) }
       expect times.all(time => time < 1m)
     }

@@ -67,3 +67,22 @@ test "jobs that are far apart use two rings and a spare, however long the file i
   others = kept + if mode is :one_core { 1 } else { requests.size }
   expect 2 * ring_size < buffers_made(3 * range_size, requests, 1ms, mode) <= 2 * ring_size + others
 }
+
+test "a job needs room for a block only if buffers are to be warmed, and several cores are in use" {
+  sim.allow_panics(1)
+  (warms_buffers, is_parallel) = (each(false, true), each(false, true))
+  settings = Settings { block_size, ring_size, warms_buffers }
+  limits = tasks.Limits { memory: block_size / 4 }
+  with Scans = share(Scanner.new(BlankFile { block_count: 20 }, settings)) {
+    if is_parallel { Scans.mark_parallel() }
+    request = Request { allowance: 1h }
+    if warms_buffers and is_parallel {
+      expect tasks.isolated(limits, () => run(request, 0s)) fails tasks.StopReport {
+        reason: :memory,
+        ..,
+      }
+    } else {
+      expect tasks.isolated(limits, () => run(request, 0s)).blocks == 20
+    }
+  }
+}

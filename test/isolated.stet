@@ -1,14 +1,16 @@
-// Runs jobs on real threads, each with a memory limit that's smaller than a block. The scanner's
-// buffers mustn't count toward it.
+// Runs jobs on real threads, each with a limit on its memory. The scanner's buffers mustn't count
+// toward it, apart from one block if they're to be warmed.
 
 import carousel { Block, Request, Scanner, Settings, SimulatedFile }
 import cores
+import runtime
 import tasks
 import ../riding { SharedScanner }
 
 locked port Scans = SharedScanner<SimulatedFile>
 
 const file_size = 2 << 30
+const room_for_ride = 8 << 10  // What the README says that a job needs.
 const large_blocks = Settings { block_size: 256 << 10 }
 
 data Plan { allowance: Duration = 1h, is_greedy: Bool = false }
@@ -112,10 +114,32 @@ fn in_two_rounds() {
   }
 }
 
+// A limit is a loose cap, so this also asks the runtime what each job has been charged.
+fn beside_a_job_that_keeps_blocks(warms_buffers: Bool) {
+  settings = Settings { ..large_blocks, warms_buffers }
+  room = room_for_ride + if warms_buffers { settings.block_size } else { 0 }
+  request = Request { allowance: 1h, end_block: 500 }
+  with Scans = scans_with(settings) {
+    _ = cores.map([true, false, false, false], keeps_blocks => if keeps_blocks {
+      var kept = List<Block>()
+      _ = riding.ride(Scans, request, block => kept.push(block))
+      for block in kept { check_bytes(block) }
+    } else {
+      _ = tasks.isolated(tasks.Limits { memory: room }, () => riding.ride(Scans, request, _ => {
+        left = runtime.read(:memory_left) else panic("this job has a limit")
+        if left <= 0 { panic("a job was charged for more than its room") }
+      }))
+    })
+
+    check_summary(4, 2000)
+  }
+}
+
 fn main() {
   on_a_new_scanner()
   after_a_plain_job()
   with_the_default_settings()
   beside_a_greedy_job()
   in_two_rounds()
+  for warms_buffers in [false, true] { beside_a_job_that_keeps_blocks(warms_buffers) }
 }

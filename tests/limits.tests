@@ -1,5 +1,5 @@
 // Whether a job is stopped for memory depends only on what that job asks for. These blocks are much
-// larger than the limit, so a job that was charged for any one buffer would be stopped.
+// larger than a job's own room, so one that was charged for an extra buffer would be stopped.
 
 import carousel { Block, Request, Scanner, Settings }
 import cores
@@ -10,7 +10,7 @@ import ../riding { SharedScanner, ride, share }
 
 const block_count = 12
 const block_size = 1 << 20
-const limits = tasks.Limits { memory: 256 << 10 }
+const own_room = 256 << 10
 
 // It writes only the two ends of a block, which keeps large blocks quick.
 data StampedFile {}
@@ -60,7 +60,7 @@ fn run_job(plan: Plan) -> List<Int> {
       expect is_right(block)
       seen.push(block.number)
       if plan.kind is :plain_and_keeps_blocks { kept.push(block) }
-      if plan.kind is :limited_and_greedy { own.grow_by(block_size, 0) }
+      if plan.kind is :limited_and_greedy { own.grow_by(2 * block_size, 0) }
     },
   )
 
@@ -68,7 +68,7 @@ fn run_job(plan: Plan) -> List<Int> {
   seen.sorted()
 }
 
-fn check_job(plan: Plan) {
+fn check_job(plan: Plan, limits: tasks.Limits) {
   range = List.filled_by(plan.end() - plan.first(), i => plan.first() + i)
   if plan.kind is :plain | :plain_and_keeps_blocks {
     expect run_job(plan) == range
@@ -86,17 +86,23 @@ test "a job is stopped only for its own memory, whatever other jobs have done or
   history: History,
   neighbors: Plans,
   on_cores: Bool,
+  warms_buffers: Bool,
 ) {
+  limits = tasks.Limits { memory: if warms_buffers { own_room + block_size } else { own_room } }
   simulate(only: [], () => {
     sim.allow_panics(history.sum(round => round.plans.size) + neighbors.size)
-    settings = Settings { block_size, ring_size: 2 + Sim.below(3) }
+    settings = Settings { block_size, ring_size: 2 + Sim.below(3), warms_buffers }
     with Scans = share(Scanner.new(StampedFile {}, settings)) {
-      for round in history { check_jobs(round.plans, round.on_cores) }
-      check_jobs(neighbors + [Plan { kind: :limited }], on_cores)
+      for round in history { check_jobs(round.plans, round.on_cores, limits) }
+      check_jobs(neighbors + [Plan { kind: :limited }], on_cores, limits)
     }
   })
 }
 
-fn check_jobs(plans: [Plan], on_cores: Bool) {
-  _ = if on_cores { cores.map(plans, check_job) } else { tasks.map(plans, check_job) }
+fn check_jobs(plans: [Plan], on_cores: Bool, limits: tasks.Limits) {
+  if on_cores {
+    _ = cores.map(plans, plan => check_job(plan, limits))
+  } else {
+    _ = tasks.map(plans, plan => check_job(plan, limits))
+  }
 }

@@ -2,10 +2,10 @@
 //
 //     night [LOAD [SHRINK]]
 //
-// Without a LOAD it runs all four. SHRINK makes the file and every range that many times smaller.
+// Without a LOAD it runs all five. SHRINK makes the file and every range that many times smaller.
 // The answers go to standard output, and what varies from run to run goes to standard error.
 
-import carousel { Block, Job, Request, Scanner, SimulatedFile, Summary }
+import carousel { Block, Job, Request, Scanner, Settings, SimulatedFile, Summary }
 import cores
 import random
 import tasks
@@ -15,7 +15,7 @@ shared port TaskScans = SharedScanner<SimulatedFile>
 locked port CoreScans = SharedScanner<SimulatedFile>
 locked port Progress = Thirds { finish_one, finished }
 
-type Load = ten_tasks | ten_on_cores | thousand_tasks | thousand_in_loop
+type Load = ten_tasks | ten_on_cores | ten_on_warm_cores | thousand_tasks | thousand_in_loop
 
 const block_size = 64 << 10
 const full_block_count = 1 << 20
@@ -147,10 +147,11 @@ fn in_own_loop(take scanner: Scanner<SimulatedFile>, plans: [Plan]) -> (Int, Sum
 
 fn measure(load: Load, block_count: Size) {
   start = Clock.monotonic()
-  scanner = Scanner.new(SimulatedFile.new(block_count * block_size))
+  settings = Settings { warms_buffers: load is :ten_on_warm_cores }
+  scanner = Scanner.new(SimulatedFile.new(block_count * block_size), settings)
   (count, summary) = match load {
     :ten_tasks => as_tasks(scanner, ten_plans(block_count))
-    :ten_on_cores => on_four_cores(scanner, ten_plans(block_count))
+    :ten_on_cores | :ten_on_warm_cores => on_four_cores(scanner, ten_plans(block_count))
     :thousand_tasks => as_tasks(scanner, thousand_plans(block_count))
     :thousand_in_loop => in_own_loop(scanner, thousand_plans(block_count))
   }

@@ -104,6 +104,7 @@ pub type Scanner<F: Source> {
 pub fn Scanner.new(take source: F, settings: Settings = Settings {}) -> Scanner<F> {
   claim result.summary == Summary { jobs: 0, laggards_moved: 0, blocks_delivered: 0, disk_reads: 0 }
   claim result.ring_buffer_count() <= 2 * settings.ring_size
+  claim result.warms_buffers == settings.warms_buffers
 
   block_count = source.size().ceil_div(settings.block_size)
   Scanner {

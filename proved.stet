@@ -307,6 +307,11 @@ pub fn ride(request: Request) -> Report {
     riding.wait.calls.size == Scans.next.calls.count(call => call.result is some((:wait(_), _)))
   }
 
+  // It warms a buffer only if it's left with a full one, which it never is unless the settings ask.
+  claim before Buffer.warm(_) {
+    last Scans.next returned (_, some(left)) and not left.is_empty()
+  }
+
   claim if succeeds {
     last Scans.next returned (:done(report), _) and result == report
   }

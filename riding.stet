@@ -37,6 +37,7 @@ pub port type SharedScanner<F: Source> {
   claim every method {
     if (old self).has_owner_for_each_job() { @has_owner_for_each_job() }
   }
+  claim every method { @scanner.warms_buffers == old @scanner.warms_buffers }
   // Waiters are never forgotten without being woken. That's claimed of `next` in proved.stet, since
   // a claim about calls can't follow a Source that it doesn't know.
   claim every method except [next] { @remembers_waiters(old self) }
@@ -59,6 +60,7 @@ Canceled is Shown {
 // Any jobs that are still on the scanner leave it, since nobody could ask for their blocks.
 pub fn share<F: Source>(take scanner: Scanner<F>) -> SharedScanner<F> uses tasks {
   claim result.has_owner_for_each_job()
+  claim result.scanner.warms_buffers == old scanner.warms_buffers
 
   scanner.remove_all_jobs()
   SharedScanner { scanner, owners: Map(), shelf: Shelf.new(), moved: tasks.Notify.new() }
@@ -147,6 +149,7 @@ internal fn SharedScanner.next(edit self, job: Job, take buffer: Buffer?) -> (St
   claim if succeeds and result.0 is :wait(_) { @scanner.waits_in_line(job, old @scanner) }
   claim if succeeds and result.0 is :wait(_) { @has_waiters }
   claim if succeeds and result.0 is :block(_) { not @has_waiters }
+  claim if succeeds and result.1 is some(left) { left.is_empty() or old @scanner.warms_buffers }
 
   if @is_parallel and buffer is none { buffer = @shelf.take_for(tasks.current_unit()) }
   step = @scanner.next_using(job, () => Clock.monotonic(), edit buffer) catch UnknownJob(_) {

@@ -17,7 +17,7 @@
 4. A block has the file's own bytes, and they don't change while I hold it, whatever other jobs do.
 5. Sharing never costs more reads than reading alone would, and the summary's counts are true.
 6. Memory depends on the ring and the number of jobs, and never on the size of the file.
-7. With the default settings, my job is never stopped for memory that it didn't ask for or keep itself, whatever other jobs have done or are doing.
+7. With the default settings, my job is never stopped for memory that it didn't ask for or keep itself, whatever other jobs have done or are doing. A scanner that's provided inside a limited call is that call's own memory.
 
 ## Other rules
 - A new job prefers a scan that's under way inside its range, and then the one with more riders. It starts with the block that the scan read last. If the scan is outside its range, it starts at the range's beginning.

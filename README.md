@@ -46,9 +46,22 @@ For jobs on several cores, write `locked port` and `cores.map`. demo/main.stet h
 | `Settings.block_size` | 64 KiB | Only the file's last block can be shorter. |
 | `Settings.ring_size` | 16 | The buffers in each of the two scans, and at least 2. |
 | `Settings.patience` | 1 s | How long a job may hold up the leaders, without catching up, before it's moved. |
-| `Settings.warms_buffers` | false | Makes `ride` quicker on several cores, but each job needs room for a block under any limit on its memory. |
+| `Settings.warms_buffers` | false | Makes `ride` quicker on several cores, but each job needs room for a block under any limit on its memory. See below. |
 
 Pass `Settings` as the second argument of `Scanner.new`. A job gets its blocks in order, apart from at most one wrap. A `Block` has a `number`, an `offset` and read-only `bytes()`, and you may keep it. To scan something other than a `SimulatedFile`, give your type the trait `Source` from file.stet.
+
+## Jobs with a limit on memory
+With the default settings, the scanner's buffers never count toward the limit of a job that's in a `tasks.isolated` call, whatever other jobs do. Nor do the bytes of a block that the job keeps. Its own memory counts, and so does up to 8 KiB for `ride` itself. Share the scanner outside the limited call, since a call that provides a scanner owns its buffers.
+
+With `warms_buffers: true`, a job on one of several cores prepares a buffer for its next read, outside the scanner's lock. In an `isolated` call that buffer is the job's own, so **each job needs room for one block more**: 72 KiB in all with the default block size, plus its own memory. One that has less can be stopped at any block. The setting changes nothing for a scanner that's used on one core, or without tasks.
+
+This is what it gained on four cores of an Intel Xeon, as the median of four or five runs:
+
+| Load | By default | With `warms_buffers` |
+|-|-|-|
+| Ten large reports on 64 GiB (bench/night.stet) | 17.0 s | 14.4 s |
+| Four isolated jobs that each count a byte value in 8 GiB | 2.1 s | 1.4 s |
+| The same, with blocks of 256 KiB | 1.4 s | 1.2 s |
 
 ## Without tasks
 A `Scanner` itself never waits or reads a clock, so it fits in any loop, and needs no grant.
@@ -94,13 +107,14 @@ These hold for each call that returns or fails, both of `Scanner.next` and of th
 
 **`ride`.** † It visits each block that the scanner gives it, once, and waits only when it's told to, with the timeout that it was told. It leaves room in the allowance for the timer to round that up to a millisecond. It returns only when it's done. Unless `visit` fails, it gives up only if the scanner refuses it or its check for a cancel says to, and it then leaves. Once a job has been told to wait, a wake is sent as soon as any job gets a block or leaves early. This proof is about one job's calls. That those of several jobs add up to a whole trip for each is only tested.
 
-**Memory.** The rings never have more buffers than the settings say, at most 16 are kept for waiting jobs, and a job that has gone is forgotten. A shared scanner has only the jobs that joined through `ride`.
+**Memory.** The rings never have more buffers than the settings say, at most 16 are kept for waiting jobs, and a job that has gone is forgotten. A shared scanner has only the jobs that joined through `ride`. † `ride` warms no buffer unless the settings ask for that. What counts toward a job's limit is only tested.
 
 These rest on two more proofs: that each scan's size and list of next blocks always agree with its riders, and that the vector search of that list finds the first match.
 
 ## What's only tested
 - That a wake which is sent arrives, on one core or several, and that a wait ends on time (tests/wakes.tests, test/wakes.stet, tests/riding.tests).
 - How many bytes are in use, and that buffers are reused, through `ride` as well (riding.tests, test/memory.stet).
+- That a job is stopped only for its own memory, whoever else has used the scanner, and how much room it needs with `warms_buffers` and without (tests/limits.tests, riding.tests, test/isolated.stet).
 - That each rider starts with the patience in the settings, and uses it up while it holds a leader back. So it's only tested that leaders are slowed at all, and only briefly.
 - That `ride`'s check for a cancel is right, and that it leaves if `visit` fails (tests/riding.tests).
 - That a job gets its blocks in order.
@@ -110,12 +124,12 @@ These rest on two more proofs: that each scan's size and list of next blocks alw
 That a block doesn't change while it's kept is a rule of the language, and is tested too. Nothing checks that a `Source` of your own gives the right bytes. Indexes and arithmetic that the compiler couldn't prove safe are checked at run time, and under `riding` a failure of one ends the process.
 
 ## Speed
-`stet build bench/night.stet -o tmp/night && tmp/night` takes about a minute. It runs a night's reports on a simulated file of 64 GiB, each counting a byte value in its blocks. On four cores of an AMD EPYC:
+`stet build bench/night.stet -o tmp/night && tmp/night` takes a minute or two. It runs a night's reports on a simulated file of 64 GiB, each counting a byte value in its blocks. On four cores of an AMD EPYC:
 
 | Load | Time | Memory | Reads, for nearly 9 million blocks |
 |-|-|-|-|
 | Ten large reports, as tasks on one core | 12.5 s | 2.5 MB | 1.7 million |
-| The same, on four cores | 9 to 17 s | 3.3 MB | 1.7 million |
+| The same, on four cores, with `warms_buffers` | 9 to 17 s | 3.3 MB | 1.7 million |
 | A thousand small ones, 200 at a time, as tasks | 17.8 s | 4.1 MB | about 5 million |
 | The same, from the caller's own loop | 18.5 s | 3.8 MB | about 6 million |
 

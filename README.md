@@ -1,7 +1,7 @@
 # carousel
 Lets many jobs ride one pass around a huge file. A job joins wherever the scan is, and wraps around for the part that it missed. Blocks go through a small ring of shared buffers, so ten jobs can cost the disk little more than one.
 
-Leaders are slowed to keep the group together, but never beyond the *allowance* that each job states. A job that keeps holding the others up is moved to a second scan. Blocks that nobody needs are skipped.
+Leaders are slowed to keep the group together, but are never asked to wait beyond the *allowance* that each job states. A job that keeps holding the others up is moved to a second scan. Blocks that nobody needs are skipped.
 
 ## Getting started
 Add the package with `stet add DIR local/carousel`. To use `riding`, put `may use Clock, tasks` under its entry in your package.stet.
@@ -41,7 +41,7 @@ For jobs on several cores, write `locked port` and `cores.map`. demo/main.stet h
 
 | Field | Default | What it is |
 |-|-|-|
-| `Request.allowance` | | The longest that this job may be held back for others, in all. With `0s` it never waits. |
+| `Request.allowance` | | The longest that this job may be asked to wait for others, in all. With `0s` it never waits. |
 | `Request.first_block`, `end_block` | the whole file | Its range, which leaves out `end_block`. One that isn't in the file fails with `BadRange`. |
 | `Settings.block_size` | 64 KiB | Only the file's last block can be shorter. |
 | `Settings.ring_size` | 16 | The buffers in each of the two scans, and at least 2. |
@@ -49,6 +49,12 @@ For jobs on several cores, write `locked port` and `cores.map`. demo/main.stet h
 | `Settings.warms_buffers` | false | Makes `ride` quicker on several cores, but each job needs room for a block under any limit on its memory. See below. |
 
 Pass `Settings` as the second argument of `Scanner.new`. A job gets its blocks in order, apart from at most one wrap. A `Block` has a `number`, an `offset` and read-only `bytes()`, and you may keep it. To scan something other than a `SimulatedFile`, give your type the trait `Source` from file.stet.
+
+## Limits
+- An allowance bounds the waits that the scanner asks for. It doesn't cover the disk's time, or a job that wakes late because its core is busy, so `held_back` can pass it by that lateness.
+- A laggard's patience runs from when it holds a leader up until it next asks for a block, even if that leader has gone.
+- A `Job` belongs to the scanner that made it. Another scanner may not notice that it's been given the wrong one, and hand out a block that one of its own jobs then misses.
+- A `Source` reports trouble by failing. One that panics under `riding` ends the process, even if the job is isolated.
 
 ## Jobs with a limit on memory
 With the default settings, the scanner's buffers never count toward the limit of a job that's in a `tasks.isolated` call, whatever other jobs do. Nor do the bytes of a block that the job keeps. Its own memory counts, and so does up to 8 KiB for `ride` itself. Share the scanner outside the limited call, since a call that provides a scanner owns its buffers.
@@ -142,4 +148,4 @@ bench/main.stet times the scanner's own work, which was 17 to 57 ns for each blo
 A job's cost is about the same in a crowd of 32,000 (bench/crowd.stet), with three exceptions:
 - A job that moves a scan on searches a list of all the jobs. So 100,000 small jobs that were far apart took 1.7 s.
 - Under `ride`, each block wakes every job that's waiting. That costs about 0.1 µs for each, so a thousand that wait for a scan to reach their range can slow it by 0.1 ms a block.
-- A leader that won't wait moves all the jobs behind it. See NOTES.md.
+- A leader that won't wait moves all the jobs behind it. So 32,000 jobs that each did that in turn took 9 s.

@@ -1,7 +1,8 @@
 # Notes
 
 ## Open questions
-None.
+- A thrifty job that runs out is to carry on as an ordinary one, and the other thrifty jobs are to go on sharing. Those clash when an ordinary leader's split would put the others on different scans. For now the sharing wins, as the rules for thrifty jobs below say. Is that right?
+- Should thrifty jobs that an ordinary job has split up wait to get back together? For now they share again only if their scans meet, so one short urgent job can cost them a second pass.
 
 ## Rules that must always hold
 1. My job sees each block of the range that it asked for exactly once, and no other block, even if others are stopped on the way.
@@ -11,15 +12,17 @@ None.
 5. Sharing never costs more reads than reading alone would, and the summary's counts are true.
 6. Memory depends on the ring and the number of jobs, and never on the size of the file.
 7. With the default settings, my job is never stopped for memory that it didn't ask for or keep itself, whatever other jobs have done or are doing. A scanner that's provided inside a limited call is that call's own memory.
+8. Thrifty jobs that start together cost one pass, whatever their speeds and ranges. If they have the scanner to themselves, all join before any asks for a block, and none runs out, the disk makes at most one read for each block that any of them asked for, plus one ring's worth.
+9. Jobs are never all left waiting for one another.
 
 ## Other rules
 - An allowance is a length of time, and is the total for the job's whole life.
 - A new job prefers a scan that's under way inside its range, and then the one with more riders. It starts with the block that the scan read last. If the scan is outside its range, it starts at the range's beginning.
-- A job whose next block is far from its scan waits for the scan to come around, and that's charged to its allowance. It gives up when no other rider needs that block, or when the scan has stood still for the scanner's patience. Then it takes a free scan, or reads alone.
-- A job that fits neither scan reads alone, and shares again when it can. For now, that also goes for jobs of mixed speeds, and for small scattered ones, even if they have allowance left.
+- An ordinary job whose next block is far from its scan waits for the scan to come around, and that's charged to its allowance. It gives up when no other rider needs that block, or when the scan has stood still for the scanner's patience. Then it takes a free scan, or reads alone.
+- An ordinary job that fits neither scan reads alone, and shares again when it can. That also goes for jobs of mixed speeds, and for small scattered ones, even if they have allowance left.
 - The timer counts whole milliseconds, so `ride` doesn't wait once less than 1 ms of a job's allowance is left.
-- A laggard's patience runs from when it holds a leader up until it next asks for a block, even if that leader has gone. It's forgiven once it's back in the newer half of the ring.
-- A group splits when its laggards have used up the scanner's patience, or a leader has used up its allowance. The jobs in the older half of the ring move to the other scan. If that scan is in use and they're the majority, the leader leaves instead.
+- A laggard's patience runs from when it holds an ordinary leader up until it next asks for a block, even if that leader has gone. It's forgiven once it's back in the newer half of the ring.
+- An ordinary leader splits its group when the laggards have used up the scanner's patience, or it has used up its allowance. The jobs in the older half of the ring move to the other scan. If that scan is in use and they're the majority, the leader leaves instead.
 - A leader that won't wait moves the others, however many, and doesn't take the free scan itself. The three costs that README.md gives for crowds of thousands are acceptable.
 - The two scans are alike, so a laggard on the second is moved to the first.
 - Scans that meet merge. So a laggard that's lapped rides with the leaders again, may slow them again, and counts in the summary each time that it's moved.
@@ -30,3 +33,11 @@ None.
 - A `Source` reports trouble by failing. One that panics under `riding` ends the process.
 - A `Job` belongs to the scanner that made it. Giving it to another is the caller's mistake, which the scanner needn't notice.
 - Memory is two rings, one buffer that the jobs which read alone take turns with, and any blocks that jobs keep. When `ride` runs jobs on several cores, each one that isn't waiting has one more buffer, and up to 16 are kept for those that are.
+
+For thrifty jobs:
+- A thrifty job waits whenever fetching its next block would leave a rider of its scan behind, and another rider of that scan needs the block. They needn't be the same rider. Only its allowance limits that wait, which uses up nobody's patience.
+- If no other rider of its scan needs the block, it gets it at once. Where that would leave a rider behind, it reads the block alone but stays on its scan, so `lane_of` doesn't change, and others may wait for it.
+- It takes a block from the other scan only if that scan has already read it.
+- It runs out the first time that it would wait but has no allowance left, and is counted then. Until that happens it's still thrifty, even if it stated 0 s. Afterward it's an ordinary job with no allowance.
+- A job that has run out doesn't part the other thrifty jobs. If its split would move some of them and not others, it leaves instead. They take blocks from its scan as that passes, but don't leave each other to ride with it.
+- An ordinary job moves a thrifty laggard like any other, and that job stays thrifty.

@@ -36,6 +36,10 @@ pub data Request {
   allowance: TimeLimit,  // The longest that it may be held back for other jobs, in all.
   first_block: Int = 0,
   end_block: Int? = none,  // With none, the range goes to the end of the file.
+
+  // Whether it would rather wait than cost a read. The scanner's patience doesn't end its waits, so
+  // a job that's stuck can cost it all of its allowance.
+  is_thrifty: Bool = false,
 }
 
 // Refers to a job. Use it only with the scanner that it came from.
@@ -143,7 +147,7 @@ pub fn Scanner.join(edit self, request: Request) -> Job fails BadRange {
   }
 
   @summary.jobs += 1
-  Job { id: @traffic.join(first_block, end_block, request.allowance) }
+  Job { id: @traffic.join(first_block, end_block, request.allowance, request.is_thrifty) }
 }
 
 // Returns the job's next block, or a time to wait. Once the job has had all its blocks, this

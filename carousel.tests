@@ -4,6 +4,7 @@ import ./helpers { ReadError, WatchedFile, at, file_bytes }
 type Tested = Scanner<WatchedFile>
 
 const patient = Request { allowance: 1h }
+const thrifty = Request { allowance: 1h, is_thrifty: true }
 
 // Its blocks are one byte long, so the offsets that were read are also block numbers.
 fn scanner_of(block_count: Size) -> Tested {
@@ -292,4 +293,72 @@ test "a laggard's patience runs until it next asks, even if the leader has gone"
   expect scanner.leave(leader, at(10ms)).held_back == 10ms
   expect scanner.take_blocks(scanner.join(patient), 9, 1s).size == 9
   expect scanner.lane_of(laggard) == :second_scan
+}
+
+test "a thrifty job outwaits the scanner's patience, and goes on as soon as it can" {
+  var scanner = scanner_of(100)
+  other = scanner.join(each(patient, thrifty))
+  first_block = each(4, 40)  // It leads the group, or its range is further on.
+  waiter = scanner.join(Request { ..thrifty, first_block })
+  expect scanner.next(waiter, at(0s)) is :wait(time) and time == 1h
+  expect scanner.next(waiter, at(20m)) is :wait(time) and time == 40m
+  _ = scanner.take_blocks(other, first_block - 4, 20m)
+  expect scanner.take_blocks(waiter, 9, 20m) == []
+  _ = scanner.take_blocks(other, 1, 20m)
+  expect scanner.take_blocks(waiter, 9, 20m) == [first_block]
+  expect scanner.summary.laggards_moved == 0
+}
+
+test "a thrifty job waits even if the rider in its way isn't the one that needs its block" {
+  var scanner = scanner_of(100)
+  in_the_way = scanner.join(Request { ..thrifty, end_block: 10 })
+  pair = List.filled_by(2, _ => scanner.join(Request { ..thrifty, first_block: 50 }))
+  expect scanner.take_blocks(pair[0], 1) == []
+  _ = scanner.take_blocks(in_the_way, 10)
+  for job in pair { expect scanner.take_blocks(job, 2) == [50, 51] }
+  expect scanner.summary.reads_saved() == 2
+}
+
+test "a thrifty job gets a block that only it needs at once, and pushes none out" {
+  var scanner = scanner_of(100)
+  laggard = scanner.join(Request { allowance: 1h, end_block: 4 })
+  leader = scanner.join(thrifty)
+  expect scanner.take_blocks(leader, 50).size == 50
+  expect scanner.take_blocks(laggard, 9) == [0, 1, 2, 3]
+  expect scanner.summary.reads_saved() == 4 and scanner.summary.laggards_moved == 0
+}
+
+test "a thrifty job that has read alone waits when it comes to blocks that another needs" {
+  var scanner = scanner_of(100)
+  _ = scanner.join(Request { ..thrifty, end_block: 10 })
+  early = scanner.join(Request { ..thrifty, first_block: 40 })
+  _ = scanner.join(Request { ..thrifty, first_block: 43 })
+  expect scanner.take_blocks(early, 9) == [40, 41, 42]
+}
+
+test "a thrifty job doesn't pay for a block that the other scan skipped" {
+  var scanner = scanner_of(100)
+  _ = scanner.join(thrifty)
+  waiter = scanner.join(Request { ..thrifty, first_block: 48 })
+  _ = scanner.take_blocks(scanner.join(Request { allowance: 0s, first_block: 50 }), 1)
+  expect scanner.take_blocks(waiter, 1) == [] and scanner.file.reads == [50]
+}
+
+test "a thrifty job's wait doesn't use up the patience that an ordinary job then gives" {
+  var scanner = scanner_of(100)
+  laggard = scanner.join(thrifty)
+  _ = scanner.take_blocks(scanner.join(thrifty), 9)
+  urgent = scanner.join(patient)
+  expect scanner.take_blocks(urgent, 1, 1m) == [3]
+  expect scanner.next(urgent, at(1m)) is :wait(time) and time == 1s
+  expect scanner.take_blocks(urgent, 1, 61s) == [4] and scanner.lane_of(laggard) == :second_scan
+}
+
+test "a thrifty job that's moved is counted, and stays thrifty" {
+  var scanner = scanner_of(100)
+  laggards = List.filled_by(2, _ => scanner.join(thrifty))
+  _ = scanner.take_blocks(scanner.join(Request { allowance: 0s }), 50)
+  expect scanner.summary.laggards_moved == 2 and scanner.lane_of(laggards[0]) == :second_scan
+  expect scanner.take_blocks(laggards[0], 9) == [0, 1, 2, 3]
+  expect scanner.next(laggards[0], at(1m)) is :wait(time) and time == 59m
 }

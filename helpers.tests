@@ -1,3 +1,4 @@
+import random
 import ./file { SimulatedFile, Source }
 
 pub data ReadError { offset: Size }
@@ -33,3 +34,15 @@ pub fn file_bytes(offset: Size, size: Size) -> List<u8> {
 
 // The time that's this long after a test began.
 pub fn at(elapsed: Duration) -> MonotonicTime { MonotonicTime.distant_past() + elapsed }
+
+// Which kinds of job a random run has.
+pub type Kinds = ordinary | mixed | thrifty
+
+// Returns whether the next job is thrifty.
+pub fn Kinds.draw(self, edit rng: random.Rng) -> Bool {
+  match self {
+    :ordinary => false
+    :mixed => rng.below(2) == 0
+    :thrifty => true
+  }
+}

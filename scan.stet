@@ -49,6 +49,11 @@ fn Scan.distance_to(self, block: Size) -> Size {
 
 pub fn Scan.covers(self, block: Size) -> Bool { @lead(block) < 0 }
 
+// Whether the block is in the window, and wasn't skipped.
+pub fn Scan.has_read(self, block: Size) -> Bool {
+  @covers(block) and @ring[@slot_of(block)].holds(block)
+}
+
 // Whether the block is in the older half of the window.
 pub fn Scan.is_near_back(self, block: Size) -> Bool { -2 * @lead(block) > @reach }
 

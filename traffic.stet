@@ -1,7 +1,8 @@
 // Decides which scan each job rides, which jobs wait, and which read alone.
 //
 // A scan moves when the job at its front asks for a block. If that would leave other riders behind,
-// the job waits for them while it can, and after that the group splits.
+// the job waits for them while it can, and after that the group splits. A thrifty job can wait for
+// all of its allowance, but only does so for a block that it would share.
 
 import idmap { Id, IdMap }
 import ./budget { Budget, Limit }
@@ -16,11 +17,15 @@ fn Lane.other(self) -> Lane {
   if self is :first_scan { :second_scan } else { :first_scan }
 }
 
+// A thrifty job that has run out of allowance acts as an ordinary one.
+pub type Thrift = ordinary | thrifty | ran_out
+
 pub type Rider {
   pub readonly pass: Pass,
   pub readonly allowance: Budget,  // It runs while the job is held back.
   pub readonly lane: Lane?,        // With none, the job reads alone.
-  patience: Budget,                // It runs while the job holds a leader back.
+  patience: Budget,                // It runs while the job holds an ordinary leader back.
+  thrift: Thrift,
 }
 
 // Where a job is to get its next block.
@@ -90,7 +95,13 @@ fn Traffic.group(self, lane: Lane) -> edit Group { @groups[Int(lane)] }
 
 pub fn Traffic.lane_of(self, id: Id<Rider>) -> Lane? { (try @riders.get(id)).lane }
 
-pub fn Traffic.join(edit self, first: Size, end: Size, allowance: Limit) -> Id<Rider> {
+pub fn Traffic.join(
+  edit self,
+  first: Size,
+  end: Size,
+  allowance: Limit,
+  is_thrifty: Bool,
+) -> Id<Rider> {
   require end <= @groups[0].scan.block_count
   claim every other: Id<Rider> {
     other == result or @lane_of(other) == (old self).lane_of(other)
@@ -108,6 +119,7 @@ pub fn Traffic.join(edit self, first: Size, end: Size, allowance: Limit) -> Id<R
     allowance: Budget.new(allowance),
     lane: none,
     patience: Budget.new(@patience),
+    thrift: if is_thrifty { :thrifty } else { :ordinary },
   })
 
   for edit group in @groups { group.next_blocks.push(no_block) }
@@ -249,6 +261,7 @@ pub fn Traffic.decide(edit self, id: Id<Rider>, now: MonotonicTime) -> Decision 
   block = rider.pass.next()
   allowance_left = rider.allowance.left(now)
   own = rider.lane
+  is_thrifty = rider.thrift is :thrifty
 
   if own is some(lane) and @group(lane).scan.covers(block) { return @ride(id, lane, block) }
 
@@ -257,6 +270,7 @@ pub fn Traffic.decide(edit self, id: Id<Rider>, now: MonotonicTime) -> Decision 
   for lane in Lane.all {
     group = @group(lane)
     if group.size == 0 or not group.scan.covers(block) { continue }
+    if is_thrifty and not group.scan.has_read(block) { continue }
     return if group.scan.is_near_back(block) { :go(:scan(lane)) } else { @ride(id, lane, block) }
   }
 
@@ -268,6 +282,8 @@ pub fn Traffic.decide(edit self, id: Id<Rider>, now: MonotonicTime) -> Decision 
   prove any other in @group(lane).next_blocks {
     other != no_block and @scan_of(lane).lead(other) < @scan_of(lane).lead(block)
   }
+
+  if is_thrifty and @be_thrifty(id, lane, block, now) is some(decision) { return decision }
 
   is_leader = block == @group(lane).scan.position
   patience_left = if is_leader {
@@ -313,6 +329,43 @@ fn Traffic.find_scan(edit self, id: Id<Rider>, block: Size) -> Decision {
   }
 
   :go(:alone)
+}
+
+// Decides for a thrifty job that would leave a rider behind, or returns none if the job runs out.
+fn Traffic.be_thrifty(
+  edit self,
+  id: Id<Rider>,
+  lane: Lane,
+  block: Size,
+  now: MonotonicTime,
+) -> Decision? {
+  is_shared = @is_needed_by_another(id, lane, block)
+  edit rider = @riders.at(id)
+
+  // It stays on its scan while it reads alone, since it may yet come to blocks that others need.
+  if not is_shared {
+    rider.patience.reset()
+    return :go(:alone)
+  }
+
+  time = rider.allowance.left(now)
+  if time > 0s {
+    rider.allowance.start(now)
+    return :wait(time)
+  }
+
+  rider.thrift = :ran_out
+  none
+}
+
+// Whether any of the scan's riders but this one has yet to get the block.
+fn Traffic.is_needed_by_another(self, id: Id<Rider>, lane: Lane, block: Size) -> Bool {
+  own = @riders.position_of(id)
+  for at, rider in @riders.values {
+    if rider.pass.needs(block) and rider.lane == lane and at != own { return true }
+  }
+
+  false
 }
 
 // Charges the riders at the very back for holding up a leader. Returns how much longer one of them
@@ -483,13 +536,14 @@ spec fn Traffic.has_same_scans(self, before: Traffic) -> Bool {
   every lane: Lane { identical(@scan_of(lane), before.scan_of(lane)) }
 }
 
-// Whether the job leads its scan and has some allowance left, and would leave behind a rider that
-// isn't yet a persistent laggard. But it needn't wait if the other scan has come by.
+// Whether an ordinary job leads its scan and has some allowance left, and would leave behind a
+// rider that isn't yet a persistent laggard. But it needn't wait if the other scan has come by.
 pub spec fn Traffic.should_wait(self, id: Id<Rider>, now: MonotonicTime) -> Bool {
   rider = @riders.get(id) else return false
   lane = rider.lane else return false
   block = rider.pass.next()
-  block == @scan_of(lane).position
+  rider.thrift is not :thrifty
+    and block == @scan_of(lane).position
     and rider.allowance.left(now) > 0s
     and @has_patience_for(lane, @scan_of(lane).stranded_by(block), now)
     and not @is_passing(lane.other(), block)

@@ -18,6 +18,7 @@ pub type Rider {
   pub readonly lane: Lane?,        // With none, the job reads alone.
   patience: Budget,                // It runs while the job holds a leader back.
   own_buffer: Buffer,              // For the blocks that it reads alone.
+  is_thrifty: Bool,                // It stops being so when it runs out.
 }
 
 // Where a job is to get its next block.
@@ -49,7 +50,13 @@ pub fn Traffic.new(block_count: Size, ring_size: RingSize, patience: Limit) -> T
 
 fn Traffic.group(self, lane: Lane) -> edit Group { @groups[Int(lane)] }
 
-pub fn Traffic.join(edit self, first: Size, end: Size, allowance: Limit) -> Id<Rider> {
+pub fn Traffic.join(
+  edit self,
+  first: Size,
+  end: Size,
+  allowance: Limit,
+  is_thrifty: Bool,
+) -> Id<Rider> {
   lane = @lane_to_join(first, end)
   id = @riders.add(Rider {
     pass: Pass.new(first, end, @group(lane).boarding_point()),
@@ -57,6 +64,7 @@ pub fn Traffic.join(edit self, first: Size, end: Size, allowance: Limit) -> Id<R
     lane: none,
     patience: Budget.new(@patience),
     own_buffer: Buffer.new(),
+    is_thrifty,
   })
 
   if first < end { @move(id, lane) }
@@ -111,6 +119,7 @@ pub fn Traffic.decide(edit self, id: Id<Rider>, now: MonotonicTime) -> Decision 
   block = rider.pass.next()
   allowance_left = rider.allowance.left(now)
   own = rider.lane
+  is_thrifty = rider.is_thrifty
 
   if own is some(lane) and @group(lane).scan.covers(block) { return @ride(id, lane, block) }
 
@@ -119,11 +128,27 @@ pub fn Traffic.decide(edit self, id: Id<Rider>, now: MonotonicTime) -> Decision 
   for lane in Lane.all {
     group = @group(lane)
     if group.size == 0 or not group.scan.covers(block) { continue }
+    if is_thrifty and not group.scan.has_read(block) { continue }
     return if group.scan.is_near_back(block) { :go(:scan(lane)) } else { @ride(id, lane, block) }
   }
 
   lane = own else return @find_scan(id, block)
   if not @would_strand_any(lane, block) { return @ride(id, lane, block) }
+
+  if is_thrifty {
+    // The job itself is one of those that need the block.
+    if @riders.values.count(each => each.lane == lane and each.pass.needs(block)) == 1 {
+      @riders.at(id).patience.reset()
+      return :go(:alone)
+    }
+
+    if allowance_left > 0s {
+      @riders.at(id).allowance.start(now)
+      return :wait(allowance_left)
+    }
+
+    @riders.at(id).is_thrifty = false
+  }
 
   is_leader = block == @group(lane).scan.position
   patience_left = if is_leader { @blame_laggards(lane, now) } else { @await_scan(lane, block, now) }

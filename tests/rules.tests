@@ -3,7 +3,7 @@
 
 import carousel { Block, Job, Request, Scanner, Settings }
 import random
-import ../helpers { ReadError, WatchedFile, at, file_bytes }
+import ../helpers { Kinds, ReadError, WatchedFile, at, file_bytes }
 
 const block_size = 3
 
@@ -25,8 +25,8 @@ type World {
   laggards_moved: Size = 0,
 }
 
-fn World.join(edit self, first: Size, end: Size, allowance: Duration) {
-  job = @scanner.join(Request { allowance, first_block: first, end_block: end })
+fn World.join(edit self, first: Size, end: Size, allowance: Duration, is_thrifty: Bool) {
+  job = @scanner.join(Request { allowance, first_block: first, end_block: end, is_thrifty })
   unseen = Set.of(List.filled_by(end - first, i => first + i))
   @accounts.push(Account { job, unseen, range_size: end - first, allowance })
 }
@@ -104,7 +104,7 @@ fn World.finish(edit self) {
   }
 }
 
-fn play(seed: u64, max_blocks: Size, steps: Size) {
+fn play(seed: u64, max_blocks: Size, steps: Size, kinds: Kinds) {
   var rng = random.new(seed)
   limits = [0s, 1ms, 5ms, 40ms, 1h]
   byte_count = rng.below(max_blocks * block_size + 1)
@@ -121,7 +121,7 @@ fn play(seed: u64, max_blocks: Size, steps: Size) {
       a = rng.below(block_count + 1)
       b = rng.below(block_count + 1)
       (first, end) = if rng.below(2) == 0 { (0, block_count) } else { (min(a, b), max(a, b)) }
-      world.join(first, end, limits[rng.below(5)])
+      world.join(first, end, limits[rng.below(5)], kinds.draw(edit rng))
     } else if choice == 10 {
       world.leave(rng.below(job_count))
     } else if 10 < choice < 25 {
@@ -135,8 +135,10 @@ fn play(seed: u64, max_blocks: Size, steps: Size) {
   world.finish()
 }
 
-test "the rules hold on a file about the size of the ring" (seed: u64) { play(seed, 12, 300) }
+test "the rules hold on a file about the size of the ring" (seed: u64) {
+  for kinds in Kinds.all { play(seed, 12, 300, kinds) }
+}
 
 test "the rules hold on a file many times the size of the ring" (seed: u64) {
-  play(seed, 120, 1500)
+  for kinds in Kinds.all { play(seed, 120, 1500, kinds) }
 }

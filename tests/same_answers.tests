@@ -5,7 +5,7 @@ import idmap { Id }
 import random
 import ../buffer { Buffer }
 import ../carousel { Job, Report, Request, Scanner, Settings, Step }
-import ../helpers { ReadError, WatchedFile, at }
+import ../helpers { Kinds, ReadError, WatchedFile, at }
 import ./plain_traffic { Rider, Traffic }
 
 const block_size = 2
@@ -47,9 +47,9 @@ fn Twins.new(file: WatchedFile, settings: Settings) -> Twins {
   }
 }
 
-fn Twins.join(edit self, first: Size, end: Size, allowance: Duration) {
-  job = @tuned.join(Request { allowance, first_block: first, end_block: end })
-  @jobs.push((job, @plain.traffic.join(first, end, allowance)))
+fn Twins.join(edit self, first: Size, end: Size, allowance: Duration, is_thrifty: Bool) {
+  job = @tuned.join(Request { allowance, first_block: first, end_block: end, is_thrifty })
+  @jobs.push((job, @plain.traffic.join(first, end, allowance, is_thrifty)))
 }
 
 fn Twins.leave(edit self, index: Size) {
@@ -89,7 +89,7 @@ fn Twins.compare(self) {
   expect @jobs.all(((job, id)) => @tuned.lane_of(job) == @plain.traffic.riders.at(id).lane)
 }
 
-fn play(seed: u64, max_blocks: Size, max_jobs: Size, steps: Size) {
+fn play(seed: u64, max_blocks: Size, max_jobs: Size, steps: Size, kinds: Kinds) {
   var rng = random.new(seed)
   limits = [0s, 1ms, 5ms, 40ms, 1h]
   var twins = Twins.new(
@@ -105,7 +105,7 @@ fn play(seed: u64, max_blocks: Size, max_jobs: Size, steps: Size) {
     if job_count == 0 or (choice < 20 and job_count < job_limit) {
       (a, b) = (rng.below(block_count + 1), rng.below(block_count + 1))
       (first, end) = if rng.below(4) == 0 { (0, block_count) } else { (min(a, b), max(a, b)) }
-      twins.join(first, end, limits[rng.below(5)])
+      twins.join(first, end, limits[rng.below(5)], kinds.draw(edit rng))
     } else if choice == 20 {
       twins.leave(rng.below(job_count))
     } else if 20 < choice < 30 {
@@ -118,17 +118,22 @@ fn play(seed: u64, max_blocks: Size, max_jobs: Size, steps: Size) {
   }
 }
 
-test "they agree on a file about the size of the ring" (seed: u64) { play(seed, 20, 8, 300) }
+test "they agree on a file about the size of the ring" (seed: u64) {
+  for kinds in Kinds.all { play(seed, 20, 8, 300, kinds) }
+}
 
-test "they agree on a larger file, with many jobs" (seed: u64) { play(seed, 150, 80, 1500) }
+test "they agree on a larger file, with many jobs" (seed: u64) {
+  for kinds in Kinds.all { play(seed, 150, 80, 1500, kinds) }
+}
 
 test "they agree on a night's small reports, with 200 under way at a time" {
+  kinds = each(Kinds.all)
   var rng = random.new(1), started = 0, round = 0
   var twins = Twins.new(WatchedFile { byte_count: block_size << 20 }, Settings { block_size })
   while started < 400 or not twins.jobs.is_empty() {
     while started < 400 and twins.jobs.size < 200 {
       end = (1 << 20) - rng.below(900)
-      twins.join(end - 8 - rng.below(120), end, 1m)
+      twins.join(end - 8 - rng.below(120), end, 1m, kinds.draw(edit rng))
       started += 1
     }
 

@@ -5,9 +5,10 @@ import ../helpers { at }
 
 const block_count = 10_000
 const settings = Settings { block_size: 1, ring_size: 16, patience: 100ms }
+const thrifty = Request { allowance: 1h, is_thrifty: true }
 
 // A job's pace is the time from getting a block to asking for the next.
-data Plan { pace: Duration, request: Request = Request { allowance: 1h }, joins_at: Duration = 0s }
+data Plan { pace: Duration, request: Request = thrifty, joins_at: Duration = 0s }
 
 data Trip {
   job: Job? = none,
@@ -71,7 +72,11 @@ fn run(plans: [Plan]) -> Outcome {
 }
 
 fn part(pace: Duration, first_block: Int, end_block: Int) -> Plan {
-  Plan { pace, request: Request { allowance: 1h, first_block, end_block } }
+  Plan { pace, request: Request { ..thrifty, first_block, end_block } }
+}
+
+fn ordinary(plan: Plan) -> Plan {
+  Plan { ..plan, request: Request { ..plan.request, is_thrifty: false } }
 }
 
 fn close_speeds() -> List<Plan> { List.filled_by(10, k => Plan { pace: 1ms + k * 100us }) }
@@ -81,11 +86,15 @@ fn overlapping() -> List<Plan> {
 }
 
 fn one_urgent() -> List<Plan> {
-  [Plan { pace: 2ms }, Plan { pace: 3ms }, Plan { pace: 4ms }, Plan { pace: 1ms }]
+  [Plan { pace: 2ms }, Plan { pace: 3ms }, Plan { pace: 4ms }, ordinary(Plan { pace: 1ms })]
 }
 
 fn one_short_allowance() -> List<Plan> {
-  [Plan { pace: 1ms, request: Request { allowance: 2s } }, Plan { pace: 2ms }, Plan { pace: 3ms }]
+  [
+    Plan { pace: 1ms, request: Request { ..thrifty, allowance: 2s } },
+    Plan { pace: 2ms },
+    Plan { pace: 3ms },
+  ]
 }
 
 fn one_late() -> List<Plan> {
@@ -101,5 +110,33 @@ test "ordinary jobs of mixed speeds share little" {
     (one_late(), 29_784),
   )
 
-  expect run(plans).summary.disk_reads == reads
+  expect run(plans.map(ordinary)).summary.disk_reads == reads
+}
+
+test "ten thrifty jobs within 2x of each other's speed cost one pass" {
+  Outcome { trips, summary } = run(close_speeds())
+  expect summary == Summary { jobs: 10, blocks_delivered: 100_000, disk_reads: 10_000 }
+  expect 8900ms <= trips[0].held_back <= 9s and trips[9].held_back == 0s
+}
+
+test "thrifty jobs whose ranges overlap cost one read for each block" {
+  summary = run(overlapping()).summary
+  expect summary.blocks_delivered == 40_000 and summary.disk_reads == 9600
+}
+
+test "thrifty jobs whose ranges are apart never wait" {
+  Outcome { trips, summary } =
+    run([part(1ms, 0, 2000), part(3ms, 4000, 6000), part(2ms, 7000, 9000)])
+  expect trips.all(trip => trip.waits == 0) and summary.disk_reads == 6000
+}
+
+test "an ordinary job is only briefly slowed by thrifty ones, which go on sharing" {
+  Outcome { trips, summary } = run(one_urgent())
+  expect trips[3].held_back <= 500ms and summary.disk_reads <= 20_100
+  expect summary.laggards_moved == 3
+}
+
+test "a late thrifty job joins where the scan is, and wraps" {
+  Outcome { trips, summary } = run(one_late())
+  expect 4980 <= trips[2].blocks[0] <= 5020 and summary.disk_reads <= 15_100
 }

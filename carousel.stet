@@ -60,6 +60,7 @@ pub data Summary {
   laggards_moved: Size = 0,
   blocks_delivered: Size = 0,
   disk_reads: Size = 0,
+  ran_out: Size = 0,  // The thrifty jobs that would have waited, but had no allowance left.
 }
 
 // Without sharing, each block that was delivered would have been a read.
@@ -67,13 +68,15 @@ pub fn Summary.reads_saved(self) -> Int { @blocks_delivered - @disk_reads }
 
 Summary is Shown {
   fn text(self) -> Text {
-    """
+    lines = """
       jobs              {@jobs.with_commas()}
       laggards moved    {@laggards_moved.with_commas()}
       blocks delivered  {@blocks_delivered.with_commas()}
       disk reads        {@disk_reads.with_commas()}
       reads saved       {@reads_saved().with_commas()}
       """
+
+    if @ran_out == 0 { lines } else { "{lines}\nran out           {@ran_out.with_commas()}" }
   }
 }
 
@@ -102,11 +105,13 @@ pub type Scanner<F: Source> {
   // Sharing never costs more reads than reading alone would.
   claim @summary.disk_reads <= @summary.blocks_delivered
   claim @summary.laggards_moved == @traffic.laggards_moved
+  claim @summary.ran_out == @traffic.ran_out
   claim @block_count == @traffic.block_count()
   claim every method { @ring_buffer_count() == (old self).ring_buffer_count() }
 
 pub fn Scanner.new(take source: F, settings: Settings = Settings {}) -> Scanner<F> {
-  claim result.summary == Summary { jobs: 0, laggards_moved: 0, blocks_delivered: 0, disk_reads: 0 }
+  claim result.summary
+    == Summary { jobs: 0, laggards_moved: 0, blocks_delivered: 0, disk_reads: 0, ran_out: 0 }
   claim result.ring_buffer_count() <= 2 * settings.ring_size
   claim result.warms_buffers == settings.warms_buffers
 
@@ -187,11 +192,14 @@ internal inline fn Scanner.next_using(
   if pass.is_done() { return :done(@leave(job, now())) }
 
   route = @traffic.follow(job.id) else match @traffic.decide(job.id, now()) {
-    :go(route) => route
+    :go(route) => {
+      @summary.laggards_moved = @traffic.laggards_moved
+      @summary.ran_out = @traffic.ran_out
+      route
+    }
     :wait(time) => return :wait(time)
   }
 
-  @summary.laggards_moved = @traffic.laggards_moved
   prove @keeps_bytes(none, old self)
   block = @deliver(route, pass.next(), edit brought)
   @traffic.advance(job.id)

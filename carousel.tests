@@ -362,3 +362,59 @@ test "a thrifty job that's moved is counted, and stays thrifty" {
   expect scanner.take_blocks(laggards[0], 9) == [0, 1, 2, 3]
   expect scanner.next(laggards[0], at(1m)) is :wait(time) and time == 59m
 }
+
+test "a thrifty job is counted once, when it would first have waited with no allowance left" {
+  var scanner = scanner_of(100)
+  allowance = each(0s, 5ms)
+  laggard = scanner.join(patient)
+  leader = scanner.join(Request { ..thrifty, allowance })
+  expect scanner.take_blocks(leader, 4).size == 4
+  if allowance > 0s {
+    expect scanner.next(leader, at(0s)) is :wait(time) and time == allowance
+  }
+
+  _ = scanner.take_blocks(laggard, 1, allowance)
+  expect scanner.take_blocks(leader, 1, allowance) == [4] and scanner.summary.ran_out == 0
+  expect scanner.take_blocks(leader, 1, allowance) == [5] and scanner.summary.ran_out == 1
+  expect scanner.lane_of(laggard) == :second_scan
+
+  // It leaves a second job behind.
+  _ = scanner.join(Request { allowance: 1h, first_block: 5 })
+  expect scanner.take_blocks(leader, 50, allowance).size == 50
+  expect scanner.summary.laggards_moved == 2 and scanner.summary.ran_out == 1
+}
+
+test "a thrifty job with no allowance doesn't run out over blocks that only it needs" {
+  var scanner = scanner_of(100)
+  _ = scanner.join(Request { ..thrifty, end_block: 10 })
+  _ = scanner.join(Request { ..thrifty, first_block: 50 })
+  job = scanner.join(Request { ..thrifty, allowance: 0s, first_block: 40 })
+  expect scanner.take_blocks(job, 10).size == 10 and scanner.summary.ran_out == 0
+  expect scanner.take_blocks(job, 1) == [50] and scanner.summary.ran_out == 1
+}
+
+test "a job that runs out is counted even if its read then fails" {
+  var scanner = scanner_of(100)
+  _ = scanner.join(patient)
+  job = scanner.join(Request { ..thrifty, allowance: 0s, first_block: 40 })
+  scanner.file.is_broken = true
+  expect scanner.next(job, at(0s)) fails ReadError { offset: 40 }
+  expect scanner.summary.ran_out == 1
+}
+
+test "a thrifty job's allowance can be as long as forever" {
+  var scanner = scanner_of(100)
+  _ = scanner.join(patient)
+  leader = scanner.join(Request { ..thrifty, allowance: forever })
+  expect scanner.take_blocks(leader, 9) == [0, 1, 2, 3]
+  expect scanner.take_blocks(leader, 9, 3650 * 24h) == [] and scanner.summary.ran_out == 0
+}
+
+expect "{Summary { jobs: 2000, blocks_delivered: 5, disk_reads: 4, ran_out: 1200 }}" == """
+  jobs              2,000
+  laggards moved    0
+  blocks delivered  5
+  disk reads        4
+  reads saved       1
+  ran out           1,200
+  """

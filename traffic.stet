@@ -50,6 +50,7 @@ type Group {
 pub type Traffic {
   pub readonly riders: IdMap<Rider>,
   pub readonly laggards_moved: Size,
+  pub readonly ran_out: Size,
   groups: [Group; 2],
   patience: Limit,
 
@@ -85,6 +86,7 @@ pub fn Traffic.new(block_count: Size, ring_size: RingSize, patience: Limit) -> T
   Traffic {
     riders: IdMap.new(),
     laggards_moved: 0,
+    ran_out: 0,
     groups: [group, group],
     patience,
     spare: Buffer.new(),
@@ -355,6 +357,7 @@ fn Traffic.be_thrifty(
   }
 
   rider.thrift = :ran_out
+  @ran_out += 1
   none
 }
 

@@ -39,13 +39,14 @@ type Group {
 pub type Traffic {
   pub readonly riders: IdMap<Rider>,
   pub readonly laggards_moved: Size,
+  pub readonly ran_out: Size,
   groups: [Group; 2],
   patience: Limit,
 }
 
 pub fn Traffic.new(block_count: Size, ring_size: RingSize, patience: Limit) -> Traffic {
   group = Group { scan: Scan.new(block_count, ring_size), size: 0, patience: Budget.new(patience) }
-  Traffic { riders: IdMap.new(), laggards_moved: 0, groups: [group, group], patience }
+  Traffic { riders: IdMap.new(), laggards_moved: 0, ran_out: 0, groups: [group, group], patience }
 }
 
 fn Traffic.group(self, lane: Lane) -> edit Group { @groups[Int(lane)] }
@@ -148,6 +149,7 @@ pub fn Traffic.decide(edit self, id: Id<Rider>, now: MonotonicTime) -> Decision 
     }
 
     @riders.at(id).is_thrifty = false
+    @ran_out += 1
   }
 
   is_leader = block == @group(lane).scan.position

@@ -86,6 +86,7 @@ fn Twins.ask(edit self, index: Size, brings_buffer: Bool = false) {
 fn Twins.compare(self) {
   expect @tuned.file.attempts == @plain.file.attempts
   expect @tuned.summary.laggards_moved == @plain.traffic.laggards_moved
+  expect @tuned.summary.ran_out == @plain.traffic.ran_out
   expect @jobs.all(((job, id)) => @tuned.lane_of(job) == @plain.traffic.riders.at(id).lane)
 }
 

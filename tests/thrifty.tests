@@ -139,4 +139,19 @@ test "an ordinary job is only briefly slowed by thrifty ones, which go on sharin
 test "a late thrifty job joins where the scan is, and wraps" {
   Outcome { trips, summary } = run(one_late())
   expect 4980 <= trips[2].blocks[0] <= 5020 and summary.disk_reads <= 15_100
+  expect "{summary}".lines().size == 5
+}
+
+test "a job that runs out is counted, and the others go on sharing" {
+  Outcome { trips, summary } = run(one_short_allowance())
+  expect trips[0].held_back == 2s and summary.disk_reads <= 19_100
+  expect "{summary}".lines().last() == "ran out           1"
+}
+
+test "a stuck job costs a thrifty one its whole allowance" {
+  stuck = ordinary(Plan { pace: forever })
+  Outcome { trips, summary } =
+    run([Plan { pace: 1ms, request: Request { ..thrifty, allowance: 5s } }, stuck])
+  expect trips[0].held_back == 5s and trips[0].blocks.size == 10_000 and trips[1].blocks == [0]
+  expect summary.disk_reads == 10_000 and summary.ran_out == 1
 }

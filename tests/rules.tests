@@ -10,8 +10,11 @@ const block_size = 3
 type Account {
   job: Job,
   unseen: Set<Int>,
+  first: Size,
   range_size: Size,
   allowance: Duration,
+  is_thrifty: Bool,
+  latest: Size? = none,  // The last block that it got.
   held_back: Duration = 0s,
   waiting_since: Duration? = none,
 }
@@ -28,12 +31,15 @@ type World {
 fn World.join(edit self, first: Size, end: Size, allowance: Duration, is_thrifty: Bool) {
   job = @scanner.join(Request { allowance, first_block: first, end_block: end, is_thrifty })
   unseen = Set.of(List.filled_by(end - first, i => first + i))
-  @accounts.push(Account { job, unseen, range_size: end - first, allowance })
+  @accounts.push(Account { job, unseen, first, range_size: end - first, allowance, is_thrifty })
 }
 
 fn Account.stop_waiting(edit self, now: Duration) {
   if @waiting_since.take() is some(since) { @held_back += now - since }
 }
+
+// Blocks come in order, so this is known once the job has had one.
+fn Account.next_block(self) -> Size? { @first + ((try @latest) + 1 - @first) % @range_size }
 
 fn World.leave(edit self, index: Size) {
   var account = @accounts.remove(index)
@@ -48,6 +54,13 @@ fn World.ask(edit self, index: Size) -> Bool {
   var others = @accounts.map(account => (account.job, @scanner.lane_of(account.job)))
   _ = others.remove(index)
   has_moved = @check_step(index)
+
+  // A thrifty job waits only for a block that another job needs too.
+  if not has_moved
+      and @accounts[index].is_thrifty
+      and @accounts[index].next_block() is some(block) {
+    expect @accounts.count(account => account.unseen.has(block)) > 1
+  }
 
   // Only a laggard changes scans in another job's call.
   @laggards_moved += others.count(((job, lane)) => @scanner.lane_of(job) != lane)
@@ -65,6 +78,8 @@ fn World.check_step(edit self, index: Size) -> Bool {
   match step {
     :block(block) => {
       expect account.unseen.has(block.number)
+      expect account.next_block() is none or account.next_block() == block.number
+      account.latest = block.number
       _ = account.unseen.swap_remove(block.number)
       expect reads == [] or reads == [block.number * block_size]
       @blocks_delivered += 1

@@ -1,0 +1,91 @@
+// Thrifty jobs that start together cost one pass, whatever their speeds and ranges. These tests use
+// only what the package's users can see.
+
+import carousel { Job, Request, Scanner, Settings, SimulatedFile }
+import random
+import ../helpers { at }
+
+type Tested = Scanner<SimulatedFile>
+
+fn draw_range(edit rng: random.Rng, block_count: Size, allowance: Duration) -> Request {
+  (a, b) = (rng.below(block_count + 1), rng.below(block_count + 1))
+  (first_block, end_block) = match rng.below(5) {
+    0 => (0, block_count)
+    1 => (a, min(a + 3, block_count))
+    else => (min(a, b), max(a, b))
+  }
+
+  Request { allowance, first_block, end_block, is_thrifty: true }
+}
+
+// Leaves the scans anywhere, with old blocks in their rings.
+fn use_and_leave(edit scanner: Tested, edit rng: random.Rng) {
+  jobs = List.filled_by(rng.below(3), _ => {
+    scanner.join(Request { ..draw_range(edit rng, scanner.block_count, 0s), is_thrifty: false })
+  })
+
+  for job in jobs {
+    var is_done = false
+    for _ in 0..rng.below(scanner.block_count + 1) {
+      is_done = is_done or scanner.next(job, at(0s)) is :done(_)
+    }
+
+    if not is_done { _ = scanner.leave(job, at(0s)) }
+  }
+}
+
+// Has the jobs all join, and then ask in bursts, some far more often than others.
+fn finish(edit scanner: Tested, edit rng: random.Rng, requests: [Request]) {
+  var jobs = requests.map(request => scanner.join(request)), now = 0s
+  rng.shuffle(edit jobs)
+  while not jobs.is_empty() {
+    index = min(rng.below(jobs.size), rng.below(jobs.size))
+    for _ in 0..=rng.below(8) {
+      now += rng.below(3) * 1ms
+      match scanner.next(jobs[index], at(now)) {
+        :block(_) => {}
+        :wait(_) => break
+        :done(_) => {
+          _ = jobs.remove(index)
+          break
+        }
+      }
+    }
+  }
+}
+
+fn blocks_asked_for(requests: [Request], block_count: Size) -> Size {
+  List.filled_by(block_count, block => block).count(block => {
+    requests.any(request => request.first_block <= block < (request.end_block else block_count))
+  })
+}
+
+fn play(seed: u64, max_blocks: Size) {
+  var rng = random.new(seed)
+  block_count = rng.below(max_blocks + 1)
+  settings = Settings { block_size: 1, ring_size: 2 + rng.below(7), patience: rng.below(3) * 1ms }
+  var scanner = Scanner.new(SimulatedFile.new(block_count), settings)
+  use_and_leave(edit scanner, edit rng)
+  earlier_reads = scanner.summary.disk_reads
+
+  // A job with no allowance is covered too, if it never needs any.
+  requests = List.filled_by(1 + rng.below(8), _ => {
+    allowance = if rng.below(10) == 0 { 0s } else { 1h }
+    draw_range(edit rng, block_count, allowance)
+  })
+
+  finish(edit scanner, edit rng, requests)
+  expect scanner.summary.ran_out <= requests.count(request => request.allowance == 0s)
+  if scanner.summary.ran_out == 0 {
+    expect scanner.summary.disk_reads - earlier_reads
+      <= blocks_asked_for(requests, block_count) + settings.ring_size
+  }
+}
+
+test "they cost one pass of a file about the size of the ring" (seed: u64) {
+  for round in 0..10 { play(seed +% u64(round), 20) }
+}
+
+test "they cost one pass of a file many times the size of the ring" (seed: u64) {
+  for round in 0..10 { play(seed +% u64(round), 200) }
+}

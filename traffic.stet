@@ -273,7 +273,8 @@ pub fn Traffic.decide(edit self, id: Id<Rider>, now: MonotonicTime) -> Decision 
     group = @group(lane)
     if group.size == 0 or not group.scan.covers(block) { continue }
     if is_thrifty and not group.scan.has_read(block) { continue }
-    return if group.scan.is_near_back(block) { :go(:scan(lane)) } else { @ride(id, lane, block) }
+    keeps_off = group.scan.is_near_back(block) or (is_thrifty and @would_part_thrifty(lane))
+    return if keeps_off { :go(:scan(lane)) } else { @ride(id, lane, block) }
   }
 
   lane = own else return @find_scan(id, block)
@@ -300,7 +301,12 @@ pub fn Traffic.decide(edit self, id: Id<Rider>, now: MonotonicTime) -> Decision 
     return :wait(time)
   }
 
-  if is_leader and @move_laggards(lane) { @ride(id, lane, block) } else { @find_scan(id, block) }
+  has_run_out = @riders.at(id).thrift is :ran_out
+  if is_leader and @move_laggards(lane, has_run_out) {
+    @ride(id, lane, block)
+  } else {
+    @find_scan(id, block)
+  }
 }
 
 fn Traffic.ride(edit self, id: Id<Rider>, lane: Lane, block: Size) -> Decision {
@@ -371,6 +377,16 @@ fn Traffic.is_needed_by_another(self, id: Id<Rider>, lane: Lane, block: Size) ->
   false
 }
 
+// Whether a thrifty job that changed to this scan would be leaving other thrifty jobs, to follow
+// one that has run out. It would then be making reads for itself once that one had finished.
+fn Traffic.would_part_thrifty(self, lane: Lane) -> Bool {
+  @ran_out > 0 and @count_on(lane, :ran_out) > 0 and @count_on(lane.other(), :thrifty) > 1
+}
+
+fn Traffic.count_on(self, lane: Lane, thrift: Thrift) -> Size {
+  @riders.values.count(rider => rider.lane == lane and rider.thrift == thrift)
+}
+
 // Charges the riders at the very back for holding up a leader. Returns how much longer one of them
 // may do so, which is 0s once all of them count as persistent.
 fn Traffic.blame_laggards(
@@ -431,8 +447,9 @@ fn Traffic.await_scan(
 }
 
 // Moves the riders near the back of a scan to the other scan. But if that's in use, they may well
-// end up reading alone. Then this does nothing and returns false if they outnumber the rest.
-fn Traffic.move_laggards(edit self, lane: Lane) -> Bool {
+// end up reading alone. Then this does nothing and returns false if they outnumber the rest. It
+// does the same for a leader that has run out, if the move would part the scan's thrifty riders.
+fn Traffic.move_laggards(edit self, lane: Lane, has_run_out: Bool) -> Bool {
   claim every id: Id<Rider> { @is_unchanged(id, old self) }
 
   scan = @group(lane).scan
@@ -444,6 +461,10 @@ fn Traffic.move_laggards(edit self, lane: Lane) -> Bool {
   }
 
   if @group(lane.other()).size > 0 and 2 * laggards.size > @group(lane).size { return false }
+  if has_run_out {
+    thrifty_laggards = laggards.count(((_, id)) => @riders.at(id).thrift is :thrifty)
+    if 0 < thrifty_laggards < @count_on(lane, :thrifty) { return false }
+  }
 
   // The hindmost goes first, so that a free scan starts where that one is.
   laggards.sort_by(((lead, _)) => lead)

@@ -34,24 +34,28 @@ fn use_and_leave(edit scanner: Tested, edit rng: random.Rng) {
   }
 }
 
-// Has the jobs all join, and then ask in bursts, some far more often than others.
-fn finish(edit scanner: Tested, edit rng: random.Rng, requests: [Request]) {
-  var jobs = requests.map(request => scanner.join(request)), now = 0s
-  rng.shuffle(edit jobs)
-  while not jobs.is_empty() {
-    index = min(rng.below(jobs.size), rng.below(jobs.size))
+data Runner { job: Job, has_run_out: Bool = false }
+
+// Has the jobs all join, and then ask in bursts, some far more often than others. Returns how many
+// reads were made by jobs that hadn't run out.
+fn thrifty_reads(edit scanner: Tested, edit rng: random.Rng, requests: [Request]) -> Int {
+  var runners = requests.map(request => Runner { job: scanner.join(request) }), now = 0s, reads = 0
+  rng.shuffle(edit runners)
+  while not runners.is_empty() {
+    index = min(rng.below(runners.size), rng.below(runners.size))
     for _ in 0..=rng.below(8) {
       now += rng.below(3) * 1ms
-      match scanner.next(jobs[index], at(now)) {
-        :block(_) => {}
-        :wait(_) => break
-        :done(_) => {
-          _ = jobs.remove(index)
-          break
-        }
-      }
+      edit runner = runners[index]
+      before = scanner.summary
+      step = scanner.next(runner.job, at(now))
+      if scanner.summary.ran_out > before.ran_out { runner.has_run_out = true }
+      if not runner.has_run_out { reads += scanner.summary.disk_reads - before.disk_reads }
+      if step is :done(_) { _ = runners.remove(index) }
+      if step is not :block(_) { break }
     }
   }
+
+  reads
 }
 
 fn blocks_asked_for(requests: [Request], block_count: Size) -> Size {
@@ -66,20 +70,24 @@ fn play(seed: u64, max_blocks: Size) {
   settings = Settings { block_size: 1, ring_size: 2 + rng.below(7), patience: rng.below(3) * 1ms }
   var scanner = Scanner.new(SimulatedFile.new(block_count), settings)
   use_and_leave(edit scanner, edit rng)
-  earlier_reads = scanner.summary.disk_reads
+  before = scanner.summary
 
-  // A job with no allowance is covered too, if it never needs any.
+  allowances = if rng.below(2) == 0 { [1h, 1h, 1h, 1h] } else { [0s, 30ms, 1h, 1h] }
   requests = List.filled_by(1 + rng.below(8), _ => {
-    allowance = if rng.below(10) == 0 { 0s } else { 1h }
+    allowance = allowances[rng.below(4)]
     draw_range(edit rng, block_count, allowance)
   })
 
-  finish(edit scanner, edit rng, requests)
-  expect scanner.summary.ran_out <= requests.count(request => request.allowance == 0s)
+  reads = thrifty_reads(edit scanner, edit rng, requests)
+  one_pass = blocks_asked_for(requests, block_count) + settings.ring_size
+  expect scanner.summary.ran_out <= requests.count(request => request.allowance < 1h)
   if scanner.summary.ran_out == 0 {
-    expect scanner.summary.disk_reads - earlier_reads
-      <= blocks_asked_for(requests, block_count) + settings.ring_size
+    expect scanner.summary.disk_reads - before.disk_reads <= one_pass
   }
+
+  // The others go on sharing if some run out, though one that's moved leaves its ring behind.
+  expect reads
+    <= one_pass + settings.ring_size * (scanner.summary.laggards_moved - before.laggards_moved)
 }
 
 test "they cost one pass of a file about the size of the ring" (seed: u64) {

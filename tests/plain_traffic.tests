@@ -19,6 +19,7 @@ pub type Rider {
   patience: Budget,                // It runs while the job holds a leader back.
   own_buffer: Buffer,              // For the blocks that it reads alone.
   is_thrifty: Bool,                // It stops being so when it runs out.
+  has_run_out: Bool = false,
 }
 
 // Where a job is to get its next block.
@@ -130,6 +131,12 @@ pub fn Traffic.decide(edit self, id: Id<Rider>, now: MonotonicTime) -> Decision 
     group = @group(lane)
     if group.size == 0 or not group.scan.covers(block) { continue }
     if is_thrifty and not group.scan.has_read(block) { continue }
+    if is_thrifty
+        and @riders.values.any(each => each.lane == lane and each.has_run_out)
+        and @riders.values.count(each => each.lane == own and each.is_thrifty) > 1 {
+      return :go(:scan(lane))
+    }
+
     return if group.scan.is_near_back(block) { :go(:scan(lane)) } else { @ride(id, lane, block) }
   }
 
@@ -149,6 +156,7 @@ pub fn Traffic.decide(edit self, id: Id<Rider>, now: MonotonicTime) -> Decision 
     }
 
     @riders.at(id).is_thrifty = false
+    @riders.at(id).has_run_out = true
     @ran_out += 1
   }
 
@@ -160,6 +168,7 @@ pub fn Traffic.decide(edit self, id: Id<Rider>, now: MonotonicTime) -> Decision 
     return :wait(time)
   }
 
+  if @riders.at(id).has_run_out and @would_split_thrifty(lane) { return @find_scan(id, block) }
   if is_leader and @move_laggards(lane) { @ride(id, lane, block) } else { @find_scan(id, block) }
 }
 
@@ -249,6 +258,13 @@ fn Traffic.move_laggards(edit self, lane: Lane) -> Bool {
   for (_, id) in laggards { @move(id, other_lane(lane)) }
   @laggards_moved += laggards.size
   true
+}
+
+// Whether some of the scan's thrifty riders are near its back, and some aren't.
+fn Traffic.would_split_thrifty(self, lane: Lane) -> Bool {
+  thrifty = @riders.values.filter(rider => rider.lane == lane and rider.is_thrifty)
+  is_behind = thrifty.map(rider => @group(lane).scan.is_near_back(rider.pass.next()))
+  is_behind.has(true) and is_behind.has(false)
 }
 
 // Puts a job on a scan, or on neither. A scan that had no riders goes straight to the job.

@@ -155,3 +155,14 @@ test "a stuck job costs a thrifty one its whole allowance" {
   expect trips[0].held_back == 5s and trips[0].blocks.size == 10_000 and trips[1].blocks == [0]
   expect summary.disk_reads == 10_000 and summary.ran_out == 1
 }
+
+test "a short job that runs out doesn't cost the others a second pass" {
+  first_block = each(0, 50)  // It leads the group, or its range is further on.
+  short = Plan {
+    pace: 1ms,
+    request: Request { ..thrifty, allowance: 0s, first_block, end_block: 500 },
+  }
+
+  summary = run([short, Plan { pace: 1ms }, Plan { pace: 3ms }]).summary
+  expect summary.ran_out == 1 and summary.disk_reads <= 10_500
+}

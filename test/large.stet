@@ -38,10 +38,10 @@ fn main() {
     Request { allowance: 0s, first_block: 100, end_block: 9000 },
   ]
 
-  for warms_buffers in [false, true] {
+  for (warms_buffers, is_thrifty) in [(false, false), (true, false), (false, true), (true, true)] {
     with Scans =
         riding.share(Scanner.new(SimulatedFile.new(file_size), Settings { warms_buffers })) {
-      _ = cores.map(requests, check_job)
+      _ = cores.map(requests, request => check_job(Request { ..request, is_thrifty }))
       Console.print("{Scans.summary()}")
     }
   }

@@ -214,3 +214,42 @@ test "a job that was left on the scanner before it was shared holds nobody up" {
     expect run(patient, 50, 0ms).held_back == 0s and Scans.summary().laggards_moved == 0
   }
 }
+
+test "thrifty jobs of mixed speeds share one pass, as tasks or on several cores" {
+  sim.set_max_delay(0ms)
+  (on_cores, gap) = (each(false, true), each(0ms, 16ms))
+  chosen = Settings { ..settings, ring_size: 16 }
+  with CoreScans = share(Scanner.new(SimulatedFile.new(4 * 10_000), chosen)) {
+    turns = [0, 1, 2, 3]
+    trips = if on_cores {
+      cores.map(turns, turn => run_thrifty(turn * gap, (1 + turn) * 1ms))
+    } else {
+      tasks.map(turns, turn => run_thrifty(turn * gap, (1 + turn) * 1ms))
+    }
+
+    expect trips.all(seen => seen.sorted() == List.filled_by(1000, number => number))
+    expect CoreScans.summary().laggards_moved == 0 and CoreScans.summary().disk_reads <= 1100
+  }
+}
+
+// Returns the blocks that the job got.
+fn run_thrifty(delay: Duration, pace: Duration) -> List<Int> {
+  _ = tasks.sleep(delay)
+  var seen = List<Int>()
+  _ = ride(CoreScans, Request { allowance: 1h, end_block: 1000, is_thrifty: true }, block => {
+    seen.push(block.number)
+    _ = tasks.sleep(pace)
+  })
+
+  seen
+}
+
+test "a thrifty job that's stuck behind another waits for its allowance, and then runs out" {
+  sim.set_max_delay(0ms)
+  (allowance, waited) = each((0s, 0ms), (999us, 0ms), (1999us, 1ms), (5s, 5s))
+  with Scans = scans_of(50) {
+    request = Request { allowance, is_thrifty: true }
+    (_, leader) = tasks.all(() => run(patient, 50, 1m), () => run(request, 50, 0ms))
+    expect leader.held_back == waited and Scans.summary().ran_out == 1
+  }
+}

@@ -17,7 +17,14 @@ const limits = tasks.Limits { memory: 256 << 10 }
 type Edge = Int where 0 <= it <= block_count
 type Pace = Int where 0 <= it <= 3  // In milliseconds for each block.
 type Ending = finishes | gives_up | is_canceled | panics | runs_out_of_memory
-data Plan { edges: (Edge, Edge) = (0, block_count), pace: Pace = 0, ending: Ending = :finishes }
+
+data Plan {
+  edges: (Edge, Edge) = (0, block_count),
+  pace: Pace = 0,
+  ending: Ending = :finishes,
+  is_thrifty: Bool = false,
+}
+
 type Plans = List<Plan> where it.size <= 4
 data GaveUp {}
 
@@ -32,7 +39,13 @@ fn scans_of(
 
 fn run_job(plan: Plan) {
   (a, b) = plan.edges
-  request = Request { allowance: 1h, first_block: min(a, b), end_block: max(a, b) }
+  request = Request {
+    allowance: 1h,
+    first_block: min(a, b),
+    end_block: max(a, b),
+    is_thrifty: plan.is_thrifty,
+  }
+
   var kept = List<u8>()
   _ = tasks.within(if plan.ending is :is_canceled { 4ms } else { 24h }, () => {
     _ = ride(Scans, request, _ => {
@@ -62,15 +75,17 @@ fn time_job(plan: Plan) -> Duration {
 test "a leader is woken however the job in its way moves on" {
   sim.allow_panics(1)
   laggard = Plan { pace: 3, ending: each(Ending.all), edges: (0, each(1, block_count)) }
+  leader = Plan { is_thrifty: each(false, true) }
   with Scans = scans_of(3) {
-    expect tasks.map([Plan {}, Plan {}, laggard], time_job).all(time => time < 1m)
+    expect tasks.map([leader, leader, laggard], time_job).all(time => time < 1m)
   }
 }
 
 test "no wake is lost between two cores that keep waiting for each other" {
+  plan = Plan { is_thrifty: each(false, true) }
   simulate(only: [], () => {
     with Scans = scans_of(2) {
-      expect cores.map([Plan {}, Plan {}], time_job).all(time => time < 1m)
+      expect cores.map([plan, plan], time_job).all(time => time < 1m)
     }
   })
 }

@@ -1,8 +1,9 @@
 // Times a night's reports on a simulated file of 64 GiB. Each counts a byte value in its blocks.
 //
-//     night [LOAD [SHRINK]]
+//     night [--thrifty] [LOAD [SHRINK]]
 //
-// Without a LOAD it runs all five. SHRINK makes the file and every range that many times smaller.
+// With --thrifty every report is thrifty, and otherwise none is. Without a LOAD it runs all five.
+// SHRINK makes the file and every range that many times smaller.
 // The answers go to standard output, and what varies from run to run goes to standard error.
 
 import carousel { Block, Job, Request, Scanner, Settings, SimulatedFile, Summary }
@@ -145,26 +146,37 @@ fn in_own_loop(take scanner: Scanner<SimulatedFile>, plans: [Plan]) -> (Int, Sum
   (count, scanner.summary)
 }
 
-fn measure(load: Load, block_count: Size) {
+fn measure(load: Load, block_count: Size, is_thrifty: Bool) {
+  var plans = match load {
+    :ten_tasks | :ten_on_cores | :ten_on_warm_cores => ten_plans(block_count)
+    :thousand_tasks | :thousand_in_loop => thousand_plans(block_count)
+  }
+
+  for edit plan in plans { plan.request.is_thrifty = is_thrifty }
+
   start = Clock.monotonic()
   settings = Settings { warms_buffers: load is :ten_on_warm_cores }
   scanner = Scanner.new(SimulatedFile.new(block_count * block_size), settings)
   (count, summary) = match load {
-    :ten_tasks => as_tasks(scanner, ten_plans(block_count))
-    :ten_on_cores | :ten_on_warm_cores => on_four_cores(scanner, ten_plans(block_count))
-    :thousand_tasks => as_tasks(scanner, thousand_plans(block_count))
-    :thousand_in_loop => in_own_loop(scanner, thousand_plans(block_count))
+    :ten_tasks | :thousand_tasks => as_tasks(scanner, plans)
+    :ten_on_cores | :ten_on_warm_cores => on_four_cores(scanner, plans)
+    :thousand_in_loop => in_own_loop(scanner, plans)
   }
 
   time = Clock.monotonic() - start
   Console.print("{load.name}: {count} found in {summary.blocks_delivered} blocks")
-  Log.line("{time.ms()} ms, {summary.disk_reads} reads, {summary.laggards_moved} laggards moved")
+  Log.line(
+    "{time.ms()} ms, {summary.disk_reads} reads, {summary.laggards_moved} laggards moved, {summary.ran_out} ran out"
+  )
 }
 
 fn main() {
-  args = Env.args()
+  is_thrifty = Env.args().any(arg => arg == "--thrifty")
+  args = Env.args().filter(arg => arg != "--thrifty")
   shrink = if args.get(1) is some(arg) { arg.to_int() else panic("SHRINK is a number") } else { 1 }
   for load in Load.all {
-    if args.is_empty() or args[0] == load.name { measure(load, full_block_count / shrink) }
+    if args.is_empty() or args[0] == load.name {
+      measure(load, full_block_count / shrink, is_thrifty)
+    }
   }
 }

@@ -388,8 +388,8 @@ fn Traffic.count_on(self, lane: Lane, thrift: Thrift) -> Size {
 }
 
 // Charges the riders at the very back for holding up a leader. Returns how much longer one of them
-// may do so, which is 0s once all of them count as persistent.
-fn Traffic.blame_laggards(
+// may do so, which is 0s once all of them count as persistent. It's inline to keep waits cheap.
+inline fn Traffic.blame_laggards(
   edit self,
   lane: Lane,
   stranded: Stretch,

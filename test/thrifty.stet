@@ -13,7 +13,7 @@ const request = Request { allowance: 1h, end_block: 1000, is_thrifty: true }
 fn check_job(pace: Duration) {
   report = riding.ride(Scans, request, _ => {
     // They have to start together, however long a busy machine takes to start a thread.
-    while Scans.summary().jobs < paces.size { _ = tasks.sleep(1ms) }
+    while Scans.summary().jobs < paces.size and tasks.sleep(1ms) is :woke {}
     _ = tasks.sleep(pace)
   })
 

@@ -9,7 +9,7 @@ import ./buffer { Buffer }
 import ./file { Source }
 import ./pass { Pass }
 import ./scan
-import ./traffic { Rider, Route, Traffic }
+import ./traffic { Rider, Route, Thrift, Traffic }
 
 pub type Block = buffer.Block
 pub type SimulatedFile = file.SimulatedFile
@@ -167,6 +167,8 @@ pub fn Scanner.next(edit self, job: Job, now: MonotonicTime) -> Step fails Unkno
   claim if succeeds and result is :wait(_) { @waits_in_line(job, old self) }
   claim @charges_for(if succeeds { result } else { none }, job, old self, now)
   claim if (old self).should_wait(job, now) { succeeds and result is :wait(_) }
+  claim @keeps_thrift(if succeeds { result } else { none }, job, old self)
+  claim (old self).waits_it_out(if succeeds { result } else { none }, job, now)
 
   var no_buffer: Buffer? = none
   @next_using(job, () => now, edit no_buffer)
@@ -187,6 +189,7 @@ internal inline fn Scanner.next_using(
   claim @shares(if succeeds { result } else { none }, job, old self)
   claim @keeps_bytes(if succeeds { result } else { none }, old self)
   claim if succeeds and result is :wait(_) { @waits_in_line(job, old self) }
+  claim @keeps_thrift(if succeeds { result } else { none }, job, old self)
 
   pass = (@traffic.riders.get(job.id) else fail UnknownJob {}).pass
   if pass.is_done() { return :done(@leave(job, now())) }
@@ -219,8 +222,12 @@ internal inline fn Scanner.deliver(
   claim 0 <= @summary.disk_reads - old @summary.disk_reads <= Int(succeeds)
   claim @keeps_bytes(if succeeds { :block(result) } else { none }, old self)
   claim if route is :scan(lane) and (old @traffic).scan_of(lane).has(number) {
-    succeeds and @summary.disk_reads == old @summary.disk_reads
+    succeeds
+      and @summary.disk_reads == old @summary.disk_reads
+      and @traffic.has_same_scans(old @traffic)
   }
+
+  claim if route is :alone { @traffic.has_same_scans(old @traffic) }
 
   claim if route is :scan(lane) and number < @block_count and succeeds {
     @traffic.scan_of(lane).has_added(number, (old @traffic).scan_of(lane))
@@ -281,7 +288,8 @@ pub spec fn Scanner.owes(self, job: Job, block: Int) -> Bool {
 }
 
 // A request is refused only if its range isn't in the file, and the job is then none. Otherwise the
-// job is owed just that range, has all of its allowance, and is counted.
+// job is owed just that range, has all of its allowance, is thrifty if it asked to be, and is
+// counted.
 internal spec fn Scanner.admits(self, joined: Job?, request: Request, before: Summary) -> Bool {
   end = request.end_block else @block_count
   is_in_file = 0 <= request.first_block <= end <= @block_count
@@ -291,6 +299,8 @@ internal spec fn Scanner.admits(self, joined: Job?, request: Request, before: Su
     and @summary.jobs == before.jobs + 1
     and @summary == Summary { ..before, jobs: @summary.jobs }
     and @blocks_given(job) == 0
+    and @traffic.thrift_of(job.id)
+      == (if request.is_thrifty { Thrift.thrifty } else { Thrift.ordinary })
     and allowance.limit == request.allowance
     and allowance.spent == 0s
     and allowance.since is none
@@ -362,6 +372,18 @@ internal spec fn Scanner.shares(self, step: Step?, job: Job, before: Scanner<F>)
 // A job waits only for one that's further back, and that changes nobody's place in the line.
 internal spec fn Scanner.waits_in_line(self, job: Job, before: Scanner<F>) -> Bool {
   before.is_ahead(job) and @traffic.has_same_order(before.traffic)
+}
+
+internal spec fn Scanner.keeps_thrift(self, step: Step?, job: Job, before: Scanner<F>) -> Bool {
+  if step is :done(_) {
+    @summary == before.summary
+  } else {
+    @traffic.keeps_thrift(job.id, step is :wait(_), before.traffic)
+  }
+}
+
+internal spec fn Scanner.waits_it_out(self, step: Step?, job: Job, now: MonotonicTime) -> Bool {
+  @traffic.waits_it_out(job.id, if step is :wait(time) { time } else { none }, now)
 }
 
 internal spec fn Scanner.should_wait(self, job: Job, now: MonotonicTime) -> Bool {

@@ -139,6 +139,12 @@ pub fn ask_by_clock(
     }
   }
 
+  claim every now: MonotonicTime {
+    if is_time(now) {
+      (old scans.scanner).waits_it_out(if succeeds { result } else { none }, job, now)
+    }
+  }
+
   scans.next(job, brought).0
 }
 

@@ -146,6 +146,7 @@ internal fn SharedScanner.next(edit self, job: Job, take buffer: Buffer?) -> (St
   claim @scanner.counts(if succeeds { result.0 } else { none }, job, old @scanner)
   claim @scanner.shares(if succeeds { result.0 } else { none }, job, old @scanner)
   claim @scanner.keeps_bytes(if succeeds { result.0 } else { none }, old @scanner)
+  claim @scanner.keeps_thrift(if succeeds { result.0 } else { none }, job, old @scanner)
   claim if succeeds and result.0 is :wait(_) { @scanner.waits_in_line(job, old @scanner) }
   claim if succeeds and result.0 is :wait(_) { @has_waiters }
   claim if succeeds and result.0 is :block(_) { not @has_waiters }

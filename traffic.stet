@@ -172,6 +172,7 @@ pub fn Traffic.leave(edit self, id: Id<Rider>, now: MonotonicTime) -> Rider? {
 pub fn Traffic.advance(edit self, id: Id<Rider>) {
   claim every other: Id<Rider> { other == id or @is_unchanged(other, old self) }
   claim @allowance_of(id) == (old self).allowance_of(id)
+  claim @thrift_of(id) == (old self).thrift_of(id)
   claim @has_same_scans(old self)
   claim every other: Id<Rider> {
     @lane_of(other)
@@ -210,6 +211,8 @@ pub fn Traffic.buffer_for(edit self, route: Route, block: Size) -> edit Buffer {
 // the job, and its block is in its scan's window. Otherwise this does nothing and returns none.
 pub fn Traffic.follow(edit self, id: Id<Rider>) -> Route? {
   claim every other: Id<Rider> { @is_unchanged(other, old self) }
+  claim @laggards_moved == old @laggards_moved and @ran_out == old @ran_out
+  claim if result is not none { @keeps_thrift(id, false, old self) }
   claim if result is not none {
     @allowance_of(id) is some(allowance) and allowance.since is none
   }
@@ -239,7 +242,18 @@ pub fn Traffic.follow(edit self, id: Id<Rider>) -> Route? {
 pub fn Traffic.decide(edit self, id: Id<Rider>, now: MonotonicTime) -> Decision {
   claim @pass_of(id) == (old self).pass_of(id)
   claim every other: Id<Rider> { other == id or @is_unchanged(other, old self) }
-  claim if result is :wait(_) { @laggards_moved == old @laggards_moved }
+  claim if result is :wait(_) {
+    @laggards_moved == old @laggards_moved and @ran_out == old @ran_out
+  }
+
+  claim @keeps_thrift(id, result is :wait(_), old self)
+  claim if @thrift_of(id) == :thrifty
+      and (old self).would_strand(id)
+      and result is :go(:scan(lane)) {
+    @pass_of(id) is some(pass) and @scan_of(lane).has(pass.next())
+  }
+
+  claim (old self).waits_it_out(id, if result is :wait(time) { time } else { none }, now)
   claim if result is :wait(_) { (old self).is_ahead(id) and @has_same_order(old self) }
   claim if (old self).should_wait(id, now) { result is :wait(_) }
   claim if (old self).clear_lane(id) is some(lane) {
@@ -310,6 +324,11 @@ pub fn Traffic.decide(edit self, id: Id<Rider>, now: MonotonicTime) -> Decision 
 }
 
 fn Traffic.ride(edit self, id: Id<Rider>, lane: Lane, block: Size) -> Decision {
+  claim result == :go(:scan(lane))
+  claim every other: Id<Rider> { @is_unchanged(other, old self) }
+  claim every other: Id<Rider> { other == id or @lane_of(other) == (old self).lane_of(other) }
+  claim if (old self).groups[Int(lane)].size > 0 { @has_same_scans(old self) }
+
   if @riders.at(id).lane != lane { @move(id, lane) }
 
   // A job that has caught up is forgiven, so only one that stays behind is a persistent laggard.
@@ -322,6 +341,10 @@ fn Traffic.ride(edit self, id: Id<Rider>, lane: Lane, block: Size) -> Decision {
 // Takes a job off its scan, if it has one. It boards a scan that's about to reach its block, or
 // else takes a free one, or else reads alone.
 fn Traffic.find_scan(edit self, id: Id<Rider>, block: Size) -> Decision {
+  claim result is :go(_)
+  claim every other: Id<Rider> { @is_unchanged(other, old self) }
+  claim every other: Id<Rider> { other == id or @lane_of(other) == (old self).lane_of(other) }
+
   @move(id, none)
   for lane in Lane.all {
     group = @group(lane)
@@ -369,6 +392,8 @@ fn Traffic.be_thrifty(
 
 // Whether any of the scan's riders but this one has yet to get the block.
 fn Traffic.is_needed_by_another(self, id: Id<Rider>, lane: Lane, block: Size) -> Bool {
+  claim result == @is_wanted(id, lane, block)
+
   own = @riders.position_of(id)
   for at, rider in @riders.values {
     if rider.pass.needs(block) and rider.lane == lane and at != own { return true }
@@ -518,9 +543,13 @@ pub spec fn Traffic.pass_of(self, id: Id<Rider>) -> Pass? { (try @riders.get(id)
 
 pub spec fn Traffic.allowance_of(self, id: Id<Rider>) -> Budget? { (try @riders.get(id)).allowance }
 
-// Whether a job has the blocks and the allowance left that it had before, whichever scan it's on.
+pub spec fn Traffic.thrift_of(self, id: Id<Rider>) -> Thrift? { (try @riders.get(id)).thrift }
+
+// Whether a job has the blocks, allowance and thrift that it had before, whichever scan it's on.
 pub spec fn Traffic.is_unchanged(self, id: Id<Rider>, before: Traffic) -> Bool {
-  @pass_of(id) == before.pass_of(id) and @allowance_of(id) == before.allowance_of(id)
+  @pass_of(id) == before.pass_of(id)
+    and @allowance_of(id) == before.allowance_of(id)
+    and @thrift_of(id) == before.thrift_of(id)
 }
 
 pub spec fn Traffic.scan_of(self, lane: Lane) -> Scan { @groups[Int(lane)].scan }
@@ -556,7 +585,7 @@ pub spec fn Traffic.has_same_lanes(self, before: Traffic) -> Bool {
   every id: Id<Rider> { @lane_of(id) == before.lane_of(id) }
 }
 
-spec fn Traffic.has_same_scans(self, before: Traffic) -> Bool {
+pub spec fn Traffic.has_same_scans(self, before: Traffic) -> Bool {
   every lane: Lane { identical(@scan_of(lane), before.scan_of(lane)) }
 }
 
@@ -581,6 +610,57 @@ spec fn Traffic.has_patience_for(self, lane: Lane, stranded: Stretch, now: Monot
 
 spec fn Traffic.is_passing(self, lane: Lane, block: Size) -> Bool {
   @groups[Int(lane)].size > 0 and @scan_of(lane).covers(block)
+}
+
+// Whether the job is thrifty, and fetching its next block would leave a rider of its scan behind,
+// and another rider needs that block too. But it needn't wait if the other scan has the block for
+// it.
+pub spec fn Traffic.should_hold(self, id: Id<Rider>) -> Bool {
+  rider = @riders.get(id) else return false
+  lane = rider.lane else return false
+  block = rider.pass.next()
+  rider.thrift is :thrifty
+    and @would_strand(id)
+    and @is_wanted(id, lane, block)
+    and not (@is_passing(lane.other(), block) and @scan_of(lane.other()).has(block))
+}
+
+spec fn Traffic.would_strand(self, id: Id<Rider>) -> Bool {
+  rider = @riders.get(id) else return false
+  lane = rider.lane else return false
+  scan = @scan_of(lane)
+  any other in @riders.values {
+    other.lane == lane and scan.lead(other.pass.next()) <= scan.lead(rider.pass.next()) - scan.reach
+  }
+}
+
+spec fn Traffic.is_wanted(self, id: Id<Rider>, lane: Lane, block: Size) -> Bool {
+  any at, other in @riders.values {
+    @riders.id_at(at) != id and other.lane == lane and other.pass.needs(block)
+  }
+}
+
+// A thrifty job waits or runs out just when it should hold back. It's counted if it runs out, which
+// can happen only once, and until then it moves nobody and leaves nobody behind.
+pub spec fn Traffic.keeps_thrift(self, id: Id<Rider>, waits: Bool, before: Traffic) -> Bool {
+  runs_out = before.should_hold(id) and not waits
+  @thrift_of(id) == (if runs_out { some(Thrift.ran_out) } else { before.thrift_of(id) })
+    and @ran_out == before.ran_out + Int(runs_out)
+    and if @thrift_of(id) == :thrifty {
+      waits == before.should_hold(id)
+        and @laggards_moved == before.laggards_moved
+        and every other: Id<Rider> { other == id or @lane_of(other) == before.lane_of(other) }
+        and if before.would_strand(id) { @has_same_scans(before) }
+    }
+}
+
+// A job that should hold back is told to wait for all that's left of its allowance, if any is.
+pub spec fn Traffic.waits_it_out(self, id: Id<Rider>, wait: Duration?, now: MonotonicTime) -> Bool {
+  allowance = @allowance_of(id) else return true
+  left = allowance.left(now)
+  if @should_hold(id) {
+    wait == if left > 0s { some(left) } else { none }
+  }
 }
 
 // Whether the job is on a scan, and another of its riders is further back.

@@ -1,7 +1,7 @@
 # carousel
 Lets many jobs ride one pass around a huge file. A job joins wherever the scan is, and wraps around for the part that it missed. Blocks go through a small ring of shared buffers, so ten jobs can cost the disk little more than one.
 
-Leaders are slowed to keep the group together, but are never asked to wait beyond the *allowance* that each job states. A job that keeps holding the others up is moved to a second scan. Blocks that nobody needs are skipped.
+Leaders are slowed to keep the group together, but are never asked to wait beyond the *allowance* that each job states. A job that keeps holding the others up is moved to a second scan. Blocks that nobody needs are skipped. A job that isn't urgent can be *thrifty*, and would then rather wait than cost a read.
 
 ## Getting started
 Add the package with `stet add DIR local/carousel`. To use `riding`, put `may use Clock, tasks` under its entry in your package.stet.
@@ -43,16 +43,37 @@ For jobs on several cores, write `locked port` and `cores.map`. demo/main.stet h
 |-|-|-|
 | `Request.allowance` | | The longest that this job may be asked to wait for others, in all. With `0s` it never waits. |
 | `Request.first_block`, `end_block` | the whole file | Its range, which leaves out `end_block`. One that isn't in the file fails with `BadRange`. |
+| `Request.is_thrifty` | false | Whether it spends its allowance to save reads. See below. |
 | `Settings.block_size` | 64 KiB | Only the file's last block can be shorter. |
 | `Settings.ring_size` | 16 | The buffers in each of the two scans, and at least 2. |
-| `Settings.patience` | 1 s | How long a job may hold up the leaders, without catching up, before it's moved. |
+| `Settings.patience` | 1 s | How long a job may hold up ordinary leaders, without catching up, before it's moved. |
 | `Settings.warms_buffers` | false | Makes `ride` quicker on several cores, but each job needs room for a block under any limit on its memory. See below. |
 
 Pass `Settings` as the second argument of `Scanner.new`. A job gets its blocks in order, apart from at most one wrap. A `Block` has a `number`, an `offset` and read-only `bytes()`, and you may keep it. To scan something other than a `SimulatedFile`, give your type the trait `Source` from file.stet.
 
+## Thrifty jobs
+Choose `Request { allowance: 1h, is_thrifty: true }` when a job isn't urgent, and the disk is what you're short of. It pays most for jobs of mixed speeds, and for small ones whose ranges overlap. Leave a job ordinary if somebody is waiting for it, since a thrifty one goes at the pace of the slowest that it shares with. Both kinds can ride one scanner.
+
+A thrifty job waits whenever fetching its next block would leave a rider of its scan behind, and another rider needs that block too. The scanner's patience doesn't end that wait, so **a stuck job can cost a thrifty one its whole allowance**. That includes a job that you've stopped asking for, and one whose `visit` is running the thrifty job. A block that no other job needs comes at once.
+
+Thrifty jobs that start together cost one pass. If they have the scanner to themselves, all join before any asks, and none runs out, the disk makes at most one read for each block that they asked for, plus one ring's worth. An ordinary job slows for them only as it would for any others, and then splits the group. If that leaves thrifty jobs on both scans, they share again only when the scans meet.
+
+A job *runs out* the first time that it would wait but has no allowance left. It carries on as an ordinary job with none, and the other thrifty jobs stay together. `Summary.ran_out` counts those jobs, and is printed as a last line, "ran out", unless it's 0. If you see that line, your allowances are too small or a job was stuck.
+
+These are the night's reports (see Speed), on four cores of an Intel Xeon, as the median of three runs. The times varied by a third or more from run to run, and no job ran out.
+
+| Load | Reads, none thrifty | Reads, all thrifty | Time, none thrifty | Time, all thrifty |
+|-|-|-|-|-|
+| Ten large reports, as tasks on one core | 1.75 million | 1.75 million | 15.9 s | 15.5 s |
+| The same, on four cores | 1.75 million | 1.75 million | 19.4 s | 18.9 s |
+| A thousand small ones, 200 at a time, as tasks | 6.07 million | 0.66 million | 27.8 s | 22.6 s |
+| The same, from the caller's own loop | 6.18 million | 0.56 million | 29.5 s | 27.2 s |
+
+The ten large ones gain nothing, because they already stay together as ordinary jobs. Their last starts two thirds of the way through the file, so they need a pass and two thirds either way. Ten that start together and take from 1.0 to 1.9 ms a block, with a patience of 100 ms, go from eight passes to one (tests/thrifty.tests).
+
 ## Limits
 - An allowance bounds the waits that the scanner asks for. It doesn't cover the disk's time, or a job that wakes late because its core is busy, so `held_back` can pass it by that lateness.
-- A laggard's patience runs from when it holds a leader up until it next asks for a block, even if that leader has gone.
+- A laggard's patience runs from when it holds an ordinary leader up until it next asks for a block, even if that leader has gone.
 - A `Job` belongs to the scanner that made it. Another scanner may not notice that it's been given the wrong one, and hand out a block that one of its own jobs then misses.
 - A `Source` reports trouble by failing. One that panics under `riding` ends the process, even if the job is isolated.
 
@@ -106,8 +127,13 @@ These hold for each call that returns or fails, both of `Scanner.next` and of th
 
 **Sharing.**
 - If a job's scan has its next block, it gets that with no read and no wait. A block that a scan reads goes in its ring, and pushes out none that's still within reach.
-- A leader with allowance left waits for a rider that it would leave behind, until that one has used up the scanner's patience, unless the other scan has come by.
+- An ordinary leader with allowance left waits for a rider that it would leave behind, until that one has used up the scanner's patience, unless the other scan has come by.
 - † Any number of jobs that ask a new scanner for one range, and then take turns with `Scanner.next`, never wait and cost at most one read for each block.
+
+**Thrifty jobs.** A job is thrifty just if its request says so, and stays so until it runs out, even if it's moved.
+- It's held back just when fetching its next block would leave a rider of its scan behind, another rider of that scan needs the block, and the other scan doesn't have it ready.
+- It's then told to wait for all that's left of its allowance, and runs out only if none is († for `ride`'s call). The summary counts it then, and at no other time.
+- Until it runs out, it moves no other job. If fetching a block would leave a rider behind, any block that it gets leaves both rings as they were.
 
 **No circle of waits.** A job is only told to wait if another rider of its scan is further back. † If all the jobs ask in turn, they aren't all told to wait.
 
@@ -121,16 +147,17 @@ These rest on two more proofs: that each scan's size and list of next blocks alw
 - That a wake which is sent arrives, on one core or several, and that a wait ends on time (tests/wakes.tests, test/wakes.stet, tests/riding.tests).
 - How many bytes are in use, and that buffers are reused, through `ride` as well (riding.tests, test/memory.stet).
 - That a job is stopped only for its own memory, whoever else has used the scanner, and how much room it needs with `warms_buffers` and without (tests/limits.tests, riding.tests, test/isolated.stet).
-- That each rider starts with the patience in the settings, and uses it up while it holds a leader back. So it's only tested that leaders are slowed at all, and only briefly.
+- That each rider starts with the patience in the settings, and uses it up while it holds a leader back. So it's only tested that ordinary leaders are slowed at all, and only briefly.
 - That `ride`'s check for a cancel is right, and that it leaves if `visit` fails (tests/riding.tests).
 - That a job gets its blocks in order.
+- That thrifty jobs which start together cost one pass, and that the others go on sharing when one runs out (tests/one_pass.tests, tests/thrifty.tests, test/thrifty.stet). That includes a thrifty job's staying on its scan while it reads alone.
 - Which scan a late job joins, how long it waits for one to arrive, who is moved and where, and the count of laggards moved. Each of those decisions is compared with a plain version's (tests/same_answers.tests).
 - That a job whose task is stopped by a panic or a limit is removed at once, and no other job is (tests/wakes.tests, tests/riding.tests, test/stopped.stet).
 
 That a block doesn't change while it's kept is a rule of the language, and is tested too. Nothing checks that a `Source` of your own gives the right bytes. Indexes and arithmetic that the compiler couldn't prove safe are checked at run time, and under `riding` a failure of one ends the process.
 
 ## Speed
-`stet build bench/night.stet -o tmp/night && tmp/night` takes a minute or two. It runs a night's reports on a simulated file of 64 GiB, each counting a byte value in its blocks. On four cores of an AMD EPYC:
+`stet build bench/night.stet -o tmp/night && tmp/night` takes a minute or two. It runs a night's reports on a simulated file of 64 GiB, each counting a byte value in its blocks, and `--thrifty` makes them all thrifty. As ordinary jobs, on four cores of an AMD EPYC:
 
 | Load | Time | Memory | Reads, for nearly 9 million blocks |
 |-|-|-|-|
@@ -145,7 +172,9 @@ Jobs that read alone take turns with one buffer. If one still holds its block wh
 
 bench/main.stet times the scanner's own work, which was 17 to 57 ns for each block delivered, with 10 to 10,000 jobs on one core.
 
-A job's cost is about the same in a crowd of 32,000 (bench/crowd.stet), with three exceptions:
+An ordinary job's cost is about the same in a crowd of 32,000 (bench/crowd.stet), with three exceptions:
 - A job that moves a scan on searches a list of all the jobs. So 100,000 small jobs that were far apart took 1.7 s.
 - Under `ride`, each block wakes every job that's waiting. That costs about 0.1 µs for each, so a thousand that wait for a scan to reach their range can slow it by 0.1 ms a block.
 - A leader that won't wait moves all the jobs behind it. So 32,000 jobs that each did that in turn took 9 s.
+
+A thrifty job also searches the other jobs whenever it would leave one behind, and, once any job has run out, whenever it takes a block from the other scan. So jobs of ten blocks each that were far apart took 4 ms for 1,000, 0.4 s for 10,000 and 17 s for 32,000, where 32,000 ordinary ones took 0.2 s.

@@ -1,8 +1,7 @@
 # Notes
 
 ## Open questions
-- A thrifty job that runs out is to carry on as an ordinary one, and the other thrifty jobs are to go on sharing. Those clash when an ordinary leader's split would put the others on different scans. For now the sharing wins, as the rules for thrifty jobs below say. Is that right?
-- Should thrifty jobs that an ordinary job has split up wait to get back together? For now they share again only if their scans meet, so one short urgent job can cost them a second pass.
+- A job starts wherever the scan is, and thrifty jobs that start together must cost one pass (rule 8). Those clash when one of them is sequential and the scan stands inside its range, since it and the others would start far apart. For now rule 8 wins, and the others start at the front too, as the rules for sequential jobs below say. Is that right, and should ordinary jobs do the same? They now start where the scan is, which can cost a second pass.
 
 ## Rules that must always hold
 1. My job sees each block of the range that it asked for exactly once, and no other block, even if others are stopped on the way.
@@ -14,10 +13,11 @@
 7. With the default settings, my job is never stopped for memory that it didn't ask for or keep itself, whatever other jobs have done or are doing. A scanner that's provided inside a limited call is that call's own memory.
 8. Thrifty jobs that start together cost one pass, whatever their speeds and ranges. If they have the scanner to themselves, all join before any asks for a block, and none runs out, the disk makes at most one read for each block that any of them asked for, plus one ring's worth.
 9. Jobs are never all left waiting for one another.
+10. A sequential job gets each block of its range exactly once, in rising order, whatever the other jobs do, and even if a read fails and it asks again.
 
 ## Other rules
 - An allowance is a length of time, and is the total for the job's whole life.
-- A new job prefers a scan that's under way inside its range, and then the one with more riders. It starts with the block that the scan read last. If the scan is outside its range, it starts at the range's beginning.
+- A new job prefers a scan that's under way inside its range, and then the one with more riders. It starts with the block that the scan read last. If the scan is outside its range, or the job is sequential, it starts at the range's beginning.
 - An ordinary job whose next block is far from its scan waits for the scan to come around, and that's charged to its allowance. It gives up when no other rider needs that block, or when the scan has stood still for the scanner's patience. Then it takes a free scan, or reads alone.
 - An ordinary job that fits neither scan reads alone, and shares again when it can. That also goes for jobs of mixed speeds, and for small scattered ones, even if they have allowance left.
 - The timer counts whole milliseconds, so `ride` doesn't wait once less than 1 ms of a job's allowance is left.
@@ -39,5 +39,10 @@ For thrifty jobs:
 - If no other rider of its scan needs the block, it gets it at once. Where that would leave a rider behind, it reads the block alone but stays on its scan, so `lane_of` doesn't change, and others may wait for it.
 - It takes a block from the other scan only if that scan has already read it.
 - It runs out the first time that it would wait but has no allowance left, and is counted then. Until that happens it's still thrifty, even if it stated 0 s. Afterward it's an ordinary job with no allowance.
-- A job that has run out doesn't part the other thrifty jobs. If its split would move some of them and not others, it leaves instead. They take blocks from its scan as that passes, but don't leave each other to ride with it.
+- When a job runs out, keeping the other thrifty jobs together comes before its acting as an ordinary one. If its split would move some of them and not others, it leaves instead. They take blocks from its scan as that passes, but don't leave each other to ride with it.
 - An ordinary job moves a thrifty laggard like any other, and that job stays thrifty.
+- Thrifty jobs that an ordinary job has split up don't wait to get back together. They share again only if their scans meet.
+
+For sequential jobs:
+- A sequential job picks its scan as any other does, even if that scan has passed its first block. From there it shares, waits, is moved and is counted by the rules above.
+- If a thrifty sequential job joins a scan that stands inside its range, past its first block, and all the other jobs are thrifty riders of that scan that have had no block and aren't waiting, the scan goes back to the front of the file. Each of those jobs then starts at the beginning of its range.

@@ -1,5 +1,6 @@
 // Lets many jobs ride one pass around a huge file, so that the disk reads each block once for all
-// of them. A job joins wherever the scan is, and wraps around for the part that it missed.
+// of them. A job joins wherever the scan is, and wraps around for the part that it missed,
+// unless it asks for its blocks from front to back.
 
 pub module
 
@@ -40,6 +41,10 @@ pub data Request {
   // Whether it would rather wait than cost a read. The scanner's patience doesn't end its waits, so
   // a job that's stuck can cost it all of its allowance.
   is_thrifty: Bool = false,
+
+  // Whether it gets its range from front to back, wherever the scans are. If they've passed its
+  // first block, that can cost a read for every block.
+  is_sequential: Bool = false,
 }
 
 // Refers to a job. Use it only with the scanner that it came from.
@@ -126,7 +131,8 @@ pub fn Scanner.new(take source: F, settings: Settings = Settings {}) -> Scanner<
   }
 }
 
-// Adds a job at the scan's position, or at the start of its range if the scan is outside that.
+// Adds a job at the scan's position, or at the start of its range if the scan is outside that or
+// the job is sequential.
 pub fn Scanner.join(edit self, request: Request) -> Job fails BadRange {
   claim @admits(if succeeds { result } else { none }, request, old @summary)
   claim every other: Job {
@@ -152,7 +158,8 @@ pub fn Scanner.join(edit self, request: Request) -> Job fails BadRange {
   }
 
   @summary.jobs += 1
-  Job { id: @traffic.join(first_block, end_block, request.allowance, request.is_thrifty) }
+  Request { allowance, is_thrifty, is_sequential, .. } = request
+  Job { id: @traffic.join(first_block, end_block, allowance, is_thrifty, is_sequential) }
 }
 
 // Returns the job's next block, or a time to wait. Once the job has had all its blocks, this
@@ -404,7 +411,8 @@ internal spec fn Scanner.is_at(self, job: Job, pass: Pass) -> Bool {
 
 // Where a job with this request would start, if no scan has begun.
 internal spec fn Scanner.starting_place(self, request: Request) -> Pass? {
-  @traffic.starting_place(request.first_block, request.end_block else @block_count)
+  end = request.end_block else @block_count
+  @traffic.starting_place(request.first_block, end, request.is_sequential)
 }
 
 // Whether the first scan has the block for its riders.

@@ -5,6 +5,7 @@ type Tested = Scanner<WatchedFile>
 
 const patient = Request { allowance: 1h }
 const thrifty = Request { allowance: 1h, is_thrifty: true }
+const sequential = Request { allowance: 1h, is_sequential: true }
 
 // Its blocks are one byte long, so the offsets that were read are also block numbers.
 fn scanner_of(block_count: Size) -> Tested {
@@ -92,14 +93,15 @@ test "blocks have the file's bytes, and the last may be short" {
 test "an empty range or file is done at once" {
   block_count = each(0, 9)
   var scanner = scanner_of(block_count)
-  job = scanner.join(Request { allowance: 1h, first_block: block_count })
+  job = scanner.join(Request { ..each(patient, sequential), first_block: block_count })
   expect scanner.next(job, at(0s)) is :done(Report { blocks: 0, .. }) and scanner.file.reads == []
 }
 
 test "a range that isn't in the file is refused" {
   var scanner = scanner_of(10)
   (first_block, end_block) = each((-1, 5), (6, 5), (0, 11), (11, 11))
-  expect scanner.join(Request { allowance: 1h, first_block, end_block }) fails BadRange {
+  request = each(patient, sequential)
+  expect scanner.join(Request { ..request, first_block, end_block }) fails BadRange {
     block_count: 10,
     ..,
   }
@@ -418,3 +420,28 @@ expect "{Summary { jobs: 2000, blocks_delivered: 5, disk_reads: 4, ran_out: 1200
   reads saved       1
   ran out           1,200
   """
+
+test "a sequential job keeps its place when a read fails" {
+  var scanner = scanner_of(20)
+  _ = scanner.take_blocks(scanner.join(patient), 10)
+  job = scanner.join(Request { ..sequential, end_block: 12, is_thrifty: each(false, true) })
+  for number in 0..3 {
+    scanner.file.is_broken = true
+    expect scanner.next(job, at(0s)) fails ReadError { .. }
+    scanner.file.is_broken = false
+    expect scanner.take_blocks(job, 1) == [number]
+  }
+
+  expect scanner.take_blocks(job, 20) == [3, 4, 5, 6, 7, 8, 9, 10, 11]
+}
+
+test "a sequential laggard is waited for, moved and counted, and carries on where it was" {
+  var scanner = scanner_of(100)
+  leader = scanner.join(patient)
+  _ = scanner.take_blocks(leader, 3)
+  laggard = scanner.join(sequential)
+  expect scanner.take_blocks(leader, 9) == [3]
+  expect scanner.take_blocks(leader, 20, 1s).size == 20
+  expect scanner.lane_of(laggard) == :second_scan and scanner.summary.laggards_moved == 1
+  expect scanner.take_blocks(laggard, 3, 1s) == [0, 1, 2]
+}

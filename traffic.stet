@@ -103,21 +103,22 @@ pub fn Traffic.join(
   end: Size,
   allowance: Limit,
   is_thrifty: Bool,
+  is_sequential: Bool,
 ) -> Id<Rider> {
   require end <= @groups[0].scan.block_count
   claim every other: Id<Rider> {
     other == result or @lane_of(other) == (old self).lane_of(other)
   }
 
-  claim if (old self).starting_place(first, end) is some(pass) {
-    @starting_place(first, end) == pass
+  claim if (old self).starting_place(first, end, is_sequential) is some(pass) {
+    @starting_place(first, end, is_sequential) == pass
       and @pass_of(result) == pass
       and if first < end { @lane_of(result) == :first_scan } else { @lane_of(result) is none }
   }
 
   lane = @lane_to_join(first, end)
   id = @riders.add(Rider {
-    pass: Pass.new(first, end, @group(lane).boarding_point()),
+    pass: Pass.new(first, end, if is_sequential { first } else { @group(lane).boarding_point() }),
     allowance: Budget.new(allowance),
     lane: none,
     patience: Budget.new(@patience),
@@ -557,11 +558,11 @@ pub spec fn Traffic.scan_of(self, lane: Lane) -> Scan { @groups[Int(lane)].scan 
 pub spec fn Traffic.block_count(self) -> Int { @groups[0].scan.block_count }
 
 // Where a job with this range would start, or none if a scan has begun.
-pub spec fn Traffic.starting_place(self, first: Int, end: Int) -> Pass? {
+pub spec fn Traffic.starting_place(self, first: Int, end: Int, is_sequential: Bool) -> Pass? {
   scan = @scan_of(:first_scan)
   has_begun = @groups[1].size > 0 or any kept in scan.ring { not kept.is_empty() }
   if has_begun or not 0 <= first <= end <= @block_count() { return none }
-  Pass.new(first, end, scan.position)
+  Pass.new(first, end, if is_sequential { first } else { scan.position })
 }
 
 // Returns the job's scan, if that can give it its next block without leaving anyone behind, and the

@@ -15,6 +15,7 @@ pub data Trip {
   due: Duration?,  // When it next joins or asks, or none if it never will.
   is_waiting: Bool = false,
   waits: Size = 0,
+  reads: Size = 0,  // Those that its own calls made.
   blocks: List<Int> = [],
   held_back: Duration = 0s,
 }
@@ -22,7 +23,9 @@ pub data Trip {
 pub data Outcome { trips: List<Trip>, summary: Summary }
 
 fn Trip.ask(edit self, edit scanner: Scanner<SimulatedFile>, job: Job, plan: Plan, now: Duration) {
+  reads_before = scanner.summary.disk_reads
   step = scanner.next(job, at(now))
+  @reads += scanner.summary.disk_reads - reads_before
   @is_waiting = step is :wait(_)
   match step {
     :block(block) => {
@@ -41,11 +44,12 @@ fn Trip.ask(edit self, edit scanner: Scanner<SimulatedFile>, job: Job, plan: Pla
   }
 }
 
-// The job got each block of its range once, in order, with at most one wrap.
+// The job got each block of its range once, in order. It may wrap once, unless it's sequential.
 fn expect_whole_range(blocks: [Int], request: Request) {
   first = request.first_block
   size = (request.end_block else block_count) - first
   expect blocks == List.filled_by(size, i => first + (blocks[0] - first + i) % size)
+  if request.is_sequential { expect blocks[0] == first }
 }
 
 // A waiting job asks again whenever another has moved, or its wait is up.

@@ -1,0 +1,72 @@
+// What sequential jobs cost, and how long they wait. `run` checks the order of each one's blocks.
+
+import carousel { Request }
+import ./paced { Outcome, Plan, run, thrifty }
+
+const patient = Request { allowance: 1h }
+const sequential = Request { allowance: 1h, is_sequential: true }
+
+fn joining(joins_at: Duration, request: Request) -> Plan { Plan { pace: 1ms, request, joins_at } }
+
+fn in_any_order(plan: Plan) -> Plan {
+  Plan { ..plan, request: Request { ..plan.request, is_sequential: false } }
+}
+
+fn blocks(first: Int, end: Int) -> List<Int> { List.filled_by(end - first, i => first + i) }
+
+test "a sequential job that joins late starts at the front, and costs a read for every block" {
+  plans = [joining(0s, patient), joining(5s, sequential)]
+  Outcome { trips, summary } = run(plans)
+  expect trips[1].blocks == blocks(0, 10_000)
+  expect trips.all(trip => trip.waits == 0) and summary.disk_reads == 20_000
+
+  wrapping = run(plans.map(in_any_order))
+  expect wrapping.trips[1].blocks[0] == 4999 and wrapping.summary.disk_reads == 14_999
+}
+
+test "sequential jobs that start together cost one pass" {
+  Outcome { trips, summary } = run(List.filled(3, joining(0s, sequential)))
+  expect trips.all(trip => trip.blocks == blocks(0, 10_000) and trip.waits == 0)
+  expect summary.disk_reads == 10_000
+}
+
+test "a sequential job waits for a scan that's coming to its range" {
+  plans = [
+    joining(0s, patient),
+    joining(5s, Request { ..sequential, first_block: 6000, end_block: 8000 }),
+  ]
+
+  Outcome { trips, summary } = run(plans)
+  expect trips[1].blocks == blocks(6000, 8000) and 900ms <= trips[1].held_back <= 1s
+  expect summary.disk_reads == 10_000
+  expect run(plans.map(in_any_order)).summary.disk_reads == 10_000
+}
+
+test "a sequential job that's only just late catches up from the ring" {
+  plans = [joining(0s, patient), joining(4500us, sequential)]
+  Outcome { trips, summary } = run(plans)
+  expect trips[1].blocks == blocks(0, 10_000) and trips[1].reads == 0
+  expect trips.all(trip => trip.waits == 0) and summary.disk_reads == 10_000
+
+  wrapping = run(plans.map(in_any_order))
+  expect wrapping.trips[1].blocks[0] == 4 and wrapping.summary.disk_reads == 10_004
+}
+
+test "a sequential job doesn't start where an idle scan was left" {
+  plans = [
+    joining(0s, Request { ..patient, end_block: 3000 }),
+    joining(4s, Request { ..sequential, allowance: 0s, first_block: 2000, end_block: 4000 }),
+  ]
+
+  Outcome { trips, summary } = run(plans)
+  expect trips[1].blocks == blocks(2000, 4000) and summary.disk_reads == 5000
+  expect run(plans.map(in_any_order)).trips[1].blocks[0] == 3000
+}
+
+test "a thrifty sequential job doesn't wait for blocks that the others have had" {
+  request = Request { ..thrifty, first_block: 4000, end_block: 6000, is_sequential: true }
+  Outcome { trips, summary } =
+    run([Plan { pace: 1ms }, Plan { pace: 2ms }, Plan { pace: 3ms, request, joins_at: 10s }])
+  expect trips[2].blocks == blocks(4000, 6000) and trips[2].waits == 0
+  expect summary.laggards_moved == 0 and summary.ran_out == 0 and summary.disk_reads <= 12_000
+}

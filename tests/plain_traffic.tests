@@ -58,10 +58,11 @@ pub fn Traffic.join(
   end: Size,
   allowance: Limit,
   is_thrifty: Bool,
+  is_sequential: Bool,
 ) -> Id<Rider> {
   lane = @lane_to_join(first, end)
   id = @riders.add(Rider {
-    pass: Pass.new(first, end, @group(lane).boarding_point()),
+    pass: Pass.new(first, end, if is_sequential { first } else { @group(lane).boarding_point() }),
     allowance: Budget.new(allowance),
     lane: none,
     patience: Budget.new(@patience),

@@ -14,6 +14,7 @@ type Account {
   range_size: Size,
   allowance: Duration,
   is_thrifty: Bool,
+  is_sequential: Bool,
   latest: Size? = none,  // The last block that it got.
   held_back: Duration = 0s,
   waiting_since: Duration? = none,
@@ -28,18 +29,31 @@ type World {
   laggards_moved: Size = 0,
 }
 
-fn World.join(edit self, first: Size, end: Size, allowance: Duration, is_thrifty: Bool) {
-  job = @scanner.join(Request { allowance, first_block: first, end_block: end, is_thrifty })
+fn World.join(edit self, request: Request) {
+  job = @scanner.join(request)
+  Request { allowance, first_block: first, is_thrifty, is_sequential, .. } = request
+  end = request.end_block else @scanner.block_count
   unseen = Set.of(List.filled_by(end - first, i => first + i))
-  @accounts.push(Account { job, unseen, first, range_size: end - first, allowance, is_thrifty })
+  @accounts.push(Account {
+    job,
+    unseen,
+    first,
+    range_size: end - first,
+    allowance,
+    is_thrifty,
+    is_sequential,
+  })
 }
 
 fn Account.stop_waiting(edit self, now: Duration) {
   if @waiting_since.take() is some(since) { @held_back += now - since }
 }
 
-// Blocks come in order, so this is known once the job has had one.
-fn Account.next_block(self) -> Size? { @first + ((try @latest) + 1 - @first) % @range_size }
+// Blocks come in order, so this is known once the job has had one, and always if it's sequential.
+fn Account.next_block(self) -> Size? {
+  if @is_sequential { return @first + @range_size - @unseen.size }
+  @first + ((try @latest) + 1 - @first) % @range_size
+}
 
 fn World.leave(edit self, index: Size) {
   var account = @accounts.remove(index)
@@ -136,7 +150,8 @@ fn play(seed: u64, max_blocks: Size, steps: Size, kinds: Kinds) {
       a = rng.below(block_count + 1)
       b = rng.below(block_count + 1)
       (first, end) = if rng.below(2) == 0 { (0, block_count) } else { (min(a, b), max(a, b)) }
-      world.join(first, end, limits[rng.below(5)], kinds.draw(edit rng))
+      allowance = limits[rng.below(5)]
+      world.join(kinds.draw(edit rng, first, end, allowance))
     } else if choice == 10 {
       world.leave(rng.below(job_count))
     } else if 10 < choice < 25 {

@@ -47,9 +47,11 @@ fn Twins.new(file: WatchedFile, settings: Settings) -> Twins {
   }
 }
 
-fn Twins.join(edit self, first: Size, end: Size, allowance: Duration, is_thrifty: Bool) {
-  job = @tuned.join(Request { allowance, first_block: first, end_block: end, is_thrifty })
-  @jobs.push((job, @plain.traffic.join(first, end, allowance, is_thrifty)))
+fn Twins.join(edit self, request: Request) {
+  Request { allowance, first_block, is_thrifty, is_sequential, .. } = request
+  end = request.end_block else @tuned.block_count
+  id = @plain.traffic.join(first_block, end, allowance, is_thrifty, is_sequential)
+  @jobs.push((@tuned.join(request), id))
 }
 
 fn Twins.leave(edit self, index: Size) {
@@ -106,7 +108,8 @@ fn play(seed: u64, max_blocks: Size, max_jobs: Size, steps: Size, kinds: Kinds) 
     if job_count == 0 or (choice < 20 and job_count < job_limit) {
       (a, b) = (rng.below(block_count + 1), rng.below(block_count + 1))
       (first, end) = if rng.below(4) == 0 { (0, block_count) } else { (min(a, b), max(a, b)) }
-      twins.join(first, end, limits[rng.below(5)], kinds.draw(edit rng))
+      allowance = limits[rng.below(5)]
+      twins.join(kinds.draw(edit rng, first, end, allowance))
     } else if choice == 20 {
       twins.leave(rng.below(job_count))
     } else if 20 < choice < 30 {
@@ -134,7 +137,8 @@ test "they agree on a night's small reports, with 200 under way at a time" {
   while started < 400 or not twins.jobs.is_empty() {
     while started < 400 and twins.jobs.size < 200 {
       end = (1 << 20) - rng.below(900)
-      twins.join(end - 8 - rng.below(120), end, 1m, kinds.draw(edit rng))
+      first = end - 8 - rng.below(120)
+      twins.join(kinds.draw(edit rng, first, end, 1m))
       started += 1
     }
 

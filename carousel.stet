@@ -138,6 +138,10 @@ pub fn Scanner.join(edit self, request: Request) -> Job fails BadRange {
   claim every other: Job {
     (succeeds and other == result and (old self).pass_of(other) is none)
       or @is_unchanged(other, old self)
+      or (succeeds
+        and request.is_thrifty
+        and request.is_sequential
+        and @is_gathered(other, old self))
   }
 
   // Joining moves nobody, and until a scan has begun, jobs with one range start at one place.
@@ -471,6 +475,10 @@ spec fn Scanner.allowance_of(self, job: Job) -> Budget? { @traffic.allowance_of(
 
 internal spec fn Scanner.is_unchanged(self, job: Job, before: Scanner<F>) -> Bool {
   @traffic.is_unchanged(job.id, before.traffic)
+}
+
+spec fn Scanner.is_gathered(self, job: Job, before: Scanner<F>) -> Bool {
+  @traffic.is_gathered(job.id, before.traffic)
 }
 
 spec fn spent_by(allowance: Budget, now: MonotonicTime) -> Duration {

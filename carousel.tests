@@ -445,3 +445,21 @@ test "a sequential laggard is waited for, moved and counted, and carries on wher
   expect scanner.lane_of(laggard) == :second_scan and scanner.summary.laggards_moved == 1
   expect scanner.take_blocks(laggard, 3, 1s) == [0, 1, 2]
 }
+
+test "a sequential job changes where another starts only if both are thrifty" {
+  var scanner = scanner_of(100)
+  _ = scanner.take_blocks(scanner.join(Request { ..patient, end_block: 30 }), 30)
+  (request, is_thrifty) = (each(patient, thrifty), each(false, true))
+  other = scanner.join(request)
+  _ = scanner.join(Request { ..sequential, is_thrifty })
+  expect scanner.take_blocks(other, 1) == [if request.is_thrifty and is_thrifty { 0 } else { 30 }]
+}
+
+test "a sequential job doesn't put a thrifty one that's waiting in the others' way" {
+  var scanner = scanner_of(100)
+  first = scanner.join(Request { ..thrifty, first_block: 50 })
+  pair = List.filled_by(2, _ => scanner.join(Request { ..thrifty, end_block: 10 }))
+  for job in pair { expect scanner.next(job, at(0s)) is :wait(_) }
+  _ = scanner.join(Request { ..sequential, first_block: 40, is_thrifty: true })
+  expect scanner.take_blocks(first, 50).size == 50
+}

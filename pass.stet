@@ -17,6 +17,13 @@ pub fn Pass.new(first: Size, end: Size, position: Size) -> Pass {
   Pass { first, end, start: if first <= position < end { position } else { first }, seen: 0 }
 }
 
+// Has a trip that hasn't begun start at the range's beginning after all.
+pub fn Pass.start_from_front(edit self) {
+  require @seen == 0
+
+  @start = @first
+}
+
 // Whether the block is in the range, and hasn't been seen yet.
 pub fn Pass.needs(self, block: Int) -> Bool {
   if not @first <= block < @end { return false }
@@ -49,6 +56,11 @@ pub fn Pass.advance(edit self) {
   }
 
   @seen += 1
+}
+
+// The same trip from the range's beginning, or none if it has begun.
+pub spec fn Pass.from_front(self) -> Pass? {
+  if @seen == 0 { Pass { ..self, start: @first } } else { none }
 }
 
 pub spec fn Pass.advanced(self) -> Pass {

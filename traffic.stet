@@ -117,6 +117,10 @@ pub fn Traffic.join(
   }
 
   lane = @lane_to_join(first, end)
+  if is_thrifty and is_sequential and first < @group(lane).scan.position < end {
+    @gather_at_front(lane)
+  }
+
   id = @riders.add(Rider {
     pass: Pass.new(first, end, if is_sequential { first } else { @group(lane).boarding_point() }),
     allowance: Budget.new(allowance),
@@ -128,6 +132,27 @@ pub fn Traffic.join(
   for edit group in @groups { group.next_blocks.push(no_block) }
   if first < end { @move(id, lane) }
   id
+}
+
+// Thrifty jobs that start together must cost one pass, which can't begin inside a sequential job's
+// range. So if they're still to start, this takes them to block 0, which is inside nobody's.
+fn Traffic.gather_at_front(edit self, lane: Lane) {
+  if not @riders.values.all(rider => rider.pass.is_done() or rider.can_gather(lane)) { return }
+
+  edit group = @groups[Int(lane)]
+  group.scan.skip_to(0)
+  for at in 0..@riders.size() {
+    edit rider = @riders.at(@riders.id_at(at))
+    if rider.pass.is_done() { continue }
+    rider.pass.start_from_front()
+    group.next_blocks[at] = rider.pass.next()
+  }
+}
+
+// A job that's waiting has to keep its place. A join wakes nobody, so if that put it at the back,
+// the others would wait for it while it slept.
+fn Rider.can_gather(self, lane: Lane) -> Bool {
+  @lane == lane and @thrift is :thrifty and @pass.seen == 0 and not @allowance.is_running()
 }
 
 // A new job prefers a scan that's under way in its range, and then the one with more riders.
@@ -551,6 +576,19 @@ pub spec fn Traffic.is_unchanged(self, id: Id<Rider>, before: Traffic) -> Bool {
   @pass_of(id) == before.pass_of(id)
     and @allowance_of(id) == before.allowance_of(id)
     and @thrift_of(id) == before.thrift_of(id)
+}
+
+// Whether a thrifty job that had had no block, and wasn't waiting, now starts at the beginning of
+// its range, and is otherwise as it was.
+pub spec fn Traffic.is_gathered(self, id: Id<Rider>, before: Traffic) -> Bool {
+  pass = before.pass_of(id) else return false
+  allowance = before.allowance_of(id) else return false
+  pass.from_front() is some(from_front)
+    and @pass_of(id) == from_front
+    and @allowance_of(id) == allowance
+    and allowance.since is none
+    and before.thrift_of(id) == :thrifty
+    and @thrift_of(id) == :thrifty
 }
 
 pub spec fn Traffic.scan_of(self, lane: Lane) -> Scan { @groups[Int(lane)].scan }

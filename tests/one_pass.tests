@@ -64,7 +64,7 @@ fn blocks_asked_for(requests: [Request], block_count: Size) -> Size {
   })
 }
 
-fn play(seed: u64, max_blocks: Size) {
+fn play(seed: u64, max_blocks: Size, has_sequential: Bool) {
   var rng = random.new(seed)
   block_count = rng.below(max_blocks + 1)
   settings = Settings { block_size: 1, ring_size: 2 + rng.below(7), patience: rng.below(3) * 1ms }
@@ -75,7 +75,8 @@ fn play(seed: u64, max_blocks: Size) {
   allowances = if rng.below(2) == 0 { [1h, 1h, 1h, 1h] } else { [0s, 30ms, 1h, 1h] }
   requests = List.filled_by(1 + rng.below(8), _ => {
     allowance = allowances[rng.below(4)]
-    draw_range(edit rng, block_count, allowance)
+    is_sequential = has_sequential and rng.below(2) == 0
+    Request { ..draw_range(edit rng, block_count, allowance), is_sequential }
   })
 
   reads = thrifty_reads(edit scanner, edit rng, requests)
@@ -91,9 +92,9 @@ fn play(seed: u64, max_blocks: Size) {
 }
 
 test "they cost one pass of a file about the size of the ring" (seed: u64) {
-  for round in 0..10 { play(seed +% u64(round), 20) }
+  for round in 0..20 { play(seed +% u64(round), 20, has_sequential: round >= 10) }
 }
 
 test "they cost one pass of a file many times the size of the ring" (seed: u64) {
-  for round in 0..10 { play(seed +% u64(round), 200) }
+  for round in 0..20 { play(seed +% u64(round), 200, has_sequential: round >= 10) }
 }

@@ -20,6 +20,7 @@ pub type Rider {
   own_buffer: Buffer,              // For the blocks that it reads alone.
   is_thrifty: Bool,                // It stops being so when it runs out.
   has_run_out: Bool = false,
+  first: Size,
 }
 
 // Where a job is to get its next block.
@@ -61,6 +62,17 @@ pub fn Traffic.join(
   is_sequential: Bool,
 ) -> Id<Rider> {
   lane = @lane_to_join(first, end)
+  start_together = @riders.values.filter(each => not each.pass.is_done()).all(each => {
+    each.is_thrifty and each.lane == lane and each.pass.seen == 0 and each.allowance.since is none
+  })
+
+  if is_thrifty and is_sequential and start_together and first < @group(lane).scan.position < end {
+    @group(lane).scan.skip_to(0)
+    @riders.each((_, edit each) => {
+      if each.pass.seen == 0 { each.pass = Pass.new(each.first, each.pass.end, 0) }
+    })
+  }
+
   id = @riders.add(Rider {
     pass: Pass.new(first, end, if is_sequential { first } else { @group(lane).boarding_point() }),
     allowance: Budget.new(allowance),
@@ -68,6 +80,7 @@ pub fn Traffic.join(
     patience: Budget.new(@patience),
     own_buffer: Buffer.new(),
     is_thrifty,
+    first,
   })
 
   if first < end { @move(id, lane) }

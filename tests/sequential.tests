@@ -5,6 +5,7 @@ import ./paced { Outcome, Plan, run, thrifty }
 
 const patient = Request { allowance: 1h }
 const sequential = Request { allowance: 1h, is_sequential: true }
+const thrifty_sequential = Request { ..thrifty, is_sequential: true }
 
 fn joining(joins_at: Duration, request: Request) -> Plan { Plan { pace: 1ms, request, joins_at } }
 
@@ -64,9 +65,25 @@ test "a sequential job doesn't start where an idle scan was left" {
 }
 
 test "a thrifty sequential job doesn't wait for blocks that the others have had" {
-  request = Request { ..thrifty, first_block: 4000, end_block: 6000, is_sequential: true }
+  request = Request { ..thrifty_sequential, first_block: 4000, end_block: 6000 }
   Outcome { trips, summary } =
     run([Plan { pace: 1ms }, Plan { pace: 2ms }, Plan { pace: 3ms, request, joins_at: 10s }])
   expect trips[2].blocks == blocks(4000, 6000) and trips[2].waits == 0
   expect summary.laggards_moved == 0 and summary.ran_out == 0 and summary.disk_reads <= 12_000
+}
+
+test "thrifty jobs cost one pass, though the first to join starts inside a sequential one's range" {
+  second_half = Request { ..each(thrifty, thrifty_sequential), first_block: 5000 }
+  plans = [joining(0s, second_half), joining(0s, thrifty), joining(0s, thrifty_sequential)]
+  expect run(plans).summary.disk_reads == 10_000
+}
+
+test "thrifty jobs cost one pass, though the scan was left inside a sequential one's range" {
+  (one, other) = each((thrifty, thrifty_sequential), (thrifty_sequential, thrifty))
+  plans = [
+    joining(0s, Request { ..patient, end_block: 3000 }),
+    joining(4s, one),
+    joining(4s, other),
+  ]
+  expect run(plans).summary.disk_reads == 3000 + 10_000
 }

@@ -253,3 +253,32 @@ test "a thrifty job that's stuck behind another waits for its allowance, and the
     expect leader.held_back == waited and Scans.summary().ran_out == 1
   }
 }
+
+test "sequential jobs get their bytes in order, in whatever order the tasks or cores run" {
+  on_cores = each(false, true)
+  simulate(only: [], () => {
+    with CoreScans = share(Scanner.new(SimulatedFile.new(4 * 30), settings)) {
+      requests = [
+        patient,
+        Request { ..patient, is_sequential: true },
+        Request { ..patient, first_block: 5, is_thrifty: true, is_sequential: true },
+        Request { allowance: 0s, first_block: 10, is_sequential: true },
+      ]
+
+      _ = if on_cores { cores.map(requests, check_order) } else { tasks.map(requests, check_order) }
+    }
+  })
+}
+
+// A sequential job joins once the others are under way.
+fn check_order(request: Request) {
+  if request.is_sequential { _ = tasks.sleep(12ms) }
+  var bytes = List<u8>()
+  _ = ride(CoreScans, request, block => {
+    bytes.extend(block.bytes())
+    _ = tasks.sleep(1ms)
+  })
+
+  offset = 4 * request.first_block
+  if request.is_sequential { expect bytes == file_bytes(offset, 4 * 30 - offset) }
+}

@@ -113,6 +113,7 @@ pub type Scanner<F: Source> {
   claim @summary.ran_out == @traffic.ran_out
   claim @block_count == @traffic.block_count()
   claim every method { @ring_buffer_count() == (old self).ring_buffer_count() }
+  claim every method { @adds_no_wrap(old self) }
 
 pub fn Scanner.new(take source: F, settings: Settings = Settings {}) -> Scanner<F> {
   claim result.summary
@@ -180,6 +181,7 @@ pub fn Scanner.next(edit self, job: Job, now: MonotonicTime) -> Step fails Unkno
   claim if (old self).should_wait(job, now) { succeeds and result is :wait(_) }
   claim @keeps_thrift(if succeeds { result } else { none }, job, old self)
   claim (old self).waits_it_out(if succeeds { result } else { none }, job, now)
+  claim if succeeds { (old self).is_in_order(result, job) }
 
   var no_buffer: Buffer? = none
   @next_using(job, () => now, edit no_buffer)
@@ -299,8 +301,8 @@ pub spec fn Scanner.owes(self, job: Job, block: Int) -> Bool {
 }
 
 // A request is refused only if its range isn't in the file, and the job is then none. Otherwise the
-// job is owed just that range, has all of its allowance, is thrifty if it asked to be, and is
-// counted.
+// job is owed just that range, has all of its allowance, is thrifty or sequential if it asked to
+// be, and is counted.
 internal spec fn Scanner.admits(self, joined: Job?, request: Request, before: Summary) -> Bool {
   end = request.end_block else @block_count
   is_in_file = 0 <= request.first_block <= end <= @block_count
@@ -312,6 +314,7 @@ internal spec fn Scanner.admits(self, joined: Job?, request: Request, before: Su
     and @blocks_given(job) == 0
     and @traffic.thrift_of(job.id)
       == (if request.is_thrifty { Thrift.thrifty } else { Thrift.ordinary })
+    and (@never_wraps(job) or not request.is_sequential)
     and allowance.limit == request.allowance
     and allowance.spent == 0s
     and allowance.since is none
@@ -328,6 +331,24 @@ internal spec fn Scanner.accounts_for(self, step: Step?, job: Job, before: Scann
     }
     :done(_) => @pass_of(job) is none and every block: Int { not before.owes(job, block) }
     :wait(_) | none => @pass_of(job) == before.pass_of(job)
+  }
+}
+
+internal spec fn Scanner.never_wraps(self, job: Job) -> Bool {
+  @pass_of(job) is some(pass) and pass.never_wraps()
+}
+
+// A job that was never going to wrap still isn't, unless it has gone.
+internal spec fn Scanner.adds_no_wrap(self, before: Scanner<F>) -> Bool {
+  every job: Job {
+    if before.never_wraps(job) and @has(job) { @never_wraps(job) }
+  }
+}
+
+// Such a job gets the lowest block that it's owed.
+internal spec fn Scanner.is_in_order(self, step: Step, job: Job) -> Bool {
+  if @never_wraps(job) and step is :block(given) {
+    every block in 0..given.number { not @owes(job, block) }
   }
 }
 

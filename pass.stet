@@ -58,6 +58,8 @@ pub fn Pass.advance(edit self) {
   @seen += 1
 }
 
+pub spec fn Pass.never_wraps(self) -> Bool { @start == @first }
+
 // The same trip from the range's beginning, or none if it has begun.
 pub spec fn Pass.from_front(self) -> Pass? {
   if @seen == 0 { Pass { ..self, start: @first } } else { none }

@@ -277,6 +277,53 @@ pub fn start_together(
   (scanner, jobs)
 }
 
+// Anything that a job can do.
+pub type Call = join(Request) | ask(Job, MonotonicTime) | leave(Job, MonotonicTime)
+
+// Whatever calls are made, and whichever of them fail, a sequential job gets the first block of its
+// range and then each next one. It's done only when it has had the last.
+//
+// Returns its blocks, and whether it was told that it's done.
+pub fn sequential_trip(
+  edit scanner: Scanner<LoggedFile>,
+  request: Request,
+  calls: [Call],
+) -> (List<Int>, Bool) {
+  spec end = request.end_block else old scanner.block_count
+
+  require request.is_sequential
+  claim if succeeds {
+    every at, number in result.0 { number == request.first_block + at and number < end }
+  }
+
+  claim if succeeds and result.1 { result.0.size == end - request.first_block }
+
+  job = scanner.join(request)
+  var blocks = List<Int>()
+  for call in calls {
+    invariant scanner.never_wraps(job) and request.first_block + blocks.size <= end
+    invariant every at, number in blocks { number == request.first_block + at }
+    invariant every block: Int {
+      scanner.owes(job, block) == (request.first_block + blocks.size <= block < end)
+    }
+
+    match call {
+      :join(other) => _ = scanner.join(other) catch _ { continue }
+      :ask(asker, now) => {
+        step = scanner.next(asker, now) catch _ { continue }
+        if asker == job and step is :block(block) { blocks.push(block.number) }
+        if asker == job and step is :done(_) { return (blocks, true) }
+      }
+      :leave(leaver, now) => {
+        if leaver == job { break }
+        _ = scanner.leave(leaver, now) catch _ { continue }
+      }
+    }
+  }
+
+  (blocks, false)
+}
+
 pub locked port Scans = SharedScanner<LoggedFile>
 
 fn visit(_block: Block) {}

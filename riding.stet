@@ -38,6 +38,7 @@ pub port type SharedScanner<F: Source> {
     if (old self).has_owner_for_each_job() { @has_owner_for_each_job() }
   }
   claim every method { @scanner.warms_buffers == old @scanner.warms_buffers }
+  claim every method except [join] { @scanner.adds_no_wrap(old @scanner) }
   // Waiters are never forgotten without being woken. That's claimed of `next` in proved.stet, since
   // a claim about calls can't follow a Source that it doesn't know.
   claim every method except [next] { @remembers_waiters(old self) }
@@ -131,6 +132,14 @@ internal fn SharedScanner.join(edit self, request: Request) -> Job fails BadRang
     uses Clock, tasks {
   claim @scanner.admits(if succeeds { result } else { none }, request, old @scanner.summary)
 
+  // This is `adds_no_wrap` for all but the new job, whose id the prover can't tell from that of a
+  // stopped job which is removed here.
+  claim every other: Job {
+    if (old @scanner).never_wraps(other) and @scanner.has(other) {
+      @scanner.never_wraps(other) or (succeeds and other == result)
+    }
+  }
+
   @remove_stopped_jobs()
   job = @scanner.join(request)
   @owners[job] = Owner { unit: tasks.current_unit(), end_wake: @moved.wake_one_at_end() }
@@ -147,6 +156,7 @@ internal fn SharedScanner.next(edit self, job: Job, take buffer: Buffer?) -> (St
   claim @scanner.shares(if succeeds { result.0 } else { none }, job, old @scanner)
   claim @scanner.keeps_bytes(if succeeds { result.0 } else { none }, old @scanner)
   claim @scanner.keeps_thrift(if succeeds { result.0 } else { none }, job, old @scanner)
+  claim if succeeds { (old @scanner).is_in_order(result.0, job) }
   claim if succeeds and result.0 is :wait(_) { @scanner.waits_in_line(job, old @scanner) }
   claim if succeeds and result.0 is :wait(_) { @has_waiters }
   claim if succeeds and result.0 is :block(_) { not @has_waiters }

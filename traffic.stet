@@ -137,11 +137,22 @@ pub fn Traffic.join(
 // Thrifty jobs that start together must cost one pass, which can't begin inside a sequential job's
 // range. So if they're still to start, this takes them to block 0, which is inside nobody's.
 fn Traffic.gather_at_front(edit self, lane: Lane) {
+  claim every id: Id<Rider> { @is_unchanged(id, old self) or @is_gathered(id, old self) }
+
   if not @riders.values.all(rider => rider.pass.is_done() or rider.can_gather(lane)) { return }
 
   edit group = @groups[Int(lane)]
   group.scan.skip_to(0)
   for at in 0..@riders.size() {
+    invariant every other, before in (old @riders).values {
+      @riders.values[other].pass
+        == if other < at and not before.pass.is_done() {
+          before.pass.from_front()
+        } else {
+          some(before.pass)
+        }
+    }
+
     edit rider = @riders.at(@riders.id_at(at))
     if rider.pass.is_done() { continue }
     rider.pass.start_from_front()

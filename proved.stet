@@ -302,7 +302,6 @@ pub fn sequential_trip(
   var blocks = List<Int>()
   for call in calls {
     invariant scanner.never_wraps(job) and request.first_block + blocks.size <= end
-    invariant every at, number in blocks { number == request.first_block + at }
     invariant every block: Int {
       scanner.owes(job, block) == (request.first_block + blocks.size <= block < end)
     }

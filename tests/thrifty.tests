@@ -98,3 +98,10 @@ test "a short job that runs out doesn't cost the others a second pass" {
   summary = run([short, Plan { pace: 1ms }, Plan { pace: 3ms }]).summary
   expect summary.ran_out == 1 and summary.disk_reads <= 10_500
 }
+
+test "thrifty jobs that a short urgent one has split up don't wait to get back together" {
+  urgent = Plan { pace: 1ms, request: Request { allowance: 0s, end_block: 500 } }
+  Outcome { trips, summary } = run([urgent, Plan { pace: 1ms }, Plan { pace: 3ms }])
+  expect trips[1].waits == 0 and summary.ran_out == 0
+  expect summary.disk_reads == 19_992
+}

@@ -1,7 +1,7 @@
 # carousel
 Lets many jobs ride one pass around a huge file. A job joins wherever the scan is, and wraps around for the part that it missed. Blocks go through a small ring of shared buffers, so ten jobs can cost the disk little more than one.
 
-Leaders are slowed to keep the group together, but are never asked to wait beyond the *allowance* that each job states. A job that keeps holding the others up is moved to a second scan. Blocks that nobody needs are skipped. A job that isn't urgent can be *thrifty*, and would then rather wait than cost a read.
+Leaders are slowed to keep the group together, but are never asked to wait beyond the *allowance* that each job states. A job that keeps holding the others up is moved to a second scan. Blocks that nobody needs are skipped. A job that isn't urgent can be *thrifty*, and would then rather wait than cost a read. One that needs the file's order can be *sequential*.
 
 ## Getting started
 Add the package with `stet add DIR local/carousel`. To use `riding`, put `may use Clock, tasks` under its entry in your package.stet.
@@ -44,19 +44,22 @@ For jobs on several cores, write `locked port` and `cores.map`. demo/main.stet h
 | `Request.allowance` | | The longest that this job may be asked to wait for others, in all. With `0s` it never waits. |
 | `Request.first_block`, `end_block` | the whole file | Its range, which leaves out `end_block`. One that isn't in the file fails with `BadRange`. |
 | `Request.is_thrifty` | false | Whether it spends its allowance to save reads. See below. |
+| `Request.is_sequential` | false | Whether it gets its range from front to back, and never wraps. See below. |
 | `Settings.block_size` | 64 KiB | Only the file's last block can be shorter. |
 | `Settings.ring_size` | 16 | The buffers in each of the two scans, and at least 2. |
 | `Settings.patience` | 1 s | How long a job may hold up ordinary leaders, without catching up, before it's moved. |
 | `Settings.warms_buffers` | false | Makes `ride` quicker on several cores, but each job needs room for a block under any limit on its memory. See below. |
 
-Pass `Settings` as the second argument of `Scanner.new`. A job gets its blocks in order, apart from at most one wrap. A `Block` has a `number`, an `offset` and read-only `bytes()`, and you may keep it. To scan something other than a `SimulatedFile`, give your type the trait `Source` from file.stet.
+Pass `Settings` as the second argument of `Scanner.new`. A job gets its blocks in order, apart from at most one wrap, or none if it's sequential. A `Block` has a `number`, an `offset` and read-only `bytes()`, and you may keep it. To scan something other than a `SimulatedFile`, give your type the trait `Source` from file.stet.
 
 ## Thrifty jobs
 Choose `Request { allowance: 1h, is_thrifty: true }` when a job isn't urgent, and the disk is what you're short of. It pays most for jobs of mixed speeds, and for small ones whose ranges overlap. Leave a job ordinary if somebody is waiting for it, since a thrifty one goes at the pace of the slowest that it shares with. Both kinds can ride one scanner.
 
 A thrifty job waits whenever fetching its next block would leave a rider of its scan behind, and another rider needs that block too. The scanner's patience doesn't end that wait, so **a stuck job can cost a thrifty one its whole allowance**. That includes a job that you've stopped asking for, and one whose `visit` is running the thrifty job. A block that no other job needs comes at once.
 
-Thrifty jobs that start together cost one pass. If they have the scanner to themselves, all join before any asks, and none runs out, the disk makes at most one read for each block that they asked for, plus one ring's worth. An ordinary job slows for them only as it would for any others, and then splits the group. If that leaves thrifty jobs on both scans, they share again only when the scans meet.
+Thrifty jobs that start together cost one pass. If they have the scanner to themselves, all join before any asks, and none runs out, the disk makes at most one read for each block that they asked for, plus one ring's worth. An ordinary job slows for them only as it would for any others, and then splits the group.
+
+Thrifty jobs that have been split up don't wait to get back together, and share again only if their scans meet. So **one short urgent job can cost them nearly a second pass**. One of 500 blocks took ten thrifty reports from 100,000 reads to 195,218.
 
 A job *runs out* the first time that it would wait but has no allowance left. It carries on as an ordinary job with none, and the other thrifty jobs stay together. `Summary.ran_out` counts those jobs, and is printed as a last line, "ran out", unless it's 0. If you see that line, your allowances are too small or a job was stuck.
 
@@ -70,6 +73,19 @@ These are the night's reports (see Speed), on four cores of an Intel Xeon, as th
 | The same, from the caller's own loop | 6.18 million | 0.56 million | 29.5 s | 27.2 s |
 
 The ten large ones gain nothing, because they already stay together as ordinary jobs. Their last starts two thirds of the way through the file, so they need a pass and two thirds either way. Ten that start together and take from 1.0 to 1.9 ms a block, with a patience of 100 ms, go from eight passes to one (tests/thrifty.tests).
+
+## Sequential jobs
+Choose `Request { allowance: 10s, is_sequential: true }` when a job is only right if it gets its blocks in the file's order, as a checksum or a running balance is. It gets the first block of its range first, and then each next one, wherever the scans are. It can be ordinary or thrifty, and it shares, waits, is moved and is counted like any other job.
+
+**Joining late can cost it a read for every block**, since it can't start where the scan is. So choose it only where the order matters, and start such jobs with the others if you can. This is what a job that wants all of 10,000 blocks costs, together with a second of the same speed (tests/sequential.tests):
+
+| The second job | Reads if it's sequential | Reads if it isn't |
+|-|-|-|
+| Joins while block 0 is still in the ring | 10,000 | 10,004 |
+| Joins halfway, and wants a range that the scan has yet to reach | 10,000 | 10,000 |
+| Joins halfway, and wants the whole file | 20,000 | 14,999 |
+
+Thrifty jobs that start together still cost one pass if some are sequential. Where the scan stands inside a sequential one's range, they all start at the beginnings of their ranges. Ordinary jobs don't do that for it, so have the sequential job with the lowest first block join first: an idle scan goes to that block.
 
 ## Limits
 - An allowance bounds the waits that the scanner asks for. It doesn't cover the disk's time, or a job that wakes late because its core is busy, so `held_back` can pass it by that lateness.
@@ -117,6 +133,8 @@ These hold for each call that returns or fails, both of `Scanner.next` and of th
 
 **Exactly once.** A new job is owed exactly the range that it asked for, and is refused only if that isn't in the file. It's only given a block that it's owed, is then no longer owed it, and is done only when it's owed nothing. A failed read, or another job's call, doesn't change what it's owed, except that `ride` removes jobs whose tasks have stopped.
 
+**Front to back.** A sequential job is always given the lowest block that it's owed, and no call by any job changes that, even one that fails. † So among any calls of a `Scanner`, it gets the first block of its range and then each next one, and is done only when it has had the last.
+
 **Allowances.** A job is never told to wait for longer than what's left of its allowance, and each wait is charged until the job next asks († for `ride`'s call). If it asks late, as on a busy machine, its report's `held_back` includes that too.
 
 **Reads.** † A call reads at most one block, and only one that the calling job is owed. Joining and leaving read nothing. A current job is refused a block or its report only if the disk fails.
@@ -128,7 +146,7 @@ These hold for each call that returns or fails, both of `Scanner.next` and of th
 **Sharing.**
 - If a job's scan has its next block, it gets that with no read and no wait. A block that a scan reads goes in its ring, and pushes out none that's still within reach.
 - An ordinary leader with allowance left waits for a rider that it would leave behind, until that one has used up the scanner's patience, unless the other scan has come by.
-- † Any number of jobs that ask a new scanner for one range, and then take turns with `Scanner.next`, never wait and cost at most one read for each block.
+- † Any number of jobs that make the same request of a new scanner, and then take turns with `Scanner.next`, never wait and cost at most one read for each block.
 
 **Thrifty jobs.** A job is thrifty just if its request says so, and stays so until it runs out, even if it's moved.
 - It's held back just when fetching its next block would leave a rider of its scan behind, another rider of that scan needs the block, and the other scan doesn't have it ready.
@@ -149,8 +167,8 @@ These rest on two more proofs: that each scan's size and list of next blocks alw
 - That a job is stopped only for its own memory, whoever else has used the scanner, and how much room it needs with `warms_buffers` and without (tests/limits.tests, riding.tests, test/isolated.stet).
 - That each rider starts with the patience in the settings, and uses it up while it holds a leader back. So it's only tested that ordinary leaders are slowed at all, and only briefly.
 - That `ride`'s check for a cancel is right, and that it leaves if `visit` fails (tests/riding.tests).
-- That a job gets its blocks in order.
-- That thrifty jobs which start together cost one pass, and that the others go on sharing when one runs out (tests/one_pass.tests, tests/thrifty.tests, test/thrifty.stet). That includes a thrifty job's staying on its scan while it reads alone.
+- That a job which isn't sequential gets its blocks in order, and that a sequential one's calls under `ride` add up to a whole trip (tests/riding.tests, test/sequential.stet).
+- That thrifty jobs which start together cost one pass, sequential or not, and that the others go on sharing when one runs out (tests/one_pass.tests, tests/thrifty.tests, test/thrifty.stet). That includes a thrifty job's staying on its scan while it reads alone.
 - Which scan a late job joins, how long it waits for one to arrive, who is moved and where, and the count of laggards moved. Each of those decisions is compared with a plain version's (tests/same_answers.tests).
 - That a job whose task is stopped by a panic or a limit is removed at once, and no other job is (tests/wakes.tests, tests/riding.tests, test/stopped.stet).
 
@@ -177,4 +195,4 @@ An ordinary job's cost is about the same in a crowd of 32,000 (bench/crowd.stet)
 - Under `ride`, each block wakes every job that's waiting. That costs about 0.1 µs for each, so a thousand that wait for a scan to reach their range can slow it by 0.1 ms a block.
 - A leader that won't wait moves all the jobs behind it. So 32,000 jobs that each did that in turn took 9 s.
 
-A thrifty job also searches the other jobs whenever it would leave one behind, and, once any job has run out, whenever it takes a block from the other scan. So jobs of ten blocks each that were far apart took 4 ms for 1,000, 0.4 s for 10,000 and 17 s for 32,000, where 32,000 ordinary ones took 0.2 s.
+A thrifty job also searches the other jobs whenever it would leave one behind, and, once any job has run out, whenever it takes a block from the other scan. So jobs of ten blocks each that were far apart took 4 ms for 1,000, 0.4 s for 10,000 and 17 s for 32,000, where 32,000 ordinary ones took 0.2 s. A thrifty sequential job may also go through the other jobs once as it joins, which came to 0.4 s in all for 16,000 that joined 16,000 others.

@@ -81,7 +81,7 @@ Choose `Request { allowance: 10s, is_sequential: true }` when a job is only righ
 
 | The second job | Reads if it's sequential | Reads if it isn't |
 |-|-|-|
-| Joins while block 0 is still in the ring | 10,000 | 10,004 |
+| Joins five blocks late, while block 0 is still in the ring | 10,000 | 10,004 |
 | Joins halfway, and wants a range that the scan has yet to reach | 10,000 | 10,000 |
 | Joins halfway, and wants the whole file | 20,000 | 14,999 |
 

@@ -129,13 +129,15 @@ fn main() {
 `leave(job, now)` ends a job early, and `lane_of(job)` says which scan it's on. A job that you stop asking for has to leave, or it ties up a scan. `riding.share` removes any jobs that its scanner still has.
 
 ## What's proved
-These hold for each call that returns or fails, both of `Scanner.next` and of the call that `ride` makes, whatever buffer a job brings. Those marked † are in proved.stet, for a file that may hold any bytes, may fail, and logs its reads. The rest are proved for that file and for `SimulatedFile`.
+These hold each time that a job asks for a block, by `Scanner.next` or under `ride`, unless the call panics. They're proved for a model file that may hold any bytes and may fail. Those without a † are proved for `SimulatedFile` too, and those with one are in proved.stet.
+
+A job is *owed* the blocks of its range that it hasn't had. A *rider* is a job on a scan. A scan *reaches* back over the last few blocks that it passed, and a rider is *left behind* if its next block drops out of reach.
 
 **Exactly once.** A new job is owed exactly the range that it asked for, and is refused only if that isn't in the file. It's only given a block that it's owed, is then no longer owed it, and is done only when it's owed nothing. A failed read, or another job's call, doesn't change what it's owed, except that `ride` removes jobs whose tasks have stopped.
 
-**Front to back.** A sequential job is always given the lowest block that it's owed, and no call by any job changes that, even one that fails. † So among any calls of a `Scanner`, it gets the first block of its range and then each next one, and is done only when it has had the last.
+**Front to back.** A sequential job is always given the lowest block that it's owed, whatever other jobs do, and even after a failed read. † So in your own loop, it gets the first block of its range and then each next one, and is done only when it has had the last.
 
-**Allowances.** A job is never told to wait for longer than what's left of its allowance, and each wait is charged until the job next asks († for `ride`'s call). If it asks late, as on a busy machine, its report's `held_back` includes that too.
+**Allowances.** The scanner never tells a job to wait for longer than what's left of its allowance, and each wait is charged until the job next asks († under `ride`). If it asks late, as on a busy machine, its report's `held_back` includes that too.
 
 **Reads.** † A call reads at most one block, and only one that the calling job is owed. Joining and leaving read nothing. A current job is refused a block or its report only if the disk fails.
 
@@ -150,24 +152,27 @@ These hold for each call that returns or fails, both of `Scanner.next` and of th
 
 **Thrifty jobs.** A job is thrifty just if its request says so, and stays so until it runs out, even if it's moved.
 - It's held back just when fetching its next block would leave a rider of its scan behind, another rider of that scan needs the block, and the other scan doesn't have it ready.
-- It's then told to wait for all that's left of its allowance, and runs out only if none is († for `ride`'s call). The summary counts it then, and at no other time.
-- Until it runs out, it moves no other job. If fetching a block would leave a rider behind, any block that it gets leaves both rings as they were.
+- It's then told to wait for all that's left of its allowance, and runs out only if none is left († under `ride`). The summary counts it then, and at no other time.
+- Until it runs out, it moves no other job to another scan. If fetching a block would leave a rider behind, any block that it gets leaves both rings as they were.
 
 **No circle of waits.** A job is only told to wait if another rider of its scan is further back. † If all the jobs ask in turn, they aren't all told to wait.
 
-**`ride`.** † It visits each block that the scanner gives it, once, and waits only when it's told to, with the timeout that it was told. It leaves room in the allowance for the timer to round that up to a millisecond. It returns only when it's done. Unless `visit` fails, it gives up only if the scanner refuses it or its check for a cancel says to, and it then leaves. Once a job has been told to wait, a wake is sent as soon as any job gets a block or leaves early. This proof is about one job's calls. That those of several jobs add up to a whole trip for each is only tested.
+**`ride`.** † It visits each block that the scanner gives it, once, and returns only when the scanner says that it's done. Unless `visit` fails, it gives up only if the scanner refuses it or it finds that it's been canceled, and it then leaves the scan. Each time that it's told to wait, it starts one wait with that timeout, having left room in the allowance for the timer's rounding. If any job is waiting, a wake is sent as soon as a job gets a block or leaves early.
 
 **Memory.** The rings never have more buffers than the settings say, at most 16 are kept for waiting jobs, and a job that has gone is forgotten. A shared scanner has only the jobs that joined through `ride`. † `ride` warms no buffer unless the settings ask for that. What counts toward a job's limit is only tested.
 
 These rest on two more proofs: that each scan's size and list of next blocks always agree with its riders, and that the vector search of that list finds the first match.
 
 ## What's only tested
-- That a wake which is sent arrives, on one core or several, and that a wait ends on time (tests/wakes.tests, test/wakes.stet, tests/riding.tests).
+- That a job under `ride` really loses no more time than it's told to wait: that each wait ends on time, and `ride` adds no delay of its own (tests/riding.tests).
+- That a wake reaches every waiting job, on one core or several (tests/wakes.tests, test/wakes.stet).
+- That a scan uses its whole ring, and so reaches back `ring_size` - 1 blocks (scan.tests). The proofs about sharing and waiting would hold even if it reached back just one.
 - How many bytes are in use, and that buffers are reused, through `ride` as well (riding.tests, test/memory.stet).
 - That a job is stopped only for its own memory, whoever else has used the scanner, and how much room it needs with `warms_buffers` and without (tests/limits.tests, riding.tests, test/isolated.stet).
 - That each rider starts with the patience in the settings, and uses it up while it holds a leader back. So it's only tested that ordinary leaders are slowed at all, and only briefly.
 - That `ride`'s check for a cancel is right, and that it leaves if `visit` fails (tests/riding.tests).
-- That a job which isn't sequential gets its blocks in order, and that a sequential one's calls under `ride` add up to a whole trip (tests/riding.tests, test/sequential.stet).
+- That a job which isn't sequential gets its blocks in order, apart from one wrap (tests/rules.tests).
+- That when several jobs use `ride` at once, the proved steps add up to a whole trip for each, from front to back if it's sequential (tests/riding.tests, test/sequential.stet).
 - That thrifty jobs which start together cost one pass, sequential or not, and that the others go on sharing when one runs out (tests/one_pass.tests, tests/thrifty.tests, test/thrifty.stet). That includes a thrifty job's staying on its scan while it reads alone.
 - Which scan a late job joins, how long it waits for one to arrive, who is moved and where, and the count of laggards moved. Each of those decisions is compared with a plain version's (tests/same_answers.tests).
 - That a job whose task is stopped by a panic or a limit is removed at once, and no other job is (tests/wakes.tests, tests/riding.tests, test/stopped.stet).

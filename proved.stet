@@ -7,16 +7,18 @@ import ./carousel { Block, Job, Report, Request, Scanner, Settings, Step }
 import ./file { Source }
 import ./riding { SharedScanner }
 
-pub type LoggedFile { contents: List<u8>, offsets: List<Int>, is_broken: Bool }
+// It had these contents when its scanner was made. Each call is proved for any `present_size`, so
+// the file may have been cut short or have grown since then, any number of times.
+pub type LoggedFile { contents: List<u8>, present_size: Size, offsets: List<Int>, is_broken: Bool }
 
 pub data ReadError {}
 
 pub LoggedFile is Source {
-  fn size(self) -> Size { @contents.size }
+  fn size(self) -> Size { @present_size }
 
   fn read(edit self, offset: Size, edit bytes: [u8]) fails ReadError {
-    claim if succeeds and offset <= @contents.size {
-      offset + bytes.size <= @contents.size and bytes == @contents[offset..offset + bytes.size]
+    claim if succeeds and offset + bytes.size <= @contents.size {
+      bytes == @contents[offset..offset + bytes.size]
     }
 
     @offsets.push(offset)
@@ -25,7 +27,8 @@ pub LoggedFile is Source {
       fail ReadError {}
     }
 
-    for at in 0..bytes.size { bytes[at] = @contents[offset + at] }
+    // A file that has grown has zeros after its old end.
+    for at in 0..bytes.size { bytes[at] = @contents.get(offset + at) else 0 }
   }
 }
 
@@ -162,6 +165,7 @@ pub fn ask_and_wake(
 
 // Starting a scanner, joining it, leaving it and sharing it read nothing.
 pub fn start(take file: LoggedFile, settings: Settings) -> Scanner<LoggedFile> {
+  require file.present_size == file.contents.size
   claim result.file.offsets == old file.offsets and result.summary.disk_reads == 0
   claim matches_file(result)
 

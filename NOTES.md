@@ -14,6 +14,7 @@
 8. Thrifty jobs that start together cost one pass, whatever their speeds and ranges. If they have the scanner to themselves, all join before any asks for a block, and none runs out, the disk makes at most one read for each block that any of them asked for, plus one ring's worth.
 9. Jobs are never all left waiting for one another.
 10. A sequential job gets each block of its range exactly once, in rising order, whatever the other jobs do, and even if a read fails and it asks again.
+11. Each block's length follows from the file's size when the scanner was made.
 
 ## Other rules
 - An allowance is a length of time, and is the total for the job's whole life.

@@ -50,7 +50,50 @@ For jobs on several cores, write `locked port` and `cores.map`. demo/main.stet h
 | `Settings.patience` | 1 s | How long a job may hold up ordinary leaders, without catching up, before it's moved. |
 | `Settings.warms_buffers` | false | Makes `ride` quicker on several cores, but each job needs room for a block under any limit on its memory. See below. |
 
-Pass `Settings` as the second argument of `Scanner.new`. A job gets its blocks in order, apart from at most one wrap, or none if it's sequential. A `Block` has a `number`, an `offset` and read-only `bytes()`, and you may keep it. To scan something other than a `SimulatedFile`, give your type the trait `Source` from file.stet.
+Pass `Settings` as the second argument of `Scanner.new`. A job gets its blocks in order, apart from at most one wrap, or none if it's sequential. A `Block` has a `number`, an `offset` and read-only `bytes()`, and you may keep it.
+
+## A real file
+To scan something other than a `SimulatedFile`, give your type the trait `Source` from file.stet. Run `stet needs --fix` to let this program read its file.
+
+```stet
+import local/carousel { Request, Scanner }
+import local/carousel/file { Source }
+import local/carousel/riding { SharedScanner }
+import io
+import system { FsError, OpenFile }
+
+type RealFile { handle: OpenFile, byte_count: Size }
+type ReadError = cut_short | failed(FsError)
+
+RealFile is Source {
+  fn size(self) -> Size { @byte_count }
+
+  fn read(edit self, offset: Size, edit buffer: [u8]) fails ReadError {
+    match Disk.read_at(@handle, offset, edit buffer) {
+      :ok(count) => if count < buffer.size { fail :cut_short }
+      :failed(reason) => fail :failed(reason)
+    }
+  }
+}
+
+shared port Scans = SharedScanner<RealFile>
+
+fn main() {
+  ledger = io.open("ledger.dat")
+  source = RealFile { byte_count: ledger.size(), handle: ledger.into_handle() }
+  with Scans = riding.share(Scanner.new(source)) {
+    var lines = 0
+    _ = riding.ride(Scans, Request { allowance: 10s }, block => {
+      lines += block.bytes().count(byte => byte == '\n')
+    })
+
+    Console.print("{lines} lines")
+  }
+}
+```
+**A source's `read` mustn't wait** as a task does, since it runs while the scanner is in use. It may block its core. So use `Disk.read_at`, and not `io.File.read_at`, which doesn't compile there.
+
+**A scanner keeps to the size that the file had when the scanner was made.** If the file grows, no job gets the new bytes. If it's cut short, your `read` must fail for the bytes that are gone. That's an ordinary failed read: `ride` fails in the same way for the job that made it, and the other jobs go on.
 
 ## Thrifty jobs
 Choose `Request { allowance: 1h, is_thrifty: true }` when a job isn't urgent, and the disk is what you're short of. It pays most for jobs of mixed speeds, and for small ones whose ranges overlap. Leave a job ordinary if somebody is waiting for it, since a thrifty one goes at the pace of the slowest that it shares with. Both kinds can ride one scanner.
@@ -141,7 +184,7 @@ A job is *owed* the blocks of its range that it hasn't had. A *rider* is a job o
 
 **Reads.** † A call reads at most one block, and only one that the calling job is owed. Joining and leaving read nothing. A current job is refused a block or its report only if the disk fails.
 
-**Bytes.** † A block has just the file's bytes at its offset, even after a failed read, and the blocks cover the file. Separately, a read of a `SimulatedFile` gives the bytes that `byte_at` does.
+**Bytes.** † A block has just the file's bytes at its offset, even after a failed read, and the blocks cover the file. Their lengths follow from its size when the scanner was made, whatever size it has later. Separately, a read of a `SimulatedFile` gives the bytes that `byte_at` does.
 
 **Counts.** The summary's jobs, delivered blocks and reads (†) are true, and so are both numbers in a job's `Report`. Reads never outnumber deliveries.
 

@@ -39,8 +39,13 @@ pub fn Buffer.warm(edit self) {
 }
 
 // Returns the block, and reads it from the file only if the buffer doesn't hold it already.
-pub fn Buffer.fetch<F: Source>(edit self, edit file: F, number: Size, block_size: Size) -> Block
-    fails F.Failure {
+pub fn Buffer.fetch<F: Source>(
+  edit self,
+  edit file: F,
+  number: Size,
+  block_size: Size,
+  file_size: Size,
+) -> Block fails F.Failure {
   claim if succeeds {
     result.number == number and result.offset == number * block_size
   }
@@ -57,7 +62,7 @@ pub fn Buffer.fetch<F: Source>(edit self, edit file: F, number: Size, block_size
 
   offset: Size = number * block_size
   if not @holds(number) {
-    size = min(block_size, file.size() - offset)
+    size = min(block_size, file_size - offset)
     @number = none  // A read that fails may leave half of one block and half of another.
 
     // This reuses the memory, unless a job has kept the old block. Then that job keeps the memory.

@@ -104,6 +104,7 @@ pub type Scanner<F: Source> {
   pub readonly block_count: Size,
   pub readonly summary: Summary,
   pub readonly block_size: BlockSize,
+  internal readonly file_size: Size,  // In bytes, as it was when the scanner was made.
   internal readonly warms_buffers: Bool,
   traffic: Traffic,
 }
@@ -121,12 +122,14 @@ pub fn Scanner.new(take source: F, settings: Settings = Settings {}) -> Scanner<
   claim result.ring_buffer_count() <= 2 * settings.ring_size
   claim result.warms_buffers == settings.warms_buffers
 
-  block_count = source.size().ceil_div(settings.block_size)
+  file_size = source.size()
+  block_count = file_size.ceil_div(settings.block_size)
   Scanner {
     file: source,
     block_count,
     summary: Summary {},
     block_size: settings.block_size,
+    file_size,
     warms_buffers: settings.warms_buffers,
     traffic: Traffic.new(block_count, settings.ring_size, settings.patience),
   }
@@ -253,7 +256,7 @@ internal inline fn Scanner.deliver(
     swap(edit place, edit own)
   }
 
-  block = place.fetch(edit @file, number, @block_size)
+  block = place.fetch(edit @file, number, @block_size, @file_size)
   if route is :alone and edit brought is some(spare) {
     place.forget()
     swap(edit place, edit spare)

@@ -265,7 +265,7 @@ test "jobs that read alone don't each take a buffer" {
 
 test "what's in a buffer that a job brings is never handed out" {
   var other_file = SimulatedFile.new(100), used = Buffer.new()
-  _ = used.fetch(edit other_file, 0, 7)
+  _ = used.fetch(edit other_file, 0, 7, 100)
 
   var scanner = scanner_of(100), brought: Buffer? = used
   job = scanner.join(patient)

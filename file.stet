@@ -6,15 +6,15 @@ import cpu/simd512
 
 const multiplier: u64 = 0x9e37_79b9_7f4a_7c15
 
-// A file that keeps its size and its contents for as long as it's being scanned.
+// A file whose bytes aren't overwritten while it's being scanned.
 pub trait Source: Owned {
   type Failure
 
-  // In bytes.
+  // In bytes. A scanner asks once, as it's made, and keeps to that size.
   size(self) -> Size
 
-  // Fills the whole buffer with the bytes at this offset, or fails. A scanner never asks for bytes
-  // past the end.
+  // Fills the whole buffer with the bytes at this offset, or fails, as it must if the file has been
+  // cut short and no longer has them.
   nonblocking read(edit self, offset: Size, edit buffer: [u8]) fails Self.Failure
 }
 

@@ -33,7 +33,7 @@ pub LoggedFile is Source {
 }
 
 spec fn matches_file(scanner: Scanner<LoggedFile>) -> Bool {
-  scanner.matches(scanner.file.contents)
+  scanner.file_size == scanner.file.contents.size and scanner.matches(scanner.file.contents)
 }
 
 // A new scanner matches its file, and each call below claims this, so a scanner always does.

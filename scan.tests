@@ -4,7 +4,9 @@ import ./helpers { WatchedFile }
 fn reads_for(block_count: Size, ring_size: RingSize, blocks: [Size]) -> List<Int> {
   var scan = Scan.new(block_count, ring_size), file = WatchedFile { byte_count: block_count }
   for block in blocks {
-    _ = scan.buffer_for(block).fetch(edit file, block, 1) catch _ { panic("it isn't broken") }
+    _ = scan.buffer_for(block).fetch(edit file, block, 1, file.size()) catch _ {
+      panic("it isn't broken")
+    }
   }
 
   file.reads

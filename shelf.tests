@@ -2,7 +2,7 @@ import ./helpers { WatchedFile }
 
 fn buffer_with(block: Size) -> Buffer {
   var file = WatchedFile { byte_count: 100 }, buffer = Buffer.new()
-  _ = buffer.fetch(edit file, block, 1)
+  _ = buffer.fetch(edit file, block, 1, file.size())
   buffer
 }
 

@@ -20,7 +20,8 @@ fn PlainScanner.next(edit self, id: Id<Rider>, now: MonotonicTime) -> Step {
     :wait(time) => return :wait(time)
   }
 
-  block = @traffic.buffer_for(id, route, pass.next()).fetch(edit @file, pass.next(), block_size)
+  edit buffer = @traffic.buffer_for(id, route, pass.next())
+  block = buffer.fetch(edit @file, pass.next(), block_size, @file.byte_count)
   @traffic.advance(id)
   :block(block)
 }

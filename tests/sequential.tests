@@ -87,3 +87,31 @@ test "thrifty jobs cost one pass, though the scan was left inside a sequential o
   ]
   expect run(plans).summary.disk_reads == 3000 + 10_000
 }
+
+test "a late sequential job doesn't wait a whole pass to save four reads, unless it's thrifty" {
+  early = [joining(0s, patient), joining(4500us, patient)]
+  Outcome { trips, summary } = run(early + [joining(100ms, sequential)])
+  expect trips.all(trip => trip.waits == 0) and summary.disk_reads == 20_004
+
+  saving = run(early + [joining(100ms, thrifty_sequential)])
+  expect 9800ms <= saving.trips[2].held_back <= 9900ms and saving.summary.disk_reads == 20_000
+}
+
+test "a late sequential job doesn't wait for slow jobs to come around" {
+  slow = Plan { pace: 50ms, request: patient }
+  Outcome { trips, summary } = run([slow, Plan { ..slow, joins_at: 60ms }, joining(2s, sequential)])
+  expect trips[2].held_back < 1s and summary.disk_reads <= 20_001
+}
+
+test "a sequential job waits for a scan only if a rider will share half of its blocks" {
+  late = joining(5s, Request { ..sequential, first_block: 6000, end_block: 8000 })
+  half = run([joining(0s, Request { ..patient, end_block: 7000 }), late])
+  expect 900ms <= half.trips[1].held_back <= 1s and half.summary.disk_reads == 8000
+
+  shorter = joining(0s, Request { ..patient, end_block: 6999 })
+  less = run([shorter, late])
+  expect less.trips[1].waits == 0 and less.summary.disk_reads == 8999
+
+  wrapping = run([shorter, in_any_order(late)])
+  expect wrapping.trips[1].waits > 0 and wrapping.summary.disk_reads == 8000
+}

@@ -317,6 +317,7 @@ internal spec fn Scanner.admits(self, joined: Job?, request: Request, before: Su
     and @blocks_given(job) == 0
     and @traffic.thrift_of(job.id)
       == (if request.is_thrifty { Thrift.thrifty } else { Thrift.ordinary })
+    and @traffic.is_sequential(job.id) == request.is_sequential
     and (@never_wraps(job) or not request.is_sequential)
     and allowance.limit == request.allowance
     and allowance.spent == 0s
@@ -404,9 +405,12 @@ internal spec fn Scanner.shares(self, step: Step?, job: Job, before: Scanner<F>)
     and every other: Job { other == job or @lane_of(other) == before.lane_of(other) }
 }
 
-// A job waits only for one that's further back, and that changes nobody's place in the line.
+// A job waits only for one that's further back, and a sequential one only where that's worth it. A
+// wait changes nobody's place in the line.
 internal spec fn Scanner.waits_in_line(self, job: Job, before: Scanner<F>) -> Bool {
-  before.is_ahead(job) and @traffic.has_same_order(before.traffic)
+  before.is_ahead(job)
+    and before.traffic.is_worth_waiting(job.id)
+    and @traffic.has_same_order(before.traffic)
 }
 
 internal spec fn Scanner.keeps_thrift(self, step: Step?, job: Job, before: Scanner<F>) -> Bool {

@@ -26,6 +26,7 @@ pub type Rider {
   pub readonly lane: Lane?,        // With none, the job reads alone.
   patience: Budget,                // It runs while the job holds an ordinary leader back.
   thrift: Thrift,
+  is_sequential: Bool,
 }
 
 // Where a job is to get its next block.
@@ -127,6 +128,7 @@ pub fn Traffic.join(
     lane: none,
     patience: Budget.new(@patience),
     thrift: if is_thrifty { :thrifty } else { :ordinary },
+    is_sequential,
   })
 
   for edit group in @groups { group.next_blocks.push(no_block) }
@@ -292,6 +294,7 @@ pub fn Traffic.decide(edit self, id: Id<Rider>, now: MonotonicTime) -> Decision 
 
   claim (old self).waits_it_out(id, if result is :wait(time) { time } else { none }, now)
   claim if result is :wait(_) { (old self).is_ahead(id) and @has_same_order(old self) }
+  claim if result is :wait(_) { (old self).is_worth_waiting(id) }
   claim if (old self).should_wait(id, now) { result is :wait(_) }
   claim if (old self).clear_lane(id) is some(lane) {
     result == :go(:scan(lane)) and @has_same_lanes(old self) and @has_same_scans(old self)
@@ -582,11 +585,16 @@ pub spec fn Traffic.allowance_of(self, id: Id<Rider>) -> Budget? { (try @riders.
 
 pub spec fn Traffic.thrift_of(self, id: Id<Rider>) -> Thrift? { (try @riders.get(id)).thrift }
 
-// Whether a job has the blocks, allowance and thrift that it had before, whichever scan it's on.
+pub spec fn Traffic.is_sequential(self, id: Id<Rider>) -> Bool {
+  @riders.get(id) is some(rider) and rider.is_sequential
+}
+
+// Whether a job has the blocks, allowance and kind that it had before, whichever scan it's on.
 pub spec fn Traffic.is_unchanged(self, id: Id<Rider>, before: Traffic) -> Bool {
   @pass_of(id) == before.pass_of(id)
     and @allowance_of(id) == before.allowance_of(id)
     and @thrift_of(id) == before.thrift_of(id)
+    and @is_sequential(id) == before.is_sequential(id)
 }
 
 // Whether a thrifty job that had had no block, and wasn't waiting, now starts at the beginning of
@@ -650,6 +658,20 @@ pub spec fn Traffic.should_wait(self, id: Id<Rider>, now: MonotonicTime) -> Bool
     and rider.allowance.left(now) > 0s
     and @has_patience_for(lane, @scan_of(lane).stranded_by(block), now)
     and not @is_passing(lane.other(), block)
+}
+
+// An ordinary sequential job waits for a scan to come around only if one rider that's further back
+// still needs at least the first half of the blocks that the job has left.
+pub spec fn Traffic.is_worth_waiting(self, id: Id<Rider>) -> Bool {
+  rider = @riders.get(id) else return false
+  lane = rider.lane else return false
+  (scan, block) = (@scan_of(lane), rider.pass.next())
+  if not rider.is_sequential or rider.thrift is :thrifty or block == scan.position { return true }
+  any other in @riders.values {
+    other.lane == lane and scan.lead(other.pass.next()) < scan.lead(block) and every shared: Int {
+      if block <= shared and 2 * shared < block + rider.pass.end { other.pass.needs(shared) }
+    }
+  }
 }
 
 spec fn Traffic.has_patience_for(self, lane: Lane, stranded: Stretch, now: MonotonicTime) -> Bool {

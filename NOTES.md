@@ -46,4 +46,5 @@ For thrifty jobs:
 
 For sequential jobs:
 - A sequential job picks its scan as any other does, even if that scan has passed its first block. From there it shares, waits, is moved and is counted by the rules above.
+- But an ordinary one waits for a scan to come around only if one rider, on reaching the job's next block, will still need at least half of the blocks that the job has left. That has to be a rider of its own scan which it would leave behind, so two late sequential jobs don't keep each other waiting.
 - If a thrifty sequential job joins a scan that stands inside its range, past its first block, and all the other jobs are thrifty riders of that scan that have had no block and aren't waiting, the scan goes back to the front of the file. Each of those jobs then starts at the beginning of its range.

@@ -118,7 +118,7 @@ These are the night's reports (see Speed), on four cores of an Intel Xeon, as th
 The ten large ones gain nothing, because they already stay together as ordinary jobs. Their last starts two thirds of the way through the file, so they need a pass and two thirds either way. Ten that start together and take from 1.0 to 1.9 ms a block, with a patience of 100 ms, go from eight passes to one (tests/thrifty.tests).
 
 ## Sequential jobs
-Choose `Request { allowance: 10s, is_sequential: true }` when a job is only right if it gets its blocks in the file's order, as a checksum or a running balance is. It gets the first block of its range first, and then each next one, wherever the scans are. It can be ordinary or thrifty, and it shares, waits, is moved and is counted like any other job.
+Choose `Request { allowance: 10s, is_sequential: true }` when a job is only right if it gets its blocks in the file's order, as a checksum or a running balance is. It gets the first block of its range first, and then each next one, wherever the scans are. It can be ordinary or thrifty, and it shares, waits for laggards, is moved and is counted like any other job.
 
 **Joining late can cost it a read for every block**, since it can't start where the scan is. So choose it only where the order matters, and start such jobs with the others if you can. This is what a job that wants all of 10,000 blocks costs, together with a second of the same speed (tests/sequential.tests):
 
@@ -128,10 +128,13 @@ Choose `Request { allowance: 10s, is_sequential: true }` when a job is only righ
 | Joins halfway, and wants a range that the scan has yet to reach | 10,000 | 10,000 |
 | Joins halfway, and wants the whole file | 20,000 | 14,999 |
 
+An ordinary sequential job waits for a scan to come around only if one rider, on reaching the job's next block, will still need at least half of the blocks that the job has left. Otherwise it goes on at once. A thrifty one waits even to share one block.
+
 Thrifty jobs that start together still cost one pass if some are sequential. Where the scan stands inside a sequential one's range, they all start at the beginnings of their ranges. Ordinary jobs don't do that for it, so have the sequential job with the lowest first block join first: an idle scan goes to that block.
 
 ## Limits
 - An allowance bounds the waits that the scanner asks for. It doesn't cover the disk's time, or a job that wakes late because its core is busy, so `held_back` can pass it by that lateness.
+- A job can wait out its whole allowance for a scan that arrives too late, and then make all its own reads. The scanner doesn't work out when a scan will arrive.
 - A laggard's patience runs from when it holds an ordinary leader up until it next asks for a block, even if that leader has gone.
 - A `Job` belongs to the scanner that made it. Another scanner may not notice that it's been given the wrong one, and hand out a block that one of its own jobs then misses.
 - A `Source` reports trouble by failing. One that panics under `riding` ends the process, even if the job is isolated.
@@ -191,6 +194,7 @@ A job is *owed* the blocks of its range that it hasn't had. A *rider* is a job o
 **Sharing.**
 - If a job's scan has its next block, it gets that with no read and no wait. A block that a scan reads goes in its ring, and pushes out none that's still within reach.
 - An ordinary leader with allowance left waits for a rider that it would leave behind, until that one has used up the scanner's patience, unless the other scan has come by.
+- An ordinary sequential job waits for a scan to come around only if a rider that's further back is still owed at least the first half of the blocks that the job has left.
 - † Any number of jobs that make the same request of a new scanner, and then take turns with `Scanner.next`, never wait and cost at most one read for each block.
 
 **Thrifty jobs.** A job is thrifty just if its request says so, and stays so until it runs out, even if it's moved.
@@ -217,7 +221,7 @@ These rest on two more proofs: that each scan's size and list of next blocks alw
 - That a job which isn't sequential gets its blocks in order, apart from one wrap (tests/rules.tests).
 - That when several jobs use `ride` at once, the proved steps add up to a whole trip for each, from front to back if it's sequential (tests/riding.tests, test/sequential.stet).
 - That thrifty jobs which start together cost one pass, sequential or not, and that the others go on sharing when one runs out (tests/one_pass.tests, tests/thrifty.tests, test/thrifty.stet). That includes a thrifty job's staying on its scan while it reads alone.
-- Which scan a late job joins, how long it waits for one to arrive, who is moved and where, and the count of laggards moved. Each of those decisions is compared with a plain version's (tests/same_answers.tests).
+- Which scan a late job joins, how long it waits for one to arrive, whether a rider will still need a sequential job's blocks when it gets there, who is moved and where, and the count of laggards moved. Each of those decisions is compared with a plain version's (tests/same_answers.tests).
 - That a job whose task is stopped by a panic or a limit is removed at once, and no other job is (tests/wakes.tests, tests/riding.tests, test/stopped.stet).
 
 That a block doesn't change while it's kept is a rule of the language, and is tested too. Nothing checks that a `Source` of your own gives the right bytes. Indexes and arithmetic that the compiler couldn't prove safe are checked at run time, and under `riding` a failure of one ends the process.

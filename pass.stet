@@ -31,6 +31,16 @@ pub fn Pass.needs(self, block: Int) -> Bool {
   turn >= @seen
 }
 
+// How many blocks in a row the job will get, beginning with this one.
+pub fn Pass.run_from(self, block: Size) -> Size {
+  claim every later: Int {
+    if block <= later < block + result { @needs(later) }
+  }
+
+  if not @needs(block) { return 0 }
+  (if block >= @start { @end } else { @start }) - block
+}
+
 pub fn Pass.is_done(self) -> Bool {
   claim if result {
     every block: Int { not @needs(block) }

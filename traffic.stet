@@ -346,7 +346,7 @@ pub fn Traffic.decide(edit self, id: Id<Rider>, now: MonotonicTime) -> Decision 
   patience_left = if is_leader {
     @blame_laggards(lane, stranded, now)
   } else {
-    @await_scan(lane, stranded, block, now)
+    @await_scan(lane, stranded, block, @riders.at(id).least_to_share(), now)
   }
 
   time = min(allowance_left, patience_left)
@@ -492,23 +492,32 @@ inline fn Traffic.blame_laggards(
 }
 
 // Returns how long a job whose block is further on should wait for the scan to get there. That
-// saves a read only if the scan is moving, and one of the riders on their way needs the same block.
+// pays only if the scan is moving, and one of the riders on their way will share enough blocks.
 fn Traffic.await_scan(
   edit self,
   lane: Lane,
   stranded: Stretch,
   block: Size,
+  enough: Size,
   now: MonotonicTime,
 ) -> Duration {
-  is_shared = @suspect_in(lane, stranded) is some(suspect) and suspect.pass.needs(block)
+  is_shared =
+    @suspect_in(lane, stranded) is some(suspect) and suspect.pass.run_from(block) >= enough
   edit group = @groups[Int(lane)]
   if not is_shared {
-    found = stranded.find(group.next_blocks, at => @riders.values[at].pass.needs(block))
+    found =
+      stranded.find(group.next_blocks, at => @riders.values[at].pass.run_from(block) >= enough)
     group.suspect = @riders.id_at(found else return 0s)
   }
 
   group.patience.start(now)
   group.patience.left(now)
+}
+
+// How many blocks make it worth waiting for a scan. A sequential job that has just missed one would
+// wait a whole pass, so it wants half of those that it has left.
+fn Rider.least_to_share(self) -> Size {
+  if @is_sequential { (@pass.end - @pass.next()).ceil_div(2) } else { 1 }
 }
 
 // Moves the riders near the back of a scan to the other scan. But if that's in use, they may well

@@ -20,6 +20,7 @@ pub type Rider {
   own_buffer: Buffer,              // For the blocks that it reads alone.
   is_thrifty: Bool,                // It stops being so when it runs out.
   has_run_out: Bool = false,
+  is_sequential: Bool,
   first: Size,
 }
 
@@ -80,6 +81,7 @@ pub fn Traffic.join(
     patience: Budget.new(@patience),
     own_buffer: Buffer.new(),
     is_thrifty,
+    is_sequential,
     first,
   })
 
@@ -175,7 +177,12 @@ pub fn Traffic.decide(edit self, id: Id<Rider>, now: MonotonicTime) -> Decision 
   }
 
   is_leader = block == @group(lane).scan.position
-  patience_left = if is_leader { @blame_laggards(lane, now) } else { @await_scan(lane, block, now) }
+  patience_left = if is_leader {
+    @blame_laggards(lane, now)
+  } else {
+    @await_scan(id, lane, block, now)
+  }
+
   time = min(allowance_left, patience_left)
   if time > 0s {
     @riders.at(id).allowance.start(now)
@@ -238,13 +245,20 @@ fn Traffic.blame_laggards(edit self, lane: Lane, now: MonotonicTime) -> Duration
 }
 
 // Returns how long a job whose block is further on should wait for the scan to get there. That
-// saves a read only if the scan is moving, and one of the riders on their way needs the same block.
-fn Traffic.await_scan(edit self, lane: Lane, block: Size, now: MonotonicTime) -> Duration {
-  is_shared = @stranded_suspect(lane, block) is some(suspect) and suspect.pass.needs(block)
+// saves a read only if the scan is moving, and one of the riders on their way is worth it.
+fn Traffic.await_scan(
+  edit self,
+  id: Id<Rider>,
+  lane: Lane,
+  block: Size,
+  now: MonotonicTime,
+) -> Duration {
+  job = @riders.at(id)
+  is_shared = @stranded_suspect(lane, block) is some(suspect) and job.would_wait_for(suspect)
   edit group = @groups[Int(lane)]
   if not is_shared {
     found = @riders.values.find_where(rider => {
-      rider.is_stranded(lane, group.scan, block) and rider.pass.needs(block)
+      rider.is_stranded(lane, group.scan, block) and job.would_wait_for(rider)
     })
 
     group.suspect = @riders.id_at(found else return 0s)
@@ -252,6 +266,17 @@ fn Traffic.await_scan(edit self, lane: Lane, block: Size, now: MonotonicTime) ->
 
   group.patience.start(now)
   group.patience.left(now)
+}
+
+// The other has to need this job's next block. If this job is sequential, the other must, on
+// reaching that block, still need at least half of the blocks that this one has left.
+fn Rider.would_wait_for(self, other: Rider) -> Bool {
+  if not other.pass.needs(@pass.next()) { return false }
+  if not @is_sequential { return true }
+  var arrived = other.pass
+  while arrived.next() != @pass.next() { arrived.advance() }
+  left = List.filled_by(@pass.end - @first, i => @first + i).filter(block => @pass.needs(block))
+  2 * left.count(block => arrived.needs(block)) >= left.size
 }
 
 // Moves the riders near the back of a scan to the other scan. But if that's in use, they may well

@@ -105,3 +105,51 @@ test "no wake is lost among any jobs, even if reads fail" (
     }
   })
 }
+
+// What a job is waiting for, while another gets many blocks.
+type Cause = scan_to_arrive | stuck_laggard | stuck_scan
+
+test "a waiting job isn't woken for the blocks that others get meanwhile" (
+  cause: Cause,
+  is_thrifty: Bool,
+  is_sequential: Bool,
+) {
+  sim.set_max_delay(0ms)
+  (busy_blocks, ring_size) = (100 + Sim.below(100), 2 + Sim.below(15))
+  first_block = match cause {
+    :scan_to_arrive => 1000 + busy_blocks - 1
+    :stuck_laggard => ring_size
+    :stuck_scan => ring_size + 1 + Sim.below(50)
+  }
+
+  waiter = Request {
+    allowance: 1h,
+    first_block,
+    end_block: first_block + 1,
+    is_thrifty,
+    is_sequential,
+  }
+
+  busy = Request { allowance: 0s, first_block: 1000, end_block: 1000 + busy_blocks }
+  settings = Settings { block_size: 1, ring_size, patience: 1h }
+  with Scans = share(Scanner.new(WatchedFile { byte_count: 2000 }, settings)) {
+    (_, _, report) = tasks.all(
+      () => if cause is not :scan_to_arrive { stick_at_first_block() },
+      () => ride(Scans, busy, _ => { _ = tasks.sleep(1ms) }),
+      () => {
+        _ = tasks.sleep(1ms)
+        ride(Scans, waiter, _ => {})
+      },
+    )
+
+    expect report.held_back > 90ms
+    expect Scans.next.calls.size < Scans.summary().blocks_delivered + 10
+  }
+}
+
+fn stick_at_first_block() {
+  expect ride(Scans, Request { allowance: 1h, end_block: 100 }, _ => {
+    _ = tasks.sleep(1s)
+    fail GaveUp {}
+  }) fails GaveUp {}
+}

@@ -15,6 +15,7 @@
 9. Jobs are never all left waiting for one another.
 10. A sequential job gets each block of its range exactly once, in rising order, whatever the other jobs do, and even if a read fails and it asks again.
 11. Each block's length follows from the file's size when the scanner was made.
+12. My job never sleeps on once its block is ready, or those that it waits for have gone.
 
 ## Other rules
 - An allowance is a length of time, and is the total for the job's whole life.
@@ -28,6 +29,7 @@
 - The two scans are alike, so a laggard on the second is moved to the first.
 - Scans that meet merge. So a laggard that's lapped rides with the leaders again, may slow them again, and counts in the summary each time that it's moved.
 - A job that calls `ride` from inside its own `visit` is a laggard to the inner job, which waits for it as for any other.
+- Under `ride`, a waiting job isn't woken for the blocks that others get meanwhile, whatever it's waiting for. An ordinary one does wake once for each length of the scanner's patience.
 - A block is read only when a job asks for it. Nothing is read ahead, and there's one read at a time.
 - Under `ride`, a job whose task is stopped by a panic or a limit holds nobody up after that.
 - A read that fails isn't counted in the summary. Only the job that made it is told, and the next job that asks for that block tries again.

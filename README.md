@@ -204,7 +204,7 @@ A job is *owed* the blocks of its range that it hasn't had. A *rider* is a job o
 
 **No circle of waits.** A job is only told to wait if another rider of its scan is further back. † If all the jobs ask in turn, they aren't all told to wait.
 
-**`ride`.** † It visits each block that the scanner gives it, once, and returns only when the scanner says that it's done. Unless `visit` fails, it gives up only if the scanner refuses it or it finds that it's been canceled, and it then leaves the scan. Each time that it's told to wait, it starts one wait with that timeout, having left room in the allowance for the timer's rounding. If any job is waiting, a wake is sent as soon as a job gets a block or leaves early.
+**`ride`.** † It visits each block that the scanner gives it, once, and returns only when the scanner says that it's done. Unless `visit` fails, it gives up only if the scanner refuses it or it finds that it's been canceled, and it then leaves the scan. Each time that it's told to wait, it starts one wait, for no longer than that, having left room in the allowance for the timer's rounding. When it's woken is only tested.
 
 **Memory.** The rings never have more buffers than the settings say, at most 16 are kept for waiting jobs, and a job that has gone is forgotten. A shared scanner has only the jobs that joined through `ride`. † `ride` warms no buffer unless the settings ask for that. What counts toward a job's limit is only tested.
 
@@ -212,7 +212,7 @@ These rest on two more proofs: that each scan's size and list of next blocks alw
 
 ## What's only tested
 - That a job under `ride` really loses no more time than it's told to wait: that each wait ends on time, and `ride` adds no delay of its own (tests/riding.tests).
-- That a wake reaches every waiting job, on one core or several (tests/wakes.tests, test/wakes.stet).
+- That a waiting job is woken as soon as it could go on (waiters.tests), on one core or several, and not for the blocks that others get meanwhile (tests/wakes.tests, test/wakes.stet, test/waiting.stet).
 - That a scan uses its whole ring, and so reaches back `ring_size` - 1 blocks (scan.tests). The proofs about sharing and waiting would hold even if it reached back just one.
 - How many bytes are in use, and that buffers are reused, through `ride` as well (riding.tests, test/memory.stet).
 - That a job is stopped only for its own memory, whoever else has used the scanner, and how much room it needs with `warms_buffers` and without (tests/limits.tests, riding.tests, test/isolated.stet).
@@ -244,7 +244,7 @@ bench/main.stet times the scanner's own work, which was 17 to 57 ns for each blo
 
 An ordinary job's cost is about the same in a crowd of 32,000 (bench/crowd.stet), with three exceptions:
 - A job that moves a scan on searches a list of all the jobs. So 100,000 small jobs that were far apart took 1.7 s.
-- Under `ride`, each block wakes every job that's waiting. That costs about 0.1 µs for each, so a thousand that wait for a scan to reach their range can slow it by 0.1 ms a block.
+- Under `ride`, a rider that finishes, wraps or changes scans wakes the jobs that were waiting for it, and a scan that skips ahead goes through the blocks that jobs are waiting for. Otherwise a waiting job sleeps until its block is near, and costs next to no processor time.
 - A leader that won't wait moves all the jobs behind it. So 32,000 jobs that each did that in turn took 9 s.
 
 A thrifty job also searches the other jobs whenever it would leave one behind, and, once any job has run out, whenever it takes a block from the other scan. So jobs of ten blocks each that were far apart took 4 ms for 1,000, 0.4 s for 10,000 and 17 s for 32,000, where 32,000 ordinary ones took 0.2 s. A thrifty sequential job may also go through the other jobs once as it joins, which came to 0.4 s in all for 16,000 that joined 16,000 others.

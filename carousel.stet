@@ -10,7 +10,7 @@ import ./buffer { Buffer }
 import ./file { Source }
 import ./pass { Pass }
 import ./scan
-import ./traffic { Rider, Route, Thrift, Traffic }
+import ./traffic { Hold, Rider, Route, Thrift, Traffic }
 
 pub type Block = buffer.Block
 pub type SimulatedFile = file.SimulatedFile
@@ -48,7 +48,7 @@ pub data Request {
 }
 
 // Refers to a job. Use it only with the scanner that it came from.
-pub type Job { id: Id<Rider> }
+pub type Job { internal readonly id: Id<Rider> }
 
 Job is Equal
 
@@ -106,7 +106,7 @@ pub type Scanner<F: Source> {
   pub readonly block_size: BlockSize,
   internal readonly file_size: Size,  // In bytes, as it was when the scanner was made.
   internal readonly warms_buffers: Bool,
-  traffic: Traffic,
+  internal readonly traffic: Traffic,
 }
   // Sharing never costs more reads than reading alone would.
   claim @summary.disk_reads <= @summary.blocks_delivered
@@ -210,13 +210,17 @@ internal inline fn Scanner.next_using(
   pass = (@traffic.riders.get(job.id) else fail UnknownJob {}).pass
   if pass.is_done() { return :done(@leave(job, now())) }
 
-  route = @traffic.follow(job.id) else match @traffic.decide(job.id, now()) {
-    :go(route) => {
-      @summary.laggards_moved = @traffic.laggards_moved
-      @summary.ran_out = @traffic.ran_out
-      route
+  route = @traffic.follow(job.id) else {
+    asked_at = now()
+    match @traffic.decide(job.id, asked_at) {
+      :go(route) => {
+        @traffic.time_awaited_scans(asked_at)
+        @summary.laggards_moved = @traffic.laggards_moved
+        @summary.ran_out = @traffic.ran_out
+        route
+      }
+      :wait(time) => return :wait(time)
     }
-    :wait(time) => return :wait(time)
   }
 
   prove @keeps_bytes(none, old self)
@@ -265,6 +269,10 @@ internal inline fn Scanner.deliver(
   @summary.blocks_delivered += 1
   @summary.disk_reads += Int(not is_shared)
   block
+}
+
+internal fn Scanner.put_to_sleep(edit self, job: Job, time: Duration) -> Hold {
+  @traffic.put_to_sleep(job.id, time)
 }
 
 // Ends a job early. The blocks that it hasn't had are no longer read for it.

@@ -97,7 +97,12 @@ pub fn ask(edit scanner: Scanner<LoggedFile>, job: Job, now: MonotonicTime) -> S
 }
 
 // This is the call that `ride` makes, with any buffer or none.
-pub fn ask_riding(edit scans: SharedScanner<LoggedFile>, job: Job, take brought: Buffer?) -> Step {
+pub fn ask_riding(
+  edit scans: SharedScanner<LoggedFile>,
+  job: Job,
+  take brought: Buffer?,
+  was_waiting: Bool,
+) -> Step {
   claim if succeeds {
     reads_only_for(result, job, old scans.scanner, scans.scanner)
   }
@@ -115,7 +120,7 @@ pub fn ask_riding(edit scans: SharedScanner<LoggedFile>, job: Job, take brought:
     unfold Buffer.fetch
   }
 
-  scans.next(job, brought).0
+  scans.next(job, brought, was_waiting).0
 }
 
 spec fn is_time(now: MonotonicTime) -> Bool {
@@ -128,6 +133,7 @@ pub fn ask_by_clock(
   edit scans: SharedScanner<LoggedFile>,
   job: Job,
   take brought: Buffer?,
+  was_waiting: Bool,
 ) -> Step {
   claim Clock.monotonic.calls.size <= 1
   claim every now: MonotonicTime {
@@ -148,19 +154,7 @@ pub fn ask_by_clock(
     }
   }
 
-  scans.next(job, brought).0
-}
-
-// That call leaves no waiters when it hands out a block, so by this claim it wakes any that there
-// were.
-pub fn ask_and_wake(
-  edit scans: SharedScanner<LoggedFile>,
-  job: Job,
-  take brought: Buffer?,
-) -> Step {
-  claim scans.remembers_waiters(old scans)
-
-  scans.next(job, brought).0
+  scans.next(job, brought, was_waiting).0
 }
 
 // Starting a scanner, joining it, leaving it and sharing it read nothing.
@@ -343,33 +337,36 @@ pub fn ride(request: Request) -> Report {
       and (asked.allowance == 0s or asked.allowance + 999us <= request.allowance)
   }
 
-  claim before Scans.next(job, _) { Scans.join returned job }
+  claim before Scans.next(job, _, _) { Scans.join returned job }
 
   // It visits each block that it's given, once, before it asks for another.
   claim before visit(block) {
-    last Scans.next returned (:block(given), _) and identical(block, given)
+    last Scans.next returned (:block(given), _, _) and identical(block, given)
   }
 
-  claim before Scans.next(_, _) {
-    visit.calls.size == Scans.next.calls.count(call => call.result is some((:block(_), _)))
+  claim before Scans.next(_, _, _) {
+    visit.calls.size == Scans.next.calls.count(call => call.result is some((:block(_), _, _)))
   }
 
-  // It waits only when it's told to, once each time, and on the key that the scanner wakes.
-  claim before riding.wait(key, time) {
-    Scans.moved_key returned key and last Scans.next returned (:wait(told), _) and time == told
+  // It waits only when it's told to, once each time, and on the keys that the scanner wakes.
+  claim before riding.wait(cues, key, time) {
+    Scans.unit_ended_key returned key
+      and last Scans.next returned (:wait(told), _, given)
+      and time == told
+      and identical(cues, given)
   }
 
-  claim before Scans.next(_, _) {
-    riding.wait.calls.size == Scans.next.calls.count(call => call.result is some((:wait(_), _)))
+  claim before Scans.next(_, _, _) {
+    riding.wait.calls.size == Scans.next.calls.count(call => call.result is some((:wait(_), _, _)))
   }
 
   // It warms a buffer only if it's left with a full one, which it never is unless the settings ask.
   claim before Buffer.warm(_) {
-    last Scans.next returned (_, some(left)) and not left.is_empty()
+    last Scans.next returned (_, some(left), _) and not left.is_empty()
   }
 
   claim if succeeds {
-    last Scans.next returned (:done(report), _) and result == report
+    last Scans.next returned (:done(report), _, _) and result == report
   }
 
   claim if fails {

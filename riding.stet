@@ -13,6 +13,7 @@ import ./buffer { Buffer }
 import ./carousel { BadRange, Block, Job, Report, Request, Scanner, Step, Summary, UnknownJob }
 import ./file { Source }
 import ./shelf { Shelf }
+import ./waiters { Cues, Waiters }
 
 // A wait's timeout is rounded up to a whole millisecond. So this much of each allowance is kept in
 // reserve, or a job's last wait would run past it.
@@ -27,11 +28,8 @@ pub port type SharedScanner<F: Source> {
   end_wakes: Int? = none,  // How many had been sent when stopped jobs were last looked for.
   shelf: Shelf,
   is_parallel: Bool = false,  // Whether jobs have been seen on several cores.
-
-  internal readonly moved: tasks.Notify,  // Woken whenever a job gets a block, leaves or stops.
-
-  // Whether a job has been told to wait since the last wake.
-  internal readonly has_waiters: Bool = false,
+  internal readonly waiters: Waiters,
+  unit_ended: tasks.Notify,  // Wakes one waiting job when another is stopped.
 }
   // Nothing is kept about a job that has gone, and there's no job that nobody is running.
   claim every method {
@@ -39,13 +37,7 @@ pub port type SharedScanner<F: Source> {
   }
   claim every method { @scanner.warms_buffers == old @scanner.warms_buffers }
   claim every method except [join] { @scanner.adds_no_wrap(old @scanner) }
-  // Waiters are never forgotten without being woken. That's claimed of `next` in proved.stet, since
-  // a claim about calls can't follow a Source that it doesn't know.
-  claim every method except [next] { @remembers_waiters(old self) }
-
-internal spec fn SharedScanner.remembers_waiters(self, before: SharedScanner<F>) -> Bool {
-  @moved == before.moved and (not before.has_waiters or @has_waiters or wake(before.moved) called)
-}
+  claim every method { @unit_ended == old @unit_ended }
 
 spec fn SharedScanner.has_owner_for_each_job(self) -> Bool {
   every job: Job { @owners.has(job) == @scanner.has(job) }
@@ -64,7 +56,13 @@ pub fn share<F: Source>(take scanner: Scanner<F>) -> SharedScanner<F> uses tasks
   claim result.scanner.warms_buffers == old scanner.warms_buffers
 
   scanner.remove_all_jobs()
-  SharedScanner { scanner, owners: Map(), shelf: Shelf.new(), moved: tasks.Notify.new() }
+  SharedScanner {
+    scanner,
+    owners: Map(),
+    shelf: Shelf.new(),
+    waiters: Waiters.new(),
+    unit_ended: tasks.Notify.new(),
+  }
 }
 
 pub fn SharedScanner.summary(self) -> Summary { @scanner.summary }
@@ -79,6 +77,7 @@ pub fn ride<F: Source, E>(
   job = scans.join(Request { ..request, allowance: max(request.allowance - timer_rounding, 0s) })
   visit_all(scans, job, visit) catch failure {
     scans.leave(job)
+    scans.remove_stopped_jobs()  // A canceled job may be the only one that was woken to do this.
     fail failure
   }
 }
@@ -91,21 +90,22 @@ fn visit_all<F: Source, E>(
   // Jobs that were started together all get to join before the first of them reads.
   _ = tasks.sleep(0s)
 
-  moved = scans.moved_key()
-  var is_parallel = false, buffer: Buffer? = none, end_wakes: Int? = none
+  unit_ended = scans.unit_ended_key()
+  var is_parallel = false, buffer: Buffer? = none, end_wakes: Int? = none, was_waiting = false
   loop {
     if is_canceled() { fail Canceled {} }
     if has_unit_ended(edit end_wakes) { scans.remove_stopped_jobs() }
     if not is_parallel { look_for_other_cores(scans) }
-    (step, left_with) = scans.next(job, buffer.take())
+    (step, left_with, cues) = scans.next(job, buffer.take(), was_waiting)
     buffer = left_with
+    was_waiting = step is :wait(_)
     if buffer is not none { is_parallel = true }
     match step {
       :block(block) => {
         visit(block)
         if edit buffer is some(from_ring) and not from_ring.is_empty() { from_ring.warm() }
       }
-      :wait(time) => _ = wait(moved, time)
+      :wait(time) => _ = wait(cues, unit_ended, time)
       :done(report) => return report
     }
   }
@@ -126,7 +126,7 @@ fn look_for_other_cores<F: Source>(scans: port SharedScanner<F>) {
 
 internal fn SharedScanner.mark_parallel(edit self) { @is_parallel = true }
 
-internal fn SharedScanner.moved_key(self) -> tasks.Notify { @moved }
+internal fn SharedScanner.unit_ended_key(self) -> tasks.Notify { @unit_ended }
 
 internal fn SharedScanner.join(edit self, request: Request) -> Job fails BadRange
     uses Clock, tasks {
@@ -142,15 +142,22 @@ internal fn SharedScanner.join(edit self, request: Request) -> Job fails BadRang
 
   @remove_stopped_jobs()
   job = @scanner.join(request)
-  @owners[job] = Owner { unit: tasks.current_unit(), end_wake: @moved.wake_one_at_end() }
+  @owners[job] = Owner { unit: tasks.current_unit(), end_wake: @unit_ended.wake_one_at_end() }
   job
 }
 
 // Reads are made under the lock, and one is slow if other cores have the buffer in their caches. So
 // a job that runs in parallel with others reads into a buffer that it brings, and is left with the
 // ring's old one. Unless that's empty, it warms it outside the lock for next time.
-internal fn SharedScanner.next(edit self, job: Job, take buffer: Buffer?) -> (Step, Buffer?)
-    fails F.Failure uses Clock, tasks {
+//
+// Most waits are over once the other tasks have had a turn, which costs much less than sleeping. So
+// a job gets cues to sleep on only when it's told to wait for a second time.
+internal fn SharedScanner.next(
+  edit self,
+  job: Job,
+  take buffer: Buffer?,
+  was_waiting: Bool,
+) -> (Step, Buffer?, Cues?) fails F.Failure uses Clock, tasks {
   claim @scanner.accounts_for(if succeeds { result.0 } else { none }, job, old @scanner)
   claim @scanner.counts(if succeeds { result.0 } else { none }, job, old @scanner)
   claim @scanner.shares(if succeeds { result.0 } else { none }, job, old @scanner)
@@ -158,8 +165,7 @@ internal fn SharedScanner.next(edit self, job: Job, take buffer: Buffer?) -> (St
   claim @scanner.keeps_thrift(if succeeds { result.0 } else { none }, job, old @scanner)
   claim if succeeds { (old @scanner).is_in_order(result.0, job) }
   claim if succeeds and result.0 is :wait(_) { @scanner.waits_in_line(job, old @scanner) }
-  claim if succeeds and result.0 is :wait(_) { @has_waiters }
-  claim if succeeds and result.0 is :block(_) { not @has_waiters }
+  claim if succeeds and result.0 is :wait(_) and was_waiting { result.2 is not none }
   claim if succeeds and result.1 is some(left) { left.is_empty() or old @scanner.warms_buffers }
 
   if @is_parallel and buffer is none { buffer = @shelf.take_for(tasks.current_unit()) }
@@ -167,29 +173,38 @@ internal fn SharedScanner.next(edit self, job: Job, take buffer: Buffer?) -> (St
     panic("only its ride ends a job")
   }
 
+  var cues: Cues? = none
   match step {
-    :block(_) => @wake_waiters()
-    :wait(_) => {
-      @has_waiters = true
+    :block(block) => @waiters.note_block(@scanner.traffic, job.id, block.number)
+    :wait(time) => {
+      if was_waiting {
+        hold = @scanner.put_to_sleep(job, time)
+        cues = @waiters.add(@scanner.traffic, hold)
+      }
+
       if buffer.take() is some(idle) { @shelf.put(tasks.current_unit(), idle) }
     }
-    :done(_) => forget_owner(edit @owners, job)
+    :done(_) => {
+      forget_owner(edit @owners, job)
+      @waiters.note_gone(@scanner.traffic, job.id, none)
+    }
   }
 
   // In an `isolated` call, warming a buffer copies it, which counts toward that call's limit on
   // memory. A package can't tell whether it's in one, so only the caller can choose to warm them.
   if not @scanner.warms_buffers and edit buffer is some(cold) { cold.forget() }
-  (step, buffer)
+  (step, buffer, cues)
 }
 
 internal fn SharedScanner.leave(edit self, job: Job) uses Clock, tasks {
-  claim not @scanner.has(job) and not @has_waiters
+  claim not @scanner.has(job)
   claim every other: Job { other == job or @scanner.is_unchanged(other, old @scanner) }
   claim @scanner.summary == old @scanner.summary
 
   forget_owner(edit @owners, job)
+  next_block = @scanner.traffic.next_block_of(job.id)
   _ = @scanner.leave(job, Clock.monotonic()) catch _ { panic("only its ride ends a job") }
-  @wake_waiters()
+  @waiters.note_gone(@scanner.traffic, job.id, next_block)
 }
 
 fn forget_owner(edit owners: Map<Job, Owner>, job: Job) uses tasks {
@@ -200,17 +215,16 @@ fn forget_owner(edit owners: Map<Job, Owner>, job: Job) uses tasks {
   if owners.swap_remove(job) is some(owner) { owner.end_wake.cancel() }
 }
 
-fn SharedScanner.wake_waiters(edit self) uses tasks {
-  if not @has_waiters { return }
-  @has_waiters = false
-  wake(@moved)
+fn wait(given: Cues?, unit_ended: tasks.Notify, time: Duration) -> tasks.WaitEnd uses tasks {
+  cues = given else return tasks.sleep(0s)
+  tasks.cancel_on_wake(cues.block, () => {
+    tasks.cancel_on_wake(cues.in_way, () => {
+      tasks.cancel_on_wake(cues.sharer, () => unit_ended.wait(time))
+    })
+  })
 }
 
-// These three are here because a claim can't ask about the calls of a function in `tasks`.
-fn wake(moved: tasks.Notify) uses tasks { moved.wake_all() }
-
-fn wait(moved: tasks.Notify, time: Duration) -> tasks.WaitEnd uses tasks { moved.wait(time) }
-
+// This is here because a claim can't ask about the calls of a function in `tasks`.
 fn is_canceled() -> Bool uses tasks { not tasks.may_wait() }
 
 // A panic or a limit stops a task without letting its job leave. So the next job that asks does

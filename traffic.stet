@@ -34,6 +34,10 @@ pub type Route = scan(Lane) | alone
 
 pub type Decision = go(Route) | wait(Duration)
 
+// Why a job is waiting: fetching its block would leave one rider behind, and one needs that block
+// too. Only a thrifty job can have two different riders here.
+pub data Hold { block: Size, in_way: Id<Rider>, sharer: Id<Rider> }
+
 type Group {
   scan: Scan,
   size: Size,        // How many riders the scan has.
@@ -46,6 +50,9 @@ type Group {
   // The rider that was last found in someone's way. Many jobs may be waiting for it, and trying it
   // first saves each of them a search through all the riders.
   suspect: Id<Rider>? = none,
+
+  // Until this time, a job may be waiting for the scan to arrive without asking after each block.
+  awaited_until: MonotonicTime = MonotonicTime.distant_past(),
 }
 
 pub type Traffic {
@@ -97,6 +104,27 @@ pub fn Traffic.new(block_count: Size, ring_size: RingSize, patience: Limit) -> T
 fn Traffic.group(self, lane: Lane) -> edit Group { @groups[Int(lane)] }
 
 pub fn Traffic.lane_of(self, id: Id<Rider>) -> Lane? { (try @riders.get(id)).lane }
+
+pub fn Traffic.next_block_of(self, id: Id<Rider>) -> Size? {
+  pass = (try @riders.get(id)).pass
+  if pass.is_done() { none } else { pass.next() }
+}
+
+// Returns none for a scan that has no riders.
+pub fn Traffic.position_of(self, lane: Lane) -> Size? {
+  if @group(lane).size > 0 { @group(lane).scan.position } else { none }
+}
+
+// Whether the block is in the scan's window, or is the next that it will read.
+pub fn Traffic.has_reached(self, lane: Lane, block: Size) -> Bool {
+  @group(lane).scan.lead(block) <= 0
+}
+
+// Once a rider has had this block, it isn't left behind by a fetch of the one that's returned.
+pub fn Traffic.block_freed_by(self, block: Size) -> Size {
+  scan = @groups[0].scan
+  (block + scan.reach) % scan.block_count
+}
 
 pub fn Traffic.join(
   edit self,
@@ -363,6 +391,33 @@ pub fn Traffic.decide(edit self, id: Id<Rider>, now: MonotonicTime) -> Decision 
   }
 }
 
+// For a job that has just been told to wait this long, and won't ask again after each block.
+pub fn Traffic.put_to_sleep(edit self, id: Id<Rider>, time: Duration) -> Hold {
+  rider = @riders.at(id)
+  lane = rider.lane else panic("a job waits only on a scan")
+  block = rider.pass.next()
+  in_way = @rider_in(lane, @group(lane).scan.stranded_by(block)) else panic("it waits for a rider")
+  if rider.thrift is :thrifty {
+    sharer = @another_needing(id, lane, block) else panic("it waits to share its block")
+    return Hold { block, in_way, sharer }
+  }
+
+  edit group = @groups[Int(lane)]
+  if block != group.scan.position and rider.allowance.since is some(now) {
+    group.awaited_until = max(group.awaited_until, now + time)
+  }
+
+  Hold { block, in_way, sharer: in_way }
+}
+
+// A job that asked after each block would restart a scan's patience as soon as that had moved. This
+// does so for the jobs that sleep.
+pub fn Traffic.time_awaited_scans(edit self, now: MonotonicTime) {
+  for edit group in @groups {
+    if now < group.awaited_until { group.patience.start(now) }
+  }
+}
+
 fn Traffic.ride(edit self, id: Id<Rider>, lane: Lane, block: Size) -> Decision {
   claim result == :go(:scan(lane))
   claim every other: Id<Rider> { @is_unchanged(other, old self) }
@@ -410,7 +465,7 @@ fn Traffic.be_thrifty(
   block: Size,
   now: MonotonicTime,
 ) -> Decision? {
-  is_shared = @is_needed_by_another(id, lane, block)
+  is_shared = @another_needing(id, lane, block) is not none
   edit rider = @riders.at(id)
 
   // It stays on its scan while it reads alone, since it may yet come to blocks that others need.
@@ -430,16 +485,16 @@ fn Traffic.be_thrifty(
   none
 }
 
-// Whether any of the scan's riders but this one has yet to get the block.
-fn Traffic.is_needed_by_another(self, id: Id<Rider>, lane: Lane, block: Size) -> Bool {
-  claim result == @is_wanted(id, lane, block)
+// Finds one of the scan's riders, other than this one, that has yet to get the block.
+fn Traffic.another_needing(self, id: Id<Rider>, lane: Lane, block: Size) -> Id<Rider>? {
+  claim (result is not none) == @is_wanted(id, lane, block)
 
   own = @riders.position_of(id)
   for at, rider in @riders.values {
-    if rider.pass.needs(block) and rider.lane == lane and at != own { return true }
+    if rider.pass.needs(block) and rider.lane == lane and at != own { return @riders.id_at(at) }
   }
 
-  false
+  none
 }
 
 // Whether a thrifty job that changed to this scan would be leaving other thrifty jobs, to follow
@@ -579,8 +634,13 @@ fn Traffic.has_rider_in(self, lane: Lane, blocks: Stretch) -> Bool {
   claim result
     == any rider in @riders.values { rider.lane == lane and blocks.has(rider.pass.next()) }
 
-  @suspect_in(lane, blocks) is not none
-    or blocks.find(@group(lane).next_blocks, _ => true) is not none
+  @rider_in(lane, blocks) is not none
+}
+
+// The suspect comes first, since it's the rider that an ordinary job's wait depends on.
+fn Traffic.rider_in(self, lane: Lane, blocks: Stretch) -> Id<Rider>? {
+  if @suspect_in(lane, blocks) is not none { return @group(lane).suspect }
+  @riders.id_at(try blocks.find(@group(lane).next_blocks, _ => true))
 }
 
 fn Traffic.suspect_in(self, lane: Lane, blocks: Stretch) -> read Rider? {

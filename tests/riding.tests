@@ -282,3 +282,44 @@ fn check_order(request: Request) {
   offset = 4 * request.first_block
   if request.is_sequential { expect bytes == file_bytes(offset, 4 * 30 - offset) }
 }
+
+test "a job that sleeps gives up on a scan just when that has stood still for the patience" {
+  sim.set_max_delay(0ms)
+  last_block = each(30, 130, 250)
+  with Scans = scans_of(500) {
+    (_, waiter) = tasks.all(
+      () => ride(Scans, patient, block => {
+        _ = tasks.sleep(if block.number == last_block { 1m } else { 1ms })
+      }),
+      () => {
+        _ = tasks.sleep(10ms)
+        tasks.within(1h, () => run(Request { ..patient, first_block: 490 }, 500, 0ms))
+      },
+    )
+
+    expect waiter is :whole(report)
+      and 10ms + report.held_back == last_block * 1ms + settings.patience
+  }
+}
+
+test "a job that's woken doesn't seem to its caller to have been interrupted" {
+  sim.set_max_delay(0ms)
+  with Scans = scans_of(20) {
+    (_, leader) =
+      tasks.all(() => run(patient, 20, 1ms), () => tasks.within(1h, () => run(patient, 20, 0ms)))
+    expect leader is :whole(report) and report.held_back > 0s
+  }
+}
+
+test "a job that sleeps until it's a leader starts the laggard's patience at once" {
+  sim.set_max_delay(0ms)
+  plans = [
+    (patient, 1m),
+    (Request { ..patient, end_block: 8 }, 1ms),
+    (Request { ..patient, first_block: 8 }, 0ms),
+  ]
+  with Scans = scans_of(50) {
+    reports = tasks.map(plans, ((request, pace)) => run(request, 50, pace))
+    expect reports[2].held_back == 7ms + settings.patience
+  }
+}

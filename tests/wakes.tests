@@ -135,14 +135,17 @@ test "a waiting job isn't woken for the blocks that others get meanwhile" (
   with Scans = share(Scanner.new(WatchedFile { byte_count: 2000 }, settings)) {
     (_, _, report) = tasks.all(
       () => if cause is not :scan_to_arrive { stick_at_first_block() },
-      () => ride(Scans, busy, _ => { _ = tasks.sleep(1ms) }),
       () => {
         _ = tasks.sleep(1ms)
+        ride(Scans, busy, _ => { _ = tasks.sleep(1ms) })
+      },
+      () => {
+        _ = tasks.sleep(2ms)
         ride(Scans, waiter, _ => {})
       },
     )
 
-    expect report.held_back > 90ms
+    expect report.held_back >= (busy_blocks - ring_size - 2) * 1ms
     expect Scans.next.calls.size < Scans.summary().blocks_delivered + 10
   }
 }

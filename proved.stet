@@ -97,12 +97,7 @@ pub fn ask(edit scanner: Scanner<LoggedFile>, job: Job, now: MonotonicTime) -> S
 }
 
 // This is the call that `ride` makes, with any buffer or none.
-pub fn ask_riding(
-  edit scans: SharedScanner<LoggedFile>,
-  job: Job,
-  take brought: Buffer?,
-  was_waiting: Bool,
-) -> Step {
+pub fn ask_riding(edit scans: SharedScanner<LoggedFile>, job: Job, take brought: Buffer?) -> Step {
   claim if succeeds {
     reads_only_for(result, job, old scans.scanner, scans.scanner)
   }
@@ -120,7 +115,7 @@ pub fn ask_riding(
     unfold Buffer.fetch
   }
 
-  scans.next(job, brought, was_waiting).0
+  scans.next(job, brought).0
 }
 
 spec fn is_time(now: MonotonicTime) -> Bool {
@@ -133,7 +128,6 @@ pub fn ask_by_clock(
   edit scans: SharedScanner<LoggedFile>,
   job: Job,
   take brought: Buffer?,
-  was_waiting: Bool,
 ) -> Step {
   claim Clock.monotonic.calls.size <= 1
   claim every now: MonotonicTime {
@@ -154,7 +148,7 @@ pub fn ask_by_clock(
     }
   }
 
-  scans.next(job, brought, was_waiting).0
+  scans.next(job, brought).0
 }
 
 // Starting a scanner, joining it, leaving it and sharing it read nothing.
@@ -337,26 +331,26 @@ pub fn ride(request: Request) -> Report {
       and (asked.allowance == 0s or asked.allowance + 999us <= request.allowance)
   }
 
-  claim before Scans.next(job, _, _) { Scans.join returned job }
+  claim before Scans.next(job, _) { Scans.join returned job }
 
   // It visits each block that it's given, once, before it asks for another.
   claim before visit(block) {
     last Scans.next returned (:block(given), _, _) and identical(block, given)
   }
 
-  claim before Scans.next(_, _, _) {
+  claim before Scans.next(_, _) {
     visit.calls.size == Scans.next.calls.count(call => call.result is some((:block(_), _, _)))
   }
 
   // It waits only when it's told to, once each time, and on the keys that the scanner wakes.
   claim before riding.wait(cues, key, time) {
     Scans.unit_ended_key returned key
-      and last Scans.next returned (:wait(told), _, given)
+      and last Scans.next returned (:wait(told), _, some(given))
       and time == told
       and identical(cues, given)
   }
 
-  claim before Scans.next(_, _, _) {
+  claim before Scans.next(_, _) {
     riding.wait.calls.size == Scans.next.calls.count(call => call.result is some((:wait(_), _, _)))
   }
 

@@ -91,21 +91,20 @@ fn visit_all<F: Source, E>(
   _ = tasks.sleep(0s)
 
   unit_ended = scans.unit_ended_key()
-  var is_parallel = false, buffer: Buffer? = none, end_wakes: Int? = none, was_waiting = false
+  var is_parallel = false, buffer: Buffer? = none, end_wakes: Int? = none
   loop {
     if is_canceled() { fail Canceled {} }
     if has_unit_ended(edit end_wakes) { scans.remove_stopped_jobs() }
     if not is_parallel { look_for_other_cores(scans) }
-    (step, left_with, cues) = scans.next(job, buffer.take(), was_waiting)
+    (step, left_with, cues) = scans.next(job, buffer.take())
     buffer = left_with
-    was_waiting = step is :wait(_)
     if buffer is not none { is_parallel = true }
     match step {
       :block(block) => {
         visit(block)
         if edit buffer is some(from_ring) and not from_ring.is_empty() { from_ring.warm() }
       }
-      :wait(time) => _ = wait(cues, unit_ended, time)
+      :wait(time) => _ = wait(cues else panic("a wait has cues"), unit_ended, time)
       :done(report) => return report
     }
   }
@@ -149,15 +148,8 @@ internal fn SharedScanner.join(edit self, request: Request) -> Job fails BadRang
 // Reads are made under the lock, and one is slow if other cores have the buffer in their caches. So
 // a job that runs in parallel with others reads into a buffer that it brings, and is left with the
 // ring's old one. Unless that's empty, it warms it outside the lock for next time.
-//
-// Most waits are over once the other tasks have had a turn, which costs much less than sleeping. So
-// a job gets cues to sleep on only when it's told to wait for a second time.
-internal fn SharedScanner.next(
-  edit self,
-  job: Job,
-  take buffer: Buffer?,
-  was_waiting: Bool,
-) -> (Step, Buffer?, Cues?) fails F.Failure uses Clock, tasks {
+internal fn SharedScanner.next(edit self, job: Job, take buffer: Buffer?) -> (Step, Buffer?, Cues?)
+    fails F.Failure uses Clock, tasks {
   claim @scanner.accounts_for(if succeeds { result.0 } else { none }, job, old @scanner)
   claim @scanner.counts(if succeeds { result.0 } else { none }, job, old @scanner)
   claim @scanner.shares(if succeeds { result.0 } else { none }, job, old @scanner)
@@ -165,7 +157,7 @@ internal fn SharedScanner.next(
   claim @scanner.keeps_thrift(if succeeds { result.0 } else { none }, job, old @scanner)
   claim if succeeds { (old @scanner).is_in_order(result.0, job) }
   claim if succeeds and result.0 is :wait(_) { @scanner.waits_in_line(job, old @scanner) }
-  claim if succeeds and result.0 is :wait(_) and was_waiting { result.2 is not none }
+  claim if succeeds and result.0 is :wait(_) { result.2 is not none }
   claim if succeeds and result.1 is some(left) { left.is_empty() or old @scanner.warms_buffers }
 
   if @is_parallel and buffer is none { buffer = @shelf.take_for(tasks.current_unit()) }
@@ -177,11 +169,8 @@ internal fn SharedScanner.next(
   match step {
     :block(block) => @waiters.note_block(@scanner.traffic, job.id, block.number)
     :wait(time) => {
-      if was_waiting {
-        hold = @scanner.put_to_sleep(job, time)
-        cues = @waiters.add(@scanner.traffic, hold)
-      }
-
+      hold = @scanner.put_to_sleep(job, time)
+      cues = @waiters.add(@scanner.traffic, hold)
       if buffer.take() is some(idle) { @shelf.put(tasks.current_unit(), idle) }
     }
     :done(_) => {
@@ -215,10 +204,10 @@ fn forget_owner(edit owners: Map<Job, Owner>, job: Job) uses tasks {
   if owners.swap_remove(job) is some(owner) { owner.end_wake.cancel() }
 }
 
-fn wait(given: Cues?, unit_ended: tasks.Notify, time: Duration) -> tasks.WaitEnd uses tasks {
-  cues = given else return tasks.sleep(0s)
+fn wait(cues: Cues, unit_ended: tasks.Notify, time: Duration) -> tasks.WaitEnd uses tasks {
   tasks.cancel_on_wake(cues.block, () => {
     tasks.cancel_on_wake(cues.in_way, () => {
+      if cues.sharer == cues.in_way { return unit_ended.wait(time) }
       tasks.cancel_on_wake(cues.sharer, () => unit_ended.wait(time))
     })
   })

@@ -6,7 +6,7 @@ import ./carousel { Job, Scanner, Settings }
 import ./helpers { Kinds, ReadError, WatchedFile }
 import ./riding { SharedScanner }
 
-type State = ready | told_to_wait | asleep(Cues, MonotonicTime) | failed
+type State = ready | asleep(Cues, MonotonicTime) | failed
 data Task { job: Job, state: State = :ready }
 
 fn Waiters.has_woken(self, cues: Cues) -> Bool {
@@ -20,17 +20,11 @@ fn Task.is_asleep(self, waiters: Waiters) -> Bool {
 
 // Returns the task's new state, or none if its job is done.
 fn Task.ask(self, edit scans: SharedScanner<WatchedFile>) -> State? {
-  (step, _, given) = scans.next(@job, none, @state is not :ready) catch ReadError(_) {
-    return :failed
-  }
+  (step, _, cues) = scans.next(@job, none) catch ReadError(_) { return :failed }
 
   match step {
     :block(_) => :ready
-    :wait(time) => if given is some(cues) {
-      :asleep(cues, Clock.monotonic() + time)
-    } else {
-      :told_to_wait
-    }
+    :wait(time) => :asleep(cues else panic("a wait has cues"), Clock.monotonic() + time)
     :done(_) => none
   }
 }

@@ -16,6 +16,7 @@
 10. A sequential job gets each block of its range exactly once, in rising order, whatever the other jobs do, and even if a read fails and it asks again.
 11. Each block's length follows from the file's size when the scanner was made.
 12. My job never sleeps on once its block is ready, or those that it waits for have gone.
+13. A much slower job holds up my ordinary job only briefly, whether it computes or sleeps. Jobs that do like work stay together.
 
 ## Other rules
 - An allowance is a length of time, and is the total for the job's whole life.
@@ -23,7 +24,7 @@
 - An ordinary job whose next block is far from its scan waits for the scan to come around, and that's charged to its allowance. It gives up when no other rider needs that block, or when the scan has stood still for the scanner's patience. Then it takes a free scan, or reads alone.
 - An ordinary job that fits neither scan reads alone, and shares again when it can. That also goes for jobs of mixed speeds, and for small scattered ones, even if they have allowance left.
 - The timer counts whole milliseconds, so `ride` doesn't wait once less than 1 ms of a job's allowance is left.
-- A laggard's patience runs from when it holds an ordinary leader up until it next asks for a block, even if that leader has gone. It's forgiven once it's back in the newer half of the ring.
+- A laggard's patience runs from when it holds an ordinary leader up until it next asks for a block, even if that leader has gone. It's forgiven once it's back in the newer half of the ring. That doesn't help one that's slow, by the rules below.
 - An ordinary leader splits its group when the laggards have used up the scanner's patience, or it has used up its allowance. The jobs in the older half of the ring move to the other scan. If that scan is in use and they're the majority, the leader leaves instead.
 - A leader that won't wait moves the others, however many, and doesn't take the free scan itself. The three costs that README.md gives for crowds of thousands are acceptable.
 - The two scans are alike, so a laggard on the second is moved to the first.
@@ -36,6 +37,14 @@
 - A `Source` reports trouble by failing. One that panics under `riding` ends the process.
 - A `Job` belongs to the scanner that made it. Giving it to another is the caller's mistake, which the scanner needn't notice.
 - Memory is two rings, one buffer that the jobs which read alone take turns with, and any blocks that jobs keep. When `ride` runs jobs on several cores, each one that isn't waiting has one more buffer, and up to 16 are kept for those that are.
+
+For slow jobs, under `ride`:
+- A job is timed in laps of a tenth of the patience, but from 1 ms to 100 ms. A lap in which it's much slower than the quickest ordinary job counts against it, and any other counts for it. It's slow from when that comes to the patience until it has worked it all off.
+- A leader doesn't wait for a slow job that's much slower than itself, going by about their last eight laps. So slow jobs that are alike still wait for each other, and a leader that laps a slow job moves it again at once.
+- When a leader moves a slow job, the quick ones in the older half of the ring stay, unless they're in its way too.
+- A job that mostly waits for the disk isn't moved for being slow, unless it shares a core with a much quicker one.
+- A thrifty job can be slow, but no job is slow because a thrifty one is quicker.
+- Giving way to the other tasks on its core isn't charged to a slow job's allowance. Its core is busy, as in rule 2.
 
 For thrifty jobs:
 - A thrifty job waits whenever fetching its next block would leave a rider of its scan behind, and another rider of that scan needs the block. They needn't be the same rider. Only its allowance limits that wait, which uses up nobody's patience.

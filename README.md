@@ -95,6 +95,13 @@ fn main() {
 
 **A scanner keeps to the size that the file had when the scanner was made.** If the file grows, no job gets the new bytes. If it's cut short, your `read` must fail for the bytes that are gone. That's an ordinary failed read: `ride` fails in the same way for the job that made it, and the other jobs go on.
 
+## Slow jobs
+On one core, even the slowest job catches up while the others wait for their turn. So `ride` times each `visit`, and has one more rule:
+
+**A job that keeps taking more than five times as long on each block as an ordinary leader is a laggard, once it has done so for the scanner's patience.** That's so whether it computes or sleeps. At five times or less, it's moved only if it stays behind, so jobs that compute on one core stay together. Reads don't count toward a job's time, and one that takes 1 µs a block or less is never slow.
+
+A slow job also gives way to quicker ones on its core, until each could have had as much time as it has. So beside a job that computes for 1 ms a block, a byte count of 1 GiB takes about 1.1 s.
+
 ## Thrifty jobs
 Choose `Request { allowance: 1h, is_thrifty: true }` when a job isn't urgent, and the disk is what you're short of. It pays most for jobs of mixed speeds, and for small ones whose ranges overlap. Leave a job ordinary if somebody is waiting for it, since a thrifty one goes at the pace of the slowest that it shares with. Both kinds can ride one scanner.
 
@@ -136,6 +143,8 @@ Thrifty jobs that start together still cost one pass if some are sequential. Whe
 - An allowance bounds the waits that the scanner asks for. It doesn't cover the disk's time, or a job that wakes late because its core is busy, so `held_back` can pass it by that lateness.
 - A job can wait out its whole allowance for a scan that arrives too late, and then make all its own reads. The scanner doesn't work out when a scan will arrive.
 - A laggard's patience runs from when it holds an ordinary leader up until it next asks for a block, even if that leader has gone.
+- Each slow job has its own patience. So several on one core that take tens of milliseconds a block can each cost a quick job that much.
+- Only `ride` times jobs. In your own loop, have a waiting job ask again whenever another has moved, or a slow one will keep catching up and being forgiven.
 - A `Job` belongs to the scanner that made it. Another scanner may not notice that it's been given the wrong one, and hand out a block that one of its own jobs then misses.
 - A `Source` reports trouble by failing. One that panics under `riding` ends the process, even if the job is isolated.
 
@@ -193,7 +202,7 @@ A job is *owed* the blocks of its range that it hasn't had. A *rider* is a job o
 
 **Sharing.**
 - If a job's scan has its next block, it gets that with no read and no wait. A block that a scan reads goes in its ring, and pushes out none that's still within reach.
-- An ordinary leader with allowance left waits for a rider that it would leave behind, until that one has used up the scanner's patience, unless the other scan has come by.
+- An ordinary leader with allowance left waits for a rider that it would leave behind, until that one has used up the scanner's patience, unless the other scan has come by or `ride` has found that rider to be too slow for it.
 - An ordinary sequential job waits for a scan to come around only if a rider that's further back is still owed at least the first half of the blocks that the job has left.
 - † Any number of jobs that make the same request of a new scanner, and then take turns with `Scanner.next`, never wait and cost at most one read for each block.
 
@@ -211,12 +220,13 @@ A job is *owed* the blocks of its range that it hasn't had. A *rider* is a job o
 These rest on two more proofs: that each scan's size and list of next blocks always agree with its riders, and that the vector search of that list finds the first match.
 
 ## What's only tested
-- That a job under `ride` really loses no more time than it's told to wait: that each wait ends on time, and `ride` adds no delay of its own (tests/riding.tests).
+- That a job under `ride` really loses no more time than it's told to wait: that each wait ends on time, and `ride` adds no delay of its own (tests/riding.tests), except that a slow job shares its core.
 - That a waiting job is woken as soon as it could go on (waiters.tests), on one core or several, and not for the blocks that others get meanwhile (tests/wakes.tests, test/wakes.stet, test/waiting.stet).
 - That a scan uses its whole ring, and so reaches back `ring_size` - 1 blocks (scan.tests). The proofs about sharing and waiting would hold even if it reached back just one.
 - How many bytes are in use, and that buffers are reused, through `ride` as well (riding.tests, test/memory.stet).
 - That a job is stopped only for its own memory, whoever else has used the scanner, and how much room it needs with `warms_buffers` and without (tests/limits.tests, riding.tests, test/isolated.stet).
 - That each rider starts with the patience in the settings, and uses it up while it holds a leader back. So it's only tested that ordinary leaders are slowed at all, and only briefly.
+- Which jobs are found to be slow, that they hold up the others only briefly, and that jobs which do like work stay together (standings.tests, tests/slow_jobs.tests, test/computing.stet).
 - That `ride`'s check for a cancel is right, and that it leaves if `visit` fails (tests/riding.tests).
 - That a job which isn't sequential gets its blocks in order, apart from one wrap (tests/rules.tests).
 - That when several jobs use `ride` at once, the proved steps add up to a whole trip for each, from front to back if it's sequential (tests/riding.tests, test/sequential.stet).

@@ -8,6 +8,7 @@ import idmap { Id }
 import ./budget { Budget }
 import ./buffer { Buffer }
 import ./file { Source }
+import ./pace { Pace }
 import ./pass { Pass }
 import ./scan
 import ./traffic { Hold, Rider, Route, Thrift, Traffic }
@@ -273,6 +274,10 @@ internal inline fn Scanner.deliver(
 
 internal fn Scanner.put_to_sleep(edit self, job: Job, time: Duration) -> Hold {
   @traffic.put_to_sleep(job.id, time)
+}
+
+internal fn Scanner.set_pace(edit self, job: Job, pace: Pace, is_slow: Bool) {
+  @traffic.set_pace(job.id, pace, is_slow)
 }
 
 // Ends a job early. The blocks that it hasn't had are no longer read for it.

@@ -12,21 +12,40 @@ import tasks
 import ./buffer { Buffer }
 import ./carousel { BadRange, Block, Job, Report, Request, Scanner, Step, Summary, UnknownJob }
 import ./file { Source }
+import ./pace { Lap, Stopwatch }
 import ./shelf { Shelf }
+import ./standings { Standing, Standings }
 import ./waiters { Cues, Waiters }
 
 // A wait's timeout is rounded up to a whole millisecond. So this much of each allowance is kept in
 // reserve, or a job's last wait would run past it.
 const timer_rounding = 1ms - 1us
 
+// A job that's free to go on may spend one turn on waking, and one on looking for a cancel.
+const most_idle_turns = 3
+
+// A slow job that gets its turn late may make up this much time.
+const most_credit = 100ms
+
 // The unit of work that's running a job, and the wake that's sent if that ends before the job does.
 type Owner { unit: tasks.UnitId, end_wake: tasks.EndWake }
+
+// What a job knows of its own speed.
+type Pacing {
+  stopwatch: Stopwatch,
+  standing: Standing = Standing {},
+  stalled: Job? = none,  // The quickest rival that got no block during this job's last visit.
+
+  // When the other jobs could each have had as much of the core as this one.
+  turn_at: MonotonicTime = MonotonicTime.distant_past(),
+}
 
 pub port type SharedScanner<F: Source> {
   internal readonly scanner: Scanner<F>,
   owners: Map<Job, Owner>,
   end_wakes: Int? = none,  // How many had been sent when stopped jobs were last looked for.
   shelf: Shelf,
+  standings: Standings,
   is_parallel: Bool = false,  // Whether jobs have been seen on several cores.
   internal readonly waiters: Waiters,
   unit_ended: tasks.Notify,  // Wakes one waiting job when another is stopped.
@@ -56,10 +75,12 @@ pub fn share<F: Source>(take scanner: Scanner<F>) -> SharedScanner<F> uses tasks
   claim result.scanner.warms_buffers == old scanner.warms_buffers
 
   scanner.remove_all_jobs()
+  standings = Standings.new(scanner.traffic.patience)
   SharedScanner {
     scanner,
     owners: Map(),
     shelf: Shelf.new(),
+    standings,
     waiters: Waiters.new(),
     unit_ended: tasks.Notify.new(),
   }
@@ -92,6 +113,7 @@ fn visit_all<F: Source, E>(
 
   unit_ended = scans.unit_ended_key()
   var is_parallel = false, buffer: Buffer? = none, end_wakes: Int? = none
+  var pacing = Pacing { stopwatch: Stopwatch.new(scans.patience(), Clock.monotonic()) }
   loop {
     if is_canceled() { fail Canceled {} }
     if has_unit_ended(edit end_wakes) { scans.remove_stopped_jobs() }
@@ -101,13 +123,61 @@ fn visit_all<F: Source, E>(
     if buffer is not none { is_parallel = true }
     match step {
       :block(block) => {
-        visit(block)
+        visit_in_turn(scans, job, edit pacing, block, visit)
         if edit buffer is some(from_ring) and not from_ring.is_empty() { from_ring.warm() }
       }
       :wait(time) => _ = wait(cues else panic("a wait has cues"), unit_ended, time)
       :done(report) => return report
     }
   }
+}
+
+// Times a visit. Tasks get equal turns however long a turn is, so a slow job first lets the others
+// on its core have their share.
+fn visit_in_turn<F: Source, E>(
+  scans: port SharedScanner<F>,
+  job: Job,
+  edit pacing: Pacing,
+  block: Block,
+  visit: fn(Block) fails E,
+) fails E {
+  if pacing.stalled.take() is some(rival) and pacing.standing.is_slow {
+    give_way(scans, rival, edit pacing.turn_at)
+  }
+
+  counts = pacing.standing.rivals.map(rival => scans.blocks_given(rival))
+  start = Clock.monotonic()
+  visit(block)
+  end = Clock.monotonic()
+  for at, rival in reverse pacing.standing.rivals {
+    if scans.blocks_given(rival) == counts[at] { pacing.stalled = rival }
+  }
+
+  is_stall = pacing.stalled is not none
+  if pacing.stopwatch.add(start, end, is_stall) is some(lap) {
+    pacing.standing = scans.end_lap(job, lap)
+
+    // If its rival has finished, another quick job needs a turn to take that one's place.
+    if pacing.standing.is_slow { _ = tasks.sleep(0s) }
+  }
+
+  pacing.turn_at = if is_stall and pacing.standing.is_slow {
+    max(pacing.turn_at, start - most_credit) + (end - start) * scans.job_count()
+  } else {
+    end
+  }
+}
+
+// Lets the core's other tasks run until it's this job's turn, or the rival gets no more blocks.
+fn give_way<F: Source>(scans: port SharedScanner<F>, rival: Job, edit turn_at: MonotonicTime) {
+  var idle_turns = 0
+  while idle_turns < most_idle_turns and Clock.monotonic() <= turn_at {
+    count = scans.blocks_given(rival)
+    if tasks.sleep(0s) is not :woke { break }
+    idle_turns = if scans.blocks_given(rival) == count { idle_turns + 1 } else { 0 }
+  }
+
+  turn_at = min(turn_at, Clock.monotonic())
 }
 
 // Whether any job's unit may have ended since `end_wakes` was counted. It's then counted again. The
@@ -126,6 +196,24 @@ fn look_for_other_cores<F: Source>(scans: port SharedScanner<F>) {
 internal fn SharedScanner.mark_parallel(edit self) { @is_parallel = true }
 
 internal fn SharedScanner.unit_ended_key(self) -> tasks.Notify { @unit_ended }
+
+internal fn SharedScanner.patience(self) -> Duration { @standings.patience }
+
+internal fn SharedScanner.job_count(self) -> Size { @owners.size }
+
+internal fn SharedScanner.blocks_given(self, job: Job) -> Size? {
+  (try @scanner.traffic.riders.get(job.id)).pass.seen
+}
+
+internal fn SharedScanner.end_lap(edit self, job: Job, lap: Lap) -> Standing {
+  claim every other: Job { @scanner.is_unchanged(other, old @scanner) }
+  claim @scanner.summary == old @scanner.summary
+
+  standing = @standings.add_lap(@scanner.traffic, job, lap)
+  is_laggard = standing.is_slow and lap.was_bottleneck()
+  @scanner.set_pace(job, lap.recent.pace(), is_laggard)
+  standing
+}
 
 internal fn SharedScanner.join(edit self, request: Request) -> Job fails BadRange
     uses Clock, tasks {
@@ -175,6 +263,7 @@ internal fn SharedScanner.next(edit self, job: Job, take buffer: Buffer?) -> (St
     }
     :done(_) => {
       forget_owner(edit @owners, job)
+      @standings.forget(job)
       @waiters.note_gone(@scanner.traffic, job.id, none)
     }
   }
@@ -191,6 +280,7 @@ internal fn SharedScanner.leave(edit self, job: Job) uses Clock, tasks {
   claim @scanner.summary == old @scanner.summary
 
   forget_owner(edit @owners, job)
+  @standings.forget(job)
   next_block = @scanner.traffic.next_block_of(job.id)
   _ = @scanner.leave(job, Clock.monotonic()) catch _ { panic("only its ride ends a job") }
   @waiters.note_gone(@scanner.traffic, job.id, next_block)

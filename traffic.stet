@@ -7,6 +7,7 @@
 import idmap { Id, IdMap }
 import ./budget { Budget, Limit }
 import ./buffer { Buffer }
+import ./pace { Pace }
 import ./pass { Pass }
 import ./scan { RingSize, Scan }
 import ./stretch { Stretch, no_block }
@@ -27,6 +28,15 @@ pub type Rider {
   patience: Budget,                // It runs while the job holds an ordinary leader back.
   thrift: Thrift,
   is_sequential: Bool,
+
+  // Only `ride` can time a job, and sets these.
+  pace: Pace? = none,
+  is_slow: Bool = false,  // Whether it has long been much slower than another, and a bottleneck.
+}
+
+// Such a rider is a persistent laggard to this leader, however often it has caught up.
+fn Rider.is_outpaced_by(self, leader: Pace?) -> Bool {
+  @is_slow and @pace is some(own) and leader is some(quicker) and own.is_much_slower_than(quicker)
 }
 
 // Where a job is to get its next block.
@@ -59,8 +69,8 @@ pub type Traffic {
   pub readonly riders: IdMap<Rider>,
   pub readonly laggards_moved: Size,
   pub readonly ran_out: Size,
+  pub readonly patience: Limit,
   groups: [Group; 2],
-  patience: Limit,
 
   // Jobs that read alone take turns with this, so it stays in the processor's cache.
   spare: Buffer,
@@ -105,6 +115,14 @@ fn Traffic.group(self, lane: Lane) -> edit Group { @groups[Int(lane)] }
 
 pub fn Traffic.lane_of(self, id: Id<Rider>) -> Lane? { (try @riders.get(id)).lane }
 
+pub fn Traffic.is_thrifty(self, id: Id<Rider>) -> Bool { @riders.at(id).thrift is :thrifty }
+
+pub fn Traffic.set_pace(edit self, id: Id<Rider>, pace: Pace, is_slow: Bool) {
+  edit rider = @riders.at(id)
+  rider.pace = pace
+  rider.is_slow = is_slow
+}
+
 pub fn Traffic.next_block_of(self, id: Id<Rider>) -> Size? {
   pass = (try @riders.get(id)).pass
   if pass.is_done() { none } else { pass.next() }
@@ -118,6 +136,14 @@ pub fn Traffic.position_of(self, lane: Lane) -> Size? {
 // Whether the block is in the scan's window, or is the next that it will read.
 pub fn Traffic.has_reached(self, lane: Lane, block: Size) -> Bool {
   @group(lane).scan.lead(block) <= 0
+}
+
+// Whether the job has been told to wait, but not for a scan to arrive.
+pub fn Traffic.is_held_up(self, id: Id<Rider>) -> Bool {
+  rider = @riders.at(id)
+  rider.allowance.is_running()
+    and rider.lane is some(lane)
+    and @has_reached(lane, rider.pass.next())
 }
 
 // Once a rider has had this block, it isn't left behind by a fetch of the one that's returned.
@@ -372,7 +398,7 @@ pub fn Traffic.decide(edit self, id: Id<Rider>, now: MonotonicTime) -> Decision 
 
   is_leader = block == @group(lane).scan.position
   patience_left = if is_leader {
-    @blame_laggards(lane, stranded, now)
+    @blame_laggards(lane, stranded, @riders.at(id).pace, now)
   } else {
     @await_scan(lane, stranded, block, @riders.at(id).least_to_share(), now)
   }
@@ -384,7 +410,7 @@ pub fn Traffic.decide(edit self, id: Id<Rider>, now: MonotonicTime) -> Decision 
   }
 
   has_run_out = @riders.at(id).thrift is :ran_out
-  if is_leader and @move_laggards(lane, has_run_out) {
+  if is_leader and @move_laggards(lane, @riders.at(id).pace, has_run_out) {
     @ride(id, lane, block)
   } else {
     @find_scan(id, block)
@@ -513,12 +539,15 @@ inline fn Traffic.blame_laggards(
   edit self,
   lane: Lane,
   stranded: Stretch,
+  leader: Pace?,
   now: MonotonicTime,
 ) -> Duration {
   claim every id: Id<Rider> { @is_unchanged(id, old self) }
-  claim if (old self).has_patience_for(lane, stranded, now) { result > 0s }
+  claim if (old self).has_patience_for(lane, stranded, leader, now) { result > 0s }
 
-  if @suspect_in(lane, stranded) is some(rider) and rider.patience.is_running() {
+  if @suspect_in(lane, stranded) is some(rider)
+      and rider.patience.is_running()
+      and not rider.is_outpaced_by(leader) {
     left = rider.patience.left(now)
     if left > 0s { return left }
   }
@@ -528,14 +557,18 @@ inline fn Traffic.blame_laggards(
   while stranded.find(group.next_blocks[searched..], _ => true) is some(skipped) {
     invariant every at, rider in (old @riders).values {
       @riders.values[at].patience.left(now) == rider.patience.left(now)
-        and if at < searched and stranded.has(group.next_blocks[at]) {
-          longest >= rider.patience.left(now)
-        }
+        and @riders.values[at].is_outpaced_by(leader) == rider.is_outpaced_by(leader)
+        and if at < searched
+            and stranded.has(group.next_blocks[at])
+            and not rider.is_outpaced_by(leader) {
+              longest >= rider.patience.left(now)
+            }
     }
 
     id = @riders.id_at(searched + skipped)
     searched += skipped + 1
     edit rider = @riders.at(id)
+    if rider.is_outpaced_by(leader) { continue }
     rider.patience.start(now)
     if rider.patience.left(now) >= longest {
       longest = rider.patience.left(now)
@@ -578,7 +611,7 @@ fn Rider.least_to_share(self) -> Size {
 // Moves the riders near the back of a scan to the other scan. But if that's in use, they may well
 // end up reading alone. Then this does nothing and returns false if they outnumber the rest. It
 // does the same for a leader that has run out, if the move would part the scan's thrifty riders.
-fn Traffic.move_laggards(edit self, lane: Lane, has_run_out: Bool) -> Bool {
+fn Traffic.move_laggards(edit self, lane: Lane, leader: Pace?, has_run_out: Bool) -> Bool {
   claim every id: Id<Rider> { @is_unchanged(id, old self) }
 
   scan = @group(lane).scan
@@ -587,6 +620,11 @@ fn Traffic.move_laggards(edit self, lane: Lane, has_run_out: Bool) -> Bool {
     if rider.lane == lane and scan.is_near_back(rider.pass.next()) {
       laggards.push((scan.lead(rider.pass.next()), @riders.id_at(at)))
     }
+  }
+
+  // If it's a slow job that's in the way, the others near the back may just be waiting their turn.
+  if laggards.any(((lead, id)) => lead == -scan.reach and @riders.at(id).is_outpaced_by(leader)) {
+    laggards.retain(((lead, id)) => lead == -scan.reach or @riders.at(id).is_outpaced_by(leader))
   }
 
   if @group(lane.other()).size > 0 and 2 * laggards.size > @group(lane).size { return false }
@@ -725,7 +763,7 @@ pub spec fn Traffic.should_wait(self, id: Id<Rider>, now: MonotonicTime) -> Bool
   rider.thrift is not :thrifty
     and block == @scan_of(lane).position
     and rider.allowance.left(now) > 0s
-    and @has_patience_for(lane, @scan_of(lane).stranded_by(block), now)
+    and @has_patience_for(lane, @scan_of(lane).stranded_by(block), rider.pace, now)
     and not @is_passing(lane.other(), block)
 }
 
@@ -743,9 +781,18 @@ pub spec fn Traffic.is_worth_waiting(self, id: Id<Rider>) -> Bool {
   }
 }
 
-spec fn Traffic.has_patience_for(self, lane: Lane, stranded: Stretch, now: MonotonicTime) -> Bool {
+spec fn Traffic.has_patience_for(
+  self,
+  lane: Lane,
+  stranded: Stretch,
+  leader: Pace?,
+  now: MonotonicTime,
+) -> Bool {
   any rider in @riders.values {
-    rider.lane == lane and stranded.has(rider.pass.next()) and rider.patience.left(now) > 0s
+    rider.lane == lane
+      and stranded.has(rider.pass.next())
+      and rider.patience.left(now) > 0s
+      and not rider.is_outpaced_by(leader)
   }
 }
 

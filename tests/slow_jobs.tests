@@ -58,9 +58,11 @@ test "much slower jobs hold up ordinary ones only briefly" (
   rng.shuffle(edit plans)
   (times, summary) = run(plans, ring_size)
 
-  // A quick job has to share its core, and can't interrupt a batch.
+  // A quick job has to share its core, and each slow one has its own patience. Nothing interrupts a
+  // batch, and in a test a job keeps the core until it waits, which can take two rings' worth.
   fair_time = block_count * quick.pace * (if sleeps { quick_count } else { plans.size })
-  limit = fair_time + 2 * patience + 4 * slow_count * batch * slow.pace
+  limit =
+    fair_time + (1 + slow_count) * patience + slow_count * (4 * batch + 2 * ring_size) * slow.pace
   expect summary.laggards_moved > 0
   for at, plan in plans {
     if plan == quick { expect times[at] <= limit }
@@ -75,5 +77,25 @@ test "jobs that do like work stay together" (
 ) {
   plan = Plan { pace: (1 + Sim.below(5)) * 1ms, batch, sleeps }
   (_, summary) = run(List.filled(1 + other_count, plan), ring_size)
+  expect summary.laggards_moved == 0 and summary.disk_reads == block_count
+}
+
+test "on one core, a job is moved only if it takes more than five times as long" {
+  times = each(1, 2, 4, 6, 10)  // At just five, it depends on rounding.
+  (_, summary) = run([Plan { pace: 1ms }, Plan { pace: times * 1ms }], 16)
+  expect summary.laggards_moved == Int(times > 5)
+}
+
+test "the quick jobs share one scan, and the slow ones the other" {
+  (quick_count, slow_count) = each((1, 2), (1, 3), (2, 1), (3, 1), (3, 2))
+  plans =
+    List.filled(quick_count, Plan { pace: 0ms }) + List.filled(slow_count, Plan { pace: 10ms })
+  (_, summary) = run(plans, each(5, 16, 21))
+  expect summary.laggards_moved == slow_count and summary.disk_reads <= 2 * block_count
+}
+
+test "a thrifty job doesn't make a slower one a laggard" {
+  slow = Plan { pace: 10ms, is_thrifty: each(false, true) }
+  (_, summary) = run([Plan { pace: 0ms, is_thrifty: true }, slow], 16)
   expect summary.laggards_moved == 0 and summary.disk_reads == block_count
 }

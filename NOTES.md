@@ -1,7 +1,7 @@
 # Notes
 
 ## Open questions
-- A job starts wherever the scan is, and thrifty jobs that start together must cost one pass (rule 8). Those clash when one of them is sequential and the scan stands inside its range, since it and the others would start far apart. For now rule 8 wins, and the others start at the front too, as the rules for sequential jobs below say. Is that right, and should ordinary jobs do the same? They now start where the scan is, which can cost a second pass.
+- Should the disk's time count when jobs' speeds are compared? For now only their own work does. So on one core, a job that takes 30 µs a block can be moved away from one that takes 3 µs, even where a read takes far longer than either, and the second pass then slows both.
 
 ## Rules that must always hold
 1. My job sees each block of the range that it asked for exactly once, and no other block, even if others are stopped on the way.
@@ -58,4 +58,4 @@ For thrifty jobs:
 For sequential jobs:
 - A sequential job picks its scan as any other does, even if that scan has passed its first block. From there it shares, waits, is moved and is counted by the rules above.
 - But an ordinary one waits for a scan to come around only if one rider, on reaching the job's next block, will still need at least half of the blocks that the job has left. That has to be a rider of its own scan which it would leave behind, so two late sequential jobs don't keep each other waiting.
-- If a thrifty sequential job joins a scan that stands inside its range, past its first block, and all the other jobs are thrifty riders of that scan that have had no block and aren't waiting, the scan goes back to the front of the file. Each of those jobs then starts at the beginning of its range.
+- If a thrifty sequential job joins a scan that stands inside its range, past its first block, and all the other jobs are thrifty riders of that scan that have had no block and aren't waiting, the scan goes back to the front of the file. Each of those jobs then starts at the beginning of its range. Ordinary jobs start where the scan is, even if that costs a second pass.

@@ -109,6 +109,8 @@ A thrifty job waits whenever fetching its next block would leave a rider of its 
 
 Thrifty jobs that start together cost one pass. If they have the scanner to themselves, all join before any asks, and none runs out, the disk makes at most one read for each block that they asked for, plus one ring's worth. An ordinary job slows for them only as it would for any others, and then splits the group.
 
+**Starting them at once on several cores doesn't ensure that all join before any asks**, as one `tasks.map` does. The scanner can't know who's about to join, so one job may be under way while another's thread is still starting. The late one then costs a read for each block that it missed, or **a whole second pass if it's sequential**. Two that were started by one `cores.map`, the second sequential, cost 8,192 reads for 4,096 blocks in 29 of 100 runs.
+
 Thrifty jobs that have been split up don't wait to get back together, and share again only if their scans meet. So **one short urgent job can cost them nearly a second pass**. One of 500 blocks took ten thrifty reports from 100,000 reads to 195,218.
 
 A job *runs out* the first time that it would wait but has no allowance left. It carries on as an ordinary job with none, and the other thrifty jobs stay together. `Summary.ran_out` counts those jobs, and is printed as a last line, "ran out", unless it's 0. If you see that line, your allowances are too small or a job was stuck.

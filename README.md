@@ -223,12 +223,12 @@ These rest on two more proofs: that each scan's size and list of next blocks alw
 
 ## What's only tested
 - That a job under `ride` really loses no more time than it's told to wait: that each wait ends on time, and `ride` adds no delay of its own (tests/riding.tests), except that a slow job shares its core.
-- That a waiting job is woken as soon as it could go on (waiters.tests), on one core or several, and not for the blocks that others get meanwhile (tests/wakes.tests, test/wakes.stet, test/waiting.stet).
+- That a waiting job is woken as soon as it could go on (waiters.tests), on one core or several, and not for the blocks that others get meanwhile (tests/wakes.tests, test/wakes.stet, test/waiting.sh).
 - That a scan uses its whole ring, and so reaches back `ring_size` - 1 blocks (scan.tests). The proofs about sharing and waiting would hold even if it reached back just one.
 - How many bytes are in use, and that buffers are reused, through `ride` as well (riding.tests, test/memory.stet).
 - That a job is stopped only for its own memory, whoever else has used the scanner, and how much room it needs with `warms_buffers` and without (tests/limits.tests, riding.tests, test/isolated.stet).
 - That each rider starts with the patience in the settings, and uses it up while it holds a leader back. So it's only tested that ordinary leaders are slowed at all, and only briefly.
-- Which jobs are found to be slow, that they hold up the others only briefly, and that jobs which do like work stay together (standings.tests, tests/slow_jobs.tests, test/computing.stet).
+- Which jobs are found to be slow, that they hold up the others only briefly, and that jobs which do like work stay together (standings.tests, tests/slow_jobs.tests, test/computing.sh).
 - That `ride`'s check for a cancel is right, and that it leaves if `visit` fails (tests/riding.tests).
 - That a job which isn't sequential gets its blocks in order, apart from one wrap (tests/rules.tests).
 - That when several jobs use `ride` at once, the proved steps add up to a whole trip for each, from front to back if it's sequential (tests/riding.tests, test/sequential.stet).

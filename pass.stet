@@ -33,9 +33,7 @@ pub fn Pass.needs(self, block: Int) -> Bool {
 
 // How many blocks in a row the job will get, beginning with this one.
 pub fn Pass.run_from(self, block: Size) -> Size {
-  claim every later: Int {
-    if block <= later < block + result { @needs(later) }
-  }
+  claim @needs_all(block, block + result)
 
   if not @needs(block) { return 0 }
   (if block >= @start { @end } else { @start }) - block
@@ -66,6 +64,10 @@ pub fn Pass.advance(edit self) {
   }
 
   @seen += 1
+}
+
+pub spec fn Pass.needs_all(self, from: Int, to: Int) -> Bool {
+  every block in from..to { @needs(block) }
 }
 
 pub spec fn Pass.never_wraps(self) -> Bool { @start == @first }

@@ -59,7 +59,9 @@ pub port type SharedScanner<F: Source> {
   claim every method { @unit_ended == old @unit_ended }
 
 spec fn SharedScanner.has_owner_for_each_job(self) -> Bool {
-  every job: Job { @owners.has(job) == @scanner.has(job) }
+  every job: Job {
+    @owners.has(job) == @scanner.has(job) and (@owners.has(job) or not @standings.knows(job))
+  }
 }
 
 // The job's task was canceled, or passed its deadline, before the job finished.

@@ -30,6 +30,8 @@ pub fn Standings.new(patience: Duration) -> Standings {
 }
 
 pub fn Standings.add_lap(edit self, traffic: Traffic, job: Job, lap: Lap) -> Standing {
+  claim every other: Job { other == job or (old self).knows(other) or not @knows(other) }
+
   // One that has long had no blocks makes room for another, unless that's the laggards' doing.
   @pacesetters.retain((_, other) => {
     is_current = lap.began - other.timed_at <= @patience or traffic.is_held_up(other.job.id)
@@ -62,6 +64,14 @@ pub fn Standings.add_lap(edit self, traffic: Traffic, job: Job, lap: Lap) -> Sta
 }
 
 pub fn Standings.forget(edit self, job: Job) {
+  claim every other: Job {
+    (other != job and (old self).knows(other)) or not @knows(other)
+  }
+
   @pacesetters.retain((_, other) => other.job != job)
   _ = @penalties.swap_remove(job)
+}
+
+pub spec fn Standings.knows(self, job: Job) -> Bool {
+  @penalties.has(job) or any _, pacesetter in @pacesetters { pacesetter.job == job }
 }

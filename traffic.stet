@@ -373,6 +373,7 @@ pub fn Traffic.decide(edit self, id: Id<Rider>, now: MonotonicTime) -> Decision 
   own = rider.lane
   is_thrifty = rider.thrift is :thrifty
 
+  prove @has_same_lanes(old self) and @has_same_scans(old self)
   if own is some(lane) and @group(lane).scan.covers(block) { return @ride(id, lane, block) }
 
   // A scan that's passing has the block for free. The job stays with it unless it's already near
@@ -394,6 +395,9 @@ pub fn Traffic.decide(edit self, id: Id<Rider>, now: MonotonicTime) -> Decision 
     other != no_block and @scan_of(lane).lead(other) < @scan_of(lane).lead(block)
   }
 
+  prove (old self).would_strand(id) and (old self).clear_lane(id) is none
+  prove @is_wanted(id, lane, block) == (old self).is_wanted(id, lane, block)
+  prove if is_thrifty { (old self).should_hold(id) == @is_wanted(id, lane, block) }
   if is_thrifty and @be_thrifty(id, lane, block, now) is some(decision) { return decision }
 
   is_leader = block == @group(lane).scan.position
@@ -445,7 +449,7 @@ pub fn Traffic.time_awaited_scans(edit self, now: MonotonicTime) {
 }
 
 fn Traffic.ride(edit self, id: Id<Rider>, lane: Lane, block: Size) -> Decision {
-  claim result == :go(:scan(lane))
+  claim result == :go(:scan(lane)) and @lane_of(id) == lane
   claim every other: Id<Rider> { @is_unchanged(other, old self) }
   claim every other: Id<Rider> { other == id or @lane_of(other) == (old self).lane_of(other) }
   claim if (old self).groups[Int(lane)].size > 0 { @has_same_scans(old self) }
@@ -589,6 +593,14 @@ fn Traffic.await_scan(
   enough: Size,
   now: MonotonicTime,
 ) -> Duration {
+  claim if result > 0s {
+    any rider in (old @riders).values {
+      rider.lane == lane
+        and stranded.has(rider.pass.next())
+        and rider.pass.needs_all(block, block + enough)
+    }
+  }
+
   is_shared =
     @suspect_in(lane, stranded) is some(suspect) and suspect.pass.run_from(block) >= enough
   edit group = @groups[Int(lane)]
@@ -775,9 +787,9 @@ pub spec fn Traffic.is_worth_waiting(self, id: Id<Rider>) -> Bool {
   (scan, block) = (@scan_of(lane), rider.pass.next())
   if not rider.is_sequential or rider.thrift is :thrifty or block == scan.position { return true }
   any other in @riders.values {
-    other.lane == lane and scan.lead(other.pass.next()) < scan.lead(block) and every shared: Int {
-      if block <= shared and 2 * shared < block + rider.pass.end { other.pass.needs(shared) }
-    }
+    other.lane == lane
+      and scan.lead(other.pass.next()) < scan.lead(block)
+      and other.pass.needs_all(block, block + (rider.pass.end - block).ceil_div(2))
   }
 }
 

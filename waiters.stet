@@ -23,6 +23,18 @@ pub type Waiters {
   positions: [Size?; 2],
   laggards_moved: Size,
 }
+  claim every method { @forgets_nobody(old self) }
+
+// No key is dropped or replaced without being woken.
+spec fn Waiters.forgets_nobody(self, before: Waiters) -> Bool {
+  keeps_blocks = every block, key in before.by_block {
+    @by_block.get(block) == key or wake(key) called
+  }
+
+  keeps_blocks and every id, awaited in before.by_rider {
+    @by_rider.get(id)?.key == awaited.key or wake(awaited.key) called
+  }
+}
 
 pub fn Waiters.new() -> Waiters {
   Waiters { by_block: Map(), by_rider: Map(), positions: [none, none], laggards_moved: 0 }
@@ -94,9 +106,12 @@ fn Waiters.catch_up(edit self, traffic: Traffic) uses tasks {
 }
 
 fn Waiters.wake_block(edit self, block: Size) uses tasks {
-  if @by_block.swap_remove(block) is some(key) { key.wake_all() }
+  if @by_block.swap_remove(block) is some(key) { wake(key) }
 }
 
 fn Waiters.wake_rider(edit self, id: Id<Rider>) uses tasks {
-  if @by_rider.swap_remove(id) is some(awaited) { awaited.key.wake_all() }
+  if @by_rider.swap_remove(id) is some(awaited) { wake(awaited.key) }
 }
+
+// This is here because a claim can't ask about the calls of a function in `tasks`.
+fn wake(key: Notify) uses tasks { key.wake_all() }

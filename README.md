@@ -252,7 +252,7 @@ On one core, four fifths of that is the reports' own counting. A loop over `bloc
 
 Jobs that read alone take turns with one buffer. If one still holds its block when the next reads, that read costs a new buffer and a copy, so drop a block when you've finished with it.
 
-bench/main.stet times the scanner's own work, which was 17 to 57 ns for each block delivered, with 10 to 10,000 jobs on one core.
+bench/main.stet times the scanner's own work, which was 17 to 57 ns for each block delivered, with 10 to 10,000 jobs on one core. Timing the visits and sleeping on a block add about 0.15 µs to that under `ride`, on an Intel Xeon, or up to 6% to the night's reports on one core.
 
 An ordinary job's cost is about the same in a crowd of 32,000 (bench/crowd.stet), with three exceptions:
 - A job that moves a scan on searches a list of all the jobs. So 100,000 small jobs that were far apart took 1.7 s.

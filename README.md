@@ -215,7 +215,7 @@ A job is *owed* the blocks of its range that it hasn't had. A *rider* is a job o
 
 **No circle of waits.** A job is only told to wait if another rider of its scan is further back. † If all the jobs ask in turn, they aren't all told to wait.
 
-**`ride`.** † It visits each block that the scanner gives it, once, and returns only when the scanner says that it's done. Unless `visit` fails, it gives up only if the scanner refuses it or it finds that it's been canceled, and it then leaves the scan. Each time that it's told to wait, it starts one wait with that timeout, having left room in the allowance for the timer's rounding. A waiting job is never forgotten without being woken, but when it's woken is only tested.
+**`ride`.** † It visits each block that the scanner gives it, once, and returns only when the scanner says that it's done. Unless `visit` fails, it gives up only if the scanner refuses it or it finds that it's been canceled, and it then leaves the scan. Each time that it's told to wait, it starts one wait with that timeout, having left room in the allowance for the timer's rounding. That it's woken is only tested.
 
 **Memory.** The rings never have more buffers than the settings say, at most 16 are kept for waiting jobs, and a job that has gone is forgotten. A shared scanner has only the jobs that joined through `ride`. † `ride` warms no buffer unless the settings ask for that. What counts toward a job's limit is only tested, and so is that nothing is kept for waking a job that has gone.
 

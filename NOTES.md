@@ -1,7 +1,7 @@
 # Notes
 
 ## Open questions
-- Should the disk's time count when jobs' speeds are compared? For now only their own work does. So on one core, a job that takes 30 µs a block can be moved away from one that takes 3 µs, even where a read takes far longer than either, and the second pass then slows both.
+- Should a job that's quicker than a read be moved for staying behind? For now it is, since that rule holds whatever the speed. README.md's Limits has two ways in which it happens.
 
 ## Rules that must always hold
 1. My job sees each block of the range that it asked for exactly once, and no other block, even if others are stopped on the way.
@@ -16,7 +16,8 @@
 10. A sequential job gets each block of its range exactly once, in rising order, whatever the other jobs do, and even if a read fails and it asks again.
 11. Each block's length follows from the file's size when the scanner was made.
 12. My job never sleeps on once its block is ready, or those that it waits for have gone.
-13. A much slower job holds up my ordinary job only briefly, whether it computes or sleeps. Jobs that do like work stay together.
+13. A job that's much slower, with the read counted, holds up my ordinary job only briefly, whether it computes or sleeps. Jobs that do like work stay together.
+14. Jobs that each take less time on a block than a read does are never split up for their speeds alone.
 
 ## Other rules
 - An allowance is a length of time, and is the total for the job's whole life.
@@ -40,9 +41,10 @@
 
 For slow jobs, under `ride`:
 - A job is timed in laps of a tenth of the patience, but from 1 ms to 100 ms. A lap in which it's much slower than the quickest ordinary job counts against it, and any other counts for it. It's slow from when that comes to the patience until it has worked it all off.
-- A leader doesn't wait for a slow job that's much slower than itself, going by about their last eight laps. So slow jobs that are alike still wait for each other, and a leader that laps a slow job moves it again at once.
+- Reads are timed in laps of the same length, and those of both scans and of jobs that read alone count together. A lap goes on until a read ends, and the scanner's first has just one. A read that fails isn't timed, and nor is a wait for another job's read.
+- A leader doesn't wait for a slow job that's much slower than itself, going by about their last eight laps and the disk's last one. So slow jobs that are alike still wait for each other, and a leader that laps a slow job moves it again at once.
 - When a leader moves a slow job, the quick ones in the older half of the ring stay, unless they're in its way too.
-- A job that mostly waits for the disk isn't moved for being slow, unless it shares a core with a much quicker one.
+- A job that mostly waits for other jobs or their reads isn't moved for being slow, unless it shares a core with a much quicker one.
 - A thrifty job can be slow, but no job is slow because a thrifty one is quicker.
 - Giving way to the other tasks on its core isn't charged to a slow job's allowance. Its core is busy, as in rule 2.
 

@@ -96,9 +96,19 @@ fn main() {
 **A scanner keeps to the size that the file had when the scanner was made.** If the file grows, no job gets the new bytes. If it's cut short, your `read` must fail for the bytes that are gone. That's an ordinary failed read: `ride` fails in the same way for the job that made it, and the other jobs go on.
 
 ## Slow jobs
-On one core, even the slowest job catches up while the others wait for their turn. So `ride` times each `visit`, and has one more rule:
+On one core, even the slowest job catches up while the others wait for their turn. So `ride` times each `visit` and each read, and has one more rule:
 
-**A job that keeps taking more than five times as long on each block as an ordinary leader is a laggard, once it has done so for the scanner's patience.** That's so whether it computes or sleeps. At five times or less, it's moved only if it stays behind, so jobs that compute on one core stay together. Reads don't count toward a job's time, and one that takes 1 µs a block or less is never slow.
+**A job that keeps taking more than five times as long on each block as an ordinary leader is a laggard, once it has done so for the scanner's patience.** That's so whether it computes or sleeps. At five times or less, it's moved only if it stays behind, so jobs that compute on one core stay together. One whose own work takes 1 µs a block or less is never slow.
+
+**A job's time for a block is its own work plus what one read has lately taken.** That read counts alike for every job, whichever one made it. So jobs that are each quicker than a read are never split up for their speeds alone.
+
+| A read | Two jobs' own work | Their times | The second job |
+|-|-|-|-|
+| 130 µs | 3 and 30 µs | 133 and 160 µs | stays |
+| 130 µs | 3 µs and 2 ms | 133 and 2,130 µs | is moved |
+| No time | 3 and 30 µs | 3 and 30 µs | is moved |
+
+*Lately* means the average of the reads in the scanner's last full lap. A lap is a tenth of the patience, but from 1 ms to 100 ms, and goes on until a read ends. So by default, the rule follows a change in the disk's speed within about 0.2 s.
 
 A slow job also gives way to quicker ones on its core, until each could have had as much time as it has. So beside a job that computes for 1 ms a block, a byte count of 1 GiB takes about 1.1 s.
 
@@ -145,8 +155,9 @@ Thrifty jobs that start together still cost one pass if some are sequential. Whe
 - An allowance bounds the waits that the scanner asks for. It doesn't cover the disk's time, or a job that wakes late because its core is busy, so `held_back` can pass it by that lateness.
 - A job can wait out its whole allowance for a scan that arrives too late, and then make all its own reads. The scanner doesn't work out when a scan will arrive.
 - A laggard's patience runs from when it holds an ordinary leader up until it next asks for a block, even if that leader has gone.
+- A job that stays behind is moved even if it's quicker than a read. That can happen if its `visit` sleeps on a core that other jobs keep busy, or, on several cores, if the disk gives its blocks in bursts that the job can't keep up with.
 - Each slow job has its own patience. So several on one core that take tens of milliseconds a block can each cost a quick job that much.
-- Only `ride` times jobs. In your own loop, have a waiting job ask again whenever another has moved, or a slow one will keep catching up and being forgiven.
+- Only `ride` times jobs and reads. In your own loop, have a waiting job ask again whenever another has moved, or a slow one will keep catching up and being forgiven.
 - A `Job` belongs to the scanner that made it. Another scanner may not notice that it's been given the wrong one, and hand out a block that one of its own jobs then misses.
 - A `Source` reports trouble by failing. One that panics under `riding` ends the process, even if the job is isolated.
 
@@ -228,7 +239,7 @@ These rest on two more proofs: that each scan's size and list of next blocks alw
 - How many bytes are in use, and that buffers are reused, through `ride` as well (riding.tests, test/memory.stet).
 - That a job is stopped only for its own memory, whoever else has used the scanner, and how much room it needs with `warms_buffers` and without (tests/limits.tests, riding.tests, test/isolated.stet).
 - That each rider starts with the patience in the settings, and uses it up while it holds a leader back. So it's only tested that ordinary leaders are slowed at all, and only briefly.
-- Which jobs are found to be slow, that they hold up the others only briefly, and that jobs which do like work stay together (standings.tests, tests/slow_jobs.tests, test/computing.sh).
+- How jobs and reads are timed, which jobs are found to be slow, that they hold up the others only briefly, and that jobs stay together if they do like work or are each quicker than a read (standings.tests, tests/slow_jobs.tests, tests/slow_disk.tests, test/computing.sh).
 - That `ride`'s check for a cancel is right, and that it leaves if `visit` fails (tests/riding.tests).
 - That a job which isn't sequential gets its blocks in order, apart from one wrap (tests/rules.tests).
 - That when several jobs use `ride` at once, the proved steps add up to a whole trip for each, from front to back if it's sequential (tests/riding.tests, test/sequential.stet).

@@ -188,16 +188,17 @@ pub fn Scanner.next(edit self, job: Job, now: MonotonicTime) -> Step fails Unkno
   claim if succeeds { (old self).is_in_order(result, job) }
 
   var no_buffer: Buffer? = none
-  @next_using(job, () => now, edit no_buffer)
+  @next_using(job, () => now, () => {}, edit no_buffer)
 }
 
 // Does what `next` says, but if the job has brought a buffer, any read goes into that. A scan keeps
 // it, and leaves the job with the one that it replaces in the ring. A job that reads alone gets its
-// own back, empty.
+// own back, empty. A read is the last thing that takes any time, and `before_read` marks its start.
 internal inline fn Scanner.next_using(
   edit self,
   job: Job,
   now: nonblocking fn() -> MonotonicTime,
+  before_read: nonblocking fn(),
   edit brought: Buffer?,
 ) -> Step fails UnknownJob | F.Failure {
   // A claim can't call a `now` that reads the clock, so `charges_for` is claimed for each caller.
@@ -225,7 +226,7 @@ internal inline fn Scanner.next_using(
   }
 
   prove @keeps_bytes(none, old self)
-  block = @deliver(route, pass.next(), edit brought)
+  block = @deliver(route, pass.next(), before_read, edit brought)
   @traffic.advance(job.id)
   :block(block)
 }
@@ -235,6 +236,7 @@ internal inline fn Scanner.deliver(
   edit self,
   route: Route,
   number: Size,
+  before_read: nonblocking fn(),
   edit brought: Buffer?,
 ) -> Block fails F.Failure {
   claim identical(@traffic.riders, old @traffic.riders)
@@ -261,6 +263,7 @@ internal inline fn Scanner.deliver(
     swap(edit place, edit own)
   }
 
+  if not is_shared { before_read() }
   block = place.fetch(edit @file, number, @block_size, @file_size)
   if route is :alone and edit brought is some(spare) {
     place.forget()
@@ -279,6 +282,8 @@ internal fn Scanner.put_to_sleep(edit self, job: Job, time: Duration) -> Hold {
 internal fn Scanner.set_pace(edit self, job: Job, pace: Pace, is_slow: Bool) {
   @traffic.set_pace(job.id, pace, is_slow)
 }
+
+internal fn Scanner.set_disk_pace(edit self, pace: Pace) { @traffic.set_disk_pace(pace) }
 
 // Ends a job early. The blocks that it hasn't had are no longer read for it.
 pub fn Scanner.leave(edit self, job: Job, now: MonotonicTime) -> Report fails UnknownJob {

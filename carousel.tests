@@ -269,7 +269,7 @@ test "what's in a buffer that a job brings is never handed out" {
 
   var scanner = scanner_of(100), brought: Buffer? = used
   job = scanner.join(patient)
-  expect scanner.next_using(job, () => at(0s), edit brought) is :block(block)
+  expect scanner.next_using(job, () => at(0s), () => {}, edit brought) is :block(block)
     and block.bytes() == file_bytes(0, 1)
   expect scanner.file.reads == [0] and scanner.summary.disk_reads == 1
 }

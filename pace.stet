@@ -1,5 +1,5 @@
-// Times a job's own work. Its place in the ring doesn't show how slow it is on one core, where even
-// the slowest job catches up while the others wait for their turn.
+// Times a job's own work, or the disk's reads. A job's place in the ring doesn't show how slow it
+// is on one core, where even the slowest job catches up while the others wait for their turn.
 
 const much_slower = 5  // Times as long on each block.
 
@@ -14,8 +14,11 @@ const convincing_blocks = 32
 
 pub data Pace { nanos_per_block: Int }
 
-pub fn Pace.is_much_slower_than(self, other: Pace) -> Bool {
-  @nanos_per_block > least_slow_nanos and @nanos_per_block / much_slower > other.nanos_per_block
+// Compares two jobs. Each takes its own time on a block, and that of one read.
+pub fn Pace.is_much_slower_than(self, other: Pace, disk: Pace) -> Bool {
+  @nanos_per_block > least_slow_nanos
+    and (@nanos_per_block + disk.nanos_per_block) / much_slower
+      > other.nanos_per_block + disk.nanos_per_block
 }
 
 pub data Work { time: Duration = 0s, blocks: Size = 0 }
@@ -50,7 +53,7 @@ pub fn Lap.credit(self) -> Duration {
   @length * min(@work.blocks, convincing_blocks) / convincing_blocks
 }
 
-// A job on a core of its own that mostly waits for the disk holds nobody up, however slow it is.
+// A job on a core of its own that mostly waits for others holds nobody up, however slow it is.
 pub fn Lap.was_bottleneck(self) -> Bool {
   2 * @work.time >= @ended - @began or @stalls == @work.blocks
 }

@@ -46,6 +46,7 @@ pub port type SharedScanner<F: Source> {
   end_wakes: Int? = none,  // How many had been sent when stopped jobs were last looked for.
   shelf: Shelf,
   standings: Standings,
+  read_stopwatch: Stopwatch,
   is_parallel: Bool = false,  // Whether jobs have been seen on several cores.
   internal readonly waiters: Waiters,
   unit_ended: tasks.Notify,  // Wakes one waiting job when another is stopped.
@@ -77,12 +78,13 @@ pub fn share<F: Source>(take scanner: Scanner<F>) -> SharedScanner<F> uses tasks
   claim result.scanner.warms_buffers == old scanner.warms_buffers
 
   scanner.remove_all_jobs()
-  standings = Standings.new(scanner.traffic.patience)
+  patience = scanner.traffic.patience
   SharedScanner {
     scanner,
     owners: Map(),
     shelf: Shelf.new(),
-    standings,
+    standings: Standings.new(patience),
+    read_stopwatch: Stopwatch.new(patience, MonotonicTime.distant_past()),
     waiters: Waiters.new(),
     unit_ended: tasks.Notify.new(),
   }
@@ -251,8 +253,20 @@ internal fn SharedScanner.next(edit self, job: Job, take buffer: Buffer?) -> (St
   claim if succeeds and result.1 is some(left) { left.is_empty() or old @scanner.warms_buffers }
 
   if @is_parallel and buffer is none { buffer = @shelf.take_for(tasks.current_unit()) }
-  step = @scanner.next_using(job, () => Clock.monotonic(), edit buffer) catch UnknownJob(_) {
+  var read_began: MonotonicTime? = none
+  step = @scanner.next_using(
+    job,
+    now: () => Clock.monotonic(),
+    before_read: () => { read_began = Clock.monotonic() },
+    edit buffer,
+  ) catch UnknownJob(_) {
     panic("only its ride ends a job")
+  }
+
+  // The disk goes by its last lap alone, so a change in its speed shows well within the patience.
+  if read_began is some(start)
+      and @read_stopwatch.add(start, Clock.monotonic(), is_stall: false) is some(lap) {
+    @scanner.set_disk_pace(lap.work.pace())
   }
 
   var cues: Cues? = none

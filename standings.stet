@@ -51,7 +51,7 @@ pub fn Standings.add_lap(edit self, traffic: Traffic, job: Job, lap: Lap) -> Sta
     .filter(other => other.job != job)
     .sorted_by(other => other.pace.nanos_per_block)
   edit penalty = @penalties.get_or_insert(job, Penalty {})
-  if others.any(other => lap.work.pace().is_much_slower_than(other.pace)) {
+  if others.any(other => lap.work.pace().is_much_slower_than(other.pace, traffic.disk_pace)) {
     penalty.time = min(penalty.time + lap.penalty(), @patience)
     if penalty.time == @patience { penalty.is_slow = true }
   } else {
@@ -59,7 +59,7 @@ pub fn Standings.add_lap(edit self, traffic: Traffic, job: Job, lap: Lap) -> Sta
     if penalty.time <= 0s { penalty = Penalty {} }
   }
 
-  rivals = others.filter(other => pace.is_much_slower_than(other.pace))
+  rivals = others.filter(other => pace.is_much_slower_than(other.pace, traffic.disk_pace))
   Standing { rivals: rivals.map(rival => rival.job), is_slow: penalty.is_slow }
 }
 

@@ -16,7 +16,7 @@ fn first_lag(visit_time: fn(Size, Int) -> Duration) -> Duration? {
       if turn == 1 and standing.is_slow and not standing.rivals.is_empty() { return now }
     }
 
-    now += 100us  // For the read.
+    now += 100us  // For the core's other tasks. Reads take no time here.
     block += 1
   }
 

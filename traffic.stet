@@ -35,8 +35,11 @@ pub type Rider {
 }
 
 // Such a rider is a persistent laggard to this leader, however often it has caught up.
-fn Rider.is_outpaced_by(self, leader: Pace?) -> Bool {
-  @is_slow and @pace is some(own) and leader is some(quicker) and own.is_much_slower_than(quicker)
+fn Rider.is_outpaced_by(self, leader: Pace?, disk: Pace) -> Bool {
+  @is_slow
+    and @pace is some(own)
+    and leader is some(quicker)
+    and own.is_much_slower_than(quicker, disk)
 }
 
 // Where a job is to get its next block.
@@ -70,6 +73,7 @@ pub type Traffic {
   pub readonly laggards_moved: Size,
   pub readonly ran_out: Size,
   pub readonly patience: Limit,
+  pub readonly disk_pace: Pace,  // What one read has lately taken. Only `ride` times them.
   groups: [Group; 2],
 
   // Jobs that read alone take turns with this, so it stays in the processor's cache.
@@ -107,6 +111,7 @@ pub fn Traffic.new(block_count: Size, ring_size: RingSize, patience: Limit) -> T
     ran_out: 0,
     groups: [group, group],
     patience,
+    disk_pace: Pace { nanos_per_block: 0 },
     spare: Buffer.new(),
   }
 }
@@ -122,6 +127,8 @@ pub fn Traffic.set_pace(edit self, id: Id<Rider>, pace: Pace, is_slow: Bool) {
   rider.pace = pace
   rider.is_slow = is_slow
 }
+
+pub fn Traffic.set_disk_pace(edit self, pace: Pace) { @disk_pace = pace }
 
 pub fn Traffic.next_block_of(self, id: Id<Rider>) -> Size? {
   pass = (try @riders.get(id)).pass
@@ -551,7 +558,7 @@ inline fn Traffic.blame_laggards(
 
   if @suspect_in(lane, stranded) is some(rider)
       and rider.patience.is_running()
-      and not rider.is_outpaced_by(leader) {
+      and not rider.is_outpaced_by(leader, @disk_pace) {
     left = rider.patience.left(now)
     if left > 0s { return left }
   }
@@ -561,10 +568,11 @@ inline fn Traffic.blame_laggards(
   while stranded.find(group.next_blocks[searched..], _ => true) is some(skipped) {
     invariant every at, rider in (old @riders).values {
       @riders.values[at].patience.left(now) == rider.patience.left(now)
-        and @riders.values[at].is_outpaced_by(leader) == rider.is_outpaced_by(leader)
+        and @riders.values[at].is_outpaced_by(leader, @disk_pace)
+          == rider.is_outpaced_by(leader, @disk_pace)
         and if at < searched
             and stranded.has(group.next_blocks[at])
-            and not rider.is_outpaced_by(leader) {
+            and not rider.is_outpaced_by(leader, @disk_pace) {
               longest >= rider.patience.left(now)
             }
     }
@@ -572,7 +580,7 @@ inline fn Traffic.blame_laggards(
     id = @riders.id_at(searched + skipped)
     searched += skipped + 1
     edit rider = @riders.at(id)
-    if rider.is_outpaced_by(leader) { continue }
+    if rider.is_outpaced_by(leader, @disk_pace) { continue }
     rider.patience.start(now)
     if rider.patience.left(now) >= longest {
       longest = rider.patience.left(now)
@@ -635,8 +643,12 @@ fn Traffic.move_laggards(edit self, lane: Lane, leader: Pace?, has_run_out: Bool
   }
 
   // If it's a slow job that's in the way, the others near the back may just be waiting their turn.
-  if laggards.any(((lead, id)) => lead == -scan.reach and @riders.at(id).is_outpaced_by(leader)) {
-    laggards.retain(((lead, id)) => lead == -scan.reach or @riders.at(id).is_outpaced_by(leader))
+  if laggards.any(
+    ((lead, id)) => lead == -scan.reach and @riders.at(id).is_outpaced_by(leader, @disk_pace)
+  ) {
+    laggards.retain(
+      ((lead, id)) => lead == -scan.reach or @riders.at(id).is_outpaced_by(leader, @disk_pace)
+    )
   }
 
   if @group(lane.other()).size > 0 and 2 * laggards.size > @group(lane).size { return false }
@@ -804,7 +816,7 @@ spec fn Traffic.has_patience_for(
     rider.lane == lane
       and stranded.has(rider.pass.next())
       and rider.patience.left(now) > 0s
-      and not rider.is_outpaced_by(leader)
+      and not rider.is_outpaced_by(leader, @disk_pace)
   }
 }
 

@@ -16,6 +16,9 @@ pub data Pace { nanos_per_block: Int }
 
 // Compares two jobs. Each takes its own time on a block, and that of one read.
 pub fn Pace.is_much_slower_than(self, other: Pace, disk: Pace) -> Bool {
+  // A job that keeps up with the disk is never slow, however quick the other is.
+  claim if other.nanos_per_block >= 0 and @nanos_per_block <= disk.nanos_per_block { not result }
+
   @nanos_per_block > least_slow_nanos
     and (@nanos_per_block + disk.nanos_per_block) / much_slower
       > other.nanos_per_block + disk.nanos_per_block

@@ -118,18 +118,23 @@ pub fn ask_riding(edit scans: SharedScanner<LoggedFile>, job: Job, take brought:
   scans.next(job, brought).0
 }
 
+// Whether the call's first look at the clock, if it took one, gave this time.
 spec fn is_time(now: MonotonicTime) -> Bool {
-  every Clock.monotonic() returned time { time == now }
+  Clock.monotonic.calls.size == 0 or Clock.monotonic.calls[0].result == now
 }
 
 // That call charges the allowance by the clock, which it skips only if the time makes no
-// difference.
+// difference. It looks again only to time a read.
 pub fn ask_by_clock(
   edit scans: SharedScanner<LoggedFile>,
   job: Job,
   take brought: Buffer?,
 ) -> Step {
-  claim Clock.monotonic.calls.size <= 1
+  claim Clock.monotonic.calls.size <= 3
+  claim if succeeds and scans.scanner.summary.disk_reads == old scans.scanner.summary.disk_reads {
+    Clock.monotonic.calls.size <= 1
+  }
+
   claim every now: MonotonicTime {
     if is_time(now) {
       scans.scanner.charges_for(if succeeds { result } else { none }, job, old scans.scanner, now)

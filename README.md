@@ -216,6 +216,7 @@ A job is *owed* the blocks of its range that it hasn't had. A *rider* is a job o
 **Sharing.**
 - If a job's scan has its next block, it gets that with no read and no wait. A block that a scan reads goes in its ring, and pushes out none that's still within reach.
 - An ordinary leader with allowance left waits for a rider that it would leave behind, until that one has used up the scanner's patience, unless the other scan has come by or `ride` has found that rider to be too slow for it.
+- When two jobs' speeds are compared, one whose own work was timed at no more than a read is never the much slower one. The timing is only tested.
 - An ordinary sequential job waits for a scan to come around only if a rider that's further back is still owed at least the first half of the blocks that the job has left.
 - † Any number of jobs that make the same request of a new scanner, and then take turns with `Scanner.next`, never wait and cost at most one read for each block.
 
@@ -239,7 +240,7 @@ These rest on two more proofs: that each scan's size and list of next blocks alw
 - How many bytes are in use, and that buffers are reused, through `ride` as well (riding.tests, test/memory.stet).
 - That a job is stopped only for its own memory, whoever else has used the scanner, and how much room it needs with `warms_buffers` and without (tests/limits.tests, riding.tests, test/isolated.stet).
 - That each rider starts with the patience in the settings, and uses it up while it holds a leader back. So it's only tested that ordinary leaders are slowed at all, and only briefly.
-- How jobs and reads are timed, which jobs are found to be slow, that they hold up the others only briefly, and that jobs stay together if they do like work or are each quicker than a read (standings.tests, tests/slow_jobs.tests, tests/slow_disk.tests, test/computing.sh).
+- How jobs and reads are timed, which jobs are found to be slow, that they hold up the others only briefly, and that jobs stay together if they do like work or are each quicker than a read (standings.tests, tests/slow_jobs.tests, tests/slow_disk.tests, test/computing.sh, and slow/slow_disk.sh, which you run by hand).
 - That `ride`'s check for a cancel is right, and that it leaves if `visit` fails (tests/riding.tests).
 - That a job which isn't sequential gets its blocks in order, apart from one wrap (tests/rules.tests).
 - That when several jobs use `ride` at once, the proved steps add up to a whole trip for each, from front to back if it's sequential (tests/riding.tests, test/sequential.stet).
@@ -263,7 +264,7 @@ On one core, four fifths of that is the reports' own counting. A loop over `bloc
 
 Jobs that read alone take turns with one buffer. If one still holds its block when the next reads, that read costs a new buffer and a copy, so drop a block when you've finished with it.
 
-bench/main.stet times the scanner's own work, which was 17 to 57 ns for each block delivered, with 10 to 10,000 jobs on one core. Timing the visits and sleeping on a block add about 0.15 µs to that under `ride`, on an Intel Xeon, or up to 6% to the night's reports on one core.
+bench/main.stet times the scanner's own work, which was 17 to 57 ns for each block delivered, with 10 to 10,000 jobs on one core. Timing the visits and sleeping on a block add about 0.15 µs to that under `ride`, on an Intel Xeon, or up to 6% to the night's reports on one core. Timing a read adds about 0.05 µs to it.
 
 An ordinary job's cost is about the same in a crowd of 32,000 (bench/crowd.stet), with three exceptions:
 - A job that moves a scan on searches a list of all the jobs. So 100,000 small jobs that were far apart took 1.7 s.

@@ -109,6 +109,19 @@ test "a range that isn't in the file is refused" {
   expect scanner.summary.jobs == 0
 }
 
+test "a refusal says what was wrong" {
+  var scanner = Scanner.new(SimulatedFile.new(1000), Settings { block_size: 100 })
+  text = {
+    _ = scanner.join(Request { ..patient, first_block: 6, end_block: 5 })
+    "it joined"
+  } catch failure {
+    "{failure}"
+  }
+
+  expect text == "blocks 6..5 aren't a range within the file's 0..10"
+  expect "{UnknownJob {}}" == "the job has already finished or left"
+}
+
 test "a job loses nothing to a failed read" {
   var scanner = scanner_of(3)
   job = scanner.join(patient)

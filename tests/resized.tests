@@ -1,23 +1,34 @@
 // A scanner keeps to the size that its file had when it was made.
 
-import carousel { Request, Scanner, Settings, SimulatedFile }
+import carousel { Block, Request, Scanner, Settings, SimulatedFile }
 import tasks
 import ../file { Source }
-import ../helpers { ReadError }
+import ../helpers { ReadError, at, file_bytes }
 import ../riding { SharedScanner, ride, share }
 
 // A file that takes a new size after some reads, and fails any read past its present end.
-data ResizedFile { byte_count: Size, new_byte_count: Size, reads_left: Int }
+data ResizedFile {
+  byte_count: Size,
+  new_byte_count: Size,
+  reads_left: Int,
+  restored_after: Size? = none,  // It goes back to its old size once this many reads have failed.
+  failures: Size = 0,
+}
 
 ResizedFile is Source {
   fn size(self) -> Size { @byte_count }
 
   fn read(edit self, offset: Size, edit buffer: [u8]) fails ReadError {
-    if offset + buffer.size > @byte_count { fail ReadError { offset } }
+    if offset + buffer.size > @byte_count {
+      @failures += 1
+      if @failures == @restored_after { swap(edit @byte_count, edit @new_byte_count) }
+      fail ReadError { offset }
+    }
+
     var whole = SimulatedFile.new(@byte_count)
     whole.read(offset, edit buffer)
     @reads_left -= 1
-    if @reads_left == 0 { @byte_count = @new_byte_count }
+    if @reads_left == 0 { swap(edit @byte_count, edit @new_byte_count) }
   }
 }
 
@@ -54,4 +65,27 @@ test "jobs get the blocks that are left of a file that's cut short, and then its
 test "jobs get nothing of what a file has grown by" {
   trip = Trip { lengths: List.filled(100, 100) + [50] }
   expect two_trips(20_000) == [trip, trip]
+}
+
+test "a sequential job goes on from where it was once a file that was cut short is restored" {
+  source = ResizedFile {
+    byte_count: 10_050,
+    new_byte_count: 5000,
+    reads_left: 50,
+    restored_after: 2,
+  }
+
+  var scanner = Scanner.new(source, Settings { block_size: 100 }), blocks = List<Block>()
+  job = scanner.join(Request { allowance: 1h, is_sequential: true })
+  while scanner.next(job, at(0s)) is :block(block) {
+    blocks.push(block)
+    if blocks.size != 50 { continue }
+    for _ in 0..2 {
+      expect scanner.next(job, at(0s)) fails ReadError { offset: 5000 }
+    }
+  }
+
+  expect blocks.map(block => Int(block.number)) == List.filled_by(101, number => number)
+  expect blocks.flat_map(block => copy block.bytes()) == file_bytes(0, 10_050)
+  expect blocks[100].bytes().size == 50 and scanner.summary.disk_reads == 101
 }

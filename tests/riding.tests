@@ -1,4 +1,4 @@
-import carousel { Block, Report, Request, Scanner, Settings, SimulatedFile }
+import carousel { BadRange, Block, Report, Request, Scanner, Settings, SimulatedFile, Summary }
 import cores
 import sim
 import tasks
@@ -321,5 +321,69 @@ test "a job that sleeps until it's a leader starts the laggard's patience at onc
   with Scans = scans_of(50) {
     reports = tasks.map(plans, ((request, pace)) => run(request, 50, pace))
     expect reports[2].held_back == 7ms + settings.patience
+  }
+}
+
+expect "{Canceled {}}" == "the job was canceled before it finished"
+
+test "`ride` refuses a range that isn't in the file, and counts no job" {
+  with Scans = share(Scanner.new(WatchedFile { byte_count: 1000 }, Settings { block_size: 100 })) {
+    var visits = 0
+    request = Request { ..patient, first_block: 6, end_block: 5 }
+    expect ride(Scans, request, _ => { visits += 1 }) fails BadRange {
+      first_block: 6,
+      end_block: 5,
+      block_count: 10,
+    }
+
+    expect visits == 0 and Scans.summary() == Summary {}
+  }
+}
+
+test "a ride of an empty file visits nothing, and counts as a job" {
+  with Scans = share(Scanner.new(WatchedFile { byte_count: 0 }, Settings { block_size: 100 })) {
+    var visits = 0
+    expect ride(Scans, patient, _ => { visits += 1 }).blocks == 0
+    expect visits == 0 and Scans.summary() == Summary { jobs: 1 }
+  }
+}
+
+// The blocks that a job got, and the offset of the read that then failed.
+data Trip { blocks: List<Int> = [], failed_at: Size? = none }
+
+fn ride_until_failure() -> Trip {
+  var trip = Trip {}
+  _ = ride(Scans, patient, block => trip.blocks.push(block.number)) catch ReadError(failure) {
+    trip.failed_at = failure.offset
+  }
+
+  trip
+}
+
+test "one failed read fails just one of the jobs that ride together" {
+  file = WatchedFile { byte_count: 10_000, fails_only: 51 }
+  with Scans = share(Scanner.new(file, Settings { block_size: 100 })) {
+    trips = tasks.map_index(3, _ => ride_until_failure())
+    whole = Trip { blocks: List.filled_by(100, number => number) }
+    cut_short = Trip { blocks: List.filled_by(50, number => number), failed_at: 5000 }
+    expect trips.sorted_by(trip => trip.blocks.size) == [cut_short, whole, whole]
+    expect Scans.summary() == Summary { jobs: 3, blocks_delivered: 250, disk_reads: 100 }
+  }
+}
+
+test "a job that calls `ride` in its own visit is a laggard to the inner job" {
+  sim.set_max_delay(0ms)
+  with Scans =
+      share(Scanner.new(WatchedFile { byte_count: 10_000 }, Settings { block_size: 100 })) {
+    var outer = List<Int>(), inner = List<Int>()
+    _ = ride(Scans, patient, block => {
+      outer.push(block.number)
+      if block.number == 0 {
+        expect ride(Scans, patient, other => inner.push(other.number)).held_back == 1s
+      }
+    })
+
+    expect outer == List.filled_by(100, number => number) and inner == outer
+    expect Scans.summary().laggards_moved == 1 and Scans.summary().disk_reads == 199
   }
 }

@@ -115,3 +115,20 @@ test "a sequential job waits for a scan only if a rider will share half of its b
   wrapping = run([shorter, in_any_order(late)])
   expect wrapping.trips[1].waits > 0 and wrapping.summary.disk_reads == 8000
 }
+
+test "half of an odd number of blocks is rounded up for a sequential job" {
+  late = joining(5s, Request { ..sequential, first_block: 6000, end_block: 8001 })
+  half = run([joining(0s, Request { ..patient, end_block: 7001 }), late])
+  expect 900ms <= half.trips[1].held_back <= 1s and half.summary.disk_reads == 8001
+
+  less = run([joining(0s, Request { ..patient, end_block: 7000 }), late])
+  expect less.trips[1].waits == 0 and less.summary.disk_reads == 9001
+}
+
+test "a job waits out its allowance for a scan that comes too late, and then reads for itself" {
+  slow = Plan { pace: 50ms, request: patient }
+  Outcome { trips, summary } =
+    run([slow, joining(1s, Request { allowance: 60s, first_block: 9990 })])
+  expect trips[1].held_back == 60s and trips[1].reads == 10
+  expect summary.laggards_moved == 0 and summary.disk_reads == 10_010
+}

@@ -1,0 +1,68 @@
+// An ordinary job whose next block is further on than its scan waits for the scan to get there, so
+// long as that's likely to save reads.
+
+part of traffic
+
+// Returns how long a job whose block is further on should wait for the scan to get there. That
+// pays only if the scan is moving, and one of the riders on their way will share enough blocks.
+fn Traffic.await_scan(
+  edit self,
+  lane: Lane,
+  stranded: Stretch,
+  block: Size,
+  enough: Size,
+  now: MonotonicTime,
+) -> Duration {
+  claim if result > 0s {
+    any rider in (old @riders).values {
+      rider.lane == lane
+        and stranded.has(rider.pass.next())
+        and rider.pass.needs_all(block, block + enough)
+    }
+  }
+
+  is_shared =
+    @suspect_in(lane, stranded) is some(suspect) and suspect.pass.run_from(block) >= enough
+  edit group = @groups[Int(lane)]
+  if not is_shared {
+    found =
+      stranded.find(group.next_blocks, at => @riders.values[at].pass.run_from(block) >= enough)
+    group.suspect = @riders.id_at(found else return 0s)
+  }
+
+  group.patience.start(now)
+  group.patience.left(now)
+}
+
+// How many blocks make it worth waiting for a scan. A sequential job that has just missed one would
+// wait a whole pass, so it wants half of those that it has left.
+fn Rider.least_to_share(self) -> Size {
+  if @is_sequential { (@pass.end - @pass.next()).ceil_div(2) } else { 1 }
+}
+
+// For a job that has just been told to wait this long, and won't ask again after each block.
+pub fn Traffic.put_to_sleep(edit self, id: Id<Rider>, time: Duration) -> Hold {
+  rider = @riders.at(id)
+  lane = rider.lane else panic("a job waits only on a scan")
+  block = rider.pass.next()
+  in_way = @rider_in(lane, @group(lane).scan.stranded_by(block)) else panic("it waits for a rider")
+  if rider.thrift is :thrifty {
+    sharer = @another_needing(id, lane, block) else panic("it waits to share its block")
+    return Hold { block, in_way, sharer }
+  }
+
+  edit group = @groups[Int(lane)]
+  if block != group.scan.position and rider.allowance.since is some(now) {
+    group.awaited_until = max(group.awaited_until, now + time)
+  }
+
+  Hold { block, in_way, sharer: in_way }
+}
+
+// A job that asked after each block would restart a scan's patience as soon as that had moved. This
+// does so for the jobs that sleep.
+pub fn Traffic.time_awaited_scans(edit self, now: MonotonicTime) {
+  for edit group in @groups {
+    if now < group.awaited_until { group.patience.start(now) }
+  }
+}

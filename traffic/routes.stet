@@ -1,0 +1,52 @@
+// Which scan gives a job its block, when the job needn't wait or won't.
+
+part of traffic
+
+fn Traffic.ride(edit self, id: Id<Rider>, lane: Lane, block: Size) -> Decision {
+  claim result == :go(:scan(lane)) and @lane_of(id) == lane
+  claim every other: Id<Rider> { @is_unchanged(other, old self) }
+  claim every other: Id<Rider> { other == id or @lane_of(other) == (old self).lane_of(other) }
+  claim if (old self).groups[Int(lane)].size > 0 { @has_same_scans(old self) }
+
+  if @riders.at(id).lane != lane { @move(id, lane) }
+
+  // A job that has caught up is forgiven, so only one that stays behind is a persistent laggard.
+  edit group = @group(lane)
+  if not group.scan.is_near_back(block) { @riders.at(id).patience.reset() }
+  if not group.scan.covers(block) { group.patience.reset() }
+  :go(:scan(lane))
+}
+
+// Takes a job off its scan, if it has one. It boards a scan that's about to reach its block, or
+// else takes a free one, or else reads alone.
+fn Traffic.find_scan(edit self, id: Id<Rider>, block: Size) -> Decision {
+  claim result is :go(_)
+  claim every other: Id<Rider> { @is_unchanged(other, old self) }
+  claim every other: Id<Rider> { other == id or @lane_of(other) == (old self).lane_of(other) }
+
+  @move(id, none)
+  for lane in Lane.all {
+    group = @group(lane)
+    if group.size > 0
+        and group.scan.is_near(block)
+        and not @has_rider_in(lane, group.scan.stranded_by(block)) {
+      return @ride(id, lane, block)
+    }
+  }
+
+  for lane in Lane.all {
+    if @group(lane).size == 0 { return @ride(id, lane, block) }
+  }
+
+  :go(:alone)
+}
+
+pub fn Traffic.buffer_for(edit self, route: Route, block: Size) -> edit Buffer {
+  match route {
+    :scan(lane) => @group(lane).scan.buffer_for(block)
+    :alone => {
+      @spare.forget()  // Only scans share reads.
+      @spare
+    }
+  }
+}

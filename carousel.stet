@@ -11,7 +11,7 @@ import ./file { Source }
 import ./pace { Pace }
 import ./pass { Pass }
 import ./scan
-import ./traffic { Hold, Rider, Route, Thrift, Traffic }
+import ./traffic { Booking, Hold, Rider, Route, Thrift, Traffic }
 
 pub type Block = buffer.Block
 pub type SimulatedFile = file.SimulatedFile
@@ -168,7 +168,8 @@ pub fn Scanner.join(edit self, request: Request) -> Job fails BadRange {
 
   @summary.jobs += 1
   Request { allowance, is_thrifty, is_sequential, .. } = request
-  Job { id: @traffic.join(first_block, end_block, allowance, is_thrifty, is_sequential) }
+  booking = Booking { first: first_block, end: end_block, allowance, is_thrifty, is_sequential }
+  Job { id: @traffic.join(booking) }
 }
 
 // Returns the job's next block, or a time to wait. Once the job has had all its blocks, this

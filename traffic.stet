@@ -151,7 +151,7 @@ pub fn Traffic.follow(edit self, id: Id<Rider>) -> Route? {
   if rider.allowance.is_running() or rider.patience.is_running() { return none }
   (lane, block) = (try rider.lane, rider.pass.next())
   if not @group(lane).scan.covers(block) { return none }
-  _ = @ride(id, lane, block)
+  _ = @board(id, lane, block)
   :scan(lane)
 }
 
@@ -198,7 +198,7 @@ pub fn Traffic.decide(edit self, id: Id<Rider>, now: MonotonicTime) -> Decision 
   is_thrifty = rider.thrift is :thrifty
 
   prove @has_same_lanes(old self) and @has_same_scans(old self)
-  if own is some(lane) and @group(lane).scan.covers(block) { return @ride(id, lane, block) }
+  if own is some(lane) and @group(lane).scan.covers(block) { return @board(id, lane, block) }
 
   // A scan that's passing has the block for free. The job stays with it unless it's already near
   // the back, or a laggard that has just been moved would come straight back.
@@ -207,12 +207,12 @@ pub fn Traffic.decide(edit self, id: Id<Rider>, now: MonotonicTime) -> Decision 
     if group.size == 0 or not group.scan.covers(block) { continue }
     if is_thrifty and not group.scan.has_read(block) { continue }
     keeps_off = group.scan.is_near_back(block) or (is_thrifty and @would_part_thrifty(lane))
-    return if keeps_off { :go(:scan(lane)) } else { @ride(id, lane, block) }
+    return if keeps_off { :go(:scan(lane)) } else { @board(id, lane, block) }
   }
 
   lane = own else return @find_scan(id, block)
   stranded = @group(lane).scan.stranded_by(block)
-  if not @has_rider_in(lane, stranded) { return @ride(id, lane, block) }
+  if not @has_rider_in(lane, stranded) { return @board(id, lane, block) }
 
   // A rider that would be stranded is further back than this one.
   prove any other in @group(lane).next_blocks {
@@ -239,7 +239,7 @@ pub fn Traffic.decide(edit self, id: Id<Rider>, now: MonotonicTime) -> Decision 
 
   has_run_out = @riders.at(id).thrift is :ran_out
   if is_leader and @move_laggards(lane, @riders.at(id).pace, has_run_out) {
-    @ride(id, lane, block)
+    @board(id, lane, block)
   } else {
     @find_scan(id, block)
   }

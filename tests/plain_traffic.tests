@@ -139,7 +139,7 @@ pub fn Traffic.decide(edit self, id: Id<Rider>, now: MonotonicTime) -> Decision 
   own = rider.lane
   is_thrifty = rider.is_thrifty
 
-  if own is some(lane) and @group(lane).scan.covers(block) { return @ride(id, lane, block) }
+  if own is some(lane) and @group(lane).scan.covers(block) { return @board(id, lane, block) }
 
   // A scan that's passing has the block for free. The job stays with it unless it's already near
   // the back, or a laggard that has just been moved would come straight back.
@@ -153,11 +153,11 @@ pub fn Traffic.decide(edit self, id: Id<Rider>, now: MonotonicTime) -> Decision 
       return :go(:scan(lane))
     }
 
-    return if group.scan.is_near_back(block) { :go(:scan(lane)) } else { @ride(id, lane, block) }
+    return if group.scan.is_near_back(block) { :go(:scan(lane)) } else { @board(id, lane, block) }
   }
 
   lane = own else return @find_scan(id, block)
-  if not @would_strand_any(lane, block) { return @ride(id, lane, block) }
+  if not @would_strand_any(lane, block) { return @board(id, lane, block) }
 
   if is_thrifty {
     // The job itself is one of those that need the block.
@@ -190,10 +190,10 @@ pub fn Traffic.decide(edit self, id: Id<Rider>, now: MonotonicTime) -> Decision 
   }
 
   if @riders.at(id).has_run_out and @would_split_thrifty(lane) { return @find_scan(id, block) }
-  if is_leader and @move_laggards(lane) { @ride(id, lane, block) } else { @find_scan(id, block) }
+  if is_leader and @move_laggards(lane) { @board(id, lane, block) } else { @find_scan(id, block) }
 }
 
-fn Traffic.ride(edit self, id: Id<Rider>, lane: Lane, block: Size) -> Decision {
+fn Traffic.board(edit self, id: Id<Rider>, lane: Lane, block: Size) -> Decision {
   if @riders.at(id).lane != lane { @move(id, lane) }
 
   // A job that has caught up is forgiven, so only one that stays behind is a persistent laggard.
@@ -210,12 +210,12 @@ fn Traffic.find_scan(edit self, id: Id<Rider>, block: Size) -> Decision {
   for lane in Lane.all {
     group = @group(lane)
     if group.size > 0 and group.scan.is_near(block) and not @would_strand_any(lane, block) {
-      return @ride(id, lane, block)
+      return @board(id, lane, block)
     }
   }
 
   for lane in Lane.all {
-    if @group(lane).size == 0 { return @ride(id, lane, block) }
+    if @group(lane).size == 0 { return @board(id, lane, block) }
   }
 
   :go(:alone)

@@ -2,25 +2,27 @@
 
 part of traffic
 
-pub fn Traffic.join(
-  edit self,
-  first: Size,
-  end: Size,
-  allowance: Limit,
-  is_thrifty: Bool,
-  is_sequential: Bool,
-) -> Id<Rider> {
-  require end <= @groups[0].scan.block_count
+// What a new job asks for, once its range of first..end is known to be in the file.
+pub data Booking { first: Size, end: Size, allowance: Limit, is_thrifty: Bool, is_sequential: Bool }
+
+pub fn Traffic.join(edit self, booking: Booking) -> Id<Rider> {
+  require booking.end <= @groups[0].scan.block_count
   claim every other: Id<Rider> {
     other == result or @lane_of(other) == (old self).lane_of(other)
   }
 
-  claim if (old self).starting_place(first, end, is_sequential) is some(pass) {
-    @starting_place(first, end, is_sequential) == pass
+  claim if (old self).starting_place(booking.first, booking.end, booking.is_sequential)
+      is some(pass) {
+    @starting_place(booking.first, booking.end, booking.is_sequential) == pass
       and @pass_of(result) == pass
-      and if first < end { @lane_of(result) == :first_scan } else { @lane_of(result) is none }
+      and if booking.first < booking.end {
+        @lane_of(result) == :first_scan
+      } else {
+        @lane_of(result) is none
+      }
   }
 
+  Booking { first, end, allowance, is_thrifty, is_sequential } = booking
   lane = @lane_to_join(first, end)
   if is_thrifty and is_sequential and first < @group(lane).scan.position < end {
     @gather_at_front(lane)

@@ -2,7 +2,8 @@
 
 part of traffic
 
-fn Traffic.ride(edit self, id: Id<Rider>, lane: Lane, block: Size) -> Decision {
+// Has a job take its block from this scan, and puts it on the scan if it isn't there already.
+fn Traffic.board(edit self, id: Id<Rider>, lane: Lane, block: Size) -> Decision {
   claim result == :go(:scan(lane)) and @lane_of(id) == lane
   claim every other: Id<Rider> { @is_unchanged(other, old self) }
   claim every other: Id<Rider> { other == id or @lane_of(other) == (old self).lane_of(other) }
@@ -30,12 +31,12 @@ fn Traffic.find_scan(edit self, id: Id<Rider>, block: Size) -> Decision {
     if group.size > 0
         and group.scan.is_near(block)
         and not @has_rider_in(lane, group.scan.stranded_by(block)) {
-      return @ride(id, lane, block)
+      return @board(id, lane, block)
     }
   }
 
   for lane in Lane.all {
-    if @group(lane).size == 0 { return @ride(id, lane, block) }
+    if @group(lane).size == 0 { return @board(id, lane, block) }
   }
 
   :go(:alone)

@@ -51,6 +51,10 @@ pub type Decision = go(Route) | wait(Duration)
 // too. Only a thrifty job can have two different riders here.
 pub data Hold { block: Size, in_way: Id<Rider>, sharer: Id<Rider> }
 
+// A job's scan can't fetch its next block without leaving behind the riders that still need one of
+// the `stranded` blocks, such as `in_way`.
+data Jam { lane: Lane, block: Size, stranded: Stretch, in_way: Id<Rider> }
+
 pub type Traffic {
   pub readonly riders: IdMap<Rider>,
   pub readonly laggards_moved: Size,
@@ -192,27 +196,16 @@ pub fn Traffic.decide(edit self, id: Id<Rider>, now: MonotonicTime) -> Decision 
   edit rider = @riders.at(id)
   rider.allowance.stop(now)
   rider.patience.stop(now)
-  block = rider.pass.next()
-  allowance_left = rider.allowance.left(now)
-  own = rider.lane
+  (own, block) = (rider.lane, rider.pass.next())
   is_thrifty = rider.thrift is :thrifty
 
   prove @has_same_lanes(old self) and @has_same_scans(old self)
   if own is some(lane) and @group(lane).scan.covers(block) { return @board(id, lane, block) }
-
-  // A scan that's passing has the block for free. The job stays with it unless it's already near
-  // the back, or a laggard that has just been moved would come straight back.
-  for lane in Lane.all {
-    group = @group(lane)
-    if group.size == 0 or not group.scan.covers(block) { continue }
-    if is_thrifty and not group.scan.has_read(block) { continue }
-    keeps_off = group.scan.is_near_back(block) or (is_thrifty and @would_part_thrifty(lane))
-    return if keeps_off { :go(:scan(lane)) } else { @board(id, lane, block) }
-  }
+  if @passing_lane(block, is_thrifty) is some(lane) { return @take_in_passing(id, lane, block) }
 
   lane = own else return @find_scan(id, block)
   stranded = @group(lane).scan.stranded_by(block)
-  if not @has_rider_in(lane, stranded) { return @board(id, lane, block) }
+  in_way = @rider_in(lane, stranded) else return @board(id, lane, block)
 
   // A rider that would be stranded is further back than this one.
   prove any other in @group(lane).next_blocks {
@@ -222,25 +215,20 @@ pub fn Traffic.decide(edit self, id: Id<Rider>, now: MonotonicTime) -> Decision 
   prove (old self).would_strand(id) and (old self).clear_lane(id) is none
   prove @is_wanted(id, lane, block) == (old self).is_wanted(id, lane, block)
   prove if is_thrifty { (old self).should_hold(id) == @is_wanted(id, lane, block) }
-  if is_thrifty and @be_thrifty(id, lane, block, now) is some(decision) { return decision }
-
-  is_leader = block == @group(lane).scan.position
-  patience_left = if is_leader {
-    @blame_laggards(lane, stranded, @riders.at(id).pace, now)
+  jam = Jam { lane, block, stranded, in_way }
+  if is_thrifty and @be_thrifty(id, jam, now) is some(decision) { return decision }
+  if block == @group(lane).scan.position {
+    @wait_or_split(id, jam, now)
   } else {
-    @await_scan(lane, stranded, block, @riders.at(id).least_to_share(), now)
+    @await_scan(id, jam, now) else @find_scan(id, block)
   }
+}
 
-  time = min(allowance_left, patience_left)
-  if time > 0s {
-    @riders.at(id).allowance.start(now)
-    return :wait(time)
-  }
-
-  has_run_out = @riders.at(id).thrift is :ran_out
-  if is_leader and @move_laggards(lane, @riders.at(id).pace, has_run_out) {
-    @board(id, lane, block)
-  } else {
-    @find_scan(id, block)
-  }
+// Has the job wait this long, or for what's left of its allowance if that's less. Returns none if
+// there's no time to wait.
+fn Rider.hold_back(edit self, longest: Duration, now: MonotonicTime) -> Decision? {
+  time = min(@allowance.left(now), longest)
+  if time <= 0s { return none }
+  @allowance.start(now)
+  :wait(time)
 }

@@ -3,35 +3,34 @@
 
 part of traffic
 
-// Returns how long a job whose block is further on should wait for the scan to get there. That
-// pays only if the scan is moving, and one of the riders on their way will share enough blocks.
-fn Traffic.await_scan(
-  edit self,
-  lane: Lane,
-  stranded: Stretch,
-  block: Size,
-  enough: Size,
-  now: MonotonicTime,
-) -> Duration {
-  claim if result > 0s {
-    any rider in (old @riders).values {
-      rider.lane == lane
-        and stranded.has(rider.pass.next())
-        and rider.pass.needs_all(block, block + enough)
+// Waiting pays only if the scan is moving, and one of the riders on their way will share enough
+// blocks. Returns none if the job shouldn't wait.
+fn Traffic.await_scan(edit self, id: Id<Rider>, jam: Jam, now: MonotonicTime) -> Decision? {
+  sharer = try @sharer_on_its_way(jam, @riders.at(id).least_to_share())
+  edit group = @groups[Int(jam.lane)]
+  group.suspect = sharer
+  group.patience.start(now)
+  @riders.at(id).hold_back(group.patience.left(now), now)
+}
+
+// Finds a rider that would be left behind, and will get enough blocks in a row from the job's on.
+fn Traffic.sharer_on_its_way(self, jam: Jam, enough: Size) -> Id<Rider>? {
+  claim if result is not none {
+    any rider in @riders.values {
+      rider.lane == jam.lane
+        and jam.stranded.has(rider.pass.next())
+        and rider.pass.needs_all(jam.block, jam.block + enough)
     }
   }
 
-  is_shared =
-    @suspect_in(lane, stranded) is some(suspect) and suspect.pass.run_from(block) >= enough
-  edit group = @groups[Int(lane)]
-  if not is_shared {
-    found =
-      stranded.find(group.next_blocks, at => @riders.values[at].pass.run_from(block) >= enough)
-    group.suspect = @riders.id_at(found else return 0s)
+  Jam { lane, block, stranded, .. } = jam
+  if @suspect_in(lane, stranded) is some(suspect) and suspect.pass.run_from(block) >= enough {
+    return @group(lane).suspect
   }
 
-  group.patience.start(now)
-  group.patience.left(now)
+  found =
+    stranded.find(@group(lane).next_blocks, at => @riders.values[at].pass.run_from(block) >= enough)
+  @riders.id_at(try found)
 }
 
 // How many blocks make it worth waiting for a scan. A sequential job that has just missed one would

@@ -62,16 +62,11 @@ inline fn Rider.get_off(edit self, edit groups: [Group; 2], at: Size) {
   @patience.reset()
 }
 
-// Whether the next block of any of a scan's riders is in the stretch.
-fn Traffic.has_rider_in(self, lane: Lane, blocks: Stretch) -> Bool {
-  claim result
+// Finds one of a scan's riders whose next block is in the stretch.
+fn Traffic.rider_in(self, lane: Lane, blocks: Stretch) -> Id<Rider>? {
+  claim (result is not none)
     == any rider in @riders.values { rider.lane == lane and blocks.has(rider.pass.next()) }
 
-  @rider_in(lane, blocks) is not none
-}
-
-// The suspect comes first, since it's the rider that an ordinary job's wait depends on.
-fn Traffic.rider_in(self, lane: Lane, blocks: Stretch) -> Id<Rider>? {
   if @suspect_in(lane, blocks) is not none { return @group(lane).suspect }
   @riders.id_at(try blocks.find(@group(lane).next_blocks, _ => true))
 }

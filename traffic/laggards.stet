@@ -3,6 +3,19 @@
 
 part of traffic
 
+// Decides for an ordinary job at the front of its scan.
+fn Traffic.wait_or_split(edit self, id: Id<Rider>, jam: Jam, now: MonotonicTime) -> Decision {
+  patience_left = @blame_laggards(jam.lane, jam.stranded, @riders.at(id).pace, now)
+  if @riders.at(id).hold_back(patience_left, now) is some(wait) { return wait }
+
+  has_run_out = @riders.at(id).thrift is :ran_out
+  if @move_laggards(jam.lane, @riders.at(id).pace, has_run_out) {
+    @board(id, jam.lane, jam.block)
+  } else {
+    @find_scan(id, jam.block)
+  }
+}
+
 // Charges the riders at the very back for holding up a leader. Returns how much longer one of them
 // may do so, which is 0s once all of them count as persistent. It's inline to keep waits cheap.
 inline fn Traffic.blame_laggards(

@@ -18,6 +18,24 @@ fn Traffic.board(edit self, id: Id<Rider>, lane: Lane, block: Size) -> Decision 
   :go(:scan(lane))
 }
 
+// Finds a scan that's passing the block. A thrifty job doesn't pay for one that the scan skipped.
+fn Traffic.passing_lane(self, block: Size, is_thrifty: Bool) -> Lane? {
+  for lane in Lane.all {
+    group = @group(lane)
+    if group.size == 0 or not group.scan.covers(block) { continue }
+    if not is_thrifty or group.scan.has_read(block) { return lane }
+  }
+
+  none
+}
+
+// A job stays with a scan that's passing unless it's already near the back, or a laggard that has
+// just been moved would come straight back.
+fn Traffic.take_in_passing(edit self, id: Id<Rider>, lane: Lane, block: Size) -> Decision {
+  keeps_off = @group(lane).scan.is_near_back(block) or @would_part_thrifty(id, lane)
+  if keeps_off { :go(:scan(lane)) } else { @board(id, lane, block) }
+}
+
 // Takes a job off its scan, if it has one. It boards a scan that's about to reach its block, or
 // else takes a free one, or else reads alone.
 fn Traffic.find_scan(edit self, id: Id<Rider>, block: Size) -> Decision {
@@ -30,7 +48,7 @@ fn Traffic.find_scan(edit self, id: Id<Rider>, block: Size) -> Decision {
     group = @group(lane)
     if group.size > 0
         and group.scan.is_near(block)
-        and not @has_rider_in(lane, group.scan.stranded_by(block)) {
+        and @rider_in(lane, group.scan.stranded_by(block)) is none {
       return @board(id, lane, block)
     }
   }

@@ -9,14 +9,8 @@ pub type Thrift = ordinary | thrifty | ran_out
 pub fn Traffic.is_thrifty(self, id: Id<Rider>) -> Bool { @riders.at(id).thrift is :thrifty }
 
 // Decides for a thrifty job that would leave a rider behind, or returns none if the job runs out.
-fn Traffic.be_thrifty(
-  edit self,
-  id: Id<Rider>,
-  lane: Lane,
-  block: Size,
-  now: MonotonicTime,
-) -> Decision? {
-  is_shared = @another_needing(id, lane, block) is not none
+fn Traffic.be_thrifty(edit self, id: Id<Rider>, jam: Jam, now: MonotonicTime) -> Decision? {
+  is_shared = @another_needing(id, jam.lane, jam.block) is not none
   edit rider = @riders.at(id)
 
   // It stays on its scan while it reads alone, since it may yet come to blocks that others need.
@@ -25,12 +19,7 @@ fn Traffic.be_thrifty(
     return :go(:alone)
   }
 
-  time = rider.allowance.left(now)
-  if time > 0s {
-    rider.allowance.start(now)
-    return :wait(time)
-  }
-
+  if rider.hold_back(rider.allowance.left(now), now) is some(wait) { return wait }
   rider.thrift = :ran_out
   @ran_out += 1
   none
@@ -80,10 +69,13 @@ fn Rider.can_gather(self, lane: Lane) -> Bool {
   @lane == lane and @thrift is :thrifty and @pass.seen == 0 and not @allowance.is_running()
 }
 
-// Whether a thrifty job that changed to this scan would be leaving other thrifty jobs, to follow
-// one that has run out. It would then be making reads for itself once that one had finished.
-fn Traffic.would_part_thrifty(self, lane: Lane) -> Bool {
-  @ran_out > 0 and @count_on(lane, :ran_out) > 0 and @count_on(lane.other(), :thrifty) > 1
+// Whether the job is thrifty, and by changing to this scan would be leaving other thrifty jobs, to
+// follow one that has run out. It would then be making reads for itself once that one had finished.
+fn Traffic.would_part_thrifty(self, id: Id<Rider>, lane: Lane) -> Bool {
+  @ran_out > 0
+    and @is_thrifty(id)
+    and @count_on(lane, :ran_out) > 0
+    and @count_on(lane.other(), :thrifty) > 1
 }
 
 fn Traffic.count_on(self, lane: Lane, thrift: Thrift) -> Size {

@@ -11,7 +11,7 @@ import ./file { Source }
 import ./pace { Pace }
 import ./pass { Pass }
 import ./scan
-import ./traffic { Booking, Hold, Rider, Route, Thrift, Traffic }
+import ./traffic { Booking, Cause, Hold, Rider, Route, Thrift, Traffic }
 
 pub type Block = buffer.Block
 pub type SimulatedFile = file.SimulatedFile
@@ -56,6 +56,17 @@ Job is Equal
 // A job that's told to wait should ask again when another job has moved, and at the latest when
 // that time is up. Its allowance is charged until it does ask.
 pub type Step = block(Block) | wait(Duration) | done(Report)
+
+// A step that also says why a job is to wait, which `ride` needs in order to wake it.
+internal type Answer = block(Block) | wait(Duration, Hold) | done(Report)
+
+internal inline fn Answer.step(take self) -> Step {
+  match take self {
+    :block(block) => :block(block)
+    :wait(time, _) => :wait(time)
+    :done(report) => :done(report)
+  }
+}
 
 // What one job got.
 pub data Report { blocks: Size, held_back: Duration }
@@ -189,7 +200,7 @@ pub fn Scanner.next(edit self, job: Job, now: MonotonicTime) -> Step fails Unkno
   claim if succeeds { (old self).is_in_order(result, job) }
 
   var no_buffer: Buffer? = none
-  @next_using(job, () => now, () => {}, edit no_buffer)
+  @next_using(job, () => now, () => {}, edit no_buffer).step()
 }
 
 // Does what `next` says, but if the job has brought a buffer, any read goes into that. A scan keeps
@@ -201,14 +212,14 @@ internal inline fn Scanner.next_using(
   now: nonblocking fn() -> MonotonicTime,
   before_read: nonblocking fn(),
   edit brought: Buffer?,
-) -> Step fails UnknownJob | F.Failure {
+) -> Answer fails UnknownJob | F.Failure {
   // A claim can't call a `now` that reads the clock, so `charges_for` is claimed for each caller.
-  claim @accounts_for(if succeeds { result } else { none }, job, old self)
-  claim @counts(if succeeds { result } else { none }, job, old self)
-  claim @shares(if succeeds { result } else { none }, job, old self)
-  claim @keeps_bytes(if succeeds { result } else { none }, old self)
-  claim if succeeds and result is :wait(_) { @waits_in_line(job, old self) }
-  claim @keeps_thrift(if succeeds { result } else { none }, job, old self)
+  claim @accounts_for(if succeeds { result.step() } else { none }, job, old self)
+  claim @counts(if succeeds { result.step() } else { none }, job, old self)
+  claim @shares(if succeeds { result.step() } else { none }, job, old self)
+  claim @keeps_bytes(if succeeds { result.step() } else { none }, old self)
+  claim if succeeds and result is :wait(_, _) { @waits_in_line(job, old self) }
+  claim @keeps_thrift(if succeeds { result.step() } else { none }, job, old self)
 
   pass = (@traffic.riders.get(job.id) else fail UnknownJob {}).pass
   if pass.is_done() { return :done(@leave(job, now())) }
@@ -222,7 +233,7 @@ internal inline fn Scanner.next_using(
         @summary.ran_out = @traffic.ran_out
         route
       }
-      :wait(time) => return :wait(time)
+      :wait(time, hold) => return :wait(time, hold)
     }
   }
 
@@ -276,8 +287,8 @@ internal inline fn Scanner.deliver(
   block
 }
 
-internal fn Scanner.put_to_sleep(edit self, job: Job, time: Duration) -> Hold {
-  @traffic.put_to_sleep(job.id, time)
+internal fn Scanner.put_to_sleep(edit self, job: Job, time: Duration, cause: Cause) {
+  @traffic.put_to_sleep(job.id, time, cause)
 }
 
 internal fn Scanner.set_pace(edit self, job: Job, pace: Pace, is_slow: Bool) {

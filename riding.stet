@@ -254,7 +254,7 @@ internal fn SharedScanner.next(edit self, job: Job, take buffer: Buffer?) -> (St
 
   if @is_parallel and buffer is none { buffer = @shelf.take_for(tasks.current_unit()) }
   var read_began: MonotonicTime? = none
-  step = @scanner.next_using(
+  answer = @scanner.next_using(
     job,
     now: () => Clock.monotonic(),
     before_read: () => { read_began = Clock.monotonic() },
@@ -270,10 +270,10 @@ internal fn SharedScanner.next(edit self, job: Job, take buffer: Buffer?) -> (St
   }
 
   var cues: Cues? = none
-  match step {
+  match answer {
     :block(block) => @waiters.note_block(@scanner.traffic, job.id, block.number)
-    :wait(time) => {
-      hold = @scanner.put_to_sleep(job, time)
+    :wait(time, hold) => {
+      @scanner.put_to_sleep(job, time, hold.cause)
       cues = @waiters.add(@scanner.traffic, hold)
       if buffer.take() is some(idle) { @shelf.put(tasks.current_unit(), idle) }
     }
@@ -287,7 +287,7 @@ internal fn SharedScanner.next(edit self, job: Job, take buffer: Buffer?) -> (St
   // In an `isolated` call, warming a buffer copies it, which counts toward that call's limit on
   // memory. A package can't tell whether it's in one, so only the caller can choose to warm them.
   if not @scanner.warms_buffers and edit buffer is some(cold) { cold.forget() }
-  (step, buffer, cues)
+  (answer.step(), buffer, cues)
 }
 
 internal fn SharedScanner.leave(edit self, job: Job) uses Clock, tasks {

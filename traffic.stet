@@ -45,11 +45,14 @@ fn Rider.is_outpaced_by(self, leader: Pace?, disk: Pace) -> Bool {
 // Where a job is to get its next block.
 pub type Route = scan(Lane) | alone
 
-pub type Decision = go(Route) | wait(Duration)
+pub type Decision = go(Route) | wait(Duration, Hold)
 
 // Why a job is waiting: fetching its block would leave one rider behind, and one needs that block
 // too. Only a thrifty job can have two different riders here.
-pub data Hold { block: Size, in_way: Id<Rider>, sharer: Id<Rider> }
+pub data Hold { cause: Cause, block: Size, in_way: Id<Rider>, sharer: Id<Rider> }
+
+// The rule that has a job wait.
+pub type Cause = laggard | scan_to_arrive(Lane) | thrift
 
 // A job's scan can't fetch its next block without leaving behind the riders that still need one of
 // the `stranded` blocks, such as `in_way`.
@@ -163,21 +166,21 @@ pub fn Traffic.follow(edit self, id: Id<Rider>) -> Route? {
 pub fn Traffic.decide(edit self, id: Id<Rider>, now: MonotonicTime) -> Decision {
   claim @pass_of(id) == (old self).pass_of(id)
   claim every other: Id<Rider> { other == id or @is_unchanged(other, old self) }
-  claim if result is :wait(_) {
+  claim if result is :wait(_, _) {
     @laggards_moved == old @laggards_moved and @ran_out == old @ran_out
   }
 
-  claim @keeps_thrift(id, result is :wait(_), old self)
+  claim @keeps_thrift(id, result is :wait(_, _), old self)
   claim if @thrift_of(id) == :thrifty
       and (old self).would_strand(id)
       and result is :go(:scan(lane)) {
     @pass_of(id) is some(pass) and @scan_of(lane).has(pass.next())
   }
 
-  claim (old self).waits_it_out(id, if result is :wait(time) { time } else { none }, now)
-  claim if result is :wait(_) { (old self).is_ahead(id) and @has_same_order(old self) }
-  claim if result is :wait(_) { (old self).is_worth_waiting(id) }
-  claim if (old self).should_wait(id, now) { result is :wait(_) }
+  claim (old self).waits_it_out(id, if result is :wait(time, _) { time } else { none }, now)
+  claim if result is :wait(_, _) { (old self).is_ahead(id) and @has_same_order(old self) }
+  claim if result is :wait(_, _) { (old self).is_worth_waiting(id) }
+  claim if (old self).should_wait(id, now) { result is :wait(_, _) }
   claim if (old self).clear_lane(id) is some(lane) {
     result == :go(:scan(lane)) and @has_same_lanes(old self) and @has_same_scans(old self)
   }
@@ -186,7 +189,7 @@ pub fn Traffic.decide(edit self, id: Id<Rider>, now: MonotonicTime) -> Decision 
     @allowance_of(id) is some(after)
       and after.limit == before.limit
       and after.spent == before.spent + max(now - (before.since else now), 0s)
-      and if result is :wait(time) {
+      and if result is :wait(time, _) {
         after.since == now and 0s < time <= after.limit - after.spent
       } else {
         after.since is none
@@ -226,9 +229,9 @@ pub fn Traffic.decide(edit self, id: Id<Rider>, now: MonotonicTime) -> Decision 
 
 // Has the job wait this long, or for what's left of its allowance if that's less. Returns none if
 // there's no time to wait.
-fn Rider.hold_back(edit self, longest: Duration, now: MonotonicTime) -> Decision? {
+fn Rider.hold_back(edit self, longest: Duration, hold: Hold, now: MonotonicTime) -> Decision? {
   time = min(@allowance.left(now), longest)
   if time <= 0s { return none }
   @allowance.start(now)
-  :wait(time)
+  :wait(time, hold)
 }

@@ -64,7 +64,7 @@ fn Twins.tuned_next(edit self, job: Job, brings_buffer: Bool) -> Step {
   if not brings_buffer { return @tuned.next(job, @now) }
   if edit @buffer is some(buffer) and not buffer.is_empty() { buffer.warm() }
   now = @now
-  @tuned.next_using(job, () => now, () => {}, edit @buffer)
+  @tuned.next_using(job, () => now, () => {}, edit @buffer).step()
 }
 
 fn Twins.ask(edit self, index: Size, brings_buffer: Bool = false) {

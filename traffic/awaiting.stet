@@ -10,7 +10,8 @@ fn Traffic.await_scan(edit self, id: Id<Rider>, jam: Jam, now: MonotonicTime) ->
   edit group = @groups[Int(jam.lane)]
   group.suspect = sharer
   group.patience.start(now)
-  @riders.at(id).hold_back(group.patience.left(now), now)
+  hold = Hold { cause: :scan_to_arrive(jam.lane), block: jam.block, in_way: sharer, sharer }
+  @riders.at(id).hold_back(group.patience.left(now), hold, now)
 }
 
 // Finds a rider that would be left behind, and will get enough blocks in a row from the job's on.
@@ -40,22 +41,11 @@ fn Rider.least_to_share(self) -> Size {
 }
 
 // For a job that has just been told to wait this long, and won't ask again after each block.
-pub fn Traffic.put_to_sleep(edit self, id: Id<Rider>, time: Duration) -> Hold {
-  rider = @riders.at(id)
-  lane = rider.lane else panic("a job waits only on a scan")
-  block = rider.pass.next()
-  in_way = @rider_in(lane, @group(lane).scan.stranded_by(block)) else panic("it waits for a rider")
-  if rider.thrift is :thrifty {
-    sharer = @another_needing(id, lane, block) else panic("it waits to share its block")
-    return Hold { block, in_way, sharer }
-  }
-
-  edit group = @groups[Int(lane)]
-  if block != group.scan.position and rider.allowance.since is some(now) {
+pub fn Traffic.put_to_sleep(edit self, id: Id<Rider>, time: Duration, cause: Cause) {
+  if cause is :scan_to_arrive(lane) and @riders.at(id).allowance.since is some(now) {
+    edit group = @group(lane)
     group.awaited_until = max(group.awaited_until, now + time)
   }
-
-  Hold { block, in_way, sharer: in_way }
 }
 
 // A job that asked after each block would restart a scan's patience as soon as that had moved. This

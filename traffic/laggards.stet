@@ -5,8 +5,9 @@ part of traffic
 
 // Decides for an ordinary job at the front of its scan.
 fn Traffic.wait_or_split(edit self, id: Id<Rider>, jam: Jam, now: MonotonicTime) -> Decision {
-  patience_left = @blame_laggards(jam.lane, jam.stranded, @riders.at(id).pace, now)
-  if @riders.at(id).hold_back(patience_left, now) is some(wait) { return wait }
+  Blame { laggard, patience_left } = @blame_laggards(jam, @riders.at(id).pace, now)
+  hold = Hold { cause: :laggard, block: jam.block, in_way: laggard, sharer: laggard }
+  if @riders.at(id).hold_back(patience_left, hold, now) is some(wait) { return wait }
 
   has_run_out = @riders.at(id).thrift is :ran_out
   if @move_laggards(jam.lane, @riders.at(id).pace, has_run_out) {
@@ -16,27 +17,27 @@ fn Traffic.wait_or_split(edit self, id: Id<Rider>, jam: Jam, now: MonotonicTime)
   }
 }
 
-// Charges the riders at the very back for holding up a leader. Returns how much longer one of them
-// may do so, which is 0s once all of them count as persistent. It's inline to keep waits cheap.
-inline fn Traffic.blame_laggards(
-  edit self,
-  lane: Lane,
-  stranded: Stretch,
-  leader: Pace?,
-  now: MonotonicTime,
-) -> Duration {
-  claim every id: Id<Rider> { @is_unchanged(id, old self) }
-  claim if (old self).has_patience_for(lane, stranded, leader, now) { result > 0s }
+// The laggard that may hold a leader up for longest. It has 0s left once all are persistent.
+data Blame { laggard: Id<Rider>, patience_left: Duration }
 
-  if @suspect_in(lane, stranded) is some(rider)
-      and rider.patience.is_running()
-      and not rider.is_outpaced_by(leader, @disk_pace) {
-    left = rider.patience.left(now)
-    if left > 0s { return left }
+// Charges the riders at the very back for holding up a leader. It's inline to keep waits cheap.
+inline fn Traffic.blame_laggards(edit self, jam: Jam, leader: Pace?, now: MonotonicTime) -> Blame {
+  claim every id: Id<Rider> { @is_unchanged(id, old self) }
+  claim if (old self).has_patience_for(jam.lane, jam.stranded, leader, now) {
+    result.patience_left > 0s
   }
 
+  Jam { lane, stranded, in_way, .. } = jam
   edit group = @groups[Int(lane)]
-  var longest = 0s, searched: Size = 0
+  if group.suspect == in_way {
+    suspect = @riders.at(in_way)
+    if suspect.patience.is_running() and not suspect.is_outpaced_by(leader, @disk_pace) {
+      patience_left = suspect.patience.left(now)
+      if patience_left > 0s { return Blame { laggard: in_way, patience_left } }
+    }
+  }
+
+  var laggard = in_way, longest = 0s, searched: Size = 0
   while stranded.find(group.next_blocks[searched..], _ => true) is some(skipped) {
     invariant every at, rider in (old @riders).values {
       @riders.values[at].patience.left(now) == rider.patience.left(now)
@@ -56,11 +57,12 @@ inline fn Traffic.blame_laggards(
     rider.patience.start(now)
     if rider.patience.left(now) >= longest {
       longest = rider.patience.left(now)
+      laggard = id
       group.suspect = id
     }
   }
 
-  longest
+  Blame { laggard, patience_left: longest }
 }
 
 // Moves the riders near the back of a scan to the other scan. But if that's in use, they may well

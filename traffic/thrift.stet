@@ -10,16 +10,16 @@ pub fn Traffic.is_thrifty(self, id: Id<Rider>) -> Bool { @riders.at(id).thrift i
 
 // Decides for a thrifty job that would leave a rider behind, or returns none if the job runs out.
 fn Traffic.be_thrifty(edit self, id: Id<Rider>, jam: Jam, now: MonotonicTime) -> Decision? {
-  is_shared = @another_needing(id, jam.lane, jam.block) is not none
-  edit rider = @riders.at(id)
-
-  // It stays on its scan while it reads alone, since it may yet come to blocks that others need.
-  if not is_shared {
-    rider.patience.reset()
+  Jam { lane, block, in_way, .. } = jam
+  sharer = @another_needing(id, lane, block) else {
+    // It stays on its scan while it reads alone, since it may yet come to blocks that others need.
+    @riders.at(id).patience.reset()
     return :go(:alone)
   }
 
-  if rider.hold_back(rider.allowance.left(now), now) is some(wait) { return wait }
+  edit rider = @riders.at(id)
+  hold = Hold { cause: :thrift, block, in_way, sharer }
+  if rider.hold_back(rider.allowance.left(now), hold, now) is some(wait) { return wait }
   rider.thrift = :ran_out
   @ran_out += 1
   none

@@ -8,13 +8,9 @@ fn Traffic.wait_or_split(edit self, id: Id<Rider>, jam: Jam, now: MonotonicTime)
   Blame { laggard, patience_left } = @blame_laggards(jam, @riders.at(id).pace, now)
   hold = Hold { cause: :laggard, block: jam.block, in_way: laggard, sharer: laggard }
   if @riders.at(id).hold_back(patience_left, hold, now) is some(wait) { return wait }
-
-  has_run_out = @riders.at(id).thrift is :ran_out
-  if @move_laggards(jam.lane, @riders.at(id).pace, has_run_out) {
-    @board(id, jam.lane, jam.block)
-  } else {
-    @find_scan(id, jam.block)
-  }
+  laggards = @laggards_to_move(id, jam.lane) else return @find_scan(id, jam.block)
+  @move_laggards(laggards, jam.lane.other())
+  @board(id, jam.lane, jam.block)
 }
 
 // The laggard that may hold a leader up for longest. It has 0s left once all are persistent.
@@ -65,38 +61,55 @@ inline fn Traffic.blame_laggards(edit self, jam: Jam, leader: Pace?, now: Monoto
   Blame { laggard, patience_left: longest }
 }
 
-// Moves the riders near the back of a scan to the other scan. But if that's in use, they may well
-// end up reading alone. Then this does nothing and returns false if they outnumber the rest. It
-// does the same for a leader that has run out, if the move would part the scan's thrifty riders.
-fn Traffic.move_laggards(edit self, lane: Lane, leader: Pace?, has_run_out: Bool) -> Bool {
-  claim every id: Id<Rider> { @is_unchanged(id, old self) }
+data Laggard { id: Id<Rider>, lead: Int }
 
+// Says whom a leader that won't wait moves, or returns none if it should leave the scan itself.
+fn Traffic.laggards_to_move(self, leader: Id<Rider>, lane: Lane) -> List<Laggard>? {
+  var laggards = @riders_near_back(lane)
+  @spare_the_quick(edit laggards, leader, lane)
+  if @would_crowd_other_scan(laggards, lane) or @would_split_thrifty(laggards, leader, lane) {
+    return none
+  }
+
+  laggards
+}
+
+fn Traffic.riders_near_back(self, lane: Lane) -> List<Laggard> {
   scan = @group(lane).scan
-  var laggards = List<(Int, Id<Rider>)>()
+  var laggards = List<Laggard>()
   for at, rider in @riders.values {
     if rider.lane == lane and scan.is_near_back(rider.pass.next()) {
-      laggards.push((scan.lead(rider.pass.next()), @riders.id_at(at)))
+      laggards.push(Laggard { id: @riders.id_at(at), lead: scan.lead(rider.pass.next()) })
     }
   }
 
-  // If it's a slow job that's in the way, the others near the back may just be waiting their turn.
-  if laggards.any(
-    ((lead, id)) => lead == -scan.reach and @riders.at(id).is_outpaced_by(leader, @disk_pace)
-  ) {
-    laggards.retain(
-      ((lead, id)) => lead == -scan.reach or @riders.at(id).is_outpaced_by(leader, @disk_pace)
-    )
-  }
+  laggards
+}
 
-  if @group(lane.other()).size > 0 and 2 * laggards.size > @group(lane).size { return false }
-  if has_run_out {
-    thrifty_laggards = laggards.count(((_, id)) => @riders.at(id).thrift is :thrifty)
-    if 0 < thrifty_laggards < @count_on(lane, :thrifty) { return false }
+// If it's a slow job that's in the way, the others near the back may just be waiting their turn. So
+// they stay, unless they're slow or in the way too.
+fn Traffic.spare_the_quick(self, edit laggards: List<Laggard>, leader: Id<Rider>, lane: Lane) {
+  very_back = -@group(lane).scan.reach
+  if laggards.any(each => each.lead == very_back and @is_outpaced(each.id, leader)) {
+    laggards.retain(each => each.lead == very_back or @is_outpaced(each.id, leader))
   }
+}
+
+fn Traffic.is_outpaced(self, id: Id<Rider>, leader: Id<Rider>) -> Bool {
+  @riders.at(id).is_outpaced_by(@riders.at(leader).pace, @disk_pace)
+}
+
+// If the other scan is in use, the laggards may well end up reading alone. That costs too much if
+// they outnumber the rest.
+fn Traffic.would_crowd_other_scan(self, laggards: [Laggard], lane: Lane) -> Bool {
+  @group(lane.other()).size > 0 and 2 * laggards.size > @group(lane).size
+}
+
+fn Traffic.move_laggards(edit self, take laggards: List<Laggard>, to: Lane) {
+  claim every id: Id<Rider> { @is_unchanged(id, old self) }
 
   // The hindmost goes first, so that a free scan starts where that one is.
-  laggards.sort_by(((lead, _)) => lead)
-  for (_, id) in laggards { @move(id, lane.other()) }
+  laggards.sort_by(laggard => laggard.lead)
+  for laggard in laggards { @move(laggard.id, to) }
   @laggards_moved += laggards.size
-  true
 }

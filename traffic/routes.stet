@@ -32,7 +32,7 @@ fn Traffic.passing_lane(self, block: Size, is_thrifty: Bool) -> Lane? {
 // A job stays with a scan that's passing unless it's already near the back, or a laggard that has
 // just been moved would come straight back.
 fn Traffic.take_in_passing(edit self, id: Id<Rider>, lane: Lane, block: Size) -> Decision {
-  keeps_off = @group(lane).scan.is_near_back(block) or @would_part_thrifty(id, lane)
+  keeps_off = @group(lane).scan.is_near_back(block) or @would_desert_thrifty(id, lane)
   if keeps_off { :go(:scan(lane)) } else { @board(id, lane, block) }
 }
 

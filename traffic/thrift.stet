@@ -71,11 +71,17 @@ fn Rider.can_gather(self, lane: Lane) -> Bool {
 
 // Whether the job is thrifty, and by changing to this scan would be leaving other thrifty jobs, to
 // follow one that has run out. It would then be making reads for itself once that one had finished.
-fn Traffic.would_part_thrifty(self, id: Id<Rider>, lane: Lane) -> Bool {
+fn Traffic.would_desert_thrifty(self, id: Id<Rider>, lane: Lane) -> Bool {
   @ran_out > 0
     and @is_thrifty(id)
     and @count_on(lane, :ran_out) > 0
     and @count_on(lane.other(), :thrifty) > 1
+}
+
+// Whether the leader has run out, and would move some of the scan's thrifty riders but not others.
+fn Traffic.would_split_thrifty(self, laggards: [Laggard], leader: Id<Rider>, lane: Lane) -> Bool {
+  @riders.at(leader).thrift is :ran_out
+    and 0 < laggards.count(laggard => @is_thrifty(laggard.id)) < @count_on(lane, :thrifty)
 }
 
 fn Traffic.count_on(self, lane: Lane, thrift: Thrift) -> Size {

@@ -5,7 +5,7 @@
 import ./buffer { Buffer }
 import ./carousel { Block, Job, Report, Request, Scanner, Settings, Step }
 import ./file { Source }
-import ./riding { SharedScanner }
+import ./riding { SharedScanner, Turn }
 
 // It had these contents when its scanner was made. Each call is proved for any `present_size`, so
 // the file may have been cut short or have grown since then, any number of times.
@@ -97,14 +97,14 @@ pub fn ask(edit scanner: Scanner<LoggedFile>, job: Job, now: MonotonicTime) -> S
 }
 
 // This is the call that `ride` makes, with any buffer or none.
-pub fn ask_riding(edit scans: SharedScanner<LoggedFile>, job: Job, take brought: Buffer?) -> Step {
+pub fn ask_riding(edit scans: SharedScanner<LoggedFile>, job: Job, take brought: Buffer?) -> Turn {
   claim if succeeds {
-    reads_only_for(result, job, old scans.scanner, scans.scanner)
+    reads_only_for(result.step(), job, old scans.scanner, scans.scanner)
   }
 
   claim if fails { is_fair_refusal(job, old scans.scanner, scans.scanner) }
   claim still_matches(old scans.scanner, scans.scanner)
-  claim if matches_file(old scans.scanner) and succeeds and result is :block(block) {
+  claim if matches_file(old scans.scanner) and succeeds and result is :block(block, _) {
     block.matches(scans.scanner.file.contents, scans.scanner.block_size)
   }
 
@@ -115,7 +115,7 @@ pub fn ask_riding(edit scans: SharedScanner<LoggedFile>, job: Job, take brought:
     unfold Buffer.fetch
   }
 
-  scans.next(job, brought).0
+  scans.next(job, brought)
 }
 
 // Whether the call's first look at the clock, if it took one, gave this time.
@@ -129,7 +129,7 @@ pub fn ask_by_clock(
   edit scans: SharedScanner<LoggedFile>,
   job: Job,
   take brought: Buffer?,
-) -> Step {
+) -> Turn {
   claim Clock.monotonic.calls.size <= 3
   claim if succeeds and scans.scanner.summary.disk_reads == old scans.scanner.summary.disk_reads {
     Clock.monotonic.calls.size <= 1
@@ -137,23 +137,28 @@ pub fn ask_by_clock(
 
   claim every now: MonotonicTime {
     if is_time(now) {
-      scans.scanner.charges_for(if succeeds { result } else { none }, job, old scans.scanner, now)
+      scans.scanner.charges_for(
+        if succeeds { result.step() } else { none },
+        job,
+        old scans.scanner,
+        now,
+      )
     }
   }
 
   claim every now: MonotonicTime {
     if is_time(now) and (old scans.scanner).should_wait(job, now) {
-      succeeds and result is :wait(_)
+      succeeds and result is :wait(_, _)
     }
   }
 
   claim every now: MonotonicTime {
     if is_time(now) {
-      (old scans.scanner).waits_it_out(if succeeds { result } else { none }, job, now)
+      (old scans.scanner).waits_it_out(if succeeds { result.step() } else { none }, job, now)
     }
   }
 
-  scans.next(job, brought).0
+  scans.next(job, brought)
 }
 
 // Starting a scanner, joining it, leaving it and sharing it read nothing.
@@ -340,33 +345,31 @@ pub fn ride(request: Request) -> Report {
 
   // It visits each block that it's given, once, before it asks for another.
   claim before visit(block) {
-    last Scans.next returned (:block(given), _, _) and identical(block, given)
+    last Scans.next returned :block(given, _) and identical(block, given)
   }
 
   claim before Scans.next(_, _) {
-    visit.calls.size == Scans.next.calls.count(call => call.result is some((:block(_), _, _)))
+    visit.calls.size == Scans.next.calls.count(call => call.result is some(:block(_, _)))
   }
 
   // It waits only when it's told to, once each time, and on the keys that the scanner wakes.
   claim before riding.wait(cues, key, time) {
     Scans.unit_ended_key returned key
-      and last Scans.next returned (:wait(told), _, some(given))
+      and last Scans.next returned :wait(told, given)
       and time == told
       and identical(cues, given)
   }
 
   claim before Scans.next(_, _) {
-    riding.wait.calls.size == Scans.next.calls.count(call => call.result is some((:wait(_), _, _)))
+    riding.wait.calls.size == Scans.next.calls.count(call => call.result is some(:wait(_, _)))
   }
 
   // It warms a buffer only if it's left with a full one, which it never is unless the settings ask.
   claim before Buffer.warm(_) {
-    last Scans.next returned (_, some(left), _) and not left.is_empty()
+    last Scans.next returned :block(_, some(left)) and not left.is_empty()
   }
 
-  claim if succeeds {
-    last Scans.next returned (:done(report), _, _) and result == report
-  }
+  claim if succeeds { last Scans.next returned :done(report) and result == report }
 
   claim if fails {
     after Scans.join(_) returned job { Scans.leave(job) called }

@@ -72,6 +72,17 @@ Canceled is Shown {
   fn text(self) -> LogLine { "the job was canceled before it finished" }
 }
 
+// What `ride` does next: visit a block and keep any buffer, sleep until it's woken, or return.
+internal type Turn = block(Block, Buffer?) | wait(Duration, Cues) | done(Report)
+
+internal spec fn Turn.step(self) -> Step {
+  match self {
+    :block(block, _) => :block(block)
+    :wait(time, _) => :wait(time)
+    :done(report) => :done(report)
+  }
+}
+
 // Any jobs that are still on the scanner leave it, since nobody could ask for their blocks.
 pub fn share<F: Source>(take scanner: Scanner<F>) -> SharedScanner<F> uses tasks {
   claim result.has_owner_for_each_job()
@@ -122,15 +133,14 @@ fn visit_all<F: Source, E>(
     if is_canceled() { fail Canceled {} }
     if has_unit_ended(edit end_wakes) { scans.remove_stopped_jobs() }
     if not is_parallel { look_for_other_cores(scans) }
-    (step, left_with, cues) = scans.next(job, buffer.take())
-    buffer = left_with
-    if buffer is not none { is_parallel = true }
-    match step {
-      :block(block) => {
+    match take scans.next(job, buffer.take()) {
+      :block(block, left_with) => {
+        buffer = left_with
+        if buffer is not none { is_parallel = true }
         visit_in_turn(scans, job, edit pacing, block, visit)
         if edit buffer is some(from_ring) and not from_ring.is_empty() { from_ring.warm() }
       }
-      :wait(time) => _ = wait(cues else panic("a wait has cues"), unit_ended, time)
+      :wait(time, cues) => _ = wait(cues, unit_ended, time)
       :done(report) => return report
     }
   }
@@ -240,17 +250,18 @@ internal fn SharedScanner.join(edit self, request: Request) -> Job fails BadRang
 // Reads are made under the lock, and one is slow if other cores have the buffer in their caches. So
 // a job that runs in parallel with others reads into a buffer that it brings, and is left with the
 // ring's old one. Unless that's empty, it warms it outside the lock for next time.
-internal fn SharedScanner.next(edit self, job: Job, take buffer: Buffer?) -> (Step, Buffer?, Cues?)
-    fails F.Failure uses Clock, tasks {
-  claim @scanner.accounts_for(if succeeds { result.0 } else { none }, job, old @scanner)
-  claim @scanner.counts(if succeeds { result.0 } else { none }, job, old @scanner)
-  claim @scanner.shares(if succeeds { result.0 } else { none }, job, old @scanner)
-  claim @scanner.keeps_bytes(if succeeds { result.0 } else { none }, old @scanner)
-  claim @scanner.keeps_thrift(if succeeds { result.0 } else { none }, job, old @scanner)
-  claim if succeeds { (old @scanner).is_in_order(result.0, job) }
-  claim if succeeds and result.0 is :wait(_) { @scanner.waits_in_line(job, old @scanner) }
-  claim if succeeds and result.0 is :wait(_) { result.2 is not none }
-  claim if succeeds and result.1 is some(left) { left.is_empty() or old @scanner.warms_buffers }
+internal fn SharedScanner.next(edit self, job: Job, take buffer: Buffer?) -> Turn fails F.Failure
+    uses Clock, tasks {
+  claim @scanner.accounts_for(if succeeds { result.step() } else { none }, job, old @scanner)
+  claim @scanner.counts(if succeeds { result.step() } else { none }, job, old @scanner)
+  claim @scanner.shares(if succeeds { result.step() } else { none }, job, old @scanner)
+  claim @scanner.keeps_bytes(if succeeds { result.step() } else { none }, old @scanner)
+  claim @scanner.keeps_thrift(if succeeds { result.step() } else { none }, job, old @scanner)
+  claim if succeeds { (old @scanner).is_in_order(result.step(), job) }
+  claim if succeeds and result is :wait(_, _) { @scanner.waits_in_line(job, old @scanner) }
+  claim if succeeds and result is :block(_, some(left)) {
+    left.is_empty() or old @scanner.warms_buffers
+  }
 
   if @is_parallel and buffer is none { buffer = @shelf.take_for(tasks.current_unit()) }
   var read_began: MonotonicTime? = none
@@ -269,25 +280,34 @@ internal fn SharedScanner.next(edit self, job: Job, take buffer: Buffer?) -> (St
     @scanner.set_disk_pace(lap.work.pace())
   }
 
-  var cues: Cues? = none
-  match answer {
-    :block(block) => @waiters.note_block(@scanner.traffic, job.id, block.number)
+  match take answer {
+    :block(block) => {
+      @waiters.note_block(@scanner.traffic, job.id, block.number)
+      :block(block, @hand_back(buffer))
+    }
     :wait(time, hold) => {
       @scanner.put_to_sleep(job, time, hold.cause)
-      cues = @waiters.add(@scanner.traffic, hold)
-      if buffer.take() is some(idle) { @shelf.put(tasks.current_unit(), idle) }
+      @shelve(buffer)
+      :wait(time, @waiters.add(@scanner.traffic, hold))
     }
-    :done(_) => {
+    :done(report) => {
       forget_owner(edit @owners, job)
       @standings.forget(job)
       @waiters.note_gone(@scanner.traffic, job.id, none)
+      :done(report)
     }
   }
+}
 
-  // In an `isolated` call, warming a buffer copies it, which counts toward that call's limit on
-  // memory. A package can't tell whether it's in one, so only the caller can choose to warm them.
+// In an `isolated` call, warming a buffer copies it, which counts toward that call's limit on
+// memory. A package can't tell whether it's in one, so only the caller can choose to warm them.
+fn SharedScanner.hand_back(self, take buffer: Buffer?) -> Buffer? {
   if not @scanner.warms_buffers and edit buffer is some(cold) { cold.forget() }
-  (answer.step(), buffer, cues)
+  buffer
+}
+
+fn SharedScanner.shelve(edit self, take buffer: Buffer?) uses tasks {
+  if take buffer is some(idle) { @shelf.put(tasks.current_unit(), idle) }
 }
 
 internal fn SharedScanner.leave(edit self, job: Job) uses Clock, tasks {

@@ -20,11 +20,11 @@ fn Task.is_asleep(self, waiters: Waiters) -> Bool {
 
 // Returns the task's new state, or none if its job is done.
 fn Task.ask(self, edit scans: SharedScanner<WatchedFile>) -> State? {
-  (step, _, cues) = scans.next(@job, none) catch ReadError(_) { return :failed }
+  turn = scans.next(@job, none) catch ReadError(_) { return :failed }
 
-  match step {
-    :block(_) => :ready
-    :wait(time) => :asleep(cues else panic("a wait has cues"), Clock.monotonic() + time)
+  match turn {
+    :block(_, _) => :ready
+    :wait(time, cues) => :asleep(cues, Clock.monotonic() + time)
     :done(_) => none
   }
 }

@@ -8,7 +8,7 @@ import idmap { Id }
 import ./budget { Budget }
 import ./buffer { Buffer }
 import ./file { Source }
-import ./pace { Pace }
+import ./pacing/pace { Pace }
 import ./pass { Pass }
 import ./scan
 import ./traffic { Booking, Cause, Hold, Rider, Route, Thrift, Traffic }

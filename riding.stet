@@ -8,37 +8,20 @@
 
 pub module
 
+part pacing/pacer, riding/buffers, riding/stopped
+
 import tasks
 import ./buffer { Buffer }
 import ./carousel { BadRange, Block, Job, Report, Request, Scanner, Step, Summary, UnknownJob }
 import ./file { Source }
-import ./pace { Lap, Stopwatch }
-import ./shelf { Shelf }
-import ./standings { Standing, Standings }
-import ./waiters { Cues, Waiters }
+import ./riding/shelf { Shelf }
+import ./pacing/standings { Standing, Standings }
+import ./riding/waiters { Cues, Waiters }
+import ./pacing/stopwatch { Lap, Stopwatch }
 
 // A wait's timeout is rounded up to a whole millisecond. So this much of each allowance is kept in
 // reserve, or a job's last wait would run past it.
 const timer_rounding = 1ms - 1us
-
-// A job that's free to go on may spend one turn on waking, and one on looking for a cancel.
-const most_idle_turns = 3
-
-// A slow job that gets its turn late may make up this much time.
-const most_credit = 100ms
-
-// The unit of work that's running a job, and the wake that's sent if that ends before the job does.
-type Owner { unit: tasks.UnitId, end_wake: tasks.EndWake }
-
-// What a job knows of its own speed.
-type Pacing {
-  stopwatch: Stopwatch,
-  standing: Standing = Standing {},
-  stalled: Job? = none,  // The quickest rival that got no block during this job's last visit.
-
-  // When the other jobs could each have had as much of the core as this one.
-  turn_at: MonotonicTime = MonotonicTime.distant_past(),
-}
 
 pub port type SharedScanner<F: Source> {
   internal readonly scanner: Scanner<F>,
@@ -58,12 +41,6 @@ pub port type SharedScanner<F: Source> {
   claim every method { @scanner.warms_buffers == old @scanner.warms_buffers }
   claim every method except [join] { @scanner.adds_no_wrap(old @scanner) }
   claim every method { @unit_ended == old @unit_ended }
-
-spec fn SharedScanner.has_owner_for_each_job(self) -> Bool {
-  every job: Job {
-    @owners.has(job) == @scanner.has(job) and (@owners.has(job) or not @standings.knows(job))
-  }
-}
 
 // The job's task was canceled, or passed its deadline, before the job finished.
 pub data Canceled {}
@@ -146,89 +123,6 @@ fn visit_all<F: Source, E>(
   }
 }
 
-// Times a visit. Tasks get equal turns however long a turn is, so a slow job first lets the others
-// on its core have their share.
-fn visit_in_turn<F: Source, E>(
-  scans: port SharedScanner<F>,
-  job: Job,
-  edit pacing: Pacing,
-  block: Block,
-  visit: fn(Block) fails E,
-) fails E {
-  if pacing.stalled.take() is some(rival) and pacing.standing.is_slow {
-    give_way(scans, rival, edit pacing.turn_at)
-  }
-
-  counts = pacing.standing.rivals.map(rival => scans.blocks_given(rival))
-  start = Clock.monotonic()
-  visit(block)
-  end = Clock.monotonic()
-  for at, rival in reverse pacing.standing.rivals {
-    if scans.blocks_given(rival) == counts[at] { pacing.stalled = rival }
-  }
-
-  is_stall = pacing.stalled is not none
-  if pacing.stopwatch.add(start, end, is_stall) is some(lap) {
-    pacing.standing = scans.end_lap(job, lap)
-
-    // If its rival has finished, another quick job needs a turn to take that one's place.
-    if pacing.standing.is_slow { _ = tasks.sleep(0s) }
-  }
-
-  pacing.turn_at = if is_stall and pacing.standing.is_slow {
-    max(pacing.turn_at, start - most_credit) + (end - start) * scans.job_count()
-  } else {
-    end
-  }
-}
-
-// Lets the core's other tasks run until it's this job's turn, or the rival gets no more blocks.
-fn give_way<F: Source>(scans: port SharedScanner<F>, rival: Job, edit turn_at: MonotonicTime) {
-  var idle_turns = 0
-  while idle_turns < most_idle_turns and Clock.monotonic() <= turn_at {
-    count = scans.blocks_given(rival)
-    if tasks.sleep(0s) is not :woke { break }
-    idle_turns = if scans.blocks_given(rival) == count { idle_turns + 1 } else { 0 }
-  }
-
-  turn_at = min(turn_at, Clock.monotonic())
-}
-
-// Whether any job's unit may have ended since `end_wakes` was counted. It's then counted again. The
-// scanner keeps a count to save a search, and each job keeps one to save taking the lock.
-fn has_unit_ended(edit end_wakes: Int?) -> Bool uses tasks {
-  count = tasks.end_wake_count()
-  replace(edit end_wakes, count) != count
-}
-
-// No other task of this core can run between the two calls, so any change came from another core.
-fn look_for_other_cores<F: Source>(scans: port SharedScanner<F>) {
-  before = scans.summary().blocks_delivered
-  if scans.summary().blocks_delivered != before { scans.mark_parallel() }
-}
-
-internal fn SharedScanner.mark_parallel(edit self) { @is_parallel = true }
-
-internal fn SharedScanner.unit_ended_key(self) -> tasks.Notify { @unit_ended }
-
-internal fn SharedScanner.patience(self) -> Duration { @standings.patience }
-
-internal fn SharedScanner.job_count(self) -> Size { @owners.size }
-
-internal fn SharedScanner.blocks_given(self, job: Job) -> Size? {
-  (try @scanner.traffic.riders.get(job.id)).pass.seen
-}
-
-internal fn SharedScanner.end_lap(edit self, job: Job, lap: Lap) -> Standing {
-  claim every other: Job { @scanner.is_unchanged(other, old @scanner) }
-  claim @scanner.summary == old @scanner.summary
-
-  standing = @standings.add_lap(@scanner.traffic, job, lap)
-  is_laggard = standing.is_slow and lap.was_bottleneck()
-  @scanner.set_pace(job, lap.recent.pace(), is_laggard)
-  standing
-}
-
 internal fn SharedScanner.join(edit self, request: Request) -> Job fails BadRange
     uses Clock, tasks {
   claim @scanner.admits(if succeeds { result } else { none }, request, old @scanner.summary)
@@ -247,9 +141,8 @@ internal fn SharedScanner.join(edit self, request: Request) -> Job fails BadRang
   job
 }
 
-// Reads are made under the lock, and one is slow if other cores have the buffer in their caches. So
-// a job that runs in parallel with others reads into a buffer that it brings, and is left with the
-// ring's old one. Unless that's empty, it warms it outside the lock for next time.
+// Asks for a job's next block, reading into any buffer that it brings, and wakes those that can
+// then go on.
 internal fn SharedScanner.next(edit self, job: Job, take buffer: Buffer?) -> Turn fails F.Failure
     uses Clock, tasks {
   claim @scanner.accounts_for(if succeeds { result.step() } else { none }, job, old @scanner)
@@ -299,17 +192,6 @@ internal fn SharedScanner.next(edit self, job: Job, take buffer: Buffer?) -> Tur
   }
 }
 
-// In an `isolated` call, warming a buffer copies it, which counts toward that call's limit on
-// memory. A package can't tell whether it's in one, so only the caller can choose to warm them.
-fn SharedScanner.hand_back(self, take buffer: Buffer?) -> Buffer? {
-  if not @scanner.warms_buffers and edit buffer is some(cold) { cold.forget() }
-  buffer
-}
-
-fn SharedScanner.shelve(edit self, take buffer: Buffer?) uses tasks {
-  if take buffer is some(idle) { @shelf.put(tasks.current_unit(), idle) }
-}
-
 internal fn SharedScanner.leave(edit self, job: Job) uses Clock, tasks {
   claim not @scanner.has(job)
   claim every other: Job { other == job or @scanner.is_unchanged(other, old @scanner) }
@@ -320,14 +202,6 @@ internal fn SharedScanner.leave(edit self, job: Job) uses Clock, tasks {
   next_block = @scanner.traffic.next_block_of(job.id)
   _ = @scanner.leave(job, Clock.monotonic()) catch _ { panic("only its ride ends a job") }
   @waiters.note_gone(@scanner.traffic, job.id, next_block)
-}
-
-fn forget_owner(edit owners: Map<Job, Owner>, job: Job) uses tasks {
-  claim every other: Job {
-    owners.has(other) == ((old owners).has(other) and other != job)
-  }
-
-  if owners.swap_remove(job) is some(owner) { owner.end_wake.cancel() }
 }
 
 fn wait(cues: Cues, unit_ended: tasks.Notify, time: Duration) -> tasks.WaitEnd uses tasks {
@@ -341,17 +215,3 @@ fn wait(cues: Cues, unit_ended: tasks.Notify, time: Duration) -> tasks.WaitEnd u
 
 // This is here because a claim can't ask about the calls of a function in `tasks`.
 fn is_canceled() -> Bool uses tasks { not tasks.may_wait() }
-
-// A panic or a limit stops a task without letting its job leave. So the next job that asks does
-// that for it, and if they're all waiting, the end of its unit wakes one.
-internal fn SharedScanner.remove_stopped_jobs(edit self) uses Clock, tasks {
-  claim every job: Job {
-    not @scanner.has(job) or @scanner.is_unchanged(job, old @scanner)
-  }
-
-  claim @scanner.summary == old @scanner.summary
-
-  if not has_unit_ended(edit @end_wakes) { return }
-  stopped = @owners.filter_map((job, owner) => if owner.unit.has_ended() { job } else { none })
-  for job in stopped { @leave(job) }
-}

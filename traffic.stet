@@ -10,7 +10,7 @@ part traffic/terms, traffic/thrift
 import idmap { Id, IdMap }
 import ./budget { Budget, Limit }
 import ./buffer { Buffer }
-import ./pace { Pace }
+import ./pacing/pace { Pace }
 import ./pass { Pass }
 import ./scan { RingSize, Scan }
 import ./stretch { Stretch, no_block }

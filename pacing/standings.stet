@@ -1,8 +1,9 @@
 // Compares the jobs' paces, and finds those that stay much slower than an ordinary job.
 
-import ./carousel { Job, Lane }
-import ./pace { Lap, Pace }
-import ./traffic { Traffic }
+import ../carousel { Job, Lane }
+import ./pace { Pace }
+import ./stopwatch { Lap }
+import ../traffic { Traffic }
 
 pub data Standing {
   rivals: List<Job> = [],  // Ordinary jobs that are much quicker, the quickest first.

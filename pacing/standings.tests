@@ -1,6 +1,6 @@
-import ./carousel { Request, Scanner, SimulatedFile }
-import ./helpers { at }
-import ./pace { Stopwatch }
+import ../carousel { Request, Scanner, SimulatedFile }
+import ../helpers { at }
+import ./stopwatch { Stopwatch }
 
 // Two jobs take turns on one core for three seconds. Returns when the second was first a laggard.
 fn first_lag(visit_time: fn(Size, Int) -> Duration) -> Duration? {

@@ -6,7 +6,7 @@
 
 import idmap { Id }
 import tasks { Notify }
-import ./traffic { Hold, Lane, Rider, Traffic }
+import ../traffic { Hold, Lane, Rider, Traffic }
 
 // A waiting job asks again when any of these is woken.
 pub data Cues { block: Notify, in_way: Notify, sharer: Notify }

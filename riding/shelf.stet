@@ -2,7 +2,7 @@
 // and a crowd of waiting jobs takes no more memory than a few.
 
 import tasks { UnitId }
-import ./buffer { Buffer }
+import ../buffer { Buffer }
 
 // A job that finds none of its own here just makes a new one.
 const capacity = 16

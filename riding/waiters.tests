@@ -2,9 +2,9 @@
 
 import random
 import sim
-import ./carousel { Job, Scanner, Settings }
-import ./helpers { Kinds, ReadError, WatchedFile }
-import ./riding { SharedScanner }
+import ../carousel { Job, Scanner, Settings }
+import ../helpers { Kinds, ReadError, WatchedFile }
+import ../riding { SharedScanner }
 
 type State = ready | asleep(Cues, MonotonicTime) | failed
 data Task { job: Job, state: State = :ready }

@@ -5,6 +5,7 @@
 import ./buffer { Buffer }
 import ./carousel { Block, Job, Report, Request, Scanner, Settings, Step }
 import ./file { Source }
+import ./pacing/read_timer { ReadTimer }
 import ./riding { SharedScanner, Turn }
 
 // It had these contents when its scanner was made. Each call is proved for any `present_size`, so
@@ -110,6 +111,7 @@ pub fn ask_riding(edit scans: SharedScanner<LoggedFile>, job: Job, take brought:
 
   proof {
     unfold SharedScanner.next
+    unfold ReadTimer.ask
     unfold Scanner.next_using
     unfold Scanner.deliver
     unfold Buffer.fetch

@@ -17,7 +17,11 @@ import ./file { Source }
 import ./riding/shelf { Shelf }
 import ./pacing/standings { Standing, Standings }
 import ./riding/waiters { Cues, Waiters }
+import ./pacing/read_timer { ReadTimer }
+import ./pacing/standings { Standing, Standings }
 import ./pacing/stopwatch { Lap, Stopwatch }
+import ./riding/shelf { Shelf }
+import ./riding/waiters { Cues, Waiters }
 
 // A wait's timeout is rounded up to a whole millisecond. So this much of each allowance is kept in
 // reserve, or a job's last wait would run past it.
@@ -29,7 +33,7 @@ pub port type SharedScanner<F: Source> {
   end_wakes: Int? = none,  // How many had been sent when stopped jobs were last looked for.
   shelf: Shelf,
   standings: Standings,
-  read_stopwatch: Stopwatch,
+  read_timer: ReadTimer,
   is_parallel: Bool = false,  // Whether jobs have been seen on several cores.
   internal readonly waiters: Waiters,
   unit_ended: tasks.Notify,  // Wakes one waiting job when another is stopped.
@@ -72,7 +76,7 @@ pub fn share<F: Source>(take scanner: Scanner<F>) -> SharedScanner<F> uses tasks
     owners: Map(),
     shelf: Shelf.new(),
     standings: Standings.new(patience),
-    read_stopwatch: Stopwatch.new(patience, MonotonicTime.distant_past()),
+    read_timer: ReadTimer.new(patience),
     waiters: Waiters.new(),
     unit_ended: tasks.Notify.new(),
   }
@@ -157,20 +161,8 @@ internal fn SharedScanner.next(edit self, job: Job, take buffer: Buffer?) -> Tur
   }
 
   if @is_parallel and buffer is none { buffer = @shelf.take_for(tasks.current_unit()) }
-  var read_began: MonotonicTime? = none
-  answer = @scanner.next_using(
-    job,
-    now: () => Clock.monotonic(),
-    before_read: () => { read_began = Clock.monotonic() },
-    edit buffer,
-  ) catch UnknownJob(_) {
+  answer = @read_timer.ask(edit @scanner, job, edit buffer) catch UnknownJob(_) {
     panic("only its ride ends a job")
-  }
-
-  // The disk goes by its last lap alone, so a change in its speed shows well within the patience.
-  if read_began is some(start)
-      and @read_stopwatch.add(start, Clock.monotonic(), is_stall: false) is some(lap) {
-    @scanner.set_disk_pace(lap.work.pace())
   }
 
   match take answer {

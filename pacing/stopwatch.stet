@@ -1,4 +1,4 @@
-// Times a job's visits, or the disk's reads, in laps.
+// Times a job's visits in laps.
 
 import ./pace { Pace }
 
@@ -8,11 +8,14 @@ const recent_laps = 8
 // A job that works in batches looks quick for a few blocks, so a lap with fewer shows little.
 const convincing_blocks = 32
 
+// Laps are short beside the scanner's patience, so one that a busy machine spoils moves nobody.
+pub fn lap_length(patience: Duration) -> Duration { max(1ms, min(patience / 10, 100ms)) }
+
 pub data Work { time: Duration = 0s, blocks: Size = 0 }
 
 pub fn Work.pace(self) -> Pace { Pace { nanos_per_block: 1000 * @time.micros() / @blocks } }
 
-fn Work.add_visit(edit self, time: Duration) {
+pub fn Work.add_block(edit self, time: Duration) {
   @time += time
   @blocks += 1
 }
@@ -47,18 +50,16 @@ pub fn Lap.was_bottleneck(self) -> Bool {
 
 pub type Stopwatch { lap: Lap, due: MonotonicTime }
 
-// Laps are short beside the scanner's patience, so one that a busy machine spoils moves nobody. The
-// first has just one block, since a quick job may then have a long wait.
+// The first lap has just one block, since a quick job may then have a long wait.
 pub fn Stopwatch.new(patience: Duration, now: MonotonicTime) -> Stopwatch {
-  length = max(1ms, min(patience / 10, 100ms))
-  Stopwatch { lap: Lap { length, began: now, ended: now }, due: now }
+  Stopwatch { lap: Lap { length: lap_length(patience), began: now, ended: now }, due: now }
 }
 
 // Adds a visit, and returns the lap if that ends it.
 pub fn Stopwatch.add(edit self, start: MonotonicTime, end: MonotonicTime, is_stall: Bool) -> Lap? {
   @lap.ended = end
-  @lap.work.add_visit(end - start)
-  @lap.recent.add_visit(end - start)
+  @lap.work.add_block(end - start)
+  @lap.recent.add_block(end - start)
   @lap.stalls += Int(is_stall)
   if end < @due { return none }
   @due = end + @lap.length

@@ -8,7 +8,7 @@ import idmap { Id }
 import ./budget { Budget }
 import ./buffer { Buffer }
 import ./file { Source }
-import ./pacing/pace { Pace }
+import ./pacing/pace { Pace, Rating }
 import ./pass { Pass }
 import ./scan
 import ./traffic { Booking, Cause, Hold, Rider, Route, Thrift, Traffic }
@@ -291,8 +291,8 @@ internal fn Scanner.put_to_sleep(edit self, job: Job, time: Duration, cause: Cau
   @traffic.put_to_sleep(job.id, time, cause)
 }
 
-internal fn Scanner.set_pace(edit self, job: Job, pace: Pace, is_slow: Bool) {
-  @traffic.set_pace(job.id, pace, is_slow)
+internal fn Scanner.set_rating(edit self, job: Job, rating: Rating) {
+  @traffic.set_rating(job.id, rating)
 }
 
 internal fn Scanner.set_disk_pace(edit self, pace: Pace) { @traffic.set_disk_pace(pace) }

@@ -17,6 +17,7 @@ import ./file { Source }
 import ./riding/shelf { Shelf }
 import ./pacing/standings { Standing, Standings }
 import ./riding/waiters { Cues, Waiters }
+import ./pacing/pace { Rating }
 import ./pacing/read_timer { ReadTimer }
 import ./pacing/standings { Standing, Standings }
 import ./pacing/stopwatch { Lap, Stopwatch }
@@ -109,7 +110,7 @@ fn visit_all<F: Source, E>(
 
   unit_ended = scans.unit_ended_key()
   var is_parallel = false, buffer: Buffer? = none, end_wakes: Int? = none
-  var pacing = Pacing { stopwatch: Stopwatch.new(scans.patience(), Clock.monotonic()) }
+  var pacer = Pacer { stopwatch: Stopwatch.new(scans.patience(), Clock.monotonic()) }
   loop {
     if is_canceled() { fail Canceled {} }
     if has_unit_ended(edit end_wakes) { scans.remove_stopped_jobs() }
@@ -118,7 +119,7 @@ fn visit_all<F: Source, E>(
       :block(block, left_with) => {
         buffer = left_with
         if buffer is not none { is_parallel = true }
-        visit_in_turn(scans, job, edit pacing, block, visit)
+        pacer.visit_in_turn(scans, job, block, visit)
         if edit buffer is some(from_ring) and not from_ring.is_empty() { from_ring.warm() }
       }
       :wait(time, cues) => _ = wait(cues, unit_ended, time)

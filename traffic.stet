@@ -10,7 +10,7 @@ part traffic/terms, traffic/thrift
 import idmap { Id, IdMap }
 import ./budget { Budget, Limit }
 import ./buffer { Buffer }
-import ./pacing/pace { Pace }
+import ./pacing/pace { Pace, Rating }
 import ./pass { Pass }
 import ./scan { RingSize, Scan }
 import ./stretch { Stretch, no_block }
@@ -28,18 +28,7 @@ pub type Rider {
   patience: Budget,                // It runs while the job holds an ordinary leader back.
   thrift: Thrift,
   is_sequential: Bool,
-
-  // Only `ride` can time a job, and sets these.
-  pace: Pace? = none,
-  is_slow: Bool = false,  // Whether it has long been much slower than another, and a bottleneck.
-}
-
-// Such a rider is a persistent laggard to this leader, however often it has caught up.
-fn Rider.is_outpaced_by(self, leader: Pace?, disk: Pace) -> Bool {
-  @is_slow
-    and @pace is some(own)
-    and leader is some(quicker)
-    and own.is_much_slower_than(quicker, disk)
+  rating: Rating = Rating {},
 }
 
 // Where a job is to get its next block.
@@ -94,10 +83,8 @@ pub fn Traffic.new(block_count: Size, ring_size: RingSize, patience: Limit) -> T
 
 pub fn Traffic.lane_of(self, id: Id<Rider>) -> Lane? { (try @riders.get(id)).lane }
 
-pub fn Traffic.set_pace(edit self, id: Id<Rider>, pace: Pace, is_slow: Bool) {
-  edit rider = @riders.at(id)
-  rider.pace = pace
-  rider.is_slow = is_slow
+pub fn Traffic.set_rating(edit self, id: Id<Rider>, rating: Rating) {
+  @riders.at(id).rating = rating
 }
 
 pub fn Traffic.set_disk_pace(edit self, pace: Pace) { @disk_pace = pace }

@@ -1,5 +1,14 @@
-// Times a job's own work, or the disk's reads. A job's place in the ring doesn't show how slow it
-// is on one core, where even the slowest job catches up while the others wait for their turn.
+// The rule for slow jobs: one that stays much slower than an ordinary leader is a laggard, however
+// often it catches up. A job's place in the ring doesn't show that on one core, where even the
+// slowest catches up while the others wait for their turn. So under `ride`:
+//
+// 1. pacer.stet times each job's visits, in the laps of stopwatch.stet, and read_timer.stet times
+//    the disk's reads.
+// 2. standings.stet compares each lap with the quickest jobs', and finds which jobs are slow.
+// 3. pacer.stet has a slow job give way on its core, and tells the traffic each job's `Rating`.
+// 4. A leader moves a job that it has outpaced, without waiting for it (traffic/laggards.stet).
+//
+// This file has the comparisons that they share.
 
 const much_slower = 5  // Times as long on each block.
 
@@ -16,4 +25,18 @@ pub fn Pace.is_much_slower_than(self, other: Pace, disk: Pace) -> Bool {
   @nanos_per_block > least_slow_nanos
     and (@nanos_per_block + disk.nanos_per_block) / much_slower
       > other.nanos_per_block + disk.nanos_per_block
+}
+
+// What the traffic knows of a job's speed. In the caller's own loop, it stays as it starts.
+pub data Rating {
+  pace: Pace? = none,
+  is_slow_bottleneck: Bool = false,  // Whether it's slow, and its last lap held the others up.
+}
+
+// Such a job is a persistent laggard to this leader.
+pub fn Rating.is_outpaced_by(self, leader: Pace?, disk: Pace) -> Bool {
+  @is_slow_bottleneck
+    and @pace is some(own)
+    and leader is some(quicker)
+    and own.is_much_slower_than(quicker, disk)
 }

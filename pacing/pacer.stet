@@ -9,7 +9,7 @@ const most_idle_turns = 3
 const most_credit = 100ms
 
 // What a job knows of its own speed.
-type Pacing {
+type Pacer {
   stopwatch: Stopwatch,
   standing: Standing = Standing {},
   stalled: Job? = none,  // The quickest rival that got no block during this job's last visit.
@@ -20,50 +20,48 @@ type Pacing {
 
 // Times a visit. Tasks get equal turns however long a turn is, so a slow job first lets the others
 // on its core have their share.
-fn visit_in_turn<F: Source, E>(
+fn Pacer.visit_in_turn<F: Source, E>(
+  edit self,
   scans: port SharedScanner<F>,
   job: Job,
-  edit pacing: Pacing,
   block: Block,
   visit: fn(Block) fails E,
 ) fails E {
-  if pacing.stalled.take() is some(rival) and pacing.standing.is_slow {
-    give_way(scans, rival, edit pacing.turn_at)
-  }
+  if @stalled.take() is some(rival) and @standing.is_slow { @give_way(scans, rival) }
 
-  counts = pacing.standing.rivals.map(rival => scans.blocks_given(rival))
+  counts = @standing.rivals.map(rival => scans.blocks_given(rival))
   start = Clock.monotonic()
   visit(block)
   end = Clock.monotonic()
-  for at, rival in reverse pacing.standing.rivals {
-    if scans.blocks_given(rival) == counts[at] { pacing.stalled = rival }
+  for at, rival in reverse @standing.rivals {
+    if scans.blocks_given(rival) == counts[at] { @stalled = rival }
   }
 
-  is_stall = pacing.stalled is not none
-  if pacing.stopwatch.add(start, end, is_stall) is some(lap) {
-    pacing.standing = scans.end_lap(job, lap)
+  is_stall = @stalled is not none
+  if @stopwatch.add(start, end, is_stall) is some(lap) {
+    @standing = scans.end_lap(job, lap)
 
     // If its rival has finished, another quick job needs a turn to take that one's place.
-    if pacing.standing.is_slow { _ = tasks.sleep(0s) }
+    if @standing.is_slow { _ = tasks.sleep(0s) }
   }
 
-  pacing.turn_at = if is_stall and pacing.standing.is_slow {
-    max(pacing.turn_at, start - most_credit) + (end - start) * scans.job_count()
+  @turn_at = if is_stall and @standing.is_slow {
+    max(@turn_at, start - most_credit) + (end - start) * scans.job_count()
   } else {
     end
   }
 }
 
 // Lets the core's other tasks run until it's this job's turn, or the rival gets no more blocks.
-fn give_way<F: Source>(scans: port SharedScanner<F>, rival: Job, edit turn_at: MonotonicTime) {
+fn Pacer.give_way<F: Source>(edit self, scans: port SharedScanner<F>, rival: Job) {
   var idle_turns = 0
-  while idle_turns < most_idle_turns and Clock.monotonic() <= turn_at {
+  while idle_turns < most_idle_turns and Clock.monotonic() <= @turn_at {
     count = scans.blocks_given(rival)
     if tasks.sleep(0s) is not :woke { break }
     idle_turns = if scans.blocks_given(rival) == count { idle_turns + 1 } else { 0 }
   }
 
-  turn_at = min(turn_at, Clock.monotonic())
+  @turn_at = min(@turn_at, Clock.monotonic())
 }
 
 internal fn SharedScanner.end_lap(edit self, job: Job, lap: Lap) -> Standing {
@@ -71,8 +69,8 @@ internal fn SharedScanner.end_lap(edit self, job: Job, lap: Lap) -> Standing {
   claim @scanner.summary == old @scanner.summary
 
   standing = @standings.add_lap(@scanner.traffic, job, lap)
-  is_laggard = standing.is_slow and lap.was_bottleneck()
-  @scanner.set_pace(job, lap.recent.pace(), is_laggard)
+  is_slow_bottleneck = standing.is_slow and lap.was_bottleneck()
+  @scanner.set_rating(job, Rating { pace: lap.recent.pace(), is_slow_bottleneck })
   standing
 }
 

@@ -5,7 +5,7 @@ part of traffic
 
 // Decides for an ordinary job at the front of its scan.
 fn Traffic.wait_or_split(edit self, id: Id<Rider>, jam: Jam, now: MonotonicTime) -> Decision {
-  Blame { laggard, patience_left } = @blame_laggards(jam, @riders.at(id).pace, now)
+  Blame { laggard, patience_left } = @blame_laggards(jam, @riders.at(id).rating.pace, now)
   hold = Hold { cause: :laggard, block: jam.block, in_way: laggard, sharer: laggard }
   if @riders.at(id).hold_back(patience_left, hold, now) is some(wait) { return wait }
   laggards = @laggards_to_move(id, jam.lane) else return @find_scan(id, jam.block)
@@ -27,7 +27,7 @@ inline fn Traffic.blame_laggards(edit self, jam: Jam, leader: Pace?, now: Monoto
   edit group = @groups[Int(lane)]
   if group.suspect == in_way {
     suspect = @riders.at(in_way)
-    if suspect.patience.is_running() and not suspect.is_outpaced_by(leader, @disk_pace) {
+    if suspect.patience.is_running() and not suspect.rating.is_outpaced_by(leader, @disk_pace) {
       patience_left = suspect.patience.left(now)
       if patience_left > 0s { return Blame { laggard: in_way, patience_left } }
     }
@@ -37,11 +37,11 @@ inline fn Traffic.blame_laggards(edit self, jam: Jam, leader: Pace?, now: Monoto
   while stranded.find(group.next_blocks[searched..], _ => true) is some(skipped) {
     invariant every at, rider in (old @riders).values {
       @riders.values[at].patience.left(now) == rider.patience.left(now)
-        and @riders.values[at].is_outpaced_by(leader, @disk_pace)
-          == rider.is_outpaced_by(leader, @disk_pace)
+        and @riders.values[at].rating.is_outpaced_by(leader, @disk_pace)
+          == rider.rating.is_outpaced_by(leader, @disk_pace)
         and if at < searched
             and stranded.has(group.next_blocks[at])
-            and not rider.is_outpaced_by(leader, @disk_pace) {
+            and not rider.rating.is_outpaced_by(leader, @disk_pace) {
               longest >= rider.patience.left(now)
             }
     }
@@ -49,7 +49,7 @@ inline fn Traffic.blame_laggards(edit self, jam: Jam, leader: Pace?, now: Monoto
     id = @riders.id_at(searched + skipped)
     searched += skipped + 1
     edit rider = @riders.at(id)
-    if rider.is_outpaced_by(leader, @disk_pace) { continue }
+    if rider.rating.is_outpaced_by(leader, @disk_pace) { continue }
     rider.patience.start(now)
     if rider.patience.left(now) >= longest {
       longest = rider.patience.left(now)
@@ -96,7 +96,7 @@ fn Traffic.spare_the_quick(self, edit laggards: List<Laggard>, leader: Id<Rider>
 }
 
 fn Traffic.is_outpaced(self, id: Id<Rider>, leader: Id<Rider>) -> Bool {
-  @riders.at(id).is_outpaced_by(@riders.at(leader).pace, @disk_pace)
+  @riders.at(id).rating.is_outpaced_by(@riders.at(leader).rating.pace, @disk_pace)
 }
 
 // If the other scan is in use, the laggards may well end up reading alone. That costs too much if

@@ -80,7 +80,7 @@ pub spec fn Traffic.should_wait(self, id: Id<Rider>, now: MonotonicTime) -> Bool
   rider.thrift is not :thrifty
     and block == @scan_of(lane).position
     and rider.allowance.left(now) > 0s
-    and @has_patience_for(lane, @scan_of(lane).stranded_by(block), rider.pace, now)
+    and @has_patience_for(lane, @scan_of(lane).stranded_by(block), rider.rating.pace, now)
     and not @is_passing(lane.other(), block)
 }
 
@@ -109,7 +109,7 @@ spec fn Traffic.has_patience_for(
     rider.lane == lane
       and stranded.has(rider.pass.next())
       and rider.patience.left(now) > 0s
-      and not rider.is_outpaced_by(leader, @disk_pace)
+      and not rider.rating.is_outpaced_by(leader, @disk_pace)
   }
 }
 

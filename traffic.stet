@@ -149,7 +149,8 @@ pub fn Traffic.follow(edit self, id: Id<Rider>) -> Route? {
   :scan(lane)
 }
 
-// Says where a job gets its next block, or how long it should wait for the others.
+// Says where a job gets its next block, or how long it should wait for the others. Several of the
+// rules that it calls are inline, since a job may ask many times for one block.
 pub fn Traffic.decide(edit self, id: Id<Rider>, now: MonotonicTime) -> Decision {
   claim @pass_of(id) == (old self).pass_of(id)
   claim every other: Id<Rider> { other == id or @is_unchanged(other, old self) }
@@ -190,12 +191,14 @@ pub fn Traffic.decide(edit self, id: Id<Rider>, now: MonotonicTime) -> Decision 
   is_thrifty = rider.thrift is :thrifty
 
   prove @has_same_lanes(old self) and @has_same_scans(old self)
-  if own is some(lane) and @group(lane).scan.covers(block) { return @board(id, lane, block) }
-  if @passing_lane(block, is_thrifty) is some(lane) { return @take_in_passing(id, lane, block) }
+  if own is some(lane) and @group(lane).scan.covers(block) { return :go(@board(id, lane, block)) }
+  if @passing_lane(block, is_thrifty) is some(lane) {
+    return :go(@take_in_passing(id, lane, block))
+  }
 
-  lane = own else return @find_scan(id, block)
+  lane = own else return :go(@find_scan(id, block))
   stranded = @group(lane).scan.stranded_by(block)
-  in_way = @rider_in(lane, stranded) else return @board(id, lane, block)
+  in_way = @rider_in(lane, stranded) else return :go(@board(id, lane, block))
 
   // A rider that would be stranded is further back than this one.
   prove any other in @group(lane).next_blocks {
@@ -207,11 +210,9 @@ pub fn Traffic.decide(edit self, id: Id<Rider>, now: MonotonicTime) -> Decision 
   prove if is_thrifty { (old self).should_hold(id) == @is_wanted(id, lane, block) }
   jam = Jam { lane, block, stranded, in_way }
   if is_thrifty and @be_thrifty(id, jam, now) is some(decision) { return decision }
-  if block == @group(lane).scan.position {
-    @wait_or_split(id, jam, now)
-  } else {
-    @await_scan(id, jam, now) else @find_scan(id, block)
-  }
+  is_leader = block == @group(lane).scan.position
+  on_its_scan = if is_leader { @wait_or_split(id, jam, now) } else { @await_scan(id, jam, now) }
+  on_its_scan else :go(@find_scan(id, block))
 }
 
 // Has the job wait this long, or for what's left of its allowance if that's less. Returns none if

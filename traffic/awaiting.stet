@@ -5,7 +5,7 @@ part of traffic
 
 // Waiting pays only if the scan is moving, and one of the riders on their way will share enough
 // blocks. Returns none if the job shouldn't wait.
-fn Traffic.await_scan(edit self, id: Id<Rider>, jam: Jam, now: MonotonicTime) -> Decision? {
+inline fn Traffic.await_scan(edit self, id: Id<Rider>, jam: Jam, now: MonotonicTime) -> Decision? {
   sharer = try @sharer_on_its_way(jam, @riders.at(id).least_to_share())
   edit group = @groups[Int(jam.lane)]
   group.suspect = sharer

@@ -3,20 +3,26 @@
 
 part of traffic
 
-// Decides for an ordinary job at the front of its scan.
-fn Traffic.wait_or_split(edit self, id: Id<Rider>, jam: Jam, now: MonotonicTime) -> Decision {
+// Decides for an ordinary job at the front of its scan, or returns none if it has to leave the
+// scan.
+inline fn Traffic.wait_or_split(
+  edit self,
+  id: Id<Rider>,
+  jam: Jam,
+  now: MonotonicTime,
+) -> Decision? {
   Blame { laggard, patience_left } = @blame_laggards(jam, @riders.at(id).rating.pace, now)
   hold = Hold { cause: :laggard, block: jam.block, in_way: laggard, sharer: laggard }
   if @riders.at(id).hold_back(patience_left, hold, now) is some(wait) { return wait }
-  laggards = @laggards_to_move(id, jam.lane) else return @find_scan(id, jam.block)
+  laggards = try @laggards_to_move(id, jam.lane)
   @move_laggards(laggards, jam.lane.other())
-  @board(id, jam.lane, jam.block)
+  :go(@board(id, jam.lane, jam.block))
 }
 
 // The laggard that may hold a leader up for longest. It has 0s left once all are persistent.
 data Blame { laggard: Id<Rider>, patience_left: Duration }
 
-// Charges the riders at the very back for holding up a leader. It's inline to keep waits cheap.
+// Charges the riders at the very back for holding up a leader.
 inline fn Traffic.blame_laggards(edit self, jam: Jam, leader: Pace?, now: MonotonicTime) -> Blame {
   claim every id: Id<Rider> { @is_unchanged(id, old self) }
   claim if (old self).has_patience_for(jam.lane, jam.stranded, leader, now) {
@@ -89,14 +95,14 @@ fn Traffic.riders_near_back(self, lane: Lane) -> List<Laggard> {
 // If it's a slow job that's in the way, the others near the back may just be waiting their turn. So
 // they stay, unless they're slow or in the way too.
 fn Traffic.spare_the_quick(self, edit laggards: List<Laggard>, leader: Id<Rider>, lane: Lane) {
-  very_back = -@group(lane).scan.reach
-  if laggards.any(each => each.lead == very_back and @is_outpaced(each.id, leader)) {
-    laggards.retain(each => each.lead == very_back or @is_outpaced(each.id, leader))
+  (very_back, pace) = (-@group(lane).scan.reach, @riders.at(leader).rating.pace)
+  if laggards.any(each => each.lead == very_back and @is_outpaced(each.id, pace)) {
+    laggards.retain(each => each.lead == very_back or @is_outpaced(each.id, pace))
   }
 }
 
-fn Traffic.is_outpaced(self, id: Id<Rider>, leader: Id<Rider>) -> Bool {
-  @riders.at(id).rating.is_outpaced_by(@riders.at(leader).rating.pace, @disk_pace)
+fn Traffic.is_outpaced(self, id: Id<Rider>, leader: Pace?) -> Bool {
+  @riders.at(id).rating.is_outpaced_by(leader, @disk_pace)
 }
 
 // If the other scan is in use, the laggards may well end up reading alone. That costs too much if

@@ -3,8 +3,8 @@
 part of traffic
 
 // Has a job take its block from this scan, and puts it on the scan if it isn't there already.
-fn Traffic.board(edit self, id: Id<Rider>, lane: Lane, block: Size) -> Decision {
-  claim result == :go(:scan(lane)) and @lane_of(id) == lane
+fn Traffic.board(edit self, id: Id<Rider>, lane: Lane, block: Size) -> Route {
+  claim result == :scan(lane) and @lane_of(id) == lane
   claim every other: Id<Rider> { @is_unchanged(other, old self) }
   claim every other: Id<Rider> { other == id or @lane_of(other) == (old self).lane_of(other) }
   claim if (old self).groups[Int(lane)].size > 0 { @has_same_scans(old self) }
@@ -15,7 +15,7 @@ fn Traffic.board(edit self, id: Id<Rider>, lane: Lane, block: Size) -> Decision 
   edit group = @group(lane)
   if not group.scan.is_near_back(block) { @riders.at(id).patience.reset() }
   if not group.scan.covers(block) { group.patience.reset() }
-  :go(:scan(lane))
+  :scan(lane)
 }
 
 // Finds a scan that's passing the block. A thrifty job doesn't pay for one that the scan skipped.
@@ -31,15 +31,14 @@ fn Traffic.passing_lane(self, block: Size, is_thrifty: Bool) -> Lane? {
 
 // A job stays with a scan that's passing unless it's already near the back, or a laggard that has
 // just been moved would come straight back.
-fn Traffic.take_in_passing(edit self, id: Id<Rider>, lane: Lane, block: Size) -> Decision {
+fn Traffic.take_in_passing(edit self, id: Id<Rider>, lane: Lane, block: Size) -> Route {
   keeps_off = @group(lane).scan.is_near_back(block) or @would_desert_thrifty(id, lane)
-  if keeps_off { :go(:scan(lane)) } else { @board(id, lane, block) }
+  if keeps_off { :scan(lane) } else { @board(id, lane, block) }
 }
 
 // Takes a job off its scan, if it has one. It boards a scan that's about to reach its block, or
 // else takes a free one, or else reads alone.
-fn Traffic.find_scan(edit self, id: Id<Rider>, block: Size) -> Decision {
-  claim result is :go(_)
+inline fn Traffic.find_scan(edit self, id: Id<Rider>, block: Size) -> Route {
   claim every other: Id<Rider> { @is_unchanged(other, old self) }
   claim every other: Id<Rider> { other == id or @lane_of(other) == (old self).lane_of(other) }
 
@@ -57,7 +56,7 @@ fn Traffic.find_scan(edit self, id: Id<Rider>, block: Size) -> Decision {
     if @group(lane).size == 0 { return @board(id, lane, block) }
   }
 
-  :go(:alone)
+  :alone
 }
 
 pub fn Traffic.buffer_for(edit self, route: Route, block: Size) -> edit Buffer {

@@ -9,7 +9,7 @@ pub type Thrift = ordinary | thrifty | ran_out
 pub fn Traffic.is_thrifty(self, id: Id<Rider>) -> Bool { @riders.at(id).thrift is :thrifty }
 
 // Decides for a thrifty job that would leave a rider behind, or returns none if the job runs out.
-fn Traffic.be_thrifty(edit self, id: Id<Rider>, jam: Jam, now: MonotonicTime) -> Decision? {
+inline fn Traffic.be_thrifty(edit self, id: Id<Rider>, jam: Jam, now: MonotonicTime) -> Decision? {
   Jam { lane, block, in_way, .. } = jam
   sharer = @another_needing(id, lane, block) else {
     // It stays on its scan while it reads alone, since it may yet come to blocks that others need.

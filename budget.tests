@@ -1,4 +1,4 @@
-import ./helpers { at }
+import ./tests/helpers/common { at }
 
 test "only the spells count" {
   var budget = Budget.new(10s)

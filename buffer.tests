@@ -1,4 +1,4 @@
-import ./helpers { ReadError, WatchedFile, file_bytes }
+import ./tests/helpers/common { ReadError, WatchedFile, file_bytes }
 
 test "a block is read once, however often it's fetched" {
   var file = WatchedFile { byte_count: 25 }, buffer = Buffer.new()

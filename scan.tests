@@ -1,4 +1,4 @@
-import ./helpers { WatchedFile }
+import ./tests/helpers/common { WatchedFile }
 
 // Fetches these blocks from a file whose blocks are one byte long, and returns the ones it read.
 fn reads_for(block_count: Size, ring_size: RingSize, blocks: [Size]) -> List<Int> {

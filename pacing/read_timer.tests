@@ -1,4 +1,4 @@
-import ../helpers { at }
+import ../tests/helpers/common { at }
 
 test "the disk's pace is that of its first read, and then the average of each lap alone" {
   var timer = ReadTimer.new(1s)

@@ -1,5 +1,5 @@
 import ../carousel { Request, Scanner, SimulatedFile }
-import ../helpers { at }
+import ../tests/helpers/common { at }
 import ./stopwatch { Stopwatch }
 
 // Two jobs take turns on one core for three seconds. Returns when the second was first a laggard.

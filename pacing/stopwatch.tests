@@ -1,4 +1,4 @@
-import ../helpers { at }
+import ../tests/helpers/common { at }
 
 test "a job is a bottleneck if it works for half of the time, or always keeps a rival from its core" {
   (time, stalls, is_bottleneck) = each((49ms, 99, false), (50ms, 0, true), (1ms, 100, true))

@@ -1,4 +1,4 @@
-import ../helpers { WatchedFile }
+import ../tests/helpers/common { WatchedFile }
 
 fn buffer_with(block: Size) -> Buffer {
   var file = WatchedFile { byte_count: 100 }, buffer = Buffer.new()

@@ -3,7 +3,7 @@
 import random
 import sim
 import ../carousel { Job, Scanner, Settings }
-import ../helpers { Kinds, ReadError, WatchedFile }
+import ../tests/helpers/common { Kinds, ReadError, WatchedFile }
 import ../riding { SharedScanner }
 
 type State = ready | asleep(Cues, MonotonicTime) | failed

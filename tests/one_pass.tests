@@ -3,7 +3,7 @@
 
 import carousel { Job, Request, Scanner, Settings, SimulatedFile }
 import random
-import ../helpers { at }
+import ./helpers/common { at }
 
 type Tested = Scanner<SimulatedFile>
 

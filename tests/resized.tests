@@ -3,7 +3,7 @@
 import carousel { Block, Request, Scanner, Settings, SimulatedFile }
 import tasks
 import ../file { Source }
-import ../helpers { ReadError, at, file_bytes }
+import ./helpers/common { ReadError, at, file_bytes }
 import ../riding { SharedScanner, ride, share }
 
 // A file that takes a new size after some reads, and fails any read past its present end.

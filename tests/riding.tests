@@ -1,43 +1,19 @@
-import carousel { BadRange, Block, Report, Request, Scanner, Settings, SimulatedFile, Summary }
+import carousel { BadRange, Block, Request, Scanner, Settings, SimulatedFile, Summary }
 import cores
 import sim
 import tasks
-import ../helpers { ReadError, WatchedFile, file_bytes }
-import ../riding { Canceled, SharedScanner, ride, share }
-
-shared port Scans = SharedScanner<WatchedFile>
-locked port CoreScans = SharedScanner<SimulatedFile>
-
-const settings = Settings { block_size: 4, ring_size: 8, patience: 100ms }
-const patient = Request { allowance: 1h }
+import ../riding { Canceled, ride, share }
+import ./helpers/common { ReadError, WatchedFile, file_bytes, patient }
+import ./helpers/rides { CoreScans, Scans, ride_range, ride_settings, scans_of }
 
 data Broken {}
-
-fn scans_of(block_count: Size) -> SharedScanner<WatchedFile> {
-  share(Scanner.new(WatchedFile { byte_count: 4 * block_count }, settings))
-}
-
-// Runs a job that takes `pace` for each block, and checks that it got exactly its range.
-fn run(request: Request, block_count: Size, pace: Duration) -> Report {
-  var seen = List<Int>()
-  report = ride(Scans, request, block => {
-    expect block.bytes() == file_bytes(4 * block.number, 4)
-    seen.push(block.number)
-    _ = tasks.sleep(pace)
-  })
-
-  first = request.first_block
-  expect seen.sorted()
-    == List.filled_by((request.end_block else block_count) - first, i => first + i)
-  report
-}
 
 test "jobs that start at different times share all that's left of the pass" {
   sim.set_max_delay(0ms)
   with Scans = scans_of(200) {
     tasks.each_index(10, i => {
       _ = tasks.sleep(i * 10ms)
-      _ = run(patient, 200, 1ms)
+      _ = ride_range(patient, 200, 1ms)
     })
 
     // The last job joins just as block 90 is due, so it has missed 89 blocks or 90.
@@ -60,7 +36,8 @@ test "two speeds cost two passes, and the fast jobs lose only the scanner's pati
   sim.set_max_delay(0ms)
   fast_count = each(1, 5, 9)
   with Scans = scans_of(200) {
-    reports = tasks.map_index(10, i => run(patient, 200, if i < fast_count { 1ms } else { 10ms }))
+    reports =
+      tasks.map_index(10, i => ride_range(patient, 200, if i < fast_count { 1ms } else { 10ms }))
     expect reports.all(report => report.held_back <= 100ms)
     expect Scans.summary().laggards_moved == 10 - fast_count and Scans.summary().disk_reads <= 400
   }
@@ -73,7 +50,7 @@ test "each job's time is its own work and at most its allowance" {
     tasks.each_index(6, i => {
       start = Clock.monotonic()
       pace = (1 + i * i) * 1ms
-      report = run(Request { allowance, first_block: 10 * (i % 3) }, 100, pace)
+      report = ride_range(Request { allowance, first_block: 10 * (i % 3) }, 100, pace)
       expect Clock.monotonic() - start == report.blocks * pace + report.held_back
       expect report.held_back <= allowance
     })
@@ -84,7 +61,7 @@ test "every job gets its range, in whatever order the tasks run" {
   simulate(only: [], () => {
     with Scans = scans_of(30) {
       tasks.each_index(4, i => {
-        _ = run(Request { allowance: i * 20ms, first_block: 5 * i }, 30, Sim.below(9) * 1ms)
+        _ = ride_range(Request { allowance: i * 20ms, first_block: 5 * i }, 30, Sim.below(9) * 1ms)
       })
     }
   })
@@ -92,7 +69,7 @@ test "every job gets its range, in whatever order the tasks run" {
 
 test "jobs on several cores get their ranges" {
   simulate(only: [], () => {
-    with CoreScans = share(Scanner.new(SimulatedFile.new(80), settings)) {
+    with CoreScans = share(Scanner.new(SimulatedFile.new(80), ride_settings)) {
       trips = cores.map([0, 1, 2], _ => {
         var seen = List<Int>()
         _ = ride(CoreScans, patient, block => seen.push(block.number))
@@ -105,7 +82,7 @@ test "jobs on several cores get their ranges" {
 }
 
 test "blocks that jobs keep have the file's bytes, though their cores trade buffers with the ring" {
-  chosen = Settings { ..settings, warms_buffers: each(false, true) }
+  chosen = Settings { ..ride_settings, warms_buffers: each(false, true) }
   simulate(only: [], () => {
     with CoreScans = share(Scanner.new(SimulatedFile.new(4 * 80), chosen)) {
       _ = cores.map([1h, 1h, 0s, 0s], allowance => {
@@ -133,15 +110,15 @@ test "a job that fails leaves, and holds nobody up" {
           fail Broken {}
         }) fails Broken {}
       },
-      () => { expect run(patient, 50, 0ms).held_back == 20ms },
+      () => { expect ride_range(patient, 50, 0ms).held_back == 20ms },
     )
   }
 }
 
 test "a failed read fails the job that made it" {
-  with Scans = share(Scanner.new(WatchedFile { byte_count: 40, fails_every: 3 }, settings)) {
+  with Scans = share(Scanner.new(WatchedFile { byte_count: 40, fails_every: 3 }, ride_settings)) {
     expect ride(Scans, patient, _ => {}) fails ReadError { offset: 8 }
-    expect run(Request { allowance: 1h, end_block: 2 }, 10, 0ms).held_back == 0s
+    expect ride_range(Request { allowance: 1h, end_block: 2 }, 10, 0ms).held_back == 0s
   }
 }
 
@@ -152,7 +129,7 @@ test "a job that's canceled fails, and holds nobody up" {
       expect ride(Scans, patient, _ => { _ = tasks.sleep(1ms) }) fails Canceled {}
     })
 
-    expect run(patient, 50, 0ms).held_back == 0s
+    expect ride_range(patient, 50, 0ms).held_back == 0s
   }
 }
 
@@ -168,7 +145,7 @@ fn run_and_panic() {
 test "a job whose task panics holds nobody up after that" {
   sim.set_max_delay(0ms)
   with Scans = scans_of(50) {
-    (_, survivor) = tasks.all(() => run_and_panic(), () => run(patient, 50, 0ms))
+    (_, survivor) = tasks.all(() => run_and_panic(), () => ride_range(patient, 50, 0ms))
     expect survivor.held_back == 20ms and Scans.summary().laggards_moved == 0
   }
 }
@@ -177,7 +154,7 @@ test "a job whose task panics is removed, even if nobody is waiting for it" {
   sim.set_max_delay(0ms)
   request = Request { allowance: each(0s, 1h) }
   with Scans = scans_of(50) {
-    (_, survivor) = tasks.all(() => run_and_panic(), () => run(request, 50, 10ms))
+    (_, survivor) = tasks.all(() => run_and_panic(), () => ride_range(request, 50, 10ms))
     expect survivor.held_back == 0s and Scans.summary().laggards_moved == 0
   }
 }
@@ -186,13 +163,14 @@ test "a job that's stuck behind another waits only for its allowance's whole mil
   sim.set_max_delay(0ms)
   (allowance, waited) = each((1us, 0ms), (999us, 0ms), (1ms, 1ms), (1999us, 1ms), (30ms, 30ms))
   with Scans = scans_of(50) {
-    (_, leader) = tasks.all(() => run(patient, 50, 1s), () => run(Request { allowance }, 50, 0ms))
+    (_, leader) =
+      tasks.all(() => ride_range(patient, 50, 1s), () => ride_range(Request { allowance }, 50, 0ms))
     expect leader.held_back == waited
   }
 }
 
 test "jobs on several cores get the file's bytes when all are isolated" {
-  chosen = Settings { ..settings, warms_buffers: each(false, true) }
+  chosen = Settings { ..ride_settings, warms_buffers: each(false, true) }
   simulate(only: [], () => {
     with CoreScans = share(Scanner.new(SimulatedFile.new(4 * 40), chosen)) {
       reports = cores.map([1h, 1h, 0s], allowance => tasks.isolated(() => {
@@ -208,17 +186,17 @@ test "jobs on several cores get the file's bytes when all are isolated" {
 
 test "a job that was left on the scanner before it was shared holds nobody up" {
   sim.set_max_delay(0ms)
-  var scanner = Scanner.new(WatchedFile { byte_count: 4 * 50 }, settings)
+  var scanner = Scanner.new(WatchedFile { byte_count: 4 * 50 }, ride_settings)
   _ = scanner.join(patient)
   with Scans = share(scanner) {
-    expect run(patient, 50, 0ms).held_back == 0s and Scans.summary().laggards_moved == 0
+    expect ride_range(patient, 50, 0ms).held_back == 0s and Scans.summary().laggards_moved == 0
   }
 }
 
 test "thrifty jobs of mixed speeds share one pass, as tasks or on several cores" {
   sim.set_max_delay(0ms)
   (on_cores, gap) = (each(false, true), each(0ms, 16ms))
-  chosen = Settings { ..settings, ring_size: 16 }
+  chosen = Settings { ..ride_settings, ring_size: 16 }
   with CoreScans = share(Scanner.new(SimulatedFile.new(4 * 10_000), chosen)) {
     turns = [0, 1, 2, 3]
     trips = if on_cores {
@@ -249,7 +227,7 @@ test "a thrifty job that's stuck behind another waits for its allowance, and the
   (allowance, waited) = each((0s, 0ms), (999us, 0ms), (1999us, 1ms), (5s, 5s))
   with Scans = scans_of(50) {
     request = Request { allowance, is_thrifty: true }
-    (_, leader) = tasks.all(() => run(patient, 50, 1m), () => run(request, 50, 0ms))
+    (_, leader) = tasks.all(() => ride_range(patient, 50, 1m), () => ride_range(request, 50, 0ms))
     expect leader.held_back == waited and Scans.summary().ran_out == 1
   }
 }
@@ -257,7 +235,7 @@ test "a thrifty job that's stuck behind another waits for its allowance, and the
 test "sequential jobs get their bytes in order, in whatever order the tasks or cores run" {
   on_cores = each(false, true)
   simulate(only: [], () => {
-    with CoreScans = share(Scanner.new(SimulatedFile.new(4 * 30), settings)) {
+    with CoreScans = share(Scanner.new(SimulatedFile.new(4 * 30), ride_settings)) {
       requests = [
         patient,
         Request { ..patient, is_sequential: true },
@@ -293,20 +271,22 @@ test "a job that sleeps gives up on a scan just when that has stood still for th
       }),
       () => {
         _ = tasks.sleep(10ms)
-        tasks.within(1h, () => run(Request { ..patient, first_block: 490 }, 500, 0ms))
+        tasks.within(1h, () => ride_range(Request { ..patient, first_block: 490 }, 500, 0ms))
       },
     )
 
     expect waiter is :whole(report)
-      and 10ms + report.held_back == last_block * 1ms + settings.patience
+      and 10ms + report.held_back == last_block * 1ms + ride_settings.patience
   }
 }
 
 test "a job that's woken doesn't seem to its caller to have been interrupted" {
   sim.set_max_delay(0ms)
   with Scans = scans_of(20) {
-    (_, leader) =
-      tasks.all(() => run(patient, 20, 1ms), () => tasks.within(1h, () => run(patient, 20, 0ms)))
+    (_, leader) = tasks.all(
+      () => ride_range(patient, 20, 1ms),
+      () => tasks.within(1h, () => ride_range(patient, 20, 0ms)),
+    )
     expect leader is :whole(report) and report.held_back > 0s
   }
 }
@@ -319,8 +299,8 @@ test "a job that sleeps until it's a leader starts the laggard's patience at onc
     (Request { ..patient, first_block: 8 }, 0ms),
   ]
   with Scans = scans_of(50) {
-    reports = tasks.map(plans, ((request, pace)) => run(request, 50, pace))
-    expect reports[2].held_back == 7ms + settings.patience
+    reports = tasks.map(plans, ((request, pace)) => ride_range(request, 50, pace))
+    expect reports[2].held_back == 7ms + ride_settings.patience
   }
 }
 

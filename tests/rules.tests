@@ -3,7 +3,7 @@
 
 import carousel { Block, Job, Request, Scanner, Settings }
 import random
-import ../helpers { Kinds, ReadError, WatchedFile, at, file_bytes }
+import ./helpers/common { Kinds, ReadError, WatchedFile, at, file_bytes }
 
 const block_size = 3
 

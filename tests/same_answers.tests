@@ -5,8 +5,8 @@ import idmap { Id }
 import random
 import ../buffer { Buffer }
 import ../carousel { Job, Report, Request, Scanner, Settings, Step }
-import ../helpers { Kinds, ReadError, WatchedFile, at }
-import ./plain_traffic { Rider, Traffic }
+import ./helpers/common { Kinds, ReadError, WatchedFile, at }
+import ./helpers/plain_traffic { Rider, Traffic }
 
 const block_size = 2
 

@@ -1,10 +1,9 @@
 // What sequential jobs cost, and how long they wait. `run` checks the order of each one's blocks.
 
 import carousel { Request }
-import ./paced { Outcome, Plan, run, thrifty }
+import ./helpers/common { patient, sequential, thrifty }
+import ./helpers/paced { Outcome, Plan, run }
 
-const patient = Request { allowance: 1h }
-const sequential = Request { allowance: 1h, is_sequential: true }
 const thrifty_sequential = Request { ..thrifty, is_sequential: true }
 
 fn joining(joins_at: Duration, request: Request) -> Plan { Plan { pace: 1ms, request, joins_at } }

@@ -4,7 +4,7 @@ import carousel { Request, Scanner, Settings, Summary }
 import random
 import tasks
 import ../file { Source }
-import ../helpers { at }
+import ./helpers/common { at }
 import ../riding { SharedScanner, ride, share }
 
 // Its blocks have one byte each.

@@ -1,7 +1,8 @@
 // What thrifty jobs of different speeds cost, and how long they wait.
 
 import carousel { Request, Summary }
-import ./paced { Outcome, Plan, run, thrifty }
+import ./helpers/common { thrifty }
+import ./helpers/paced { Outcome, Plan, run }
 
 fn part(pace: Duration, first_block: Int, end_block: Int) -> Plan {
   Plan { pace, request: Request { ..thrifty, first_block, end_block } }

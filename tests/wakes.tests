@@ -6,7 +6,7 @@ import carousel { Request, Scanner, Settings }
 import cores
 import sim
 import tasks
-import ../helpers { WatchedFile }
+import ./helpers/common { WatchedFile }
 import ../riding { SharedScanner, ride, share }
 
 locked port Scans = SharedScanner<WatchedFile>

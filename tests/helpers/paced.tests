@@ -1,11 +1,10 @@
 // Runs jobs of different speeds in one loop, on a made-up clock where reads take no time.
 
 import carousel { Job, Request, Scanner, Settings, SimulatedFile, Summary }
-import ../helpers { at }
+import ./common { at, thrifty }
 
 const block_count = 10_000
 const settings = Settings { block_size: 1, ring_size: 16, patience: 100ms }
-pub const thrifty = Request { allowance: 1h, is_thrifty: true }
 
 // A job's pace is the time from getting a block to asking for the next.
 pub data Plan { pace: Duration, request: Request = thrifty, joins_at: Duration = 0s }

@@ -2,11 +2,11 @@
 // has its own buffer, and each search goes through all the riders. Change it only if a rule does.
 
 import idmap { Id, IdMap }
-import ../budget { Budget, Limit }
-import ../buffer { Buffer }
-import ../pass { Pass }
-import ../scan { RingSize, Scan }
-import ../traffic { Lane }
+import ../../budget { Budget, Limit }
+import ../../buffer { Buffer }
+import ../../pass { Pass }
+import ../../scan { RingSize, Scan }
+import ../../traffic { Lane }
 
 fn other_lane(lane: Lane) -> Lane {
   if lane is :first_scan { :second_scan } else { :first_scan }

@@ -1,6 +1,12 @@
+// What tests of every kind use.
+
+import carousel { Request, SimulatedFile }
 import random
-import ./carousel { Request }
-import ./file { SimulatedFile, Source }
+import ../../file { Source }
+
+pub const patient = Request { allowance: 1h }
+pub const thrifty = Request { allowance: 1h, is_thrifty: true }
+pub const sequential = Request { allowance: 1h, is_sequential: true }
 
 pub data ReadError { offset: Size }
 

@@ -341,7 +341,7 @@ fn ride_until_failure() -> Trip {
 }
 
 test "one failed read fails just one of the jobs that ride together" {
-  file = WatchedFile { byte_count: 10_000, fails_only: 51 }
+  file = WatchedFile { byte_count: 10_000, fails_at: [51] }
   with Scans = share(Scanner.new(file, Settings { block_size: 100 })) {
     trips = tasks.map_index(3, _ => ride_until_failure())
     whole = Trip { blocks: List.filled_by(100, number => number) }

@@ -1,8 +1,9 @@
 // What sequential jobs cost, and how long they wait. `run` checks the order of each one's blocks.
 
 import carousel { Request }
-import ./helpers/common { patient, sequential, thrifty }
+import ./helpers/common { ReadError, at, patient, sequential, thrifty }
 import ./helpers/paced { Outcome, Plan, run }
+import ./helpers/stepping { join_and_take, scanner_of, take_blocks }
 
 const thrifty_sequential = Request { ..thrifty, is_sequential: true }
 
@@ -130,4 +131,46 @@ test "a job waits out its allowance for a scan that comes too late, and then rea
     run([slow, joining(1s, Request { allowance: 60s, first_block: 9990 })])
   expect trips[1].held_back == 60s and trips[1].reads == 10
   expect summary.laggards_moved == 0 and summary.disk_reads == 10_010
+}
+
+test "a sequential job keeps its place when a read fails" {
+  var scanner = scanner_of(20, fails_at: [11, 13, 15])
+  _ = join_and_take(edit scanner, patient, 10)
+  job = scanner.join(Request { ..sequential, end_block: 12, is_thrifty: each(false, true) })
+  for number in 0..3 {
+    expect scanner.next(job, at(0s)) fails ReadError { .. }
+    expect take_blocks(edit scanner, job, 1) == [number]
+  }
+
+  expect take_blocks(edit scanner, job, 20) == [3, 4, 5, 6, 7, 8, 9, 10, 11]
+}
+
+test "a sequential laggard is waited for, moved and counted, and carries on where it was" {
+  var scanner = scanner_of(100)
+  leader = scanner.join(patient)
+  _ = take_blocks(edit scanner, leader, 3)
+  laggard = scanner.join(sequential)
+  expect take_blocks(edit scanner, leader, 9) == [3]
+  expect take_blocks(edit scanner, leader, 20, 1s).size == 20
+  expect scanner.lane_of(laggard) == :second_scan and scanner.summary.laggards_moved == 1
+  expect take_blocks(edit scanner, laggard, 3, 1s) == [0, 1, 2]
+}
+
+test "a sequential job changes where another starts only if both are thrifty" {
+  var scanner = scanner_of(100)
+  _ = join_and_take(edit scanner, Request { ..patient, end_block: 30 }, 30)
+  (request, is_thrifty) = (each(patient, thrifty), each(false, true))
+  other = scanner.join(request)
+  _ = scanner.join(Request { ..sequential, is_thrifty })
+  expect take_blocks(edit scanner, other, 1)
+    == [if request.is_thrifty and is_thrifty { 0 } else { 30 }]
+}
+
+test "a sequential job doesn't put a thrifty one that's waiting in the others' way" {
+  var scanner = scanner_of(100)
+  first = scanner.join(Request { ..thrifty, first_block: 50 })
+  pair = List.filled_by(2, _ => scanner.join(Request { ..thrifty, end_block: 10 }))
+  for job in pair { expect scanner.next(job, at(0s)) is :wait(_) }
+  _ = scanner.join(Request { ..sequential, first_block: 40, is_thrifty: true })
+  expect take_blocks(edit scanner, first, 50).size == 50
 }

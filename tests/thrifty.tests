@@ -1,8 +1,9 @@
 // What thrifty jobs of different speeds cost, and how long they wait.
 
 import carousel { Request, Summary }
-import ./helpers/common { thrifty }
+import ./helpers/common { ReadError, at, patient, thrifty }
 import ./helpers/paced { Outcome, Plan, run }
+import ./helpers/stepping { join_and_take, scanner_of, take_blocks }
 
 fn part(pace: Duration, first_block: Int, end_block: Int) -> Plan {
   Plan { pace, request: Request { ..thrifty, first_block, end_block } }
@@ -106,3 +107,127 @@ test "thrifty jobs that a short urgent one has split up don't wait to get back t
   expect trips[1].waits == 0 and summary.ran_out == 0
   expect summary.disk_reads == 19_992
 }
+
+test "a thrifty job outwaits the scanner's patience, and goes on as soon as it can" {
+  var scanner = scanner_of(100)
+  other = scanner.join(each(patient, thrifty))
+  first_block = each(4, 40)  // It leads the group, or its range is further on.
+  waiter = scanner.join(Request { ..thrifty, first_block })
+  expect scanner.next(waiter, at(0s)) is :wait(time) and time == 1h
+  expect scanner.next(waiter, at(20m)) is :wait(time) and time == 40m
+  _ = take_blocks(edit scanner, other, first_block - 4, 20m)
+  expect take_blocks(edit scanner, waiter, 9, 20m) == []
+  _ = take_blocks(edit scanner, other, 1, 20m)
+  expect take_blocks(edit scanner, waiter, 9, 20m) == [first_block]
+  expect scanner.summary.laggards_moved == 0
+}
+
+test "a thrifty job waits even if the rider in its way isn't the one that needs its block" {
+  var scanner = scanner_of(100)
+  in_the_way = scanner.join(Request { ..thrifty, end_block: 10 })
+  pair = List.filled_by(2, _ => scanner.join(Request { ..thrifty, first_block: 50 }))
+  expect take_blocks(edit scanner, pair[0], 1) == []
+  _ = take_blocks(edit scanner, in_the_way, 10)
+  for job in pair { expect take_blocks(edit scanner, job, 2) == [50, 51] }
+  expect scanner.summary.reads_saved() == 2
+}
+
+test "a thrifty job gets a block that only it needs at once, and pushes none out" {
+  var scanner = scanner_of(100)
+  laggard = scanner.join(Request { allowance: 1h, end_block: 4 })
+  leader = scanner.join(thrifty)
+  expect take_blocks(edit scanner, leader, 50).size == 50
+  expect take_blocks(edit scanner, laggard, 9) == [0, 1, 2, 3]
+  expect scanner.summary.reads_saved() == 4 and scanner.summary.laggards_moved == 0
+}
+
+test "a thrifty job that has read alone waits when it comes to blocks that another needs" {
+  var scanner = scanner_of(100)
+  _ = scanner.join(Request { ..thrifty, end_block: 10 })
+  early = scanner.join(Request { ..thrifty, first_block: 40 })
+  _ = scanner.join(Request { ..thrifty, first_block: 43 })
+  expect take_blocks(edit scanner, early, 9) == [40, 41, 42]
+}
+
+test "a thrifty job doesn't pay for a block that the other scan skipped" {
+  var scanner = scanner_of(100)
+  _ = scanner.join(thrifty)
+  waiter = scanner.join(Request { ..thrifty, first_block: 48 })
+  _ = join_and_take(edit scanner, Request { allowance: 0s, first_block: 50 }, 1)
+  expect take_blocks(edit scanner, waiter, 1) == [] and scanner.file.reads == [50]
+}
+
+test "a thrifty job's wait doesn't use up the patience that an ordinary job then gives" {
+  var scanner = scanner_of(100)
+  laggard = scanner.join(thrifty)
+  _ = join_and_take(edit scanner, thrifty, 9)
+  urgent = scanner.join(patient)
+  expect take_blocks(edit scanner, urgent, 1, 1m) == [3]
+  expect scanner.next(urgent, at(1m)) is :wait(time) and time == 1s
+  expect take_blocks(edit scanner, urgent, 1, 61s) == [4]
+    and scanner.lane_of(laggard) == :second_scan
+}
+
+test "a thrifty job that's moved is counted, and stays thrifty" {
+  var scanner = scanner_of(100)
+  laggards = List.filled_by(2, _ => scanner.join(thrifty))
+  _ = join_and_take(edit scanner, Request { allowance: 0s }, 50)
+  expect scanner.summary.laggards_moved == 2 and scanner.lane_of(laggards[0]) == :second_scan
+  expect take_blocks(edit scanner, laggards[0], 9) == [0, 1, 2, 3]
+  expect scanner.next(laggards[0], at(1m)) is :wait(time) and time == 59m
+}
+
+test "a thrifty job is counted once, when it would first have waited with no allowance left" {
+  var scanner = scanner_of(100)
+  allowance = each(0s, 5ms)
+  laggard = scanner.join(patient)
+  leader = scanner.join(Request { ..thrifty, allowance })
+  expect take_blocks(edit scanner, leader, 4).size == 4
+  if allowance > 0s {
+    expect scanner.next(leader, at(0s)) is :wait(time) and time == allowance
+  }
+
+  _ = take_blocks(edit scanner, laggard, 1, allowance)
+  expect take_blocks(edit scanner, leader, 1, allowance) == [4] and scanner.summary.ran_out == 0
+  expect take_blocks(edit scanner, leader, 1, allowance) == [5] and scanner.summary.ran_out == 1
+  expect scanner.lane_of(laggard) == :second_scan
+
+  // It leaves a second job behind.
+  _ = scanner.join(Request { allowance: 1h, first_block: 5 })
+  expect take_blocks(edit scanner, leader, 50, allowance).size == 50
+  expect scanner.summary.laggards_moved == 2 and scanner.summary.ran_out == 1
+}
+
+test "a thrifty job with no allowance doesn't run out over blocks that only it needs" {
+  var scanner = scanner_of(100)
+  _ = scanner.join(Request { ..thrifty, end_block: 10 })
+  _ = scanner.join(Request { ..thrifty, first_block: 50 })
+  job = scanner.join(Request { ..thrifty, allowance: 0s, first_block: 40 })
+  expect take_blocks(edit scanner, job, 10).size == 10 and scanner.summary.ran_out == 0
+  expect take_blocks(edit scanner, job, 1) == [50] and scanner.summary.ran_out == 1
+}
+
+test "a job that runs out is counted even if its read then fails" {
+  var scanner = scanner_of(100, fails_at: [1])
+  _ = scanner.join(patient)
+  job = scanner.join(Request { ..thrifty, allowance: 0s, first_block: 40 })
+  expect scanner.next(job, at(0s)) fails ReadError { offset: 40 }
+  expect scanner.summary.ran_out == 1
+}
+
+test "a thrifty job's allowance can be as long as forever" {
+  var scanner = scanner_of(100)
+  _ = scanner.join(patient)
+  leader = scanner.join(Request { ..thrifty, allowance: forever })
+  expect take_blocks(edit scanner, leader, 9) == [0, 1, 2, 3]
+  expect take_blocks(edit scanner, leader, 9, 3650 * 24h) == [] and scanner.summary.ran_out == 0
+}
+
+expect "{Summary { jobs: 2000, blocks_delivered: 5, disk_reads: 4, ran_out: 1200 }}" == """
+  jobs              2,000
+  laggards moved    0
+  blocks delivered  5
+  disk reads        4
+  reads saved       1
+  ran out           1,200
+  """

@@ -16,7 +16,7 @@ pub data WatchedFile {
   reads: List<Int> = [],
   is_broken: Bool = false,
   fails_every: Size? = none,  // With 3, every third attempt fails.
-  fails_only: Size? = none,   // With 3, just the third attempt fails.
+  fails_at: List<Size> = [],  // With [3], just the third attempt fails.
   attempts: Size = 0,
 }
 
@@ -25,7 +25,7 @@ pub WatchedFile is Source {
 
   fn read(edit self, offset: Size, edit buffer: [u8]) fails ReadError {
     @attempts += 1
-    if @is_broken or @attempts == @fails_only or (@fails_every is some(n) and @attempts % n == 0) {
+    if @is_broken or @fails_at.has(@attempts) or (@fails_every is some(n) and @attempts % n == 0) {
       buffer.fill(0xee)
       fail ReadError { offset }
     }

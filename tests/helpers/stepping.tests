@@ -5,8 +5,11 @@ import ../../file { Source }
 import ./common { WatchedFile, at }
 
 // Its blocks are one byte long, so the offsets that were read are also block numbers.
-pub fn scanner_of(block_count: Size) -> Scanner<WatchedFile> {
-  Scanner.new(WatchedFile { byte_count: block_count }, Settings { block_size: 1, ring_size: 5 })
+pub fn scanner_of(block_count: Size, fails_at: [Size] = []) -> Scanner<WatchedFile> {
+  Scanner.new(
+    WatchedFile { byte_count: block_count, fails_at },
+    Settings { block_size: 1, ring_size: 5 },
+  )
 }
 
 // Asks for up to `count` blocks, and returns the numbers of those that came without a wait.

@@ -1,9 +1,15 @@
-// Counts what jobs allocate through `ride`, whether or not it's freed. The blocks are large, so
-// that what the test runner itself allocates is small beside them.
+// How many buffers jobs use, counting what they allocate whether or not it's freed. The blocks are
+// large, so that what the test runner itself allocates is small beside them.
 
 import cores
 import sim
-import ./carousel { Settings }
+import tasks
+import ../buffer { Buffer }
+import ../carousel { Report, Request, Scanner, Settings, SimulatedFile }
+import ../file { Source }
+import ../riding { SharedScanner, ride, share }
+import ./helpers/common { at, file_bytes, patient }
+import ./helpers/stepping { scanner_of, take_blocks }
 
 const block_size = 1 << 20
 const ring_size = 4
@@ -85,4 +91,27 @@ test "a job needs room for a block only if buffers are to be warmed, and several
       expect tasks.isolated(limits, () => run(request, 0s)).blocks == 20
     }
   }
+}
+
+test "jobs that read alone don't each take a buffer" {
+  size = 16 << 10
+  var scanner = Scanner.new(SimulatedFile.new(10_000 * size), Settings { block_size: size })
+  jobs = List.filled_by(20, i => scanner.join(Request { allowance: 0s, first_block: 100 * i }))
+  allocated = sim.bytes_allocated(() => {
+    for job in jobs { _ = take_blocks(edit scanner, job, 1) }
+  })
+
+  expect allocated < 4 * size
+  expect jobs.count(job => scanner.lane_of(job) is none) == 18
+}
+
+test "what's in a buffer that a job brings is never handed out" {
+  var other_file = SimulatedFile.new(100), used = Buffer.new()
+  _ = used.fetch(edit other_file, 0, 7, 100)
+
+  var scanner = scanner_of(100), brought: Buffer? = used
+  job = scanner.join(patient)
+  expect scanner.next_using(job, () => at(0s), () => {}, edit brought) is :block(block)
+    and block.bytes() == file_bytes(0, 1)
+  expect scanner.file.reads == [0] and scanner.summary.disk_reads == 1
 }

@@ -1,7 +1,11 @@
 // When a leader waits for the jobs behind it, and whom it moves when it won't.
 
-import carousel { Request }
-import ./helpers/common { at, patient }
+import carousel { Request, Scanner, Settings }
+import sim
+import tasks
+import ../riding { ride, share }
+import ./helpers/common { WatchedFile, at, patient }
+import ./helpers/rides { Scans, ride_range, ride_settings, scans_of }
 import ./helpers/stepping { join_and_take, scanner_of, take_blocks }
 
 test "a persistent laggard is moved to the second scan, and carries on where it was" {
@@ -64,4 +68,45 @@ test "a laggard's patience runs until it next asks, even if the leader has gone"
   expect scanner.leave(leader, at(10ms)).held_back == 10ms
   expect join_and_take(edit scanner, patient, 9, 1s).size == 9
   expect scanner.lane_of(laggard) == :second_scan
+}
+
+test "two speeds cost two passes, and the fast jobs lose only the scanner's patience" {
+  sim.set_max_delay(0ms)
+  fast_count = each(1, 5, 9)
+  with Scans = scans_of(200) {
+    reports =
+      tasks.map_index(10, i => ride_range(patient, 200, if i < fast_count { 1ms } else { 10ms }))
+    expect reports.all(report => report.held_back <= 100ms)
+    expect Scans.summary().laggards_moved == 10 - fast_count and Scans.summary().disk_reads <= 400
+  }
+}
+
+test "a job that sleeps until it's a leader starts the laggard's patience at once" {
+  sim.set_max_delay(0ms)
+  plans = [
+    (patient, 1m),
+    (Request { ..patient, end_block: 8 }, 1ms),
+    (Request { ..patient, first_block: 8 }, 0ms),
+  ]
+  with Scans = scans_of(50) {
+    reports = tasks.map(plans, ((request, pace)) => ride_range(request, 50, pace))
+    expect reports[2].held_back == 7ms + ride_settings.patience
+  }
+}
+
+test "a job that calls `ride` in its own visit is a laggard to the inner job" {
+  sim.set_max_delay(0ms)
+  with Scans =
+      share(Scanner.new(WatchedFile { byte_count: 10_000 }, Settings { block_size: 100 })) {
+    var outer = List<Int>(), inner = List<Int>()
+    _ = ride(Scans, patient, block => {
+      outer.push(block.number)
+      if block.number == 0 {
+        expect ride(Scans, patient, other => inner.push(other.number)).held_back == 1s
+      }
+    })
+
+    expect outer == List.filled_by(100, number => number) and inner == outer
+    expect Scans.summary().laggards_moved == 1 and Scans.summary().disk_reads == 199
+  }
 }

@@ -1,8 +1,12 @@
 // What sequential jobs cost, and how long they wait. `run` checks the order of each one's blocks.
 
-import carousel { Request }
-import ./helpers/common { ReadError, at, patient, sequential, thrifty }
+import carousel { Request, Scanner, SimulatedFile }
+import cores
+import tasks
+import ../riding { ride, share }
+import ./helpers/common { ReadError, at, file_bytes, patient, sequential, thrifty }
 import ./helpers/paced { Outcome, Plan, run }
+import ./helpers/rides { CoreScans, ride_settings }
 import ./helpers/stepping { join_and_take, scanner_of, take_blocks }
 
 const thrifty_sequential = Request { ..thrifty, is_sequential: true }
@@ -125,14 +129,6 @@ test "half of an odd number of blocks is rounded up for a sequential job" {
   expect less.trips[1].waits == 0 and less.summary.disk_reads == 9001
 }
 
-test "a job waits out its allowance for a scan that comes too late, and then reads for itself" {
-  slow = Plan { pace: 50ms, request: patient }
-  Outcome { trips, summary } =
-    run([slow, joining(1s, Request { allowance: 60s, first_block: 9990 })])
-  expect trips[1].held_back == 60s and trips[1].reads == 10
-  expect summary.laggards_moved == 0 and summary.disk_reads == 10_010
-}
-
 test "a sequential job keeps its place when a read fails" {
   var scanner = scanner_of(20, fails_at: [11, 13, 15])
   _ = join_and_take(edit scanner, patient, 10)
@@ -173,4 +169,33 @@ test "a sequential job doesn't put a thrifty one that's waiting in the others' w
   for job in pair { expect scanner.next(job, at(0s)) is :wait(_) }
   _ = scanner.join(Request { ..sequential, first_block: 40, is_thrifty: true })
   expect take_blocks(edit scanner, first, 50).size == 50
+}
+
+test "sequential jobs get their bytes in order, in whatever order the tasks or cores run" {
+  on_cores = each(false, true)
+  simulate(only: [], () => {
+    with CoreScans = share(Scanner.new(SimulatedFile.new(4 * 30), ride_settings)) {
+      requests = [
+        patient,
+        Request { ..patient, is_sequential: true },
+        Request { ..patient, first_block: 5, is_thrifty: true, is_sequential: true },
+        Request { allowance: 0s, first_block: 10, is_sequential: true },
+      ]
+
+      _ = if on_cores { cores.map(requests, check_order) } else { tasks.map(requests, check_order) }
+    }
+  })
+}
+
+// A sequential job joins once the others are under way.
+fn check_order(request: Request) {
+  if request.is_sequential { _ = tasks.sleep(12ms) }
+  var bytes = List<u8>()
+  _ = ride(CoreScans, request, block => {
+    bytes.extend(block.bytes())
+    _ = tasks.sleep(1ms)
+  })
+
+  offset = 4 * request.first_block
+  if request.is_sequential { expect bytes == file_bytes(offset, 4 * 30 - offset) }
 }

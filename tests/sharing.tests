@@ -1,7 +1,11 @@
 // Where a job joins, what sharing saves, and that blocks which nobody needs aren't read.
 
 import carousel { Report, Request }
+import sim
+import tasks
+import ../riding { ride }
 import ./helpers/common { at, patient }
+import ./helpers/rides { Scans, ride_range, scans_of }
 import ./helpers/stepping { join_and_take, scanner_of, take_blocks }
 
 test "ten jobs cost one pass" {
@@ -62,4 +66,28 @@ test "a job that catches up with the other scan merges with it" {
   _ = take_blocks(edit scanner, leader, 20)
   _ = take_blocks(edit scanner, laggard, 20)
   expect scanner.lane_of(laggard) == :first_scan and scanner.summary.reads_saved() == 4
+}
+
+test "jobs that start at different times share all that's left of the pass" {
+  sim.set_max_delay(0ms)
+  with Scans = scans_of(200) {
+    tasks.each_index(10, i => {
+      _ = tasks.sleep(i * 10ms)
+      _ = ride_range(patient, 200, 1ms)
+    })
+
+    // The last job joins just as block 90 is due, so it has missed 89 blocks or 90.
+    expect Scans.summary().blocks_delivered == 2000 and 289 <= Scans.summary().disk_reads <= 290
+  }
+}
+
+test "jobs that start together share every read, even if they never wait for anything else" {
+  sim.set_max_delay(0ms)
+  with Scans = scans_of(50) {
+    tasks.each_index(10, _ => {
+      _ = ride(Scans, patient, _ => {})
+    })
+
+    expect Scans.summary().blocks_delivered == 500 and Scans.summary().disk_reads == 50
+  }
 }

@@ -1,8 +1,13 @@
 // What thrifty jobs of different speeds cost, and how long they wait.
 
-import carousel { Request, Summary }
+import carousel { Request, Scanner, Settings, SimulatedFile, Summary }
+import cores
+import sim
+import tasks
+import ../riding { ride, share }
 import ./helpers/common { ReadError, at, patient, thrifty }
 import ./helpers/paced { Outcome, Plan, run }
+import ./helpers/rides { CoreScans, Scans, ride_range, ride_settings, scans_of }
 import ./helpers/stepping { join_and_take, scanner_of, take_blocks }
 
 fn part(pace: Duration, first_block: Int, end_block: Int) -> Plan {
@@ -231,3 +236,42 @@ expect "{Summary { jobs: 2000, blocks_delivered: 5, disk_reads: 4, ran_out: 1200
   reads saved       1
   ran out           1,200
   """
+
+test "thrifty jobs of mixed speeds share one pass, as tasks or on several cores" {
+  sim.set_max_delay(0ms)
+  (on_cores, gap) = (each(false, true), each(0ms, 16ms))
+  chosen = Settings { ..ride_settings, ring_size: 16 }
+  with CoreScans = share(Scanner.new(SimulatedFile.new(4 * 10_000), chosen)) {
+    turns = [0, 1, 2, 3]
+    trips = if on_cores {
+      cores.map(turns, turn => run_thrifty(turn * gap, (1 + turn) * 1ms))
+    } else {
+      tasks.map(turns, turn => run_thrifty(turn * gap, (1 + turn) * 1ms))
+    }
+
+    expect trips.all(seen => seen.sorted() == List.filled_by(1000, number => number))
+    expect CoreScans.summary().laggards_moved == 0 and CoreScans.summary().disk_reads <= 1100
+  }
+}
+
+// Returns the blocks that the job got.
+fn run_thrifty(delay: Duration, pace: Duration) -> List<Int> {
+  _ = tasks.sleep(delay)
+  var seen = List<Int>()
+  _ = ride(CoreScans, Request { allowance: 1h, end_block: 1000, is_thrifty: true }, block => {
+    seen.push(block.number)
+    _ = tasks.sleep(pace)
+  })
+
+  seen
+}
+
+test "a thrifty job that's stuck behind another waits for its allowance, and then runs out" {
+  sim.set_max_delay(0ms)
+  (allowance, waited) = each((0s, 0ms), (999us, 0ms), (1999us, 1ms), (5s, 5s))
+  with Scans = scans_of(50) {
+    request = Request { allowance, is_thrifty: true }
+    (_, leader) = tasks.all(() => ride_range(patient, 50, 1m), () => ride_range(request, 50, 0ms))
+    expect leader.held_back == waited and Scans.summary().ran_out == 1
+  }
+}

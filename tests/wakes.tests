@@ -6,8 +6,9 @@ import carousel { Request, Scanner, Settings }
 import cores
 import sim
 import tasks
-import ./helpers/common { WatchedFile }
 import ../riding { SharedScanner, ride, share }
+import ./helpers/common { WatchedFile, patient }
+import ./helpers/rides { ride_range }
 
 locked port Scans = SharedScanner<WatchedFile>
 
@@ -155,4 +156,15 @@ fn stick_at_first_block() {
     _ = tasks.sleep(1s)
     fail GaveUp {}
   }) fails GaveUp {}
+}
+
+test "a job that's woken doesn't seem to its caller to have been interrupted" {
+  sim.set_max_delay(0ms)
+  with rides.Scans = rides.scans_of(20) {
+    (_, leader) = tasks.all(
+      () => ride_range(patient, 20, 1ms),
+      () => tasks.within(1h, () => ride_range(patient, 20, 0ms)),
+    )
+    expect leader is :whole(report) and report.held_back > 0s
+  }
 }

@@ -28,7 +28,7 @@ test "a much slower job is found after the scanner's patience" {
     and 900ms <= time <= 1100ms
 }
 
-test "so is one that turns slow later" {
+test "a job that turns slow later is found a patience after that" {
   expect first_lag((turn, block) => if turn == 1 and block > 10_000 { 1ms } else { 3us })
       is some(time)
     and 1900ms <= time <= 2200ms
@@ -38,11 +38,11 @@ test "a hiccup doesn't make a job slow" {
   expect first_lag((turn, block) => if turn == 1 and block == 1000 { 500ms } else { 3us }) is none
 }
 
-test "nor does uneven work that the other job does too" {
+test "uneven work doesn't make a job slow if the other job does it too" {
   gap = each(10, 1000, 5000)
   expect first_lag((_, block) => if block % gap == 5 { 400ms } else { 3us }) is none
 }
 
-test "nor does a time that the clock can hardly measure" {
+test "a time that the clock can hardly measure doesn't make a job slow" {
   expect first_lag((turn, _) => turn * 1us) is none
 }

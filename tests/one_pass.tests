@@ -91,10 +91,10 @@ fn play(seed: u64, max_blocks: Size, has_sequential: Bool) {
     <= one_pass + settings.ring_size * (scanner.summary.laggards_moved - before.laggards_moved)
 }
 
-test "they cost one pass of a file about the size of the ring" (seed: u64) {
+test "thrifty jobs cost one pass of a file about the size of the ring" (seed: u64) {
   for round in 0..20 { play(seed +% u64(round), 20, has_sequential: round >= 10) }
 }
 
-test "they cost one pass of a file many times the size of the ring" (seed: u64) {
+test "thrifty jobs cost one pass of a file many times the size of the ring" (seed: u64) {
   for round in 0..20 { play(seed +% u64(round), 200, has_sequential: round >= 10) }
 }

@@ -123,15 +123,15 @@ fn play(seed: u64, max_blocks: Size, max_jobs: Size, steps: Size, kinds: Kinds) 
   }
 }
 
-test "they agree on a file about the size of the ring" (seed: u64) {
+test "the scanner agrees with the model on a file about the size of the ring" (seed: u64) {
   for kinds in Kinds.all { play(seed, 20, 8, 300, kinds) }
 }
 
-test "they agree on a larger file, with many jobs" (seed: u64) {
+test "the scanner agrees with the model on a larger file, with many jobs" (seed: u64) {
   for kinds in Kinds.all { play(seed, 150, 80, 1500, kinds) }
 }
 
-test "they agree on a night's small reports, with 200 under way at a time" {
+test "the scanner agrees with the model on a night's small reports, with 200 under way at a time" {
   kinds = each(Kinds.all)
   var rng = random.new(1), started = 0, round = 0
   var twins = Twins.new(WatchedFile { byte_count: block_size << 20 }, Settings { block_size })

@@ -90,7 +90,7 @@ test "two jobs that are far quicker than the disk share one pass" {
   )
 }
 
-test "so do ten" {
+test "ten jobs that are far quicker than the disk share one pass" {
   paces = List.filled(8, 3us) + List.filled(2, 45us)
   expect is_one_pass(SlowDisk { block_count: 12_000, read_time: 330us }, paces)
 }
@@ -99,7 +99,7 @@ test "a job that takes four times as long with the read stays" {
   expect is_one_pass(SlowDisk { block_count: 1000, read_time: 1ms }, each([0ms, 3ms], [3ms, 0ms]))
 }
 
-test "one that takes more than five times as long with the read is moved" {
+test "a job that takes more than five times as long with the read is moved" {
   (block_count, read_time, quick, slow, limit) =
     each((1000, 1ms, 0ms, 6ms, 4.5s), (3000, 130us, 3us, 2ms, 3s), (200_000, 0us, 3us, 30us, 3.5s))
 
@@ -139,7 +139,7 @@ test "jobs that are each quicker than a read are never split up" (
   expect is_one_pass(disk, paces, Settings { ring_size })
 }
 
-test "nor are they if the disk was quick for less than the patience" (seed: u64) {
+test "jobs aren't split up by a disk that was quick for less than the patience" (seed: u64) {
   var rng = random.new(seed)
   read_time = draw_time(edit rng)
   (pace, patience) = (read_time - 1us, each(200ms, 1s))

@@ -2,7 +2,7 @@
 
 import carousel { Request, Scanner, SimulatedFile, Summary }
 import tasks
-import ../riding { SharedScanner }
+import ../../riding { SharedScanner }
 
 shared port Scans = SharedScanner<SimulatedFile>
 

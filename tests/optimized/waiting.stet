@@ -4,7 +4,7 @@
 import carousel { Request, Scanner, SimulatedFile }
 import cores
 import tasks
-import ../riding { SharedScanner }
+import ../../riding { SharedScanner }
 
 locked port Scans = SharedScanner<SimulatedFile>
 

@@ -4,7 +4,7 @@
 import carousel { Request, Scanner, Settings, SimulatedFile }
 import runtime
 import tasks
-import ../riding { SharedScanner }
+import ../../riding { SharedScanner }
 
 shared port Scans = SharedScanner<SimulatedFile>
 

@@ -3,7 +3,8 @@
 import random
 import sim
 import ../carousel { Job, Scanner, Settings }
-import ../tests/helpers/common { Kinds, ReadError, WatchedFile }
+import ../tests/helpers/common { ReadError, WatchedFile }
+import ../tests/helpers/drawing { Driver, Kinds, Odds, Ranges }
 import ../riding { SharedScanner }
 
 type State = ready | asleep(Cues, MonotonicTime) | failed
@@ -29,6 +30,18 @@ fn Task.ask(self, edit scans: SharedScanner<WatchedFile>) -> State? {
   }
 }
 
+// Does what `ride` would do next for one of the tasks.
+fn take_turn(edit scans: SharedScanner<WatchedFile>, edit running: List<Task>, index: Size) {
+  task = running[index]
+  if task.state is :failed { return scans.leave(running.remove(index).job) }
+  if task.is_asleep(scans.waiters) { return }
+  if task.ask(edit scans) is some(state) {
+    running[index].state = state
+  } else {
+    _ = running.remove(index)
+  }
+}
+
 fn check_sleepers(scans: SharedScanner<WatchedFile>, running: [Task]) {
   // What a failed call changed is seen when its job leaves, which `ride` does next.
   if running.any(task => task.state is :failed) { return }
@@ -50,29 +63,21 @@ fn play(seed: u64, max_blocks: Size, kinds: Kinds) {
   settings = Settings { block_size: 1, ring_size: 2 + rng.below(7), patience: limits[rng.below(5)] }
   file = WatchedFile { byte_count: block_count, fails_every: 10 + rng.below(200) }
   var scans = riding.share(Scanner.new(file, settings))
-  max_jobs = 2 + rng.below(9)
+  driver = Driver {
+    block_count,
+    max_jobs: 2 + rng.below(9),
+    kinds,
+    ranges: Ranges {},
+    allowances: limits,
+    odds: Odds { joins: 10, pauses: 10, pauses_when_full: true, older_leave_more: true },
+  }
 
   for _ in 0..600 {
-    choice = rng.below(100)
-    if running.is_empty() or (choice < 10 and running.size < max_jobs) {
-      (a, b) = (rng.below(block_count + 1), rng.below(block_count + 1))
-      allowance = limits[rng.below(5)]
-      running.push(Task { job: scans.join(kinds.draw(edit rng, min(a, b), max(a, b), allowance)) })
-    } else if choice < 20 {
-      _ = tasks.sleep(rng.below(4) * 1ms)
-    } else {
-      // Older jobs are asked more often, so that some lead and some lag.
-      index = min(rng.below(running.size), rng.below(running.size))
-      task = running[index]
-      if choice == 20 or task.state is :failed {
-        scans.leave(running.remove(index).job)
-      } else if not task.is_asleep(scans.waiters) {
-        if task.ask(edit scans) is some(state) {
-          running[index].state = state
-        } else {
-          _ = running.remove(index)
-        }
-      }
+    match driver.draw(edit rng, running.size) {
+      :join(request) => running.push(Task { job: scans.join(request) })
+      :pause(time) => _ = tasks.sleep(time)
+      :leave(index) => scans.leave(running.remove(index).job)
+      :ask(index) => take_turn(edit scans, edit running, index)
     }
 
     check_sleepers(scans, running)

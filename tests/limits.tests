@@ -7,8 +7,9 @@ import sim
 import tasks
 import ../file { Source }
 import ../riding { SharedScanner, ride, share }
+import ./helpers/common { at }
+import ./helpers/drawing { Edges, small_block_count }
 
-const block_count = 12
 const block_size = 1 << 20
 const own_room = 256 << 10
 
@@ -16,7 +17,7 @@ const own_room = 256 << 10
 data StampedFile {}
 
 StampedFile is Source {
-  fn size(self) -> Size { block_count * block_size }
+  fn size(self) -> Size { small_block_count * block_size }
 
   fn read(edit self, offset: Size, edit buffer: [u8]) {
     for at in [0, buffer.size - 1] { buffer[at] = u8(1 + offset / block_size) }
@@ -25,24 +26,14 @@ StampedFile is Source {
 
 locked port Scans = SharedScanner<StampedFile>
 
-type Edge = Int where 0 <= it <= block_count
 type Pace = Int where 0 <= it <= 2  // In milliseconds for each block.
 type Kind = limited | limited_and_greedy | plain | plain_and_keeps_blocks
 
-data Plan {
-  kind: Kind,
-  edges: (Edge, Edge) = (0, block_count),
-  pace: Pace = 0,
-  is_patient: Bool = true,
-}
+data Plan { kind: Kind, edges: Edges = Edges {}, pace: Pace = 0, is_patient: Bool = true }
 
 type Plans = List<Plan> where it.size <= 3
 data Round { plans: Plans, on_cores: Bool }
 type History = List<Round> where it.size <= 2
-
-fn Plan.first(self) -> Int { min(@edges.0, @edges.1) }
-
-fn Plan.end(self) -> Int { max(@edges.0, @edges.1) }
 
 fn is_right(block: Block) -> Bool {
   [0, block_size - 1].all(at => block.bytes()[at] == block.number + 1)
@@ -54,7 +45,7 @@ fn run_job(plan: Plan) -> List<Int> {
   var seen = List<Int>(), kept = List<Block>(), own = List<u8>()
   _ = ride(
     Scans,
-    Request { allowance, first_block: plan.first(), end_block: plan.end() },
+    Request { allowance, first_block: plan.edges.first(), end_block: plan.edges.end() },
     block => {
       if plan.pace > 0 { _ = tasks.sleep(plan.pace * 1ms) }
       expect is_right(block)
@@ -69,7 +60,7 @@ fn run_job(plan: Plan) -> List<Int> {
 }
 
 fn check_job(plan: Plan, limits: tasks.Limits) {
-  range = List.filled_by(plan.end() - plan.first(), i => plan.first() + i)
+  range = List.filled_by(plan.edges.end() - plan.edges.first(), i => plan.edges.first() + i)
   if plan.kind is :plain | :plain_and_keeps_blocks {
     expect run_job(plan) == range
   } else if plan.kind is :limited_and_greedy and not range.is_empty() {

@@ -4,24 +4,16 @@
 import carousel { Job, Request, Scanner, Settings, SimulatedFile }
 import random
 import ./helpers/common { at }
+import ./helpers/drawing { Ranges }
 
 type Tested = Scanner<SimulatedFile>
 
-fn draw_range(edit rng: random.Rng, block_count: Size, allowance: Duration) -> Request {
-  (a, b) = (rng.below(block_count + 1), rng.below(block_count + 1))
-  (first_block, end_block) = match rng.below(5) {
-    0 => (0, block_count)
-    1 => (a, min(a + 3, block_count))
-    else => (min(a, b), max(a, b))
-  }
-
-  Request { allowance, first_block, end_block, is_thrifty: true }
-}
+const ranges = Ranges { whole: 20, short: 20 }
 
 // Leaves the scans anywhere, with old blocks in their rings.
 fn use_and_leave(edit scanner: Tested, edit rng: random.Rng) {
   jobs = List.filled_by(rng.below(3), _ => {
-    scanner.join(Request { ..draw_range(edit rng, scanner.block_count, 0s), is_thrifty: false })
+    scanner.join(ranges.draw(edit rng, scanner.block_count, 0s))
   })
 
   for job in jobs {
@@ -76,7 +68,7 @@ fn play(seed: u64, max_blocks: Size, has_sequential: Bool) {
   requests = List.filled_by(1 + rng.below(8), _ => {
     allowance = allowances[rng.below(4)]
     is_sequential = has_sequential and rng.below(2) == 0
-    Request { ..draw_range(edit rng, block_count, allowance), is_sequential }
+    Request { ..ranges.draw(edit rng, block_count, allowance), is_thrifty: true, is_sequential }
   })
 
   reads = thrifty_reads(edit scanner, edit rng, requests)

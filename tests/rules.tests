@@ -3,7 +3,8 @@
 
 import carousel { Block, Job, Request, Scanner, Settings }
 import random
-import ./helpers/common { Kinds, ReadError, WatchedFile, at, file_bytes }
+import ./helpers/common { ReadError, WatchedFile, at, file_bytes }
+import ./helpers/drawing { Driver, Kinds, Odds, Ranges }
 
 const block_size = 3
 
@@ -140,25 +141,21 @@ fn play(seed: u64, max_blocks: Size, steps: Size, kinds: Kinds) {
   settings = Settings { block_size, ring_size: 2 + rng.below(7), patience: limits[rng.below(5)] }
   file = WatchedFile { byte_count, fails_every: 2 + rng.below(50) }
   var world = World { scanner: Scanner.new(file, settings) }
-  block_count = (byte_count + block_size - 1) / block_size
-  max_jobs = 1 + rng.below(8)
+  driver = Driver {
+    block_count: (byte_count + block_size - 1) / block_size,
+    max_jobs: 1 + rng.below(8),
+    kinds,
+    ranges: Ranges { whole: 50 },
+    allowances: limits,
+    odds: Odds { joins: 10, pauses: 14 },
+  }
 
   for _ in 0..steps {
-    choice = rng.below(100)
-    job_count = world.accounts.size
-    if job_count == 0 or (choice < 10 and job_count < max_jobs) {
-      a = rng.below(block_count + 1)
-      b = rng.below(block_count + 1)
-      (first, end) = if rng.below(2) == 0 { (0, block_count) } else { (min(a, b), max(a, b)) }
-      allowance = limits[rng.below(5)]
-      world.join(kinds.draw(edit rng, first, end, allowance))
-    } else if choice == 10 {
-      world.leave(rng.below(job_count))
-    } else if 10 < choice < 25 {
-      world.now += rng.below(4) * 1ms
-    } else {
-      // Older jobs are asked more often, so that some lead and some lag.
-      _ = world.ask(min(rng.below(job_count), rng.below(job_count)))
+    match driver.draw(edit rng, world.accounts.size) {
+      :join(request) => world.join(request)
+      :leave(index) => world.leave(index)
+      :pause(time) => world.now += time
+      :ask(index) => _ = world.ask(index)
     }
   }
 

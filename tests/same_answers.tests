@@ -5,7 +5,8 @@ import idmap { Id }
 import random
 import ../buffer { Buffer }
 import ../carousel { Job, Report, Request, Scanner, Settings, Step }
-import ./helpers/common { Kinds, ReadError, WatchedFile, at }
+import ./helpers/common { ReadError, WatchedFile, at }
+import ./helpers/drawing { Driver, Kinds, Odds, Ranges }
 import ./helpers/plain_traffic { Rider, Traffic }
 
 const block_size = 2
@@ -101,22 +102,21 @@ fn play(seed: u64, max_blocks: Size, max_jobs: Size, steps: Size, kinds: Kinds) 
     Settings { block_size, ring_size: 2 + rng.below(15), patience: limits[rng.below(5)] },
   )
 
-  block_count = twins.tuned.block_count
-  job_limit = 1 + rng.below(max_jobs)
+  driver = Driver {
+    block_count: twins.tuned.block_count,
+    max_jobs: 1 + rng.below(max_jobs),
+    kinds,
+    ranges: Ranges { whole: 25 },
+    allowances: limits,
+    odds: Odds { joins: 20, pauses: 9 },
+  }
+
   for _ in 0..steps {
-    choice = rng.below(100)
-    job_count = twins.jobs.size
-    if job_count == 0 or (choice < 20 and job_count < job_limit) {
-      (a, b) = (rng.below(block_count + 1), rng.below(block_count + 1))
-      (first, end) = if rng.below(4) == 0 { (0, block_count) } else { (min(a, b), max(a, b)) }
-      allowance = limits[rng.below(5)]
-      twins.join(kinds.draw(edit rng, first, end, allowance))
-    } else if choice == 20 {
-      twins.leave(rng.below(job_count))
-    } else if 20 < choice < 30 {
-      twins.now += rng.below(4) * 1ms
-    } else {
-      twins.ask(min(rng.below(job_count), rng.below(job_count)), brings_buffer: choice % 3 == 0)
+    match driver.draw(edit rng, twins.jobs.size) {
+      :join(request) => twins.join(request)
+      :leave(index) => twins.leave(index)
+      :pause(time) => twins.now += time
+      :ask(index) => twins.ask(index, brings_buffer: rng.below(3) == 0)
     }
 
     twins.compare()
@@ -139,7 +139,12 @@ test "the scanner agrees with the model on a night's small reports, with 200 und
     while started < 400 and twins.jobs.size < 200 {
       end = (1 << 20) - rng.below(900)
       first = end - 8 - rng.below(120)
-      twins.join(kinds.draw(edit rng, first, end, 1m))
+      twins.join(kinds.draw(edit rng, Request {
+        allowance: 1m,
+        first_block: first,
+        end_block: end,
+      }))
+
       started += 1
     }
 

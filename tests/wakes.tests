@@ -8,19 +8,18 @@ import sim
 import tasks
 import ../riding { SharedScanner, ride, share }
 import ./helpers/common { WatchedFile, patient }
+import ./helpers/drawing { Edges, small_block_count }
 import ./helpers/rides { ride_range }
 
 locked port Scans = SharedScanner<WatchedFile>
 
-const block_count = 12
 const limits = tasks.Limits { memory: 256 << 10 }
 
-type Edge = Int where 0 <= it <= block_count
 type Pace = Int where 0 <= it <= 3  // In milliseconds for each block.
 type Ending = finishes | gives_up | is_canceled | panics | runs_out_of_memory
 
 data Plan {
-  edges: (Edge, Edge) = (0, block_count),
+  edges: Edges = Edges {},
   pace: Pace = 0,
   ending: Ending = :finishes,
   is_thrifty: Bool = false,
@@ -34,16 +33,15 @@ fn scans_of(
   fails_every: Size? = none,
   warms_buffers: Bool = false,
 ) -> SharedScanner<WatchedFile> {
-  file = WatchedFile { byte_count: block_count, fails_every }
+  file = WatchedFile { byte_count: small_block_count, fails_every }
   share(Scanner.new(file, Settings { block_size: 1, ring_size, patience: 1h, warms_buffers }))
 }
 
 fn run_job(plan: Plan) {
-  (a, b) = plan.edges
   request = Request {
     allowance: 1h,
-    first_block: min(a, b),
-    end_block: max(a, b),
+    first_block: plan.edges.first(),
+    end_block: plan.edges.end(),
     is_thrifty: plan.is_thrifty,
   }
 
@@ -75,7 +73,12 @@ fn time_job(plan: Plan) -> Duration {
 
 test "a leader is woken however the job in its way moves on" {
   sim.allow_panics(1)
-  laggard = Plan { pace: 3, ending: each(Ending.all), edges: (0, each(1, block_count)) }
+  laggard = Plan {
+    pace: 3,
+    ending: each(Ending.all),
+    edges: Edges { other: each(1, small_block_count) },
+  }
+
   leader = Plan { is_thrifty: each(false, true) }
   with Scans = scans_of(3) {
     expect tasks.map([leader, leader, laggard], time_job).all(time => time < 1m)

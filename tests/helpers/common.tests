@@ -1,7 +1,6 @@
 // What tests of every kind use.
 
 import carousel { Request, SimulatedFile }
-import random
 import ../../file { Source }
 
 pub const patient = Request { allowance: 1h }
@@ -42,24 +41,3 @@ pub fn file_bytes(offset: Size, size: Size) -> List<u8> {
 
 // The time that's this long after a test began.
 pub fn at(elapsed: Duration) -> MonotonicTime { MonotonicTime.distant_past() + elapsed }
-
-// Which kinds of job a random run has. Only the last two have sequential ones.
-pub type Kinds = ordinary | mixed | thrifty | mixed_some_sequential | thrifty_some_sequential
-
-// Returns the next job's request.
-pub fn Kinds.draw(
-  self,
-  edit rng: random.Rng,
-  first: Size,
-  end: Size,
-  allowance: Duration,
-) -> Request {
-  is_thrifty = match self {
-    :ordinary => false
-    :mixed | :mixed_some_sequential => rng.below(2) == 0
-    :thrifty | :thrifty_some_sequential => true
-  }
-
-  is_sequential = self is :mixed_some_sequential | :thrifty_some_sequential and rng.below(2) == 0
-  Request { allowance, first_block: first, end_block: end, is_thrifty, is_sequential }
-}

@@ -6,6 +6,7 @@ import cores
 import runtime
 import tasks
 import ../riding { SharedScanner }
+import ../tests/helpers/jobs { spot_check_bytes }
 
 locked port Scans = SharedScanner<SimulatedFile>
 
@@ -44,20 +45,13 @@ fn run_job(plan: Plan) -> Int {
   _ = riding.ride(Scans, Request { allowance: plan.allowance }, block => {
     if due is some(offset) and block.offset != offset { panic("a block is out of turn") }
     due = (block.offset + block.bytes().size) % file_size
-    check_bytes(block)
+    spot_check_bytes(block)
     count += 1
     if plan.is_greedy and block.number % 100 == 99 { own.grow_by(1 << 20, 1) }
   })
 
   if not own.is_empty() { panic("a job's own memory didn't count") }
   count
-}
-
-fn check_bytes(block: Block) {
-  bytes = block.bytes()
-  for at in [0, bytes.size / 2, bytes.size - 1] {
-    if bytes[at] != SimulatedFile.byte_at(block.offset + at) { panic("a block has wrong bytes") }
-  }
 }
 
 fn check_counts(got: [Int?], expected: [Int?]) {
@@ -123,7 +117,7 @@ fn beside_a_job_that_keeps_blocks(warms_buffers: Bool) {
     _ = cores.map([true, false, false, false], keeps_blocks => if keeps_blocks {
       var kept = List<Block>()
       _ = riding.ride(Scans, request, block => kept.push(block))
-      for block in kept { check_bytes(block) }
+      for block in kept { spot_check_bytes(block) }
     } else {
       _ = tasks.isolated(tasks.Limits { memory: room }, () => riding.ride(Scans, request, _ => {
         left = runtime.read(:memory_left) else panic("this job has a limit")

@@ -3,6 +3,7 @@
 import carousel { Request, Scanner, Settings, SimulatedFile }
 import cores
 import ../riding { SharedScanner }
+import ../tests/helpers/jobs { spot_check_bytes }
 
 locked port Scans = SharedScanner<SimulatedFile>
 
@@ -14,14 +15,11 @@ fn check_job(request: Request) {
   var times_seen = List.filled(block_count, 0)
   _ = riding.ride(Scans, request, block => {
     times_seen[block.number] += 1
-    bytes = block.bytes()
-    if bytes.size != min(block_size, file_size - block.offset) {
+    if block.bytes().size != min(block_size, file_size - block.offset) {
       panic("a block has the wrong size")
     }
 
-    for at in [0, bytes.size / 2, bytes.size - 1] {
-      if bytes[at] != SimulatedFile.byte_at(block.offset + at) { panic("a block has wrong bytes") }
-    }
+    spot_check_bytes(block)
   })
 
   for number, times in times_seen {

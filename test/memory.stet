@@ -7,6 +7,7 @@ import cores
 import runtime
 import tasks
 import ../riding { SharedScanner }
+import ../tests/helpers/jobs { GaveUp }
 
 locked port Scans = SharedScanner<SimulatedFile>
 
@@ -15,8 +16,6 @@ const most_growth = 2 << 20
 
 // Two of these jobs share a scan, one has the other, and two read alone.
 const first_blocks = [0, 0, 1 << 30, 1 << 40, 1 << 45]
-
-data GaveUp {}
 
 fn memory_in_use() -> Int {
   runtime.read(:resident) else panic("a native program knows its size")

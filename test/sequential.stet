@@ -1,9 +1,9 @@
 // Has a sequential job join late on a real clock, as a task on one core and then on real threads.
 
 import carousel { Request, Scanner, Settings, SimulatedFile }
-import cores
 import tasks
 import ../riding { SharedScanner }
+import ../tests/helpers/jobs { Placement }
 
 locked port Scans = SharedScanner<SimulatedFile>
 
@@ -35,10 +35,10 @@ fn run_job(role: Role) {
 }
 
 fn main() {
-  for on_cores in [false, true] {
+  for placement in Placement.all {
     scanner = Scanner.new(SimulatedFile.new(10_000 * block_size), Settings { patience: 100ms })
     with Scans = riding.share(scanner) {
-      _ = if on_cores { cores.map(Role.all, run_job) } else { tasks.map(Role.all, run_job) }
+      _ = placement.map(Role.all, run_job)
       Console.print("{Scans.summary()}")
     }
   }

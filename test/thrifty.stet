@@ -1,9 +1,9 @@
 // Runs thrifty jobs of mixed speeds on a real clock, as tasks on one core and then on real threads.
 
 import carousel { Request, Scanner, Settings, SimulatedFile }
-import cores
 import tasks
 import ../riding { SharedScanner }
+import ../tests/helpers/jobs { Placement }
 
 locked port Scans = SharedScanner<SimulatedFile>
 
@@ -21,10 +21,10 @@ fn check_job(pace: Duration) {
 }
 
 fn main() {
-  for on_cores in [false, true] {
+  for placement in Placement.all {
     scanner = Scanner.new(SimulatedFile.new(10_000 << 16), Settings { patience: 100ms })
     with Scans = riding.share(scanner) {
-      _ = if on_cores { cores.map(paces, check_job) } else { tasks.map(paces, check_job) }
+      _ = placement.map(paces, check_job)
       summary = Scans.summary()
       Console.print("{summary}")
       if summary.laggards_moved > 0 or summary.disk_reads > 1100 { panic("they didn't share") }

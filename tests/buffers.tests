@@ -1,7 +1,6 @@
 // How many buffers jobs use, counting what they allocate whether or not it's freed. The blocks are
 // large, so that what the test runner itself allocates is small beside them.
 
-import cores
 import sim
 import tasks
 import ../buffer { Buffer }
@@ -9,6 +8,7 @@ import ../carousel { Report, Request, Scanner, Settings, SimulatedFile }
 import ../file { Source }
 import ../riding { SharedScanner, ride, share }
 import ./helpers/common { at, file_bytes, patient }
+import ./helpers/jobs { Placement }
 import ./helpers/stepping { scanner_of, take_blocks }
 
 const block_size = 1 << 20
@@ -25,18 +25,20 @@ BlankFile is Source {
 
 locked port Scans = SharedScanner<BlankFile>
 
-type Mode = one_core | several_cores | warm_cores
+table Mode      | placement: Placement | warms_buffers: Bool {
+  one_core      | :one_core            | false
+  several_cores | :several_cores       | false
+  warm_cores    | :several_cores       | true
+}
 
 // Returns how many blocks' worth of memory the jobs asked for. Each holds its blocks for `pace`.
 fn buffers_made(block_count: Size, requests: [Request], pace: Duration, mode: Mode) -> Int {
-  settings = Settings { block_size, ring_size, warms_buffers: mode is :warm_cores }
+  settings = Settings { block_size, ring_size, warms_buffers: mode.warms_buffers }
   with Scans = share(Scanner.new(BlankFile { block_count }, settings)) {
-    bytes = sim.bytes_allocated(() => match mode {
-      :one_core => _ = tasks.map(requests, request => run(request, pace))
-      :several_cores | :warm_cores => {
-        Scans.mark_parallel()  // Otherwise it would depend on the order of the simulated cores.
-        _ = cores.map(requests, request => run(request, pace))
-      }
+    // Otherwise it would depend on the order of the simulated cores.
+    if mode.placement is :several_cores { Scans.mark_parallel() }
+    bytes = sim.bytes_allocated(() => {
+      _ = mode.placement.map(requests, request => run(request, pace))
     })
 
     bytes / block_size

@@ -4,7 +4,7 @@ import carousel { Request, Scanner, Settings, Summary }
 import tasks
 import ../riding { ride, share }
 import ./helpers/common { ReadError, WatchedFile, at, patient }
-import ./helpers/rides { Scans, ride_range, ride_settings }
+import ./helpers/rides { Scans, ride_range, scans_of }
 import ./helpers/stepping { scanner_of, take_blocks }
 
 test "a job loses nothing to a failed read" {
@@ -17,7 +17,7 @@ test "a job loses nothing to a failed read" {
 }
 
 test "a failed read fails the job that made it" {
-  with Scans = share(Scanner.new(WatchedFile { byte_count: 40, fails_every: 3 }, ride_settings)) {
+  with Scans = scans_of(10, fails_every: 3) {
     expect ride(Scans, patient, _ => {}) fails ReadError { offset: 8 }
     expect ride_range(Request { allowance: 1h, end_block: 2 }, 10, 0ms).held_back == 0s
   }

@@ -1,10 +1,10 @@
 // When a leader waits for the jobs behind it, and whom it moves when it won't.
 
-import carousel { Request, Scanner, Settings }
+import carousel { Request, Settings }
 import sim
 import tasks
-import ../riding { ride, share }
-import ./helpers/common { WatchedFile, at, patient }
+import ../riding { ride }
+import ./helpers/common { at, patient }
 import ./helpers/rides { Scans, ride_range, ride_settings, scans_of }
 import ./helpers/stepping { join_and_take, scanner_of, take_blocks }
 
@@ -96,8 +96,7 @@ test "a job that sleeps until it's a leader starts the laggard's patience at onc
 
 test "a job that calls `ride` in its own visit is a laggard to the inner job" {
   sim.set_max_delay(0ms)
-  with Scans =
-      share(Scanner.new(WatchedFile { byte_count: 10_000 }, Settings { block_size: 100 })) {
+  with Scans = scans_of(100, Settings { block_size: 100 }) {
     var outer = List<Int>(), inner = List<Int>()
     _ = ride(Scans, patient, block => {
       outer.push(block.number)

@@ -5,6 +5,7 @@ import sim
 import tasks
 import ../riding { Canceled, ride, share }
 import ./helpers/common { WatchedFile, at, patient }
+import ./helpers/jobs { GaveUp }
 import ./helpers/rides { Scans, ride_range, ride_settings, scans_of }
 import ./helpers/stepping { scanner_of, take_blocks }
 
@@ -33,8 +34,6 @@ test "nobody waits for a job that has finished or left" {
   expect take_blocks(edit scanner, leader, 100).size == 96
 }
 
-data Broken {}
-
 test "a job that fails leaves, and holds nobody up" {
   sim.set_max_delay(0ms)
   with Scans = scans_of(50) {
@@ -42,8 +41,8 @@ test "a job that fails leaves, and holds nobody up" {
       () => {
         expect ride(Scans, patient, _ => {
           _ = tasks.sleep(20ms)
-          fail Broken {}
-        }) fails Broken {}
+          fail GaveUp {}
+        }) fails GaveUp {}
       },
       () => { expect ride_range(patient, 50, 0ms).held_back == 20ms },
     )

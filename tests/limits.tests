@@ -2,13 +2,13 @@
 // larger than a job's own room, so one that was charged for an extra buffer would be stopped.
 
 import carousel { Block, Request, Scanner, Settings }
-import cores
 import sim
 import tasks
 import ../file { Source }
 import ../riding { SharedScanner, ride, share }
 import ./helpers/common { at }
 import ./helpers/drawing { Edges, small_block_count }
+import ./helpers/jobs { Placement }
 
 const block_size = 1 << 20
 const own_room = 256 << 10
@@ -32,7 +32,7 @@ type Kind = limited | limited_and_greedy | plain | plain_and_keeps_blocks
 data Plan { kind: Kind, edges: Edges = Edges {}, pace: Pace = 0, is_patient: Bool = true }
 
 type Plans = List<Plan> where it.size <= 3
-data Round { plans: Plans, on_cores: Bool }
+data Round { plans: Plans, placement: Placement }
 type History = List<Round> where it.size <= 2
 
 fn is_right(block: Block) -> Bool {
@@ -76,7 +76,7 @@ fn check_job(plan: Plan, limits: tasks.Limits) {
 test "a job is stopped only for its own memory, whatever other jobs have done or are doing" (
   history: History,
   neighbors: Plans,
-  on_cores: Bool,
+  placement: Placement,
   warms_buffers: Bool,
 ) {
   limits = tasks.Limits { memory: if warms_buffers { own_room + block_size } else { own_room } }
@@ -84,16 +84,12 @@ test "a job is stopped only for its own memory, whatever other jobs have done or
     sim.allow_panics(history.sum(round => round.plans.size) + neighbors.size)
     settings = Settings { block_size, ring_size: 2 + Sim.below(3), warms_buffers }
     with Scans = share(Scanner.new(StampedFile {}, settings)) {
-      for round in history { check_jobs(round.plans, round.on_cores, limits) }
-      check_jobs(neighbors + [Plan { kind: :limited }], on_cores, limits)
+      for round in history { check_jobs(round.plans, round.placement, limits) }
+      check_jobs(neighbors + [Plan { kind: :limited }], placement, limits)
     }
   })
 }
 
-fn check_jobs(plans: [Plan], on_cores: Bool, limits: tasks.Limits) {
-  if on_cores {
-    _ = cores.map(plans, plan => check_job(plan, limits))
-  } else {
-    _ = tasks.map(plans, plan => check_job(plan, limits))
-  }
+fn check_jobs(plans: [Plan], placement: Placement, limits: tasks.Limits) {
+  _ = placement.map(plans, plan => check_job(plan, limits))
 }

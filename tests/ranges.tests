@@ -7,7 +7,7 @@ import cores
 import sim
 import tasks
 import ../riding { ride, share }
-import ./helpers/common { WatchedFile, at, file_bytes, patient, sequential }
+import ./helpers/common { at, file_bytes, has_file_bytes, patient, sequential }
 import ./helpers/rides { CoreScans, Scans, ride_range, ride_settings, scans_of }
 import ./helpers/stepping { scanner_of }
 
@@ -56,7 +56,7 @@ test "a refusal says what was wrong" {
 }
 
 test "`ride` refuses a range that isn't in the file, and counts no job" {
-  with Scans = share(Scanner.new(WatchedFile { byte_count: 1000 }, Settings { block_size: 100 })) {
+  with Scans = scans_of(10, Settings { block_size: 100 }) {
     var visits = 0
     request = Request { ..patient, first_block: 6, end_block: 5 }
     expect ride(Scans, request, _ => { visits += 1 }) fails BadRange {
@@ -70,7 +70,7 @@ test "`ride` refuses a range that isn't in the file, and counts no job" {
 }
 
 test "a ride of an empty file visits nothing, and counts as a job" {
-  with Scans = share(Scanner.new(WatchedFile { byte_count: 0 }, Settings { block_size: 100 })) {
+  with Scans = scans_of(0, Settings { block_size: 100 }) {
     var visits = 0
     expect ride(Scans, patient, _ => { visits += 1 }).blocks == 0
     expect visits == 0 and Scans.summary() == Summary { jobs: 1 }
@@ -108,11 +108,11 @@ test "blocks that jobs keep have the file's bytes, though their cores trade buff
       _ = cores.map([1h, 1h, 0s, 0s], allowance => {
         var kept = List<Block>()
         _ = ride(CoreScans, Request { allowance }, block => {
-          expect block.bytes() == file_bytes(block.offset, 4)
+          expect has_file_bytes(block, 4, 4 * 80)
           if block.number % 3 == 0 { kept.push(block) }
         })
 
-        expect kept.all(block => block.bytes() == file_bytes(block.offset, 4))
+        expect kept.all(block => has_file_bytes(block, 4, 4 * 80))
       })
 
       expect CoreScans.summary().blocks_delivered == 4 * 80
@@ -125,9 +125,7 @@ test "jobs on several cores get the file's bytes when all are isolated" {
   simulate(only: [], () => {
     with CoreScans = share(Scanner.new(SimulatedFile.new(4 * 40), chosen)) {
       reports = cores.map([1h, 1h, 0s], allowance => tasks.isolated(() => {
-        ride(CoreScans, Request { allowance }, block => {
-          expect block.bytes() == file_bytes(4 * block.number, 4)
-        })
+        ride(CoreScans, Request { allowance }, block => { expect has_file_bytes(block, 4, 4 * 40) })
       }))
 
       expect reports.all(report => report.blocks == 40)

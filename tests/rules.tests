@@ -3,7 +3,7 @@
 
 import carousel { Block, Job, Request, Scanner, Settings }
 import random
-import ./helpers/common { ReadError, WatchedFile, at, file_bytes }
+import ./helpers/common { ReadError, WatchedFile, at, has_file_bytes }
 import ./helpers/drawing { Driver, Kinds, Odds, Ranges }
 
 const block_size = 3
@@ -128,9 +128,7 @@ fn World.finish(edit self) {
   }
 
   for block in @kept {
-    offset = block.number * block_size
-    size = min(block_size, @scanner.file.byte_count - offset)
-    expect block.offset == offset and block.bytes() == file_bytes(offset, size)
+    expect has_file_bytes(block, block_size, @scanner.file.byte_count)
   }
 }
 

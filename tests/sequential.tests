@@ -1,10 +1,10 @@
 // What sequential jobs cost, and how long they wait. `run` checks the order of each one's blocks.
 
 import carousel { Request, Scanner, SimulatedFile }
-import cores
 import tasks
 import ../riding { ride, share }
 import ./helpers/common { ReadError, at, file_bytes, patient, sequential, thrifty }
+import ./helpers/jobs { Placement }
 import ./helpers/paced { Outcome, Plan, run }
 import ./helpers/rides { CoreScans, ride_settings }
 import ./helpers/stepping { join_and_take, scanner_of, take_blocks }
@@ -172,7 +172,7 @@ test "a sequential job doesn't put a thrifty one that's waiting in the others' w
 }
 
 test "sequential jobs get their bytes in order, in whatever order the tasks or cores run" {
-  on_cores = each(false, true)
+  placement = each(Placement.all)
   simulate(only: [], () => {
     with CoreScans = share(Scanner.new(SimulatedFile.new(4 * 30), ride_settings)) {
       requests = [
@@ -182,7 +182,7 @@ test "sequential jobs get their bytes in order, in whatever order the tasks or c
         Request { allowance: 0s, first_block: 10, is_sequential: true },
       ]
 
-      _ = if on_cores { cores.map(requests, check_order) } else { tasks.map(requests, check_order) }
+      _ = placement.map(requests, check_order)
     }
   })
 }

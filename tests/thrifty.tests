@@ -1,11 +1,11 @@
 // What thrifty jobs of different speeds cost, and how long they wait.
 
 import carousel { Request, Scanner, Settings, SimulatedFile, Summary }
-import cores
 import sim
 import tasks
 import ../riding { ride, share }
 import ./helpers/common { ReadError, at, patient, thrifty }
+import ./helpers/jobs { Placement }
 import ./helpers/paced { Outcome, Plan, run }
 import ./helpers/rides { CoreScans, Scans, ride_range, ride_settings, scans_of }
 import ./helpers/stepping { join_and_take, scanner_of, take_blocks }
@@ -239,15 +239,11 @@ expect "{Summary { jobs: 2000, blocks_delivered: 5, disk_reads: 4, ran_out: 1200
 
 test "thrifty jobs of mixed speeds share one pass, as tasks or on several cores" {
   sim.set_max_delay(0ms)
-  (on_cores, gap) = (each(false, true), each(0ms, 16ms))
+  (placement, gap) = (each(Placement.all), each(0ms, 16ms))
   chosen = Settings { ..ride_settings, ring_size: 16 }
   with CoreScans = share(Scanner.new(SimulatedFile.new(4 * 10_000), chosen)) {
     turns = [0, 1, 2, 3]
-    trips = if on_cores {
-      cores.map(turns, turn => run_thrifty(turn * gap, (1 + turn) * 1ms))
-    } else {
-      tasks.map(turns, turn => run_thrifty(turn * gap, (1 + turn) * 1ms))
-    }
+    trips = placement.map(turns, turn => run_thrifty(turn * gap, (1 + turn) * 1ms))
 
     expect trips.all(seen => seen.sorted() == List.filled_by(1000, number => number))
     expect CoreScans.summary().laggards_moved == 0 and CoreScans.summary().disk_reads <= 1100

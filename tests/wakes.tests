@@ -2,17 +2,19 @@
 // would each wait for an hour, and the work takes moments, so it shows in how long a job was held
 // back.
 
-import carousel { Request, Scanner, Settings }
+import carousel { Request, Settings }
 import cores
 import sim
 import tasks
-import ../riding { SharedScanner, ride, share }
+import ../riding { SharedScanner, ride }
 import ./helpers/common { WatchedFile, patient }
 import ./helpers/drawing { Edges, small_block_count }
-import ./helpers/rides { ride_range }
+import ./helpers/jobs { GaveUp, Placement }
+import ./helpers/rides { ride_range, scans_of }
 
 locked port Scans = SharedScanner<WatchedFile>
 
+const settings = Settings { block_size: 1, patience: 1h }
 const limits = tasks.Limits { memory: 256 << 10 }
 
 type Pace = Int where 0 <= it <= 3  // In milliseconds for each block.
@@ -26,16 +28,6 @@ data Plan {
 }
 
 type Plans = List<Plan> where it.size <= 4
-data GaveUp {}
-
-fn scans_of(
-  ring_size: Size,
-  fails_every: Size? = none,
-  warms_buffers: Bool = false,
-) -> SharedScanner<WatchedFile> {
-  file = WatchedFile { byte_count: small_block_count, fails_every }
-  share(Scanner.new(file, Settings { block_size: 1, ring_size, patience: 1h, warms_buffers }))
-}
 
 fn run_job(plan: Plan) {
   request = Request {
@@ -80,7 +72,7 @@ test "a leader is woken however the job in its way moves on" {
   }
 
   leader = Plan { is_thrifty: each(false, true) }
-  with Scans = scans_of(3) {
+  with Scans = scans_of(small_block_count, Settings { ..settings, ring_size: 3 }) {
     expect tasks.map([leader, leader, laggard], time_job).all(time => time < 1m)
   }
 }
@@ -88,7 +80,7 @@ test "a leader is woken however the job in its way moves on" {
 test "no wake is lost between two cores that keep waiting for each other" {
   plan = Plan { is_thrifty: each(false, true) }
   simulate(only: [], () => {
-    with Scans = scans_of(2) {
+    with Scans = scans_of(small_block_count, Settings { ..settings, ring_size: 2 }) {
       expect cores.map([plan, plan], time_job).all(time => time < 1m)
     }
   })
@@ -96,15 +88,16 @@ test "no wake is lost between two cores that keep waiting for each other" {
 
 test "no wake is lost among any jobs, even if reads fail" (
   others: Plans,
-  on_cores: Bool,
+  placement: Placement,
   has_bad_disk: Bool,
   warms_buffers: Bool,
 ) {
   plans = others + [Plan {}]
   simulate(only: [], () => {
     sim.allow_panics(others.size)
-    with Scans = scans_of(2 + Sim.below(3), if has_bad_disk { 7 } else { none }, warms_buffers) {
-      times = if on_cores { cores.map(plans, time_job) } else { tasks.map(plans, time_job) }
+    chosen = Settings { ..settings, ring_size: 2 + Sim.below(3), warms_buffers }
+    with Scans = scans_of(small_block_count, chosen, if has_bad_disk { 7 } else { none }) {
+      times = placement.map(plans, time_job)
       expect times.all(time => time < 1m)
     }
   })
@@ -135,8 +128,7 @@ test "a waiting job isn't woken for the blocks that others get meanwhile" (
   }
 
   busy = Request { allowance: 0s, first_block: 1000, end_block: 1000 + busy_blocks }
-  settings = Settings { block_size: 1, ring_size, patience: 1h }
-  with Scans = share(Scanner.new(WatchedFile { byte_count: 2000 }, settings)) {
+  with Scans = scans_of(2000, Settings { ..settings, ring_size }) {
     (_, _, report) = tasks.all(
       () => if cause is not :scan_to_arrive { stick_at_first_block() },
       () => {
@@ -163,7 +155,7 @@ fn stick_at_first_block() {
 
 test "a job that's woken doesn't seem to its caller to have been interrupted" {
   sim.set_max_delay(0ms)
-  with rides.Scans = rides.scans_of(20) {
+  with rides.Scans = scans_of(20) {
     (_, leader) = tasks.all(
       () => ride_range(patient, 20, 1ms),
       () => tasks.within(1h, () => ride_range(patient, 20, 0ms)),

@@ -1,6 +1,6 @@
 // What tests of every kind use.
 
-import carousel { Request, SimulatedFile }
+import carousel { Block, Request, SimulatedFile }
 import ../../file { Source }
 
 pub const patient = Request { allowance: 1h }
@@ -37,6 +37,13 @@ pub WatchedFile is Source {
 
 pub fn file_bytes(offset: Size, size: Size) -> List<u8> {
   List.filled_by(size, at => SimulatedFile.byte_at(offset + at))
+}
+
+// Whether a block has the offset, the length and the bytes that its number calls for.
+pub fn has_file_bytes(block: Block, block_size: Size, file_size: Size) -> Bool {
+  offset = block.number * block_size
+  block.offset == offset
+    and block.bytes() == file_bytes(offset, min(block_size, file_size - offset))
 }
 
 // The time that's this long after a test began.

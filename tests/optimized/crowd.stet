@@ -5,6 +5,7 @@ import carousel { Request, Scanner, Settings, SimulatedFile }
 import runtime
 import tasks
 import ../../riding { SharedScanner }
+import ../helpers/jobs { GaveUp }
 
 shared port Scans = SharedScanner<SimulatedFile>
 
@@ -14,8 +15,6 @@ const most_growth = 5
 
 // What all the jobs of a crowd do.
 type Habit = finishes | waits_for_one | gives_up | is_isolated
-
-data GaveUp {}
 
 // Holds each job at its first block until all have one, so that there are as many tasks either way.
 type Gate { arrived: Int = 0, opened: tasks.Notify }

@@ -1,43 +1,17 @@
 // Jobs under `ride` on a disk whose reads take time. Reads and visits both hold up the whole core.
 
-import carousel { Request, Scanner, Settings, Summary }
+import carousel { Settings }
 import random
 import tasks
-import ../file { Source }
+import ../riding { SharedScanner }
 import ./helpers/common { at }
-import ../riding { SharedScanner, ride, share }
+import ./helpers/computing { Core }
+import ./helpers/slow_disk { SlowDisk, SlowFile, Timings, time_job }
 
-// Its blocks have one byte each.
-data SlowDisk {
-  block_count: Size,
-  read_time: Duration,
-  change: (Size, Duration)? = none,  // From this block on, a read takes this long instead.
-}
-
-SlowDisk is Source {
-  fn size(self) -> Size { @block_count }
-
-  fn read(edit self, offset: Size, edit _buffer: [u8]) {
-    Core.compute_for(
-      if @change is some((from, time)) and offset >= from { time } else { @read_time }
-    )
-  }
-}
-
-shared port Scans = SharedScanner<SlowDisk>
+shared port Scans = SharedScanner<SlowFile>
 
 type Count = Int where 1 <= it <= 8
 type RingSize = Int where 2 <= it <= 32
-
-data Outcome {
-  times: List<Duration>,  // How long each job took.
-  summary: Summary,
-  moved_at: Size?,  // The first block that a job got once a laggard had been moved.
-}
-
-port Core {
-  compute_for(time: Duration)
-}
 
 // The simulator can only hold a core for whole milliseconds. So here time passes just by computing.
 shared type BusyClock { elapsed: Duration = 0s }
@@ -56,25 +30,11 @@ BusyClock is Clock {
 
 with Clock, Core = BusyClock {}
 
-// Runs an ordinary job for each pace, which is its own work on a block.
-fn run(disk: SlowDisk, paces: [Duration], settings: Settings = Settings {}) -> Outcome {
-  with Scans = share(Scanner.new(disk, Settings { ..settings, block_size: 1 })) {
+fn run(disk: SlowDisk, paces: [Duration], settings: Settings = Settings {}) -> Timings {
+  with Scans = disk.scans(Settings { ..settings, block_size: 1 }) {
     start = Clock.monotonic()
-    trips = tasks.map(paces, pace => {
-      var moved_at: Size? = none
-      _ = ride(Scans, Request { allowance: 1h }, block => {
-        if moved_at is none and Scans.summary().laggards_moved > 0 { moved_at = block.number }
-        Core.compute_for(pace)
-      })
-
-      (Clock.monotonic() - start, moved_at)
-    })
-
-    Outcome {
-      times: trips.map(trip => trip.0),
-      summary: Scans.summary(),
-      moved_at: trips.filter_map(trip => trip.1).min(),
-    }
+    jobs = tasks.map(paces, pace => time_job(Scans, pace, start))
+    Timings { jobs, summary: Scans.summary() }
   }
 }
 
@@ -104,14 +64,14 @@ test "a job that takes more than five times as long with the read is moved" {
     each((1000, 1ms, 0ms, 6ms, 4.5s), (3000, 130us, 3us, 2ms, 3s), (200_000, 0us, 3us, 30us, 3.5s))
 
   outcome = run(SlowDisk { block_count, read_time }, [quick, slow])
-  expect outcome.summary.laggards_moved > 0 and outcome.times[0] <= limit
+  expect outcome.summary.laggards_moved > 0 and outcome.jobs[0].time <= limit
 }
 
 test "a job is moved only once the disk has sped up" {
   disk = SlowDisk { block_count: 60_000, read_time: 130us, change: (10_000, 0us) }
   outcome = run(disk, [3us, 100us])
-  expect outcome.moved_at is some(block) and block >= 10_000
-  expect outcome.times[0] <= 6s and outcome.summary.disk_reads <= 110_000
+  expect outcome.moved_at() is some(block) and block >= 10_000
+  expect outcome.jobs[0].time <= 6s and outcome.summary.disk_reads <= 110_000
 }
 
 // From 100 µs to about 3 ms, with as many short times as long ones.
@@ -178,6 +138,6 @@ test "a much slower job is soon moved, however slow the disk was before" (seed: 
     change: (slow_count, 0s),
   }
 
-  expect run(disk, [0s, slow]).moved_at is some(block)
+  expect run(disk, [0s, slow]).moved_at() is some(block)
     and 900ms <= (block - slow_count) * slow <= 1400ms
 }

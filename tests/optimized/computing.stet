@@ -3,15 +3,11 @@
 import carousel { Request, Scanner, SimulatedFile, Summary }
 import tasks
 import ../../riding { SharedScanner }
+import ../helpers/computing { Core }
 
 shared port Scans = SharedScanner<SimulatedFile>
 
 type Work = counts_bytes | takes_a_millisecond
-
-fn compute_for(time: Duration) {
-  end = Clock.monotonic() + time
-  while Clock.monotonic() < end {}
-}
 
 // Returns how long the job took.
 fn time_job(work: Work, is_thrifty: Bool) -> Duration {
@@ -19,7 +15,7 @@ fn time_job(work: Work, is_thrifty: Bool) -> Duration {
   var count = 0
   _ = riding.ride(Scans, Request { allowance: 1h, is_thrifty }, block => {
     count += block.bytes().count(byte => byte == 'a')
-    if work is :takes_a_millisecond { compute_for(1ms) }
+    if work is :takes_a_millisecond { Core.compute_for(1ms) }
   })
 
   if count == 0 { panic("the file has every byte value") }
@@ -43,7 +39,7 @@ fn check_together(jobs: [Work], block_count: Size, is_thrifty: Bool = false) {
 fn check_share_of_core() {
   with Scans = riding.share(Scanner.new(SimulatedFile.new(1 << 40))) {
     ends = tasks.map([(1ms, 1500), (20us, 100_000)], ((time, end_block)) => {
-      _ = riding.ride(Scans, Request { allowance: 1h, end_block }, _ => compute_for(time))
+      _ = riding.ride(Scans, Request { allowance: 1h, end_block }, _ => Core.compute_for(time))
       Clock.monotonic()
     })
 

@@ -24,8 +24,10 @@ pub data Settings {
   block_size: BlockSize = 64 << 10,  // In bytes.
   ring_size: RingSize = 16,          // How many buffers a scan has.
 
-  // How long a job may hold up the leaders without catching up, before it's moved to the other
-  // scan.
+  // How long a job may hold up ordinary leaders without catching up, before it's moved to the other
+  // scan, and how long an ordinary job waits for a scan that's standing still. Under `ride`, it's
+  // also how long a job may stay much slower than an ordinary one before it counts as slow, and it
+  // sets the length of the laps in which jobs and reads are timed.
   patience: TimeLimit = 1s,
 
   // Makes `ride` quicker on several cores. But each job then needs room for a block under any limit

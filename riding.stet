@@ -14,9 +14,6 @@ import tasks
 import ./buffer { Buffer }
 import ./carousel { BadRange, Block, Job, Report, Request, Scanner, Step, Summary, UnknownJob }
 import ./file { Source }
-import ./riding/shelf { Shelf }
-import ./pacing/standings { Standing, Standings }
-import ./riding/waiters { Cues, Waiters }
 import ./pacing/pace { Rating }
 import ./pacing/read_timer { ReadTimer }
 import ./pacing/standings { Standing, Standings }

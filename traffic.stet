@@ -1,8 +1,17 @@
 // Decides which scan each job rides, which jobs wait, and which read alone.
 //
-// A scan moves when the job at its front asks for a block. If that would leave other riders behind,
-// the job waits for them while it can, and after that the group splits. A thrifty job can wait for
-// all of its allowance, but only does so for a block that it would share.
+// A scan moves when the job at its front, a leader, asks for a block. `decide` says what happens if
+// that would leave other riders behind, and each of its rules has a part:
+//
+// - routes: a job that doesn't wait takes its block from a scan if it can, or else reads alone.
+// - laggards: an ordinary leader waits briefly, and then moves the riders at the back. It doesn't
+//   wait for one that `ride` has found to be too slow for it (pacing/pace.stet).
+// - awaiting: an ordinary job waits for its scan to arrive if that would save reads. A sequential
+//   one does so only to share half of its blocks.
+// - thrift: a thrifty job can wait for all of its allowance, for a block that it would share.
+//
+// joining starts a new job where its scan is, or a sequential one at the front of its range. groups
+// keeps track of each scan's riders, and terms has the words that the claims use.
 
 part traffic/awaiting, traffic/groups, traffic/joining, traffic/laggards, traffic/routes
 part traffic/terms, traffic/thrift
@@ -44,7 +53,7 @@ pub data Hold { cause: Cause, block: Size, in_way: Id<Rider>, sharer: Id<Rider> 
 pub type Cause = laggard | scan_to_arrive(Lane) | thrift
 
 // A job's scan can't fetch its next block without leaving behind the riders that still need one of
-// the `stranded` blocks, such as `in_way`.
+// the `stranded` blocks, such as `in_way`. That's the scan's suspect, if it's one of them.
 data Jam { lane: Lane, block: Size, stranded: Stretch, in_way: Id<Rider> }
 
 pub type Traffic {
@@ -149,8 +158,8 @@ pub fn Traffic.follow(edit self, id: Id<Rider>) -> Route? {
   :scan(lane)
 }
 
-// Says where a job gets its next block, or how long it should wait for the others. Several of the
-// rules that it calls are inline, since a job may ask many times for one block.
+// Says where a job gets its next block, or how long it should wait for the others, and why. Several
+// of the rules that it calls are inline, since a job may ask many times for one block.
 pub fn Traffic.decide(edit self, id: Id<Rider>, now: MonotonicTime) -> Decision {
   claim @pass_of(id) == (old self).pass_of(id)
   claim every other: Id<Rider> { other == id or @is_unchanged(other, old self) }

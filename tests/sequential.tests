@@ -1,4 +1,5 @@
-// What sequential jobs cost, and how long they wait. `run` checks the order of each one's blocks.
+// That sequential jobs get their blocks in order, what they cost, and how long they wait. `run`
+// checks the order of each one's blocks.
 
 import carousel { Request, Scanner, SimulatedFile }
 import tasks

@@ -1,4 +1,4 @@
-// What thrifty jobs of different speeds cost, and how long they wait.
+// What thrifty jobs cost, when they wait, and when they run out.
 
 import carousel { Request, Scanner, Settings, SimulatedFile, Summary }
 import sim

@@ -1,10 +1,9 @@
 // An ordinary leader waits for the riders at the back of its scan while it has allowance and they
-// have patience. After that the group splits.
+// have patience, unless they're too slow for it. After that the group splits.
 
 part of traffic
 
-// Decides for an ordinary job at the front of its scan, or returns none if it has to leave the
-// scan.
+// Decides for an ordinary leader, or returns none if it has to leave its scan.
 inline fn Traffic.wait_or_split(
   edit self,
   id: Id<Rider>,

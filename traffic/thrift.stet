@@ -3,7 +3,9 @@
 
 part of traffic
 
-// A thrifty job that has run out of allowance acts as an ordinary one.
+// A job that has run out goes on like an ordinary one with no allowance, except that it mustn't
+// part the jobs that are still thrifty. It doesn't move just some of them (`would_split_thrifty`),
+// and they don't leave each other to follow it (`would_desert_thrifty`).
 pub type Thrift = ordinary | thrifty | ran_out
 
 pub fn Traffic.is_thrifty(self, id: Id<Rider>) -> Bool { @riders.at(id).thrift is :thrifty }

@@ -1,5 +1,11 @@
-// traffic.stet as it was before it was tuned, for same_answers.tests to compare it with. Each job
-// has its own buffer, and each search goes through all the riders. Change it only if a rule does.
+// A slow, plain model of traffic.stet, for same_answers.tests to compare it with. Each job has its
+// own buffer, and each search goes through all the riders.
+//
+// It has the rules of the caller's own loop, for ordinary, thrifty and sequential jobs. It lacks
+// what only `ride` uses: the rule for slow jobs, and the timing of scans for jobs that sleep.
+//
+// Change it when one of its rules does. Don't merge it with the code, or one slip would change
+// both.
 
 import idmap { Id, IdMap }
 import ../../budget { Budget, Limit }

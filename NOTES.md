@@ -17,7 +17,7 @@ These are the ones that neither SPEC.md nor README.md gives.
 
 Joining and waiting:
 - A new job of any kind prefers a scan that's under way inside its range, and then the one with more riders. It starts with the block that the scan read last. If the scan is outside its range, or the job is sequential, it starts at the range's beginning.
-- An ordinary job whose next block is far from its scan waits for the scan to come around. It gives up when no other rider needs that block, or when the scan has stood still for the scanner's patience. Then it takes a free scan. If it fits neither scan, it reads alone, even if it has allowance left, and shares again when it can.
+- An ordinary job whose next block is far from its scan waits for the scan to come around. It gives up when no other rider needs that block, or its allowance or the patience is used up. Then it takes a free scan. If it fits neither scan, it reads alone, even if it has allowance left, and shares again when it can.
 - The rider that makes such a wait worthwhile for a sequential job has to be one of its own scan which it would leave behind. So two late sequential jobs don't keep each other waiting.
 - Under `ride`, an ordinary job that's waiting wakes once for each length of the scanner's patience.
 - The timer counts whole milliseconds, so `ride` doesn't wait once less than 1 ms of a job's allowance is left.
@@ -35,7 +35,7 @@ Reads and memory:
 
 Slow jobs, under `ride`:
 - A job is timed in laps of a tenth of the patience, but from 1 ms to 100 ms. A lap in which it's much slower than the quickest ordinary job counts against it, and any other counts for it. It's slow from when that comes to the patience until it has worked it all off. So a thrifty job can be slow, but no job is slow because a thrifty one is quicker.
-- Reads are timed in laps of the same length, and those of both scans and of jobs that read alone count together. The scanner's first lap has just one read. A read that fails isn't timed, and nor is a wait for another job's read.
+- Reads are timed in laps of the same length, and those of both scans and of jobs that read alone count together. A read has lately taken the average of the last full lap. A lap goes on until a read ends, and the scanner's first has just one. A read that fails isn't timed, and nor is a wait for another job's read.
 - A leader doesn't wait for a slow job that's much slower than itself, going by about their last eight laps and the disk's last one. So slow jobs that are alike still wait for each other, and a leader that laps a slow job moves it again at once.
 - When a leader moves a slow job, the quick ones in the older half of the ring stay, unless they're in its way too.
 - A job that mostly waits for other jobs or their reads isn't moved for being slow, unless it shares a core with a much quicker one.

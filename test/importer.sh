@@ -1,5 +1,5 @@
 #!/bin/sh
-# Adds the package to a new program, and proves and runs the README's first two examples in it.
+# Adds the package to a new program, and proves and runs the README's three examples in it.
 # A `proved require` on a pub or internal function would make each such program redo our proofs.
 set -eu
 
@@ -26,3 +26,6 @@ grep -x 'reads saved       2,048' output
 seq 100000 > ledger.dat
 run_example 2
 grep -x '100000 lines' output
+
+run_example 3
+grep -x '3 reads' output
